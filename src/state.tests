@@ -1,0 +1,17 @@
+// These tests break each rule in `State.rules` on purpose. The routes never do, so nothing else
+// would notice if a rule were weakened or removed.
+import ./samples { valley }
+
+// Returns whether the rules let `user_id` make this edit.
+fn is_allowed(user_id: Str, make_edit: fn(edit State)) -> Bool {
+  before = State {}
+  var after = copy before, tx = saved_state.fake_tx(user_id, Moment.epoch())
+  make_edit(edit after)
+  saved_state.run_rules(before, after, edit tx)
+  tx.broken_rule is none
+}
+
+test "a row belongs to the survey that it's filed under" {
+  expect is_allowed("sue", state => state.surveys.put("valley", Private("valley", valley())))
+  expect not is_allowed("sue", state => state.surveys.put("valley", Private("hills", valley())))
+}

@@ -1,0 +1,96 @@
+// What a supervisor enters for one place and one year: its seasons, foods, measures and prices.
+//
+// The upper limits here and on an interview's answers are far above any household's figures. They
+// keep every total within an Int.
+import json { Json }
+import unicode
+import ./input { invalid }
+import ./units { Kg, Money, Name }
+
+type Title = Text
+  where not it.is_blank() and it.char_count() <= 200, "must have 1 to 200 characters"
+
+type DailyKcal = Int where 1_000 <= it <= 5_000
+type Tolerance = Int where 0 <= it <= 25
+type Days = Int where 1 <= it <= 366
+type KcalPerKg = Int where 0 <= it <= 9_500
+type MeasureWeight = Kg where 0 < it <= 1_000
+type FoodPrice = Money where 0 < it <= 1_000_000
+type AnimalPrice = Money where 0 < it <= 1_000_000_000
+
+type Seasons = List<Season> where 1 <= it.size <= 12
+type Foods = List<Food> where it.size <= 200
+type Animals = List<Animal> where it.size <= 20
+type Measures = Map<Name, MeasureWeight> where it.size <= 20
+
+pub data Season { name: Name, days: Days }
+
+// Each food has its own measures, since a tin of beans weighs more than a tin of groundnuts.
+pub data Food {
+  name: Name,
+  kcal_per_kg: KcalPerKg,
+  from_animals: Bool = false,
+  kg_per_measure: Measures = Map(),
+  price_per_kg: List<FoodPrice>,  // one for each season
+}
+
+pub data Animal { name: Name, price_per_head: List<AnimalPrice> }
+
+pub data Survey {
+  title: Title,
+  currency: Name,
+  kcal_per_person_day: DailyKcal = 2_100,
+  tolerance_percent: Tolerance = 5,  // A gap within this is shown, but isn't asked about.
+  staple: Name,                      // the food that a hungry household would buy
+  seasons: Seasons,                  // in order
+  foods: Foods,
+  animals: Animals = [],
+}
+
+pub Survey is Json
+
+// Every food has this measure, without the supervisor entering it.
+pub const kilogram = "kg"
+
+// A shortfall is given as a weight of the staple, which is absurd for a food with little energy.
+const least_staple_kcal = 500
+
+pub fn Survey.food(self, name: Str) -> read Food? { @foods.first_where(food => food.name == name) }
+
+// Fails with a 400 unless the parts of the survey agree with each other.
+pub fn Survey.validate(self) {
+  check_distinct("seasons", @seasons.map(season => season.name))
+  check_distinct("foods", @foods.map(food => food.name))
+  check_distinct("animals", @animals.map(animal => animal.name))
+  if @seasons.sum(season => season.days) is not 365..=366 {
+    fail invalid("seasons", "must add up to 365 or 366 days")
+  }
+
+  for at, food in @foods {
+    check_distinct("foods[{at}].kg_per_measure", food.measures())
+    @check_each_season("foods[{at}].price_per_kg", food.price_per_kg.size)
+  }
+
+  for at, animal in @animals {
+    @check_each_season("animals[{at}].price_per_head", animal.price_per_head.size)
+  }
+
+  staple = @food(@staple) else fail invalid("staple", "must be one of the foods")
+  if staple.kcal_per_kg < least_staple_kcal {
+    fail invalid("staple", "must have at least 500 kcal per kg")
+  }
+}
+
+pub fn Food.measures(self) -> List<Name> { [kilogram] + @kg_per_measure.keys() }
+
+// Names that differ only by case are refused too, since the same grain could be sold as "Maize"
+// and eaten as "maize".
+fn check_distinct(field: Str, names: [Name]) {
+  if Set.of(names.map(name => unicode.name_key(name))).size < names.size {
+    fail invalid(field, "has a name that is already in use")
+  }
+}
+
+fn Survey.check_each_season(self, field: Str, price_count: Int) {
+  if price_count != @seasons.size { fail invalid(field, "must have one price for each season") }
+}
