@@ -7,14 +7,21 @@ import server/auth
 import server/config
 import server/http
 import server/members
+import server/private_rows
 import server/saved_state
+import ./access
 import ./routes/accounts
 import ./routes/surveys
+import ./routes/team
 import ./state { database }
+
+// The only way to look inside a survey's rows is as someone on its team.
+claim never uses private_rows.read_as except [access.admit]
 
 fn add_routes(edit router: http.Router<Text>) {
   accounts.add_routes(edit router)
   surveys.add_routes(edit router)
+  team.add_routes(edit router)
   router.health("/healthz", () => true)
 }
 

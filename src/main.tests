@@ -1,4 +1,8 @@
 // These tests run the real server on a simulated network, disk and clock.
+import json
+import tasks
+import server/access_test { Customer }
+import server/request_search
 import server/scenarios { TestClient, anonymous, as_user }
 import ./samples { valley_json }
 
@@ -8,6 +12,30 @@ fn with_server(scenario: fn()) { scenarios.run(main, scenario) }
 
 fn sign_up(name: Str) -> TestClient {
   as_user(name).with_login(anonymous().post("/join", "name={name}&password={name}+password", :form))
+}
+
+// A survey's path, and a person in each role.
+data Team { path: Text, supervisor: TestClient, interviewer: TestClient, analyst: TestClient }
+
+fn new_team(name: Str) -> Team {
+  supervisor = sign_up(name)
+  id = supervisor.post("/surveys", valley_json.replace("Valley", "{name} valley")).text_at("id")
+  new = Team {
+    path: "/surveys/{id}",
+    supervisor,
+    interviewer: sign_up("{name}-interviewer"),
+    analyst: sign_up("{name}-analyst"),
+  }
+
+  for role in ["interviewer", "analyst"] { _ = new.appoint("{name}-{role}", role) }
+
+  new
+}
+
+// Returns the path that dismisses them.
+fn Team.appoint(self, name: Str, role: Str) -> Text {
+  body = json.object().put("name", name).put("role", role).finish()
+  "{@path}/team/{@supervisor.post("{@path}/team", body).text_at("id")}"
 }
 
 test "a member starts a survey, and is told which field doesn't fit" {
@@ -20,4 +48,64 @@ test "a member starts a survey, and is told which field doesn't fit" {
     expect refused.status() == 400 and refused.text_at("field") == "seasons"
     expect refused.contains("must add up to 365 or 366 days")
   })
+}
+
+test "a survey is seen by its team, for as long as they're on it" {
+  with_server(() => {
+    (crew, bo) = (new_team("sue"), sign_up("bo"))
+    expect bo.get(crew.path).status() == 404
+
+    seat = crew.appoint("bo", "analyst")
+    expect bo.get(crew.path).json_at("foods.0.kg_per_measure.tin") == "12.500"
+    expect bo.get("/surveys").text_at("items.0.role") == "analyst"
+    expect bo.get("{crew.path}/team").int_at("items.size") == 4
+    expect bo.post("{crew.path}/team", `{"name":"bo","role":"supervisor"}`).status() == 403
+
+    expect crew.supervisor.delete(seat).status() == 204
+    expect bo.get(crew.path).status() == 404
+    expect bo.get("/surveys").int_at("items.size") == 0
+  })
+}
+
+test "when both supervisors step down at once, one of them stays" {
+  with_server(() => {
+    (crew, bo) = (new_team("sue"), sign_up("bo"))
+    leaving = [
+      (crew.supervisor, crew.appoint("sue", "supervisor")),
+      (bo, crew.appoint("bo", "supervisor")),
+    ]
+    statuses = simulate(only: [], () => {
+      tasks.map_index(2, at => leaving[at].0.delete(leaving[at].1).status())
+    })
+
+    expect statuses.sorted() == [204, 409]
+  })
+}
+
+// The next two tests find each route by themselves. If they can't make one work, send it a request
+// here.
+fn set_up_customer(name: Str) -> Customer {
+  (crew, spare) = (new_team(name), sign_up("{name}-spare"))
+  seat = crew.appoint("{name}-spare", "supervisor")
+  Customer {
+    people: [crew.supervisor, crew.interviewer, crew.analyst],
+    refused: [
+      (crew.interviewer, "POST DELETE /surveys/:survey_id/team/*"),
+      (crew.analyst, "POST PUT DELETE /surveys/:survey_id/*"),
+    ],
+    leavers: [(spare, crew.supervisor.new_request("DELETE", seat, ""))],
+  }
+}
+
+test "each route keeps surveys apart" {
+  set_time_limit(5m)
+
+  // An account belongs to no one survey, so any supervisor may add it to their team by its name.
+  access_test.run(with_server, set_up_customer, [
+    :shared_input("POST /surveys/:survey_id/team", "name"),
+  ])
+}
+
+test "no sequence of requests breaks a rule" (seed: request_search.Seed) {
+  request_search.run(with_server, seed, set_up_customer)
 }

@@ -5,6 +5,7 @@ import ./survey { Survey }
 pub const valley_json = `
   {
     "title": "Valley", "currency": "KES", "kcal_per_person_day": 2000, "staple": "maize",
+    "tolerance_percent": 5,
     "seasons": [
       {"name": "harvest", "days": 120}, {"name": "dry", "days": 125}, {"name": "lean", "days": 120}
     ],

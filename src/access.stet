@@ -1,0 +1,31 @@
+// Who may do what. Handlers look inside rows only through these functions.
+import error
+import server/private_rows { Reader }
+import ./state { Role, State }
+import ./survey { Survey }
+
+pub type Action = see | supervise
+
+table may(role: Role, action: Action) -> Bool {
+  :supervisor | _    => true
+  _           | :see => true
+  _           | _    => false
+}
+
+// Someone on a survey's team. The fields are private, so that handlers can't test a role or read a
+// row themselves.
+pub check Viewer { reader: Reader }
+
+// Someone who isn't on the team gets 404, as if the survey didn't exist.
+pub fn admit(state: State, member_id: Str, survey_id: Str, action: Action) -> Viewer {
+  claim if succeeds { state.role(result.reader.owner, member_id) is not none }
+
+  role = error.found(state.role(survey_id, member_id))
+  if not may(role, action) { fail error.forbidden("your role doesn't allow that") }
+  Viewer { reader: private_rows.read_as(survey_id) }
+}
+
+pub fn Viewer.survey(self, state: State) -> Survey {
+  stored = state.surveys.get(@reader.owner) else panic("every team has a survey")
+  stored.read(@reader) else panic("a survey owns its own row")
+}
