@@ -39,12 +39,76 @@ pub fn imbalance(flows: [Flow], season_count: Size) -> Imbalance {
   }))
 }
 
+// The claims below name each event themselves, so that a slip in the table can't change them too.
+spec fn grams(flow: Flow) -> Int {
+  if flow.kg is some(kg) { kg.units } else { 0 }
+}
+
+spec fn had_by(flows: [Flow], season: Int) -> Int {
+  flows.sum(flow => {
+    is_source = flow.event is :produced | :carried_in | :stocked | :bought_to_eat | :received_to_eat
+    if is_source and flow.season <= season { grams(flow) } else { 0 }
+  })
+}
+
+spec fn not_eaten_by(flows: [Flow], season: Int) -> Int {
+  flows.sum(flow => {
+    is_other_use = flow.event is :sold | :stored | :seed | :given | :lost
+    if is_other_use and flow.season <= season { grams(flow) } else { 0 }
+  })
+}
+
+spec fn said_eaten(flows: [Flow], season: Int) -> Int {
+  flows.sum(flow => {
+    is_eaten = flow.event is :eaten | :bought_to_eat | :received_to_eat
+    if is_eaten and flow.season == season { grams(flow) } else { 0 }
+  })
+}
+
+spec fn is_possible(flows: [Flow], season_count: Int) -> Bool {
+  flows.all(flow => flow.kg is not none) and every season in 0..season_count {
+    eaten = range_list(0, season + 1).sum(past => said_eaten(flows, past))
+    eaten + not_eaten_by(flows, season) <= had_by(flows, season)
+  }
+}
+
 // How much counts as eaten in each season. That's what the household says it ate, as far as the
 // food was there to eat: every other use comes first, even one that's later in the year.
 pub fn counted_as_eaten(flows: [Flow], season_count: Size) -> List<Kg> {
+  claim result.size == season_count
+
+  // At no point in the year is anything that was sold, stored or kept for seed also eaten.
+  claim every season in 0..season_count {
+    result[..season + 1].sum().units <= max(had_by(flows, season) - not_eaten_by(flows, season), 0)
+  }
+
+  // Food that's unaccounted for is never taken to have been eaten.
+  claim every season in 0..season_count { 0 <= result[season].units <= said_eaten(flows, season) }
+
+  // A household whose story is possible is believed.
+  claim if is_possible(flows, season_count) {
+    every season in 0..season_count { result[season].units == said_eaten(flows, season) }
+  }
+
   meals = List.filled_by(season_count, season => credible_meals(flows, season))
   edible = List.filled_by(season_count, season => edible_by(flows, season))
+  prove if is_possible(flows, season_count) {
+    every season in 0..season_count { meals[..season + 1].sum() <= edible[season] }
+  } by {
+    meals_add_up(flows, meals, season_count)
+  }
+
   fit_within(meals, edible)
+}
+
+proof fn meals_add_up(flows: [Flow], meals: [Kg], count: Int) {
+  require 0 <= count <= meals.size
+  require every season in 0..meals.size { meals[season].units == said_eaten(flows, season) }
+  claim every end in 0..=count {
+    meals[..end].sum().units == range_list(0, end).sum(past => said_eaten(flows, past))
+  }
+
+  if count > 0 { meals_add_up(flows, meals, count - 1) }
 }
 
 // While a sale or another use is of unknown size, it could have taken all of the store, so no meal
@@ -67,9 +131,24 @@ fn edible_by(flows: [Flow], season: Int) -> Kg {
 // Takes as much of each season's meals as keeps their running total within every `edible` to come.
 fn fit_within(meals: [Kg], edible: [Kg]) -> List<Kg> {
   require meals.size == edible.size
+  claim result.size == meals.size
+  claim every season in 0..meals.size { 0 <= result[season] <= max(meals[season], 0) }
+  claim every season in 0..meals.size { result[..season + 1].sum() <= max(edible[season], 0) }
+
+  // Meals that fit are all counted.
+  claim if every season in 0..meals.size {
+    meals[season] >= 0 and meals[..season + 1].sum() <= edible[season]
+  } {
+    result == meals
+  }
 
   var counted = List<Kg>(), total = Kg(0)
   for season, meal in meals {
+    invariant counted.size == season and total == counted.sum()
+    invariant every past in 0..season { 0 <= counted[past] <= max(meals[past], 0) }
+    invariant every past in 0..season { counted[..past + 1].sum() <= max(edible[past], 0) }
+    invariant every later in season..meals.size { total <= max(edible[later], 0) }
+
     limit = edible[season..].min() else panic("this season has a limit")
     portion = max(min(meal, limit - total), 0)
     counted.push(portion)
