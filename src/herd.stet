@@ -1,0 +1,50 @@
+// One kind of animal's year in a household, in whole animals.
+import json { Json }
+import ./balance { Imbalance }
+
+pub table Event | sign: Int {
+  born          | 1
+  bought        | 1
+  received      | 1
+  sold          | -1
+  slaughtered   | -1
+  died          | -1
+  given         | -1
+  lost          | -1
+}
+
+pub Event is Json
+
+pub type Heads = Int where 0 <= it <= 10_000
+
+// Here and in a Herd, a count is none if the household can't say.
+pub data Change { season: Size, event: Event, heads: Heads? }
+pub data Herd { at_start: Heads?, changes: List<Change>, at_end: Heads? }
+
+spec fn gain(change: Change) -> Int {
+  heads = change.heads else 0
+  if change.event is :born | :bought | :received { heads } else { -heads }
+}
+
+// Whether the known changes lead from the first count to the last.
+pub spec fn Herd.balances(self) -> Bool {
+  (@at_start else 0) + @changes.sum(gain) == (@at_end else 0)
+}
+
+// The imbalance among the counts that are known.
+pub fn Herd.imbalance(self, season_count: Size) -> Imbalance {
+  require season_count > 0, @changes.all(change => change.season < season_count)
+  claim result.overdrawn >= 0 and result.unaccounted >= 0
+  claim @balances() == (result.overdrawn == result.unaccounted)
+
+  var by_season = List.filled(season_count, 0)
+  for at, change in @changes {
+    invariant by_season.size == season_count and by_season.sum() == @changes[..at].sum(gain)
+
+    if change.heads is some(heads) { by_season[change.season] += change.event.sign * heads }
+  }
+
+  if @at_start is some(heads) { by_season[0] += heads }
+  if @at_end is some(heads) { by_season[season_count - 1] -= heads }
+  balance.imbalance(by_season)
+}
