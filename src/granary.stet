@@ -28,6 +28,7 @@ pub fn known(flows: [Flow], is_wanted: fn(Flow) -> Bool) -> Kg {
   flows.sum(flow => if is_wanted(flow) and flow.kg is some(kg) { kg } else { Kg(0) })
 }
 
+// The imbalance among the weights that are known, in grams.
 pub fn imbalance(flows: [Flow], season_count: Size) -> Imbalance {
   balance.imbalance(List.filled_by(season_count, season => {
     came_in = known(flows, flow => flow.season == season and flow.event.comes_in)

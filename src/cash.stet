@@ -1,0 +1,54 @@
+// A household's cash over the year.
+import ./balance { Imbalance }
+import ./units { Money }
+
+pub table Purpose | comes_in: Bool {
+  cash_at_start   | true
+  crop_sale       | true
+  produce_sale    | true
+  animal_sale     | true
+  earning         | true
+  food_purchase   | false
+  animal_purchase | false
+  expense         | false
+  cash_at_end     | false
+}
+
+// Where a sum came from. One that's `at_local_price` is a remembered quantity times the survey's
+// price for that season.
+pub type Sum = remembered(Money) | at_local_price(Money) | unknown
+
+pub fn Sum.amount(self) -> Money? {
+  match self {
+    :remembered(amount) | :at_local_price(amount) => amount
+    :unknown => none
+  }
+}
+
+// `item` is the food, the animal, or the kind of work or expense.
+pub data Payment { season: Size, purpose: Purpose, item: Text, sum: Sum }
+
+// Adds up the known sums of some of the payments.
+pub fn known(payments: [Payment], is_wanted: fn(Payment) -> Bool) -> Money {
+  payments.sum(payment => {
+    if is_wanted(payment) and payment.sum.amount() is some(amount) { amount } else { Money(0) }
+  })
+}
+
+// The imbalance among the sums that are known, in hundredths of the currency.
+pub fn imbalance(payments: [Payment], season_count: Size) -> Imbalance {
+  balance.imbalance(List.filled_by(season_count, season => {
+    came_in = known(payments, payment => payment.season == season and payment.purpose.comes_in)
+    went_out = known(payments, payment => payment.season == season and not payment.purpose.comes_in)
+    (came_in - went_out).units
+  }))
+}
+
+test "cash balances over the sums that are known" {
+  payments = [
+    Payment { season: 0, purpose: :earning, item: "farm_work", sum: :remembered(100) },
+    Payment { season: 1, purpose: :food_purchase, item: "maize", sum: :at_local_price(120.50) },
+    Payment { season: 1, purpose: :expense, item: "school", sum: :unknown },
+  ]
+  expect imbalance(payments, 2) == Imbalance { overdrawn: 2_050, overdrawn_by: 1, unaccounted: 0 }
+}
