@@ -1,5 +1,6 @@
 // A survey that the tests share. Its figures are round, so that results can be checked by hand.
 import json
+import ./answers { Answers }
 import ./survey { Survey }
 
 pub const valley_json = `
@@ -23,4 +24,8 @@ pub const valley_json = `
 
 pub fn valley() -> Survey {
   json.decode<Survey>(valley_json) catch e { panic("{e}") }
+}
+
+pub fn said(text: Str) -> Answers {
+  json.decode_strict<Answers>(text) catch e { panic("{e}") }
 }

@@ -50,7 +50,7 @@ pub data Survey {
 pub Survey is Json
 
 // Every food has this measure, without the supervisor entering it.
-pub const kilogram = "kg"
+const kilogram = "kg"
 
 // A shortfall is given as a weight of the staple, which is absurd for a food with little energy.
 const least_staple_kcal = 500
@@ -82,6 +82,14 @@ pub fn Survey.validate(self) {
 }
 
 pub fn Food.measures(self) -> List<Name> { [kilogram] + @kg_per_measure.keys() }
+
+pub fn Food.kg_in(self, measure: Str) -> Kg? {
+  if measure == kilogram { Kg(1) } else { try @kg_per_measure.get(measure) }
+}
+
+pub fn Food.cost(self, kg: Kg, season: Size) -> Money {
+  @price_per_kg[season].mul(kg, :half_even) else panic("prices and weights are bounded")
+}
 
 // Names that differ only by case are refused too, since the same grain could be sold as "Maize"
 // and eaten as "maize".

@@ -1,0 +1,53 @@
+// What a household says, in its own measures. There's no free text here, so nothing can say who
+// the household is: each name has to be one of the survey's.
+//
+// A figure that's none is one that the household can't give. That's never the same as zero.
+import json { Json }
+import ./units { Money, Name }
+
+pub type People = Int where 1 <= it <= 100
+pub type Count = Decimal(3)
+pub type Amount = Count where 0 <= it <= 10_000
+pub type Cash = Money where 0 <= it <= 1_000_000_000_000
+type Lines<T> = List<T> where it.size <= 300
+
+pub data Household { people: People }
+
+pub type FoodEvent = produced | carried_in | eaten | sold | stored | seed | given | lost
+
+// Something that happened to a crop or an animal product. `cash` is what a sale brought in.
+pub data FoodLine {
+  food: Name,
+  season: Name,
+  event: FoodEvent,
+  amount: Amount?,
+  measure: Name?,
+  cash: Cash?,
+}
+
+// Food that was bought, earned or given to the household. It was eaten in that season, unless it
+// was `stocked`, and then its uses are FoodLines. `cash` is what a purchase cost.
+pub data Acquisition {
+  food: Name,
+  season: Name,
+  amount: Amount?,
+  measure: Name?,
+  cash: Cash?,
+  stocked: Bool = false,
+}
+
+pub data Crops { food: Lines<FoodLine> = [] }
+pub data Animals { food: Lines<FoodLine> = [] }
+pub data Work { food: Lines<Acquisition> = [] }
+pub data Purchases { food: Lines<Acquisition> = [] }
+
+// A section is none until it's been asked.
+pub data Answers {
+  household: Household? = none,
+  crops: Crops? = none,
+  animals: Animals? = none,
+  work: Work? = none,
+  purchases: Purchases? = none,
+}
+
+pub Answers is Json

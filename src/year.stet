@@ -1,0 +1,166 @@
+// Converts a household's answers from local measures to kilograms and cash.
+import ./answers { Acquisition, Amount, Answers, Cash, FoodEvent, FoodLine }
+import ./cash { Payment, Purpose, Sum }
+import ./granary { Flow, Weight }
+import ./input { invalid }
+import ./survey { Food, Survey }
+import ./units { Money, Name }
+
+// Everything that happened to one food, from whichever section of the interview.
+pub data FoodYear { food: Food, flows: List<Flow> = [] }
+
+pub data Year { foods: List<FoodYear> = [], payments: List<Payment> = [] }
+
+// Converts the sections that have been answered. Fails with a 400 at the first line that doesn't
+// fit the survey. Each `path` below is that of the line in its section.
+pub fn reconstruct(local: Survey, said: Answers) -> Year {
+  var year = Year {}
+  if said.crops is some(crops) {
+    for at, line in crops.food {
+      year.add_food_line(local, "food[{at}]", line, from_animals: false)
+    }
+  }
+
+  if said.animals is some(animals) {
+    for at, line in animals.food {
+      year.add_food_line(local, "food[{at}]", line, from_animals: true)
+    }
+  }
+
+  if said.work is some(work) {
+    for at, line in work.food {
+      year.add_acquisition(local, "food[{at}]", line, is_bought: false)
+    }
+  }
+
+  if said.purchases is some(purchases) {
+    for at, line in purchases.food {
+      year.add_acquisition(local, "food[{at}]", line, is_bought: true)
+    }
+  }
+
+  year
+}
+
+table granary_event(event: FoodEvent) -> granary.Event {
+  :produced   => :produced
+  :carried_in => :carried_in
+  :eaten      => :eaten
+  :sold       => :sold
+  :stored     => :stored
+  :seed       => :seed
+  :given      => :given
+  :lost       => :lost
+}
+
+fn Year.add_food_line(edit self, local: Survey, path: Str, line: FoodLine, from_animals: Bool) {
+  food = find_food(local, path, line.food)
+  if food.from_animals != from_animals {
+    fail invalid(
+      "{path}.food",
+      "belongs under animals if it comes from them, and under crops if not",
+    )
+  }
+
+  season = find_season(local, path, line.season)
+  kg = weigh(food, path, line.amount, line.measure)
+  flow = Flow { season, event: granary_event(line.event), kg }
+  @add_flow(food, flow)
+  if line.event is :sold {
+    @add_food_payment(
+      path,
+      if from_animals { :produce_sale } else { :crop_sale },
+      food,
+      flow,
+      line.cash,
+    )
+  } else {
+    refuse_cash(path, line.cash)
+  }
+}
+
+fn Year.add_acquisition(edit self, local: Survey, path: Str, line: Acquisition, is_bought: Bool) {
+  food = find_food(local, path, line.food)
+  flow = Flow {
+    season: find_season(local, path, line.season),
+    event: if line.stocked {
+      :stocked
+    } else if is_bought {
+      :bought_to_eat
+    } else {
+      :received_to_eat
+    },
+    kg: weigh(food, path, line.amount, line.measure),
+  }
+
+  @add_flow(food, flow)
+  if is_bought {
+    @add_food_payment(path, :food_purchase, food, flow, line.cash)
+  } else {
+    refuse_cash(path, line.cash)
+  }
+}
+
+fn Year.add_flow(edit self, food: Food, flow: Flow) {
+  if edit @foods.first_where(seen => seen.food.name == food.name) is some(seen) {
+    seen.flows.push(flow)
+  } else {
+    @foods.push(FoodYear { food, flows: [flow] })
+  }
+}
+
+fn Year.add_food_payment(
+  edit self,
+  path: Str,
+  purpose: Purpose,
+  food: Food,
+  flow: Flow,
+  paid: Cash?,
+) {
+  sum = sum_for(path, paid, flow.kg.map(kg => food.cost(kg, flow.season)))
+  @payments.push(Payment { season: flow.season, purpose, item: food.name, sum })
+}
+
+fn find_food(local: Survey, path: Str, name: Str) -> read Food {
+  local.food(name) else fail invalid("{path}.food", "isn't one of the survey's foods")
+}
+
+fn find_season(local: Survey, path: Str, name: Str) -> Size {
+  local.seasons.find_where(season => season.name == name)
+    else fail invalid("{path}.season", "isn't one of the survey's seasons")
+}
+
+fn weigh(food: Food, path: Str, amount: Amount?, measure: Name?) -> Weight? {
+  // An amount that the household can't give stays unknown.
+  claim if succeeds { (result is none) == (amount is none) }
+
+  name = measure else {
+    if amount is none { return none }
+    fail invalid("{path}.measure", "is needed with an amount")
+  }
+
+  unit = food.kg_in(name) else fail invalid("{path}.measure", "isn't one of this food's measures")
+  unit.mul(try amount, :half_even) else panic("a line has at most 10,000 tonnes")
+}
+
+// What the household remembers comes before what the quantity is worth at the survey's price.
+fn sum_for(path: Str, remembered: Cash?, local_value: Money?) -> Sum {
+  claim if succeeds { result.amount() == (remembered else local_value) }
+
+  if remembered is some(amount) {
+    // Otherwise the cash would count, and so would eating what was sold for it.
+    if amount > 0 and local_value == 0 {
+      fail invalid("{path}.cash", "can't be for nothing. Leave out a quantity that isn't known")
+    }
+
+    return :remembered(amount)
+  }
+
+  if local_value is some(amount) { :at_local_price(amount) } else { :unknown }
+}
+
+fn refuse_cash(path: Str, given: Cash?) {
+  if given is not none {
+    fail invalid("{path}.cash", "is only for a sale or a purchase")
+  }
+}

@@ -1,0 +1,65 @@
+import error
+import ./samples { said, valley }
+
+// The year of a household with one line of food, which has these fields.
+fn with_line(section: Str, fields: Str) -> Year {
+  reconstruct(valley(), said("\{\"{section}\": \{\"food\": [\{{fields}\}]\}\}"))
+}
+
+fn with_maize_sale(fields: Str) -> Year {
+  with_line("crops", `"food": "maize", "season": "dry", "event": "sold", ` + fields)
+}
+
+fn refused_field(convert: fn() -> Year fails error.Error) -> Text? {
+  _ = convert() catch e { return error.field_of(e) }
+  none
+}
+
+test "a measure weighs what it does for that food" {
+  (food, measure, kg) = each(
+    ("maize", "tin", units.Kg(31.25)),
+    ("beans", "tin", units.Kg(37.5)),
+    ("beans", "kg", units.Kg(2.5)),
+  )
+  names = "\"food\": \"{food}\", \"measure\": \"{measure}\""
+  flows = with_line("work", names + `, "season": "lean", "amount": 2.5`).foods[0].flows
+  expect flows == [Flow { season: 2, event: :received_to_eat, kg }]
+}
+
+test "a sale brings in what's remembered, or else the season's price" {
+  expect with_maize_sale(`"amount": 2, "measure": "bag", "cash": 5000`).payments[0].sum
+    == :remembered(5_000)
+  expect with_maize_sale(`"amount": 2, "measure": "bag"`).payments[0].sum == :at_local_price(6_000)
+  expect with_maize_sale(`"amount": null`).payments[0].sum == :unknown
+}
+
+test "a quantity isn't guessed from the cash that it brought in" {
+  expect with_maize_sale(`"cash": 5000`).foods[0].flows[0].kg is none
+}
+
+test "a purchase that's stocked is paid for, but isn't yet eaten" {
+  stocked = with_line(
+    "purchases",
+    `"food": "maize", "season": "harvest", "amount": 1, "measure": "bag", "stocked": true`,
+  )
+  expect stocked.foods[0].flows == [Flow { season: 0, event: :stocked, kg: 100 }]
+  expect stocked.payments[0].sum == :at_local_price(2_000)
+}
+
+test "a line that doesn't fit the survey is refused by its field" {
+  (fields, field) = each(
+    (`"food": "rice", "season": "dry", "event": "sold"`, "food"),
+    (`"food": "milk", "season": "dry", "event": "sold"`, "food"),
+    (`"food": "maize", "season": "wet", "event": "sold"`, "season"),
+    (`"food": "maize", "season": "dry", "event": "sold", "amount": 1`, "measure"),
+    (`"food": "beans", "season": "dry", "event": "sold", "amount": 1, "measure": "bag"`, "measure"),
+    (`"food": "maize", "season": "dry", "event": "sold", "measure": "Mrs Otieno's tin"`, "measure"),
+    (`"food": "maize", "season": "dry", "event": "eaten", "cash": 1`, "cash"),
+  )
+  expect refused_field(() => with_line("crops", fields)) == "food[0].{field}"
+}
+
+test "cash for a sale of nothing is refused" {
+  expect refused_field(() => with_maize_sale(`"amount": 0, "measure": "kg", "cash": 900`))
+    == "food[0].cash"
+}
