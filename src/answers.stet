@@ -3,6 +3,7 @@
 //
 // A figure that's none is one that the household can't give. That's never the same as zero.
 import json { Json }
+import ./herd { Heads }
 import ./units { Money, Name }
 
 pub type People = Int where 1 <= it <= 100
@@ -10,6 +11,7 @@ pub type Count = Decimal(3)
 pub type Amount = Count where 0 <= it <= 10_000
 pub type Cash = Money where 0 <= it <= 1_000_000_000_000
 type Lines<T> = List<T> where it.size <= 300
+type HerdChanges = List<HerdChange> where it.size <= 100
 
 pub data Household { people: People }
 
@@ -36,10 +38,25 @@ pub data Acquisition {
   stocked: Bool = false,
 }
 
+// `cash` is for all of the animals that were sold or bought.
+pub data HerdChange { season: Name, event: herd.Event, heads: Heads?, cash: Cash? }
+pub data HerdLine { animal: Name, at_start: Heads?, changes: HerdChanges = [], at_end: Heads? }
+
+pub type EarningKind = farm_work | other_work | trade | remittance | aid | loan | other
+pub data Earning { season: Name, kind: EarningKind, cash: Cash? }
+
+pub type ExpenseKind = farm_inputs | household_goods | school | health | repayment | other
+pub data Expense { season: Name, kind: ExpenseKind, cash: Cash? }
+
 pub data Crops { food: Lines<FoodLine> = [] }
-pub data Animals { food: Lines<FoodLine> = [] }
-pub data Work { food: Lines<Acquisition> = [] }
-pub data Purchases { food: Lines<Acquisition> = [] }
+pub data Animals { herds: Lines<HerdLine> = [], food: Lines<FoodLine> = [] }
+pub data Work { cash_at_start: Cash?, earnings: Lines<Earning> = [], food: Lines<Acquisition> = [] }
+
+pub data Purchases {
+  food: Lines<Acquisition> = [],
+  expenses: Lines<Expense> = [],
+  cash_at_end: Cash?,
+}
 
 // A section is none until it's been asked.
 pub data Answers {

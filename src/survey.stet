@@ -57,6 +57,10 @@ const least_staple_kcal = 500
 
 pub fn Survey.food(self, name: Str) -> read Food? { @foods.first_where(food => food.name == name) }
 
+pub fn Survey.animal(self, name: Str) -> read Animal? {
+  @animals.first_where(animal => animal.name == name)
+}
+
 // Fails with a 400 unless the parts of the survey agree with each other.
 pub fn Survey.validate(self) {
   check_distinct("seasons", @seasons.map(season => season.name))

@@ -2,44 +2,107 @@
 import ./answers { Acquisition, Amount, Answers, Cash, FoodEvent, FoodLine }
 import ./cash { Payment, Purpose, Sum }
 import ./granary { Flow, Weight }
+import ./herd { Herd }
 import ./input { invalid }
-import ./survey { Food, Survey }
+import ./survey { Animal, Food, Survey }
 import ./units { Money, Name }
 
 // Everything that happened to one food, from whichever section of the interview.
 pub data FoodYear { food: Food, flows: List<Flow> = [] }
 
-pub data Year { foods: List<FoodYear> = [], payments: List<Payment> = [] }
+pub data HerdYear { animal: Animal, herd: Herd }
+
+pub data Year {
+  foods: List<FoodYear> = [],
+  herds: List<HerdYear> = [],
+  payments: List<Payment> = [],
+}
 
 // Converts the sections that have been answered. Fails with a 400 at the first line that doesn't
 // fit the survey. Each `path` below is that of the line in its section.
 pub fn reconstruct(local: Survey, said: Answers) -> Year {
   var year = Year {}
-  if said.crops is some(crops) {
-    for at, line in crops.food {
-      year.add_food_line(local, "food[{at}]", line, from_animals: false)
-    }
-  }
-
-  if said.animals is some(animals) {
-    for at, line in animals.food {
-      year.add_food_line(local, "food[{at}]", line, from_animals: true)
-    }
-  }
-
-  if said.work is some(work) {
-    for at, line in work.food {
-      year.add_acquisition(local, "food[{at}]", line, is_bought: false)
-    }
-  }
-
-  if said.purchases is some(purchases) {
-    for at, line in purchases.food {
-      year.add_acquisition(local, "food[{at}]", line, is_bought: true)
-    }
-  }
-
+  if said.crops is some(crops) { year.add_crops(local, crops) }
+  if said.animals is some(animals) { year.add_animals(local, animals) }
+  if said.work is some(work) { year.add_work(local, work) }
+  if said.purchases is some(purchases) { year.add_purchases(local, purchases) }
   year
+}
+
+fn Year.add_crops(edit self, local: Survey, crops: answers.Crops) {
+  for at, line in crops.food {
+    @add_food_line(local, "food[{at}]", line, from_animals: false)
+  }
+}
+
+fn Year.add_animals(edit self, local: Survey, animals: answers.Animals) {
+  for at, line in animals.herds { @add_herd(local, "herds[{at}]", line) }
+  for at, line in animals.food {
+    @add_food_line(local, "food[{at}]", line, from_animals: true)
+  }
+}
+
+fn Year.add_work(edit self, local: Survey, work: answers.Work) {
+  @add_cash(0, :cash_at_start, "", work.cash_at_start)
+  for at, line in work.earnings {
+    @add_cash(
+      find_season(local, "earnings[{at}]", line.season),
+      :earning,
+      line.kind.name,
+      line.cash,
+    )
+  }
+
+  for at, line in work.food {
+    @add_acquisition(local, "food[{at}]", line, is_bought: false)
+  }
+}
+
+fn Year.add_purchases(edit self, local: Survey, purchases: answers.Purchases) {
+  for at, line in purchases.food { @add_acquisition(local, "food[{at}]", line, is_bought: true) }
+  for at, line in purchases.expenses {
+    @add_cash(
+      find_season(local, "expenses[{at}]", line.season),
+      :expense,
+      line.kind.name,
+      line.cash,
+    )
+  }
+
+  @add_cash(local.seasons.size - 1, :cash_at_end, "", purchases.cash_at_end)
+}
+
+fn Year.add_cash(edit self, season: Size, purpose: Purpose, item: Str, remembered: Cash?) {
+  sum: Sum = if remembered is some(amount) { :remembered(amount) } else { :unknown }
+  @payments.push(Payment { season, purpose, item, sum })
+}
+
+fn Year.add_herd(edit self, local: Survey, path: Str, line: answers.HerdLine) {
+  animal = local.animal(line.animal)
+    else fail invalid("{path}.animal", "isn't one of the survey's animals")
+  if @herds.any(seen => seen.animal.name == animal.name) {
+    fail invalid("{path}.animal", "already has a herd")
+  }
+
+  var changes = List<herd.Change>()
+  for at, change in line.changes {
+    change_path = "{path}.changes[{at}]"
+    season = find_season(local, change_path, change.season)
+    changes.push(herd.Change { season, event: change.event, heads: change.heads })
+    if change.event is :sold | :bought {
+      purpose: Purpose = if change.event is :sold { :animal_sale } else { :animal_purchase }
+      local_value = change.heads.map(heads => animal.price_per_head[season] * heads)
+      sum = sum_for(change_path, change.cash, local_value)
+      @payments.push(Payment { season, purpose, item: animal.name, sum })
+    } else {
+      refuse_cash(change_path, change.cash)
+    }
+  }
+
+  @herds.push(HerdYear {
+    animal,
+    herd: Herd { at_start: line.at_start, changes, at_end: line.at_end },
+  })
 }
 
 table granary_event(event: FoodEvent) -> granary.Event {

@@ -63,3 +63,35 @@ test "cash for a sale of nothing is refused" {
   expect refused_field(() => with_maize_sale(`"amount": 0, "measure": "kg", "cash": 900`))
     == "food[0].cash"
 }
+
+fn with_herds(herds: Str) -> Year {
+  reconstruct(valley(), said(`{"animals": {"herds": [` + herds + `]}}`))
+}
+
+test "only the animals that are sold or bought change the cash" {
+  payments = with_herds(`
+    {"animal": "goat", "changes": [
+      {"season": "lean", "event": "sold", "heads": 2},
+      {"season": "dry", "event": "died", "heads": 1},
+      {"season": "harvest", "event": "bought", "heads": 1, "cash": 4000}
+    ]}
+    `).payments
+  expect payments == [
+    Payment { season: 2, purpose: :animal_sale, item: "goat", sum: :at_local_price(5_000) },
+    Payment { season: 0, purpose: :animal_purchase, item: "goat", sum: :remembered(4_000) },
+  ]
+}
+
+test "each herd is of a different one of the survey's animals" {
+  expect refused_field(() => with_herds(`{"animal": "camel"}`)) == "herds[0].animal"
+  expect refused_field(() => with_herds(`{"animal": "goat"}, {"animal": "goat"}`))
+    == "herds[1].animal"
+}
+
+test "savings that aren't given are unknown, and not zero" {
+  year = reconstruct(valley(), said(`{"work": {"cash_at_start": 0}, "purchases": {}}`))
+  expect year.payments == [
+    Payment { season: 0, purpose: :cash_at_start, item: "", sum: :remembered(0) },
+    Payment { season: 2, purpose: :cash_at_end, item: "", sum: :unknown },
+  ]
+}
