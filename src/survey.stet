@@ -91,6 +91,8 @@ pub fn Food.kg_in(self, measure: Str) -> Kg? {
   if measure == kilogram { Kg(1) } else { try @kg_per_measure.get(measure) }
 }
 
+pub fn Food.kcal_in(self, kg: Kg) -> Int { (kg * @kcal_per_kg).to_int(:down) }
+
 pub fn Food.cost(self, kg: Kg, season: Size) -> Money {
   @price_per_kg[season].mul(kg, :half_even) else panic("prices and weights are bounded")
 }

@@ -1,0 +1,47 @@
+import ./granary { Event, Flow }
+import ./samples { valley }
+
+type SmallWeight = Kg where 0 <= it <= 1_000
+type SeasonNumber = Int where 0 <= it < 3
+
+fn year_of(name: Str, lines: [(SeasonNumber, Event, SmallWeight?)]) -> FoodYear {
+  local = valley()
+  FoodYear {
+    food: local.food(name) else panic("the valley has it"),
+    flows: lines.map(((season, event, kg)) => Flow { season, event, kg }),
+  }
+}
+
+test "energy is added up by its source" {
+  maize = year_of("maize", [
+    (0, :produced, 10),
+    (0, :eaten, 10),
+    (0, :bought_to_eat, 2),
+    (0, :received_to_eat, 1),
+  ])
+  milk = year_of("milk", [(0, :produced, 5), (0, :eaten, 5)])
+  expect by_season([maize, milk], 1)
+    == [Energy { harvest: 40_000, animals: 3_000, bought: 8_000, received: 4_000 }]
+}
+
+test "stocks are eaten before the new harvest" {
+  maize = year_of("maize", [
+    (0, each(Event.carried_in, :stocked), 15),
+    (0, :eaten, 10),
+    (1, :produced, 15),
+    (1, :eaten, 20),
+  ])
+  expect by_season([maize], 2)
+    == [Energy { stocks: 40_000 }, Energy { stocks: 20_000, harvest: 60_000 }]
+}
+
+test "the diet has exactly the energy of what counts as eaten" (
+  lines: [(SeasonNumber, Event, SmallWeight?)],
+) {
+  maize = year_of("maize", lines)
+  counted = granary.counted_as_eaten(maize.flows, 3)
+  for season, eaten in by_season([maize], 3) {
+    expect eaten.total() == counted[season].units * 4
+    expect [eaten.harvest, eaten.stocks, eaten.bought, eaten.received].all(kcal => kcal >= 0)
+  }
+}
