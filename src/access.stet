@@ -1,20 +1,22 @@
 // Who may do what. Handlers look inside rows only through these functions.
 import error
 import server/private_rows { Reader }
+import ./interview { Interview }
 import ./state { Role, State }
 import ./survey { Survey }
 
-pub type Action = see | supervise
+pub type Action = see | interview | supervise
 
 table may(role: Role, action: Action) -> Bool {
-  :supervisor | _    => true
-  _           | :see => true
-  _           | _    => false
+  :supervisor  | _          => true
+  :interviewer | :interview => true
+  _            | :see       => true
+  _            | _          => false
 }
 
 // Someone on a survey's team. The fields are private, so that handlers can't test a role or read a
 // row themselves.
-pub check Viewer { reader: Reader }
+pub check Viewer { reader: Reader, member_id: Text, role: Role }
 
 // Someone who isn't on the team gets 404, as if the survey didn't exist.
 pub fn admit(state: State, member_id: Str, survey_id: Str, action: Action) -> Viewer {
@@ -22,10 +24,24 @@ pub fn admit(state: State, member_id: Str, survey_id: Str, action: Action) -> Vi
 
   role = error.found(state.role(survey_id, member_id))
   if not may(role, action) { fail error.forbidden("your role doesn't allow that") }
-  Viewer { reader: private_rows.read_as(survey_id) }
+  Viewer { reader: private_rows.read_as(survey_id), member_id, role }
 }
 
 pub fn Viewer.survey(self, state: State) -> Survey {
   stored = state.surveys.get(@reader.owner) else panic("every team has a survey")
   stored.read(@reader) else panic("a survey owns its own row")
+}
+
+pub fn Viewer.interview(self, state: State, id: Str) -> Interview {
+  stored = error.found(state.interviews.get((@reader.owner, id)))
+  stored.read(@reader) else panic("a survey owns the interviews that are filed under it")
+}
+
+pub fn Viewer.interview_to_change(self, state: State, id: Str) -> Interview {
+  found = @interview(state, id)
+  if found.interviewer_id != @member_id and not may(@role, :supervise) {
+    fail error.forbidden("only its interviewer or a supervisor may change an interview")
+  }
+
+  found
 }

@@ -13,7 +13,7 @@ pub type Cash = Money where 0 <= it <= 1_000_000_000_000
 type Lines<T> = List<T> where it.size <= 300
 type HerdChanges = List<HerdChange> where it.size <= 100
 
-pub data Household { people: People }
+pub data Household is Json { people: People }
 
 pub type FoodEvent = produced | carried_in | eaten | sold | stored | seed | given | lost
 
@@ -48,11 +48,16 @@ pub data Earning { season: Name, kind: EarningKind, cash: Cash? }
 pub type ExpenseKind = farm_inputs | household_goods | school | health | repayment | other
 pub data Expense { season: Name, kind: ExpenseKind, cash: Cash? }
 
-pub data Crops { food: Lines<FoodLine> = [] }
-pub data Animals { herds: Lines<HerdLine> = [], food: Lines<FoodLine> = [] }
-pub data Work { cash_at_start: Cash?, earnings: Lines<Earning> = [], food: Lines<Acquisition> = [] }
+pub data Crops is Json { food: Lines<FoodLine> = [] }
+pub data Animals is Json { herds: Lines<HerdLine> = [], food: Lines<FoodLine> = [] }
 
-pub data Purchases {
+pub data Work is Json {
+  cash_at_start: Cash?,
+  earnings: Lines<Earning> = [],
+  food: Lines<Acquisition> = [],
+}
+
+pub data Purchases is Json {
   food: Lines<Acquisition> = [],
   expenses: Lines<Expense> = [],
   cash_at_end: Cash?,

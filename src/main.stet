@@ -11,6 +11,7 @@ import server/private_rows
 import server/saved_state
 import ./access
 import ./routes/accounts
+import ./routes/interviews
 import ./routes/surveys
 import ./routes/team
 import ./state { database }
@@ -22,6 +23,7 @@ fn add_routes(edit router: http.Router<Text>) {
   accounts.add_routes(edit router)
   surveys.add_routes(edit router)
   team.add_routes(edit router)
+  interviews.add_routes(edit router)
   router.health("/healthz", () => true)
 }
 

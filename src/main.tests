@@ -4,7 +4,7 @@ import tasks
 import server/access_test { Customer }
 import server/request_search
 import server/scenarios { TestClient, anonymous, as_user }
-import ./samples { valley_json }
+import ./samples { animals_json, crops_json, sections, valley_json }
 
 with scenarios
 
@@ -36,6 +36,21 @@ fn new_team(name: Str) -> Team {
 fn Team.appoint(self, name: Str, role: Str) -> Text {
   body = json.object().put("name", name).put("role", role).finish()
   "{@path}/team/{@supervisor.post("{@path}/team", body).text_at("id")}"
+}
+
+// Returns the path of a new interview.
+fn Team.begin(self) -> Text {
+  "{@path}/interviews/{@interviewer.post("{@path}/interviews", "").text_at("id")}"
+}
+
+// Returns the path of an interview with the household whose year adds up.
+fn Team.interviewed(self) -> Text {
+  path = @begin()
+  for (name, body) in sections {
+    expect @interviewer.put("{path}/{name}", body).status() == 200
+  }
+
+  path
 }
 
 test "a member starts a survey, and is told which field doesn't fit" {
@@ -82,11 +97,80 @@ test "when both supervisors step down at once, one of them stays" {
   })
 }
 
+test "the interviewer is led through each section in turn" {
+  with_server(() => {
+    crew = new_team("sue")
+    path = crew.begin()
+    var reply = crew.interviewer.get(path)
+    for (name, body) in sections {
+      expect reply.text_at("next.section") == name
+      if name == "animals" {
+        expect reply.json_at("next.foods") == `[{"food":"milk","measures":["kg","cup"]}]`
+      }
+
+      reply = crew.interviewer.put("{path}/{name}", body)
+    }
+
+    expect reply.text_at("next.ask") == "nothing"
+  })
+}
+
+test "an answer that names the household, or has part of an animal, is refused and isn't saved" {
+  with_server(() => {
+    crew = new_team("sue")
+    path = crew.interviewed()
+    before = crew.analyst.get(path).body
+    for (name, body) in [
+      ("household", Text(`{"people": 4, "name": "Otieno"}`)),
+      ("crops", crops_json.replace("dry", "Otieno")),
+      ("animals", animals_json.replace(`"heads": 2`, `"heads": 1.5`)),
+    ] {
+      expect crew.interviewer.put("{path}/{name}", body).status() == 400
+    }
+
+    expect crew.analyst.get(path).body == before
+  })
+}
+
+test "only its interviewer or a supervisor changes an interview" {
+  with_server(() => {
+    (crew, bo) = (new_team("sue"), sign_up("bo"))
+    _ = crew.appoint("bo", "interviewer")
+    path = crew.begin()
+    for other in [bo, crew.analyst] {
+      expect other.put("{path}/crops", crops_json).status() == 403
+      expect other.delete(path).status() == 403
+    }
+
+    expect crew.supervisor.put("{path}/crops", crops_json).status() == 200
+    expect crew.interviewer.delete(path).status() == 204
+    expect crew.supervisor.get(path).status() == 404
+  })
+}
+
+// This runs many times, with a crash, a power loss or a disk fault at each write in turn.
+test "whatever fails, no acknowledged section is lost, even if they're all sent at once" {
+  with_server(() => {
+    crew = new_team("sue")
+    path = crew.begin()
+    replies = simulate(() => tasks.map_index(sections.size, at => {
+      sender = if at % 2 == 0 { crew.interviewer } else { crew.supervisor }
+      sender.put("{path}/{sections[at].0}", sections[at].1)
+    }))
+
+    unanswered = crew.analyst.get("{crew.path}/interviews").json_at("items.0.unanswered")
+    for at, reply in replies {
+      if reply.end is :status(200) { expect not unanswered.contains(sections[at].0) }
+    }
+  })
+}
+
 // The next two tests find each route by themselves. If they can't make one work, send it a request
 // here.
 fn set_up_customer(name: Str) -> Customer {
   (crew, spare) = (new_team(name), sign_up("{name}-spare"))
   seat = crew.appoint("{name}-spare", "supervisor")
+  _ = crew.interviewed()
   Customer {
     people: [crew.supervisor, crew.interviewer, crew.analyst],
     refused: [

@@ -29,3 +29,44 @@ pub fn valley() -> Survey {
 pub fn said(text: Str) -> Answers {
   json.decode_strict<Answers>(text) catch e { panic("{e}") }
 }
+
+// The sections of a household whose year adds up exactly. Its four people need 2 kg of maize a day.
+pub const sections: List<(Text, Text)> = [
+  ("household", `{"people": 4}`),
+  ("crops", crops_json),
+  ("animals", animals_json),
+  ("work", work_json),
+  ("purchases", purchases_json),
+]
+
+pub const crops_json = `
+  {"food": [
+    {"food": "maize", "season": "harvest", "event": "produced", "amount": 8, "measure": "bag"},
+    {"food": "maize", "season": "harvest", "event": "sold", "amount": 2, "measure": "bag"},
+    {"food": "maize", "season": "harvest", "event": "seed", "amount": 2, "measure": "tin"},
+    {"food": "maize", "season": "harvest", "event": "stored", "amount": 1, "measure": "bag"},
+    {"food": "maize", "season": "harvest", "event": "eaten", "amount": 18, "measure": "tin"},
+    {"food": "maize", "season": "dry", "event": "eaten", "amount": 20, "measure": "tin"}
+  ]}
+  `
+
+pub const animals_json = `
+  {"herds": [{"animal": "goat", "at_start": 6, "at_end": 7, "changes": [
+    {"season": "harvest", "event": "born", "heads": 3},
+    {"season": "lean", "event": "sold", "heads": 2}
+  ]}],
+  "food": [
+    {"food": "milk", "season": "harvest", "event": "produced", "amount": 400, "measure": "cup"},
+    {"food": "milk", "season": "harvest", "event": "eaten", "amount": 400, "measure": "cup"}
+  ]}
+  `
+
+const work_json = `
+  {"cash_at_start": 500, "earnings": [{"season": "dry", "kind": "farm_work", "cash": 3000}],
+  "food": [{"food": "maize", "season": "lean", "amount": 40, "measure": "kg"}]}
+  `
+
+const purchases_json = `
+  {"food": [{"food": "maize", "season": "lean", "amount": 16, "measure": "tin"}],
+  "expenses": [{"season": "dry", "kind": "school", "cash": 3500}], "cash_at_end": 1000}
+  `

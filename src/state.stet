@@ -3,6 +3,7 @@ import json { Json }
 import server/private_rows { Private }
 import server/saved_state { Tx }
 import server/store
+import ./interview { Interview }
 import ./survey { Survey }
 
 pub type Role = supervisor | interviewer | analyst
@@ -23,6 +24,8 @@ pub type State {
   pub surveys: store.Table<Text, Private<Survey>> = store.Table(),
   // by survey and member
   pub roles: store.Table<(Text, Text), Role, store.InMemory, RoleIndexes> = store.Table(),
+  // by survey and id
+  pub interviews: store.Table<(Text, Text), Private<Interview>> = store.Table(),
   // by member
   pub surveys_started: store.Table<Text, Int> = store.Table(),
 }
@@ -45,9 +48,13 @@ pub State is saved_state.Stored {
 
   fn rules(before: State, after: State, edit tx: Tx) {
     // A new table won't compile until it's listed here.
-    State { surveys, roles, surveys_started } = after
+    State { surveys, roles, interviews, surveys_started } = after
 
     true_owner = surveys.all_changes(before.surveys, (id, _, row) => row?.owner == id)
+      and interviews.all_changes(
+        before.interviews,
+        ((id, _), _, row) => row is none or row?.owner == id,
+      )
     tx.guard_rule("a row belongs to the survey that it's filed under", true_owner)
 
     by_supervisor = surveys.all_changes(
@@ -55,6 +62,15 @@ pub State is saved_state.Stored {
       (id, _, _) => before.may_set_up(id, tx.user_id),
     ) and roles.all_changes(before.roles, ((id, _), _, _) => before.may_set_up(id, tx.user_id))
     tx.guard_rule("only a supervisor changes a survey or its team", by_supervisor)
+
+    by_interviewer = interviews.all_changes(before.interviews, ((id, _), _, _) => {
+      before.role(id, tx.user_id) is some(:supervisor | :interviewer)
+    })
+
+    tx.guard_rule(
+      "only a survey's interviewers and supervisors change its interviews",
+      by_interviewer,
+    )
 
     tx.guard_rule(
       "a survey keeps a supervisor",
@@ -69,6 +85,15 @@ pub State is saved_state.Stored {
       "a team has at most 500 people",
       roles.all_changes(before.roles, ((id, _), _, _) => roles.count_under(id) <= 500),
       message: "This survey's team is full.",
+    )
+
+    tx.guard_rule(
+      "a survey has at most 10,000 interviews",
+      interviews.all_changes(
+        before.interviews,
+        ((id, _), _, _) => interviews.count_under(id) <= 10_000,
+      ),
+      message: "This survey has too many interviews.",
     )
 
     tx.guard_rule(

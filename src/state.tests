@@ -45,3 +45,21 @@ test "a member starts at most 100 surveys" {
   expect is_allowed("sue", state => state.surveys_started.put("sue", 100))
   expect not is_allowed("sue", state => state.surveys_started.put("sue", 101))
 }
+
+fn add_interview(edit state: State, number: Int, owner: Str = "valley") {
+  state.interviews.put(("valley", "{number}"), Private(owner, Interview { interviewer_id: "ian" }))
+}
+
+test "only a survey's interviewers and supervisors change its interviews" {
+  user = each("sue", "ian", "ana", "stranger", "")
+  expect is_allowed(user, state => add_interview(edit state, 0)) == (user == "sue" or user == "ian")
+  expect not is_allowed(user, state => add_interview(edit state, 0, owner: "hills"))
+}
+
+test "a survey has at most 10,000 interviews" {
+  expect is_allowed("ian", state => for number in 0..10_000 { add_interview(edit state, number) })
+  expect not is_allowed(
+    "ian",
+    state => for number in 0..=10_000 { add_interview(edit state, number) },
+  )
+}
