@@ -59,7 +59,7 @@ fn question_for(section: Section, local: Survey) -> SectionQuestion {
   SectionQuestion {
     section,
     question: prompt(section),
-    seasons: local.seasons.map(season => season.name),
+    seasons: local.season_names(),
     foods: foods.map(food => FoodChoice { food: food.name, measures: food.measures() }),
     animals: if section is :animals { local.animals.map(animal => animal.name) } else { [] },
   }

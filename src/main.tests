@@ -148,6 +148,29 @@ test "only its interviewer or a supervisor changes an interview" {
   })
 }
 
+test "once a survey has an interview, it keeps every name that an answer may use" {
+  with_server(() => {
+    (unused, crew) = (new_team("ann"), new_team("sue"))
+    _ = crew.begin()
+    for (from, to) in [
+      ("KES", "USD"),
+      ("dry", "wet"),
+      ("beans", "peas"),
+      ("cup", "jug"),
+      ("goat", "cow"),
+      ("true", "false"),
+    ] {
+      changed = valley_json.replace(from, to)
+      expect unused.supervisor.put(unused.path, changed).status() == 200
+      expect crew.supervisor.put(crew.path, changed).status() == 409
+    }
+
+    corrected = valley_json.replace(`"bag": 100`, `"bag": 90, "basket": 20`)
+    expect crew.interviewer.put(crew.path, corrected).status() == 403
+    expect crew.supervisor.put(crew.path, corrected).status() == 200
+  })
+}
+
 // This runs many times, with a crash, a power loss or a disk fault at each write in turn.
 test "whatever fails, no acknowledged section is lost, even if they're all sent at once" {
   with_server(() => {

@@ -2,6 +2,7 @@
 //
 // The upper limits here and on an interview's answers are far above any household's figures. They
 // keep every total within an Int.
+import error
 import json { Json }
 import unicode
 import ./input { invalid }
@@ -55,6 +56,8 @@ const kilogram = "kg"
 // A shortfall is given as a weight of the staple, which is absurd for a food with little energy.
 const least_staple_kcal = 500
 
+pub fn Survey.season_names(self) -> List<Name> { @seasons.map(season => season.name) }
+
 pub fn Survey.food(self, name: Str) -> read Food? { @foods.first_where(food => food.name == name) }
 
 pub fn Survey.animal(self, name: Str) -> read Animal? {
@@ -63,7 +66,7 @@ pub fn Survey.animal(self, name: Str) -> read Animal? {
 
 // Fails with a 400 unless the parts of the survey agree with each other.
 pub fn Survey.validate(self) {
-  check_distinct("seasons", @seasons.map(season => season.name))
+  check_distinct("seasons", @season_names())
   check_distinct("foods", @foods.map(food => food.name))
   check_distinct("animals", @animals.map(animal => animal.name))
   if @seasons.sum(season => season.days) is not 365..=366 {
@@ -83,6 +86,24 @@ pub fn Survey.validate(self) {
   if staple.kcal_per_kg < least_staple_kcal {
     fail invalid("staple", "must have at least 500 kcal per kg")
   }
+}
+
+// Fails with a 409 unless every answer that fits `earlier` means the same in this survey.
+pub fn Survey.check_extends(self, earlier: Survey) {
+  keeps_names = @currency == earlier.currency
+    and @season_names() == earlier.season_names()
+    and earlier.animals.all(was => @animal(was.name) is not none)
+    and earlier.foods.all(was => @food(was.name) is some(food) and food.extends(was))
+  if not keeps_names {
+    fail error.conflict(
+      "a survey with interviews has to keep its currency, seasons, foods, measures and animals",
+      code: "in_use",
+    )
+  }
+}
+
+fn Food.extends(self, earlier: Food) -> Bool {
+  @from_animals == earlier.from_animals and earlier.measures().all(name => @kg_in(name) is not none)
 }
 
 pub fn Food.measures(self) -> List<Name> { [kilogram] + @kg_per_measure.keys() }

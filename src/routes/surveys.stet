@@ -14,6 +14,9 @@ pub fn add_routes(edit router: http.Router<Text>) {
 
   // allow(mass-assignment): every field of a Survey is the supervisor's to set
   router.write("POST /surveys", create)
+
+  // allow(mass-assignment): as above
+  router.write("PUT /surveys/:survey_id", correct)
 }
 
 data SurveySummary is Json { id: Text, title: Text, role: Role }
@@ -45,5 +48,16 @@ fn create(caller: SignedIn<Text>, request: Request, new: Survey) -> Response {
     state.roles.insert((id, tx.user_id), :supervisor)
     state.surveys_started.put(tx.user_id, (state.surveys_started.get(tx.user_id) else 0) + 1)
     Created(SurveySummary { id, title: new.title, role: :supervisor }).respond()
+  })
+}
+
+// Answers are kept in the household's own measures, so a correction reaches every interview.
+fn correct(caller: SignedIn<Text>, request: Request, survey_id: Str, new: Survey) -> Response {
+  database.write(request, caller, (state, tx) => {
+    viewer = access.admit(state, tx.user_id, survey_id, :supervise)
+    new.validate()
+    if state.interviews.count_under(survey_id) > 0 { new.check_extends(viewer.survey(state)) }
+    state.surveys.put(survey_id, Private(survey_id, new))
+    http.json_of(200, SurveySummary { id: survey_id, title: new.title, role: :supervisor })
   })
 }
