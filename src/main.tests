@@ -193,6 +193,7 @@ test "whatever fails, no acknowledged section is lost, even if they're all sent 
 fn set_up_customer(name: Str) -> Customer {
   (crew, spare) = (new_team(name), sign_up("{name}-spare"))
   seat = crew.appoint("{name}-spare", "supervisor")
+  _ = crew.supervisor.put(crew.path, valley_json.replace("Valley", "{name} hills"))
   _ = crew.interviewed()
   Customer {
     people: [crew.supervisor, crew.interviewer, crew.analyst],

@@ -30,6 +30,13 @@ pub fn said(text: Str) -> Answers {
   json.decode_strict<Answers>(text) catch e { panic("{e}") }
 }
 
+// The sample household's answers, with `from` replaced by `to`.
+pub fn retold(from: Str, to: Str) -> Answers {
+  text = "\{" + sections.map(((name, body)) => "\"{name}\": {body}").join(", ") + "\}"
+  if not text.contains(from) { panic("the sample doesn't say that") }
+  said(text.replace(from, to))
+}
+
 // The sections of a household whose year adds up exactly. Its four people need 2 kg of maize a day.
 pub const sections: List<(Text, Text)> = [
   ("household", `{"people": 4}`),

@@ -58,6 +58,11 @@ const least_staple_kcal = 500
 
 pub fn Survey.season_names(self) -> List<Name> { @seasons.map(season => season.name) }
 
+// Whether a gap is too small a part of the whole to be worth asking about.
+pub fn Survey.tolerates(self, gap: Int, whole: Int) -> Bool {
+  i128(gap) * 100 <= i128(whole) * @tolerance_percent
+}
+
 pub fn Survey.food(self, name: Str) -> read Food? { @foods.first_where(food => food.name == name) }
 
 pub fn Survey.animal(self, name: Str) -> read Animal? {
@@ -110,6 +115,15 @@ pub fn Food.measures(self) -> List<Name> { [kilogram] + @kg_per_measure.keys() }
 
 pub fn Food.kg_in(self, measure: Str) -> Kg? {
   if measure == kilogram { Kg(1) } else { try @kg_per_measure.get(measure) }
+}
+
+// A weight as the household would know it, in the largest of its measures that it fills.
+pub fn Food.describe(self, kg: Kg) -> Text {
+  weight = "{kg.text().without_trailing_zeros()} kg"
+  filled = @kg_per_measure.entry_list().filter(measure => measure.value <= kg)
+  largest = filled.max_by(measure => measure.value) else return weight
+  count = (F64(kg) / F64(largest.value)).to_fixed(1).without_trailing_zeros()
+  "{weight} ({count} × {largest.key})"
 }
 
 pub fn Food.kcal_in(self, kg: Kg) -> Int { (kg * @kcal_per_kg).to_int(:down) }

@@ -1,0 +1,53 @@
+import ./samples { retold, valley }
+
+// The gaps about one subject, once `from` is replaced by `to` in the sample household's answers.
+fn gaps_after(about: Subject, from: Str, to: Str) -> List<Gap> {
+  find(valley(), year.reconstruct(valley(), retold(from, to))).filter(gap => gap.about == about)
+}
+
+test "foods and herds that balance have no gaps" {
+  expect gaps_after(each(Subject.food, :herd), "maize", "maize") == []
+}
+
+test "missing grain is asked about in the household's own measures" {
+  [gap] = gaps_after(:food, `"amount": 8,`, `"amount": 10.5,`) else panic("not one gap")
+  expect gap.problem == :unaccounted and gap.size == :kg(250) and not gap.is_tolerated
+  expect gap.question.starts_with("What happened to the other 250 kg (2.5 × bag) of maize?")
+  expect gap.worth == 7_500_00
+}
+
+test "grain that's used twice is found in the season that it runs out" {
+  [gap] = gaps_after(:food, `"amount": 8,`, `"amount": 7.5,`) else panic("not one gap")
+  expect gap.problem == :overdrawn and gap.size == :kg(50) and gap.season == "dry"
+  expect gap.question.contains("50 kg (4 × tin) more maize")
+}
+
+test "a small gap in a food is tolerated, but is still listed" {
+  (bags, is_tolerated) = each(("8.42", true), ("8.43", false))
+  found = gaps_after(:food, `"amount": 8,`, "\"amount\": {bags},")
+  expect found.map(gap => gap.is_tolerated) == [is_tolerated]
+}
+
+test "one animal in thousands is a gap" {
+  (counts, problem) = each(
+    (`"at_start": 6000, "at_end": 6000`, Problem.unaccounted),
+    (`"at_start": 6000, "at_end": 6002`, Problem.overdrawn),
+  )
+  [gap] = gaps_after(:herd, `"at_start": 6, "at_end": 7`, counts) else panic("not one gap")
+  expect gap.problem == problem and gap.size == :heads(1) and not gap.is_tolerated
+  expect gap.worth == 3_000_00
+}
+
+test "a forgotten count is a gap, and isn't worked out from the others" {
+  found = gaps_after(:herd, `"heads": 3`, `"heads": null`)
+  expect found.map(gap => (gap.problem, gap.size))
+    == [(:missing_figure, none), (:overdrawn, some(:heads(3)))]
+  expect found[0].question == "In the goat herd, how many were born in the harvest season?"
+}
+
+test "a forgotten weight is a gap, and isn't worked out from the others" {
+  found = gaps_after(:food, `"seed", "amount": 2`, `"seed", "amount": null`)
+  expect found.map(gap => (gap.problem, gap.size))
+    == [(:missing_figure, none), (:unaccounted, some(:kg(25)))]
+  expect found[0].question == "How much maize did you keep for seed in the harvest season?"
+}
