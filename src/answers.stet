@@ -42,10 +42,10 @@ pub data Acquisition {
 pub data HerdChange { season: Name, event: herd.Event, heads: Heads?, cash: Cash? }
 pub data HerdLine { animal: Name, at_start: Heads?, changes: HerdChanges = [], at_end: Heads? }
 
-pub type EarningKind = farm_work | other_work | trade | remittance | aid | loan | other
+pub type EarningKind = farm_work | other_work | trade | remittances | aid | loans | other_sources
 pub data Earning { season: Name, kind: EarningKind, cash: Cash? }
 
-pub type ExpenseKind = farm_inputs | household_goods | school | health | repayment | other
+pub type ExpenseKind = farm_inputs | household_goods | school | health | repayments | other_costs
 pub data Expense { season: Name, kind: ExpenseKind, cash: Cash? }
 
 pub data Crops is Json { food: Lines<FoodLine> = [] }

@@ -1,5 +1,7 @@
 // Everything about a household's year that doesn't add up, each with the question to ask about it.
 import json { Json }
+import ./cash { Payment }
+import ./diet
 import ./granary
 import ./herd
 import ./survey { Survey }
@@ -27,9 +29,11 @@ pub Gap is Json {
   skip is_tolerated
 }
 
-pub fn find(local: Survey, year: Year) -> List<Gap> {
+pub fn find(local: Survey, year: Year, people: Int) -> List<Gap> {
   year.foods.flat_map(food_year => food_gaps(local, food_year))
     + year.herds.flat_map(herd_year => herd_gaps(local, herd_year))
+    + cash_gaps(local, year.payments)
+    + diet_gaps(local, year.foods, people)
 }
 
 // What `count` of something is worth over the year, if each price is for `per` of it.
@@ -157,4 +161,80 @@ fn missing_counts(local: Survey, name: Str, counts: herd.Herd) -> List<Gap> {
 fn herd_gap(animal: survey.Animal, problem: Problem, heads: Int, question: Str) -> Gap {
   worth = worth_of(heads, animal.price_per_head, per: 1)
   Gap { about: :herd, name: animal.name, problem, size: :heads(heads), question, worth }
+}
+
+fn cash_gaps(local: Survey, payments: [Payment]) -> List<Gap> {
+  var found = List<Gap>()
+  for payment in payments {
+    if payment.sum is :unknown { found.push_unique(missing_sum(local, payment)) }
+  }
+
+  imbalance = cash.imbalance(payments, local.seasons.size)
+  supply = cash.known(payments, payment => payment.purpose.comes_in)
+  if imbalance.overdrawn > 0 {
+    (sum, season) = (Money.units(imbalance.overdrawn), local.seasons[imbalance.overdrawn_by].name)
+    question = "By the end of the {season} season you had spent or saved {sum} {local.currency} more than you had. Was there other work, a sale, a gift or a loan?"
+    found.push(Gap { ..cash_gap(local, :overdrawn, sum, supply, question), season })
+  }
+
+  if imbalance.unaccounted > 0 {
+    sum = Money.units(imbalance.unaccounted)
+    question =
+      "What happened to the other {sum} {local.currency}? Did you buy, repay or save anything else?"
+    found.push(cash_gap(local, :unaccounted, sum, supply, question))
+  }
+
+  found
+}
+
+fn missing_sum(local: Survey, payment: Payment) -> Gap {
+  Payment { purpose, item, .. } = payment
+  blank = Gap { about: :cash, problem: :missing_figure, figure: purpose.name, question: "" }
+  match purpose {
+    :cash_at_start => Gap { ..blank, question: "How much cash did you have when the year began?" }
+    :cash_at_end => Gap { ..blank, question: "How much cash was left when the year ended?" }
+    else => {
+      season = local.seasons[payment.season].name
+      verb = if purpose.comes_in { "came from" } else { "went on" }
+      question = "How much cash {verb} {item.replace("_", " ")} in the {season} season?"
+      Gap { ..blank, name: item, season, question }
+    }
+  }
+}
+
+fn cash_gap(local: Survey, problem: Problem, sum: Money, supply: Money, question: Str) -> Gap {
+  is_tolerated = local.tolerates(sum.units, supply.units)
+  Gap { about: :cash, problem, size: :cash(sum), question, worth: sum.units, is_tolerated }
+}
+
+// Compares each season's food with what the household's people need.
+fn diet_gaps(local: Survey, foods: [FoodYear], people: Int) -> List<Gap> {
+  staple = local.staple_food()
+  var found = List<Gap>()
+  for at, eaten in diet.by_season(foods, local.seasons.size) {
+    (season, need) = (local.seasons[at].name, local.kcal_needed(people, at))
+    kcal = (eaten.total() - need).abs()
+    if kcal == 0 { continue }
+
+    is_short = eaten.total() < need
+    finding =
+      "In the {season} season your food comes to {eaten.total() * 100 / need}% of what you need."
+    probe = if is_short {
+      "Did you eat anything else, or go hungry?"
+    } else {
+      "Was some of it sold, stored or shared?"
+    }
+
+    found.push(Gap {
+      about: :diet,
+      problem: if is_short { :too_little } else { :too_much },
+      season,
+      size: :kcal(kcal),
+      question: "{finding} {probe}",
+      worth: worth_of(kcal, staple.price_per_kg, per: staple.kcal_per_kg),
+      is_tolerated: local.tolerates(kcal, need),
+    })
+  }
+
+  found
 }

@@ -2,11 +2,12 @@ import ./samples { retold, valley }
 
 // The gaps about one subject, once `from` is replaced by `to` in the sample household's answers.
 fn gaps_after(about: Subject, from: Str, to: Str) -> List<Gap> {
-  find(valley(), year.reconstruct(valley(), retold(from, to))).filter(gap => gap.about == about)
+  find(valley(), year.reconstruct(valley(), retold(from, to)), people: 4)
+    .filter(gap => gap.about == about)
 }
 
-test "foods and herds that balance have no gaps" {
-  expect gaps_after(each(Subject.food, :herd), "maize", "maize") == []
+test "a year that adds up has no gaps" {
+  expect gaps_after(each(Subject.food, :herd, :cash, :diet), "maize", "maize") == []
 }
 
 test "missing grain is asked about in the household's own measures" {
@@ -50,4 +51,33 @@ test "a forgotten weight is a gap, and isn't worked out from the others" {
   expect found.map(gap => (gap.problem, gap.size))
     == [(:missing_figure, none), (:unaccounted, some(:kg(25)))]
   expect found[0].question == "How much maize did you keep for seed in the harvest season?"
+}
+
+test "cash that's overspent is found in the season that it runs out" {
+  found = gaps_after(
+    :cash,
+    `"dry", "kind": "school", "cash": 3500}], "cash_at_end": 1000`,
+    `"harvest", "kind": "school", "cash": 4500.01}], "cash_at_end": 0`,
+  )
+  expect found.map(gap => (gap.problem, gap.size)) == [(:overdrawn, some(:cash(0.01)))]
+  expect found[0].season == "harvest" and found[0].is_tolerated
+}
+
+test "cash that goes nowhere isn't taken to be saved" {
+  [gap] = gaps_after(:cash, "3500", "1500") else panic("not one gap")
+  expect gap.size == :cash(2_000) and gap.worth == 2_000_00 and not gap.is_tolerated
+  expect gap.question.starts_with("What happened to the other 2000.00 KES?")
+}
+
+test "a forgotten wage is a gap" {
+  expect gaps_after(:cash, "3000", "null")[0].question
+    == "How much cash came from farm work in the dry season?"
+}
+
+test "a season's food is compared with what the people need" {
+  (tins, problem, percent) =
+    each(("8", Problem.too_little, "58%"), ("24", Problem.too_much, "141%"))
+  [gap] = gaps_after(:diet, `"amount": 16`, "\"amount\": {tins}") else panic("not one gap")
+  expect gap.problem == problem and gap.season == "lean" and gap.size == :kcal(400_000)
+  expect gap.worth == 3_000_00 and gap.question.contains(percent)
 }

@@ -65,6 +65,14 @@ pub fn Survey.tolerates(self, gap: Int, whole: Int) -> Bool {
 
 pub fn Survey.food(self, name: Str) -> read Food? { @foods.first_where(food => food.name == name) }
 
+pub fn Survey.staple_food(self) -> read Food {
+  @food(@staple) else panic("a saved survey has its staple")
+}
+
+pub fn Survey.kcal_needed(self, people: Int, season: Size) -> Int {
+  people * @kcal_per_person_day * @seasons[season].days
+}
+
 pub fn Survey.animal(self, name: Str) -> read Animal? {
   @animals.first_where(animal => animal.name == name)
 }
