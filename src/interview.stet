@@ -1,11 +1,19 @@
 // An interview with one household, and what to ask next.
+import error
 import json { Json }
 import ./answers { Answers }
+import ./gaps
+import ./input { invalid }
+import ./probing { Finding, Outcome }
 import ./survey { Survey }
 import ./units { Name }
 import ./year
 
-pub data Interview { interviewer_id: Text, answers: Answers = Answers {} }
+pub data Interview {
+  interviewer_id: Text,
+  answers: Answers = Answers {},
+  outcomes: Map<Text, Outcome> = Map(),  // by the gap's id
+}
 
 // In the order that they're asked.
 pub type Section = household | crops | animals | work | purchases
@@ -39,12 +47,22 @@ pub data SectionQuestion {
   animals: List<Name>,
 }
 
-pub type Next = section(SectionQuestion) | nothing
+pub type Next = section(SectionQuestion) | follow_up(Finding) | nothing
 pub Next is Json { tag = :member("ask") }
 
 pub fn Interview.next(self, local: Survey) -> Next {
   if @unanswered().first() is some(section) { return :section(question_for(section, local)) }
-  :nothing
+  if probing.follow_up(@findings(local)) is some(finding) { :follow_up(finding) } else { :nothing }
+}
+
+// Fails with a 409 until every section is answered, since one that hasn't been asked isn't empty.
+pub fn Interview.findings(self, local: Survey) -> List<Finding> {
+  probing.review(gaps.find(local, year.reconstruct(local, @answers), @people()), @outcomes)
+}
+
+fn Interview.people(self) -> Int {
+  if @unanswered().is_empty() and @answers.household is some(household) { return household.people }
+  fail error.conflict("every section has to be answered first", code: "unfinished")
 }
 
 table asks_about(section: Section, from_animals: Bool) -> Bool {
@@ -71,4 +89,19 @@ pub fn Interview.revise(edit self, local: Survey, change: fn(edit Answers)) {
   change(edit revised)
   _ = year.reconstruct(local, revised)
   @answers = revised
+}
+
+// Records what came of asking about a gap.
+pub fn Interview.record(edit self, local: Survey, gap_id: Str, outcome: Outcome) {
+  claim identical(@answers, old @answers)
+
+  current = Map.of(@findings(local), finding => (finding.id, finding.gap.value.about))
+  about = current.get(gap_id)
+    else fail error.conflict("there is no such gap, or it has changed", code: "no_such_gap")
+  if outcome is :confirmed and about is not :diet {
+    fail invalid("outcome", "can be confirmed only for a gap in the diet")
+  }
+
+  @outcomes.retain((id, _) => current.has(id))  // so that they can't grow without limit
+  @outcomes[gap_id] = outcome
 }

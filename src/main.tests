@@ -53,6 +53,10 @@ fn Team.interviewed(self) -> Text {
   path
 }
 
+fn one_goat_short() -> Text { animals_json.replace(`"at_end": 7`, `"at_end": 6`) }
+
+const goat_is_unexplained = `{"gap": "herd:goat:unaccounted:1", "outcome": "unexplained"}`
+
 test "a member starts a survey, and is told which field doesn't fit" {
   with_server(() => {
     sue = sign_up("sue")
@@ -111,6 +115,22 @@ test "the interviewer is led through each section in turn" {
       reply = crew.interviewer.put("{path}/{name}", body)
     }
 
+    expect reply.text_at("next.ask") == "nothing"
+  })
+}
+
+test "a follow-up ends once the answer is corrected, or the household can't explain it" {
+  with_server(() => {
+    crew = new_team("sue")
+    path = crew.interviewed()
+    asked = crew.interviewer.put("{path}/animals", one_goat_short())
+    expect asked.text_at("next.ask") == "follow_up" and asked.int_at("next.size.heads") == 1
+    expect asked.text_at("next.question").starts_with("The goat herd is 1 animal short.")
+    expect crew.interviewer.put("{path}/animals", animals_json).text_at("next.ask") == "nothing"
+    expect crew.interviewer.post("{path}/follow-ups", goat_is_unexplained).status() == 409
+
+    _ = crew.interviewer.put("{path}/animals", one_goat_short())
+    reply = crew.interviewer.post("{path}/follow-ups", goat_is_unexplained)
     expect reply.text_at("next.ask") == "nothing"
   })
 }
@@ -194,7 +214,9 @@ fn set_up_customer(name: Str) -> Customer {
   (crew, spare) = (new_team(name), sign_up("{name}-spare"))
   seat = crew.appoint("{name}-spare", "supervisor")
   _ = crew.supervisor.put(crew.path, valley_json.replace("Valley", "{name} hills"))
-  _ = crew.interviewed()
+  path = crew.interviewed()
+  _ = crew.interviewer.put("{path}/animals", one_goat_short())
+  _ = crew.interviewer.post("{path}/follow-ups", goat_is_unexplained)
   Customer {
     people: [crew.supervisor, crew.interviewer, crew.analyst],
     refused: [

@@ -7,6 +7,7 @@ import server/verbs { Verbs }
 import /src/access
 import /src/answers { Animals, Answers, Crops, Household, Purchases, Work }
 import /src/interview { Interview, Next, Section }
+import /src/probing { Outcome }
 import /src/state { database }
 import /src/survey { Survey }
 import ./paging { Page, Wanted }
@@ -21,6 +22,7 @@ pub fn add_routes(edit router: http.Router<Text>) {
   router.write("PUT /surveys/:survey_id/interviews/:id/animals", put_animals)
   router.write("PUT /surveys/:survey_id/interviews/:id/work", put_work)
   router.write("PUT /surveys/:survey_id/interviews/:id/purchases", put_purchases)
+  router.write("POST /surveys/:survey_id/interviews/:id/follow-ups", record_follow_up)
 }
 
 type Caller = SignedIn<Text>
@@ -130,5 +132,19 @@ fn put_purchases(
 ) -> Response {
   update(caller, request, survey_id, id, (found, local) => {
     found.revise(local, said => said.purchases = new)
+  })
+}
+
+data FollowUp is Json { gap: Text, outcome: Outcome }
+
+fn record_follow_up(
+  caller: Caller,
+  request: Request,
+  survey_id: Str,
+  id: Str,
+  new: FollowUp,
+) -> Response {
+  update(caller, request, survey_id, id, (found, local) => {
+    found.record(local, new.gap, new.outcome)
   })
 }

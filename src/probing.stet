@@ -1,0 +1,74 @@
+// What has come of asking about each gap, and which one to ask about next.
+import format
+import json { Json }
+import ./gaps { Gap }
+
+// What a household said, if it had no answer to correct. Only a diet can be `confirmed`: people can
+// really go hungry, but grain, animals and cash can't really vanish.
+pub type Outcome = unexplained | confirmed
+pub Outcome is Json
+
+pub type Status = open | tolerated | unexplained | confirmed
+
+pub data Finding { id: Text, status: Status, gap: format.Flat<Gap> }
+pub Finding is Json
+
+// The id has the gap's size in it, so a gap that has changed is a new one, and is asked about
+// again.
+fn id_of(gap: Gap) -> Text {
+  size = gap.size.map(extent => match extent {
+    :kg(kg) => "{kg}"
+    :cash(sum) => "{sum}"
+    :heads(count) | :kcal(count) => "{count}"
+  })
+
+  parts: List<Text?> = [gap.about.name, gap.name, gap.problem.name, gap.figure, gap.season, size]
+  parts.filter_map(part => part).join(":")
+}
+
+table status_of(outcome: Outcome?, is_tolerated: Bool) -> Status {
+  some(:confirmed)   | _     => :confirmed
+  some(:unexplained) | _     => :unexplained
+  none               | true  => :tolerated
+  none               | false => :open
+}
+
+fn finding_for(gap: Gap, outcomes: Map<Text, Outcome>) -> Finding {
+  id = id_of(gap)
+  Finding { id, status: status_of(outcomes.get(id), gap.is_tolerated), gap: format.Flat(gap) }
+}
+
+// Gives each gap its status. `outcomes` is by the gap's id.
+pub fn review(found: [Gap], outcomes: Map<Text, Outcome>) -> List<Finding> {
+  // Whatever was said about a gap, it's still there, at its full size.
+  claim result.size == found.size
+  claim every at in 0..found.size { result[at].gap.value == found[at] }
+
+  // It's open until it's been asked about, unless it's tolerated.
+  claim every finding in result {
+    (finding.status is :open) == not (outcomes.has(finding.id) or finding.gap.value.is_tolerated)
+  }
+
+  found.map(gap => finding_for(gap, outcomes))
+}
+
+// A missing figure could be of any size, and may be the cause of other gaps, so it comes first.
+pub fn Finding.rank(self) -> (Bool, i128) {
+  (@gap.value.problem is not :missing_figure, -@gap.value.worth)
+}
+
+spec fn is_at_least(gap: Gap, other: Gap) -> Bool {
+  gap.problem is :missing_figure
+    or (other.problem is not :missing_figure and gap.worth >= other.worth)
+}
+
+pub fn follow_up(findings: [Finding]) -> Finding? {
+  claim (result is none) == findings.all(finding => finding.status is not :open)
+  claim if result is some(chosen) {
+    findings.has(chosen) and chosen.status is :open and every other in findings {
+      if other.status is :open { is_at_least(chosen.gap.value, other.gap.value) }
+    }
+  }
+
+  findings.filter(finding => finding.status is :open).min_by(finding => finding.rank())
+}
