@@ -18,7 +18,7 @@ pub Energy is Json
 
 pub fn Energy.total(self) -> Int { @harvest + @animals + @stocks + @bought + @received }
 
-fn Energy.plus(self, other: Energy) -> Energy {
+pub fn Energy.plus(self, other: Energy) -> Energy {
   Energy {
     harvest: @harvest + other.harvest,
     animals: @animals + other.animals,

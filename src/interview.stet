@@ -60,7 +60,7 @@ pub fn Interview.findings(self, local: Survey) -> List<Finding> {
   probing.review(gaps.find(local, year.reconstruct(local, @answers), @people()), @outcomes)
 }
 
-fn Interview.people(self) -> Int {
+pub fn Interview.people(self) -> Int {
   if @unanswered().is_empty() and @answers.household is some(household) { return household.people }
   fail error.conflict("every section has to be answered first", code: "unfinished")
 }

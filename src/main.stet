@@ -12,6 +12,7 @@ import server/saved_state
 import ./access
 import ./routes/accounts
 import ./routes/interviews
+import ./routes/results
 import ./routes/surveys
 import ./routes/team
 import ./state { database }
@@ -24,6 +25,7 @@ fn add_routes(edit router: http.Router<Text>) {
   surveys.add_routes(edit router)
   team.add_routes(edit router)
   interviews.add_routes(edit router)
+  results.add_routes(edit router)
   router.health("/healthz", () => true)
 }
 

@@ -3,7 +3,7 @@ import json
 import tasks
 import server/access_test { Customer }
 import server/request_search
-import server/scenarios { TestClient, anonymous, as_user }
+import server/scenarios { Reply, TestClient, anonymous, as_user, power_loss, start }
 import ./samples { animals_json, crops_json, sections, valley_json }
 
 with scenarios
@@ -51,6 +51,16 @@ fn Team.interviewed(self) -> Text {
   }
 
   path
+}
+
+// Records what came of the follow-up that's in the reply `asked`.
+fn Team.follow_up(self, path: Str, asked: Reply, outcome: Str) -> Reply {
+  body = json.object().put("gap", asked.text_at("next.id")).put("outcome", outcome).finish()
+  @interviewer.post("{path}/follow-ups", body)
+}
+
+fn hungry_dry_season() -> Text {
+  crops_json.replace(`"eaten", "amount": 20`, `"lost", "amount": 20`)
 }
 
 fn one_goat_short() -> Text { animals_json.replace(`"at_end": 7`, `"at_end": 6`) }
@@ -132,6 +142,72 @@ test "a follow-up ends once the answer is corrected, or the household can't expl
     _ = crew.interviewer.put("{path}/animals", one_goat_short())
     reply = crew.interviewer.post("{path}/follow-ups", goat_is_unexplained)
     expect reply.text_at("next.ask") == "nothing"
+  })
+}
+
+test "an unexplained gap stays in the results, changes no figure, and outlasts a power loss" {
+  with_server(() => {
+    crew = new_team("sue")
+    path = crew.interviewed()
+    balanced = crew.analyst.get("{path}/results")
+    expect balanced.text_at("verdict") == "adds_up" and balanced.int_at("gaps.size") == 0
+
+    // Three more bags were harvested, and nobody knows where they went.
+    asked = crew.interviewer.put("{path}/crops", crops_json.replace(`"amount": 8`, `"amount": 11`))
+    expect crew.analyst.get("{path}/results").text_at("gaps.0.status") == "open"
+    expect crew.follow_up(path, asked, "unexplained").text_at("next.ask") == "nothing"
+
+    power_loss()
+    start([])
+    found = crew.analyst.get("{path}/results")
+    expect found.text_at("verdict") == "has_gaps"
+      and found.text_at("gaps.0.status") == "unexplained"
+    expect found.json_at("gaps.0.size") == `{"kg":300.000}`
+    expect found.json_at("budget.seasons") == balanced.json_at("budget.seasons")
+  })
+}
+
+test "hunger that a household confirms adds up, and is still shown" {
+  with_server(() => {
+    crew = new_team("sue")
+    path = crew.interviewed()
+    asked = crew.interviewer.put("{path}/crops", hungry_dry_season())
+    expect crew.follow_up(path, asked, "confirmed").text_at("next.ask") == "nothing"
+
+    found = crew.analyst.get("{path}/results")
+    expect found.text_at("verdict") == "adds_up" and found.text_at("gaps.0.problem") == "too_little"
+  })
+}
+
+test "there are no results until every section is answered" {
+  with_server(() => {
+    crew = new_team("sue")
+    path = crew.begin()
+    for (name, body) in sections {
+      expect crew.analyst.get("{path}/results").text_at("error") == "unfinished"
+      _ = crew.interviewer.put("{path}/{name}", body)
+    }
+  })
+}
+
+test "a corrected measure reaches an interview that's already done" {
+  with_server(() => {
+    crew = new_team("sue")
+    path = crew.interviewed()
+    _ = crew.supervisor.put(crew.path, valley_json.replace(`"bag": 100`, `"bag": 90`))
+    expect crew.analyst.get("{path}/results").json_at("budget.foods.0.said_kg.produced")
+      == "720.000"
+  })
+}
+
+test "another survey's team can't read an interview, by either survey's path" {
+  with_server(() => {
+    (crew, other) = (new_team("sue"), new_team("ann"))
+    path = crew.interviewed()
+    for tried in [path, path.replace(crew.path, other.path)] {
+      expect other.supervisor.get(tried).status() == 404
+      expect other.supervisor.get("{tried}/results").status() == 404
+    }
   })
 }
 
@@ -217,6 +293,11 @@ fn set_up_customer(name: Str) -> Customer {
   path = crew.interviewed()
   _ = crew.interviewer.put("{path}/animals", one_goat_short())
   _ = crew.interviewer.post("{path}/follow-ups", goat_is_unexplained)
+  _ = crew.follow_up(path, crew.interviewer.put("{path}/crops", hungry_dry_season()), "confirmed")
+  for (section, body) in [("crops", crops_json), ("animals", animals_json)] {
+    _ = crew.interviewer.put("{path}/{section}", body.replace(`"sold"`, `"sold", "cash": 4500`))
+  }
+
   Customer {
     people: [crew.supervisor, crew.interviewer, crew.analyst],
     refused: [

@@ -72,3 +72,15 @@ pub fn follow_up(findings: [Finding]) -> Finding? {
 
   findings.filter(finding => finding.status is :open).min_by(finding => finding.rank())
 }
+
+// How far the results can be relied on.
+pub type Verdict = adds_up | has_gaps | incomplete
+
+pub fn verdict(findings: [Finding]) -> Verdict {
+  claim if result is :adds_up {
+    every finding in findings { finding.status is :tolerated | :confirmed }
+  }
+
+  if findings.any(finding => finding.gap.value.problem is :missing_figure) { return :incomplete }
+  if findings.any(finding => finding.status is :open | :unexplained) { :has_gaps } else { :adds_up }
+}
