@@ -179,6 +179,18 @@ test "hunger that a household confirms adds up, and is still shown" {
   })
 }
 
+test "an analyst chooses the shock" {
+  with_server(() => {
+    crew = new_team("sue")
+    path = crew.interviewed()
+    found = crew.analyst.get("{path}/results?harvest_loss=50&price_rise=25")
+    expect found.json_at("shortfall.year.cash_needed") == "11500.00"
+    for query in ["harvest_loss=101", "harvest_loss=0.5", "price_rise=-1"] {
+      expect crew.analyst.get("{path}/results?{query}").status() == 400
+    }
+  })
+}
+
 test "there are no results until every section is answered" {
   with_server(() => {
     crew = new_team("sue")

@@ -4,6 +4,7 @@ import server/http { Request, SignedIn }
 import server/verbs { Verbs }
 import /src/access
 import /src/budget { Budget }
+import /src/drought { Estimate, Shock }
 import /src/interview { Interview }
 import /src/probing { Finding, Verdict }
 import /src/state { database }
@@ -21,16 +22,23 @@ data Results is Json {
   people: Int,
   currency: Text,
   budget: Budget,
+  shortfall: Estimate,
 }
 
-fn show(caller: SignedIn<Text>, request: Request, survey_id: Str, id: Str) -> Results {
+fn show(
+  caller: SignedIn<Text>,
+  request: Request,
+  survey_id: Str,
+  id: Str,
+  shock: Shock,
+) -> Results {
   database.read(request, state => {
     viewer = access.admit(state, caller.id, survey_id, :see)
-    results_of(viewer.interview(state, id), viewer.survey(state))
+    results_of(viewer.interview(state, id), viewer.survey(state), shock)
   })
 }
 
-fn results_of(visit: Interview, local: Survey) -> Results {
+fn results_of(visit: Interview, local: Survey, shock: Shock) -> Results {
   (people, findings) = (visit.people(), visit.findings(local))
   reconstructed = year.reconstruct(local, visit.answers)
   Results {
@@ -39,5 +47,6 @@ fn results_of(visit: Interview, local: Survey) -> Results {
     people,
     currency: local.currency,
     budget: budget.draw_up(local, reconstructed, people),
+    shortfall: drought.estimate(local, reconstructed, people, shock),
   }
 }

@@ -1,0 +1,130 @@
+// What a poor harvest or dearer food would leave a household short of.
+//
+// The household is taken to do just as it did in the year that it described: it eats and sells the
+// same share of its harvest, and buys the same food. It gets no more for what it sells.
+import json { Json }
+import server/http
+import ./cash
+import ./diet
+import ./survey { Survey }
+import ./units { Kg, Money }
+import ./year { Year }
+
+// In percent.
+pub type HarvestLoss = Int where 0 <= it <= 100
+pub type PriceRise = Int where 0 <= it <= 1_000
+
+pub data Shock { harvest_loss: HarvestLoss = 0, price_rise: PriceRise = 0 }
+pub Shock is Json
+pub Shock is http.Query
+
+pub data Shortfall {
+  name: Text,  // of the season, or "year"
+  food_short_before_kcal: Int,
+  food_short_kcal: Int,
+  staple_kg: Kg,  // what would make up `food_short_kcal`
+  staple_cost: Money,
+  income_lost: Money,
+  extra_food_cost: Money,
+  cash_needed: Money,  // the three sums above
+}
+
+pub data Estimate { shock: Shock, seasons: List<Shortfall>, year: Shortfall }
+pub Estimate is Json
+
+pub type Kcal = Int where it >= 0
+pub type Stake = Money where it >= 0
+
+// What a shock could affect in one season.
+pub data Exposure {
+  name: Text,
+  needed_kcal: Kcal,
+  eaten_kcal: Kcal,
+  harvest_kcal: Kcal,
+  harvest_income: Stake,
+  food_spending: Stake,
+  staple_price: Stake,
+  staple_kcal_per_kg: Kcal,
+} where staple_kcal_per_kg > 0
+
+pub fn estimate(local: Survey, year: Year, people: Int, shock: Shock) -> Estimate {
+  seasons = exposures(local, year, people).map(exposure => shortfall(exposure, shock))
+
+  // A season in which the household ate more than it needed doesn't make up for a hungry one.
+  whole_year = Shortfall {
+    name: "year",
+    food_short_before_kcal: seasons.sum(season => season.food_short_before_kcal),
+    food_short_kcal: seasons.sum(season => season.food_short_kcal),
+    staple_kg: seasons.sum(season => season.staple_kg),
+    staple_cost: seasons.sum(season => season.staple_cost),
+    income_lost: seasons.sum(season => season.income_lost),
+    extra_food_cost: seasons.sum(season => season.extra_food_cost),
+    cash_needed: seasons.sum(season => season.cash_needed),
+  }
+
+  Estimate { shock, seasons, year: whole_year }
+}
+
+fn exposures(local: Survey, year: Year, people: Int) -> List<Exposure> {
+  (season_count, staple) = (local.seasons.size, local.staple_food())
+  (eaten, income) = (diet.by_season(year.foods, season_count), harvest_income(year, season_count))
+  purchases = year.payments.filter(payment => payment.purpose is :food_purchase)
+  List.filled_by(season_count, at => Exposure {
+    name: local.seasons[at].name,
+    needed_kcal: local.kcal_needed(people, at),
+    eaten_kcal: eaten[at].total(),
+    harvest_kcal: eaten[at].harvest,
+    harvest_income: income[at],
+    food_spending: cash.known(purchases, purchase => purchase.season == at),
+    staple_price: staple.price_per_kg[at],
+    staple_kcal_per_kg: staple.kcal_per_kg,
+  })
+}
+
+// Each season's crop sales, without the part that came out of stocks.
+fn harvest_income(year: Year, season_count: Size) -> List<Money> {
+  var totals = List.filled(season_count, Money(0))
+  crop_sales = year.payments.filter(payment => payment.purpose is :crop_sale)
+  for food_year in year.foods {
+    sales = crop_sales.filter(sale => sale.item == food_year.food.name)
+    for at, part in diet.food_by_season(food_year, season_count) {
+      income = cash.known(sales, sale => sale.season == at)
+      totals[at] += Money.units(part.own_share.of_total(income.units))
+    }
+  }
+
+  totals
+}
+
+pub fn shortfall(exposure: Exposure, shock: Shock) -> Shortfall {
+  unmet = exposure.needed_kcal - exposure.eaten_kcal
+  food_short_kcal = max(unmet + percent_of(exposure.harvest_kcal, shock.harvest_loss), 0)
+  staple_kg = Kg.units(scale(food_short_kcal, Kg(1).units, exposure.staple_kcal_per_kg))
+  price = percent_of(exposure.staple_price.units, 100 + shock.price_rise)
+  staple_cost = Money.units(scale(price, staple_kg.units, Kg(1).units))
+  income_lost = Money.units(percent_of(exposure.harvest_income.units, shock.harvest_loss))
+  extra_food_cost = Money.units(percent_of(exposure.food_spending.units, shock.price_rise))
+  Shortfall {
+    name: exposure.name,
+    food_short_before_kcal: max(unmet, 0),
+    food_short_kcal,
+    staple_kg,
+    staple_cost,
+    income_lost,
+    extra_food_cost,
+    cash_needed: staple_cost + income_lost + extra_food_cost,
+  }
+}
+
+fn percent_of(amount: Int, percent: Int) -> Int { scale(amount, percent, 100) }
+
+// This rounds up, so that a shortfall is never understated.
+fn scale(amount: Int, numerator: Int, denominator: Int) -> Int {
+  amount.mul_div(numerator, denominator, :ceiling) else panic("figures and shocks are bounded")
+}
+
+pub proof fn a_worse_shock_never_helps(exposure: Exposure, mild: Shock, worse: Shock) {
+  require mild.harvest_loss <= worse.harvest_loss, mild.price_rise <= worse.price_rise
+  claim shortfall(exposure, mild).food_short_kcal <= shortfall(exposure, worse).food_short_kcal
+  claim shortfall(exposure, mild).cash_needed <= shortfall(exposure, worse).cash_needed
+}

@@ -1,0 +1,46 @@
+import ./samples { retold, valley }
+
+fn estimate_after(from: Str, to: Str, shock: Shock) -> Estimate {
+  estimate(valley(), year.reconstruct(valley(), retold(from, to)), 4, shock)
+}
+
+fn sample_under(shock: Shock) -> Estimate { estimate_after("maize", "maize", shock) }
+
+test "without a shock, a household that ate enough is short of nothing" {
+  found = sample_under(Shock {}).year
+  expect found.food_short_kcal == 0 and found.cash_needed == 0
+}
+
+test "half a harvest takes half of the grain that was eaten and sold, and none of the milk" {
+  found = sample_under(Shock { harvest_loss: 50 })
+  expect found.seasons.map(season => season.staple_kg) == [112.5, 125, 0]
+  expect found.seasons.map(season => season.income_lost) == [2_000, 0, 0]
+  expect found.seasons.map(season => season.cash_needed) == [4_250, 3_750, 0]
+  expect found.year.food_short_kcal == 950_000 and found.year.cash_needed == 8_000
+}
+
+test "a price rise falls on the food that was bought, and on what replaces the harvest" {
+  dearer = sample_under(Shock { price_rise: 25 })
+  expect dearer.seasons.map(season => season.cash_needed) == [0, 0, 2_000]
+
+  both = sample_under(Shock { harvest_loss: 50, price_rise: 25 })
+  expect both.year.staple_cost == 7_500 and both.year.cash_needed == 11_500
+}
+
+test "a poor harvest doesn't touch last year's grain" {
+  found = estimate_after(`"produced", "amount": 8`, `"carried_in", "amount": 8`, Shock {
+    harvest_loss: 100,
+  })
+
+  expect found.year.cash_needed == 0
+}
+
+test "hunger before the shock is part of the shortfall" {
+  found = estimate_after(`"amount": 16`, `"amount": 8`, Shock { harvest_loss: 10 }).year
+  expect found.food_short_before_kcal == 400_000 and found.food_short_kcal == 590_000
+}
+
+test "grain or cash that's unaccounted for doesn't soften a shock" (shock: Shock) {
+  (from, to) = each((`"amount": 8,`, `"amount": 80,`), ("3000", "300000"))
+  expect estimate_after(from, to, shock) == sample_under(shock)
+}
