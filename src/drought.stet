@@ -97,6 +97,9 @@ fn harvest_income(year: Year, season_count: Size) -> List<Money> {
 }
 
 pub fn shortfall(exposure: Exposure, shock: Shock) -> Shortfall {
+  claim result.food_short_kcal == exact_food_short(exposure, shock)
+  claim result.cash_needed.units == exact_cash_needed(exposure, shock)
+
   unmet = exposure.needed_kcal - exposure.eaten_kcal
   food_short_kcal = max(unmet + percent_of(exposure.harvest_kcal, shock.harvest_loss), 0)
   staple_kg = Kg.units(scale(food_short_kcal, Kg(1).units, exposure.staple_kcal_per_kg))
@@ -120,11 +123,57 @@ fn percent_of(amount: Int, percent: Int) -> Int { scale(amount, percent, 100) }
 
 // This rounds up, so that a shortfall is never understated.
 fn scale(amount: Int, numerator: Int, denominator: Int) -> Int {
+  require denominator > 0
+  claim result == scaled(amount, numerator, denominator)
+
   amount.mul_div(numerator, denominator, :ceiling) else panic("figures and shocks are bounded")
+}
+
+// The same sums without any limit on their size, for the proof below.
+spec fn scaled(amount: Int, numerator: Int, denominator: Int) -> Int {
+  (amount * numerator).ceil_div(max(denominator, 1))
+}
+
+spec fn exact_food_short(exposure: Exposure, shock: Shock) -> Int {
+  left = exposure.eaten_kcal - scaled(exposure.harvest_kcal, shock.harvest_loss, 100)
+  max(exposure.needed_kcal - left, 0)
+}
+
+spec fn exact_cash_needed(exposure: Exposure, shock: Shock) -> Int {
+  grams = scaled(exact_food_short(exposure, shock), 1_000, exposure.staple_kcal_per_kg)
+  scaled(scaled(exposure.staple_price.units, 100 + shock.price_rise, 100), grams, 1_000)
+    + scaled(exposure.harvest_income.units, shock.harvest_loss, 100)
+    + scaled(exposure.food_spending.units, shock.price_rise, 100)
 }
 
 pub proof fn a_worse_shock_never_helps(exposure: Exposure, mild: Shock, worse: Shock) {
   require mild.harvest_loss <= worse.harvest_loss, mild.price_rise <= worse.price_rise
-  claim shortfall(exposure, mild).food_short_kcal <= shortfall(exposure, worse).food_short_kcal
-  claim shortfall(exposure, mild).cash_needed <= shortfall(exposure, worse).cash_needed
+  claim exact_food_short(exposure, mild) <= exact_food_short(exposure, worse)
+  claim exact_cash_needed(exposure, mild) <= exact_cash_needed(exposure, worse)
+
+  (before, after) = (exact_food_short(exposure, mild), exact_food_short(exposure, worse))
+  (price, kcal_per_kg) = (exposure.staple_price.units, exposure.staple_kcal_per_kg)
+  prove before <= after
+  scaled_grows(before, after, 1_000, 1_000, kcal_per_kg)
+  scaled_grows(price, price, 100 + mild.price_rise, 100 + worse.price_rise, 100)
+  scaled_grows(
+    scaled(price, 100 + mild.price_rise, 100),
+    scaled(price, 100 + worse.price_rise, 100),
+    scaled(before, 1_000, kcal_per_kg),
+    scaled(after, 1_000, kcal_per_kg),
+    1_000,
+  )
+}
+
+proof fn scaled_grows(
+  amount: Int,
+  larger_amount: Int,
+  numerator: Int,
+  larger_numerator: Int,
+  denominator: Int,
+) {
+  require 0 <= amount <= larger_amount, 0 <= numerator <= larger_numerator
+  claim 0
+    <= scaled(amount, numerator, denominator)
+    <= scaled(larger_amount, larger_numerator, denominator)
 }

@@ -30,10 +30,24 @@ pub Gap is Json {
 }
 
 pub fn find(local: Survey, year: Year, people: Int) -> List<Gap> {
+  // A herd balances in whole animals, or it's flagged.
+  claim every herd_year in year.herds {
+    (herd_year.herd.is_counted() and herd_year.herd.balances())
+      or any gap in result { flags(gap, herd_year) }
+  }
+
   year.foods.flat_map(food_year => food_gaps(local, food_year))
     + year.herds.flat_map(herd_year => herd_gaps(local, herd_year))
     + cash_gaps(local, year.payments)
     + diet_gaps(local, year.foods, people)
+}
+
+spec fn shows(found: [Gap], problem: Problem, size: Extent?) -> Bool {
+  any gap in found { gap.problem == problem and gap.size == size }
+}
+
+spec fn flags(gap: Gap, herd_year: HerdYear) -> Bool {
+  gap.about is :herd and gap.name == herd_year.animal.name and not gap.is_tolerated
 }
 
 // What `count` of something is worth over the year, if each price is for `per` of it.
@@ -56,6 +70,13 @@ table food_phrase(event: granary.Event) -> Str {
 }
 
 fn food_gaps(local: Survey, food_year: FoodYear) -> List<Gap> {
+  claim if food_year.flows.any(flow => flow.kg is none) { shows(result, :missing_figure, none) }
+  spec exact = granary.imbalance(food_year.flows, local.seasons.size)
+  claim if exact.overdrawn > 0 { shows(result, :overdrawn, :kg(Kg.units(exact.overdrawn))) }
+  claim if exact.unaccounted > 0 {
+    shows(result, :unaccounted, :kg(Kg.units(exact.unaccounted)))
+  }
+
   FoodYear { food, flows } = food_year
   blank = Gap { about: :food, name: food.name, problem: :missing_figure, question: "" }
   var found = List<Gap>()
@@ -117,6 +138,9 @@ table herd_phrase(event: herd.Event) -> Str {
 
 // A herd has no tolerance, so one animal is a gap.
 fn herd_gaps(local: Survey, herd_year: HerdYear) -> List<Gap> {
+  claim if not herd_year.herd.is_counted() or not herd_year.herd.balances() { result.size > 0 }
+  claim every gap in result { flags(gap, herd_year) }
+
   animal = herd_year.animal
   var found = missing_counts(local, animal.name, herd_year.herd)
   imbalance = herd_year.herd.imbalance(local.seasons.size)
@@ -164,6 +188,16 @@ fn herd_gap(animal: survey.Animal, problem: Problem, heads: Int, question: Str) 
 }
 
 fn cash_gaps(local: Survey, payments: [Payment]) -> List<Gap> {
+  claim if payments.any(payment => payment.sum is :unknown) { shows(result, :missing_figure, none) }
+  spec exact = cash.imbalance(payments, local.seasons.size)
+  claim if exact.overdrawn > 0 {
+    shows(result, :overdrawn, :cash(Money.units(exact.overdrawn)))
+  }
+
+  claim if exact.unaccounted > 0 {
+    shows(result, :unaccounted, :cash(Money.units(exact.unaccounted)))
+  }
+
   var found = List<Gap>()
   for payment in payments {
     if payment.sum is :unknown { found.push_unique(missing_sum(local, payment)) }

@@ -26,6 +26,10 @@ spec fn gain(change: Change) -> Int {
   if change.event is :born | :bought | :received { heads } else { -heads }
 }
 
+pub spec fn Herd.is_counted(self) -> Bool {
+  @at_start is not none and @at_end is not none and @changes.all(change => change.heads is not none)
+}
+
 // Whether the known changes lead from the first count to the last.
 pub spec fn Herd.balances(self) -> Bool {
   (@at_start else 0) + @changes.sum(gain) == (@at_end else 0)
