@@ -1,0 +1,134 @@
+// These tests follow generated answers all the way to the results, and check them by sums of their
+// own. They cover the code between the functions that are proved.
+import /src/answers { Acquisition, Amount, Answers, FoodEvent, FoodLine, HerdChange, HerdLine }
+import /src/herd
+import /src/samples { valley }
+
+type When = harvest | dry | lean
+type Few = Int where 0 <= it <= 4
+
+// An interview in which every follow-up has been asked, and has come to nothing.
+fn results_after_probing(change: fn(edit Answers), shock: Shock = Shock {}) -> Results {
+  var visit = Interview {
+    interviewer_id: "ian",
+    answers: Answers {
+      household: answers.Household { people: 4 },
+      crops: answers.Crops {},
+      animals: answers.Animals {},
+      work: answers.Work { cash_at_start: 0 },
+      purchases: answers.Purchases { cash_at_end: 0 },
+    },
+  }
+
+  local = valley()
+  visit.revise(local, change)
+  while visit.next(local) is :follow_up(finding) { visit.record(local, finding.id, :unexplained) }
+
+  results_of(visit, local, shock)
+}
+
+// In bags of maize.
+data MaizeStory { own: List<(When, FoodEvent, Amount)>, bought: List<(When, Amount, Bool)> }
+  where own.size <= 300 and bought.size <= 300
+
+fn MaizeStory.results(self, shock: Shock = Shock {}) -> Results {
+  own = @own.map(((season, event, amount)) => {
+    FoodLine { food: "maize", season: season.name, event, amount, measure: "bag", cash: none }
+  })
+
+  bought = @bought.map(((season, amount, stocked)) => {
+    Acquisition { food: "maize", season: season.name, amount, measure: "bag", cash: none, stocked }
+  })
+
+  results_after_probing(said => {
+    said.crops = answers.Crops { food: own }
+    said.purchases = answers.Purchases { food: bought, cash_at_end: 0 }
+  }, shock)
+}
+
+test "each gram of maize is eaten, put to another use, or shown as a gap" (story: MaizeStory) {
+  var had = story.bought.sum(line => line.1.units * 100), other_uses = 0
+  var said_eaten = story.bought.filter(line => not line.2).sum(line => line.1.units * 100)
+  for (_, event, bags) in story.own {
+    grams = bags.units * 100
+    match event {
+      :produced | :carried_in => had += grams
+      :eaten => said_eaten += grams
+      :sold | :stored | :seed | :given | :lost => other_uses += grams
+    }
+  }
+
+  found = story.results()
+  var shown = 0, is_overdrawn = false
+  for finding in found.gaps {
+    some(:kg(kg)) = finding.gap.value.size else continue
+    if finding.gap.value.problem is :overdrawn {
+      shown -= kg.units
+      is_overdrawn = true
+    } else {
+      shown += kg.units
+    }
+  }
+
+  expect shown == had - other_uses - said_eaten
+
+  // A gram has 4 kcal.
+  eaten_kcal = found.budget.seasons.sum(season => season.diet.eaten_kcal)
+  expect eaten_kcal <= 4 * min(max(had - other_uses, 0), said_eaten)
+  expect is_overdrawn or eaten_kcal == 4 * said_eaten
+}
+
+test "a worse shock never lowers the year's shortfall" (
+  story: MaizeStory,
+  one: Shock,
+  other: Shock,
+) {
+  both = Shock {
+    harvest_loss: max(one.harvest_loss, other.harvest_loss),
+    price_rise: max(one.price_rise, other.price_rise),
+  }
+
+  (mild, worse) = (story.results(one).shortfall.year, story.results(both).shortfall.year)
+  expect mild.food_short_before_kcal <= mild.food_short_kcal <= worse.food_short_kcal
+  expect 0 <= mild.cash_needed <= worse.cash_needed
+}
+
+test "a herd is flagged exactly if its story couldn't have happened" (
+  at_start: Few,
+  told: [(When, herd.Event, Few); 4],
+  at_end: Few,
+) {
+  var goats: Int = at_start, is_possible = true
+  for now in When.all {
+    for (season, event, heads) in told {
+      if season == now {
+        goats += if event is :born | :bought | :received { heads } else { -heads }
+      }
+    }
+
+    if goats < 0 { is_possible = false }
+  }
+
+  changes = told.map(((season, event, heads)) => HerdChange {
+    season: season.name,
+    event,
+    heads,
+    cash: none,
+  })
+
+  found = results_after_probing(said => {
+    said.animals = answers.Animals {
+      herds: [HerdLine { animal: "goat", at_start, changes, at_end }],
+    }
+  })
+
+  is_flagged = found.gaps.any(finding => finding.gap.value.about is :herd)
+  expect is_flagged == not (is_possible and goats == at_end)
+  if is_flagged { expect found.verdict == :has_gaps }
+}
+
+test "a missing figure leaves the results incomplete, and is listed first" {
+  found = results_after_probing(said => said.work = answers.Work { cash_at_start: none })
+  expect found.verdict == :incomplete and found.budget.cash_at_start is none
+  expect found.gaps[0].id == "cash:missing_figure:cash_at_start"
+}
