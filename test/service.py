@@ -1,5 +1,5 @@
 #!/usr/bin/env python3
-"""Tries the built server, with real sockets and files."""
+"""Tries the built server, with real sockets and files, on the largest inputs that it allows."""
 import json
 import os
 import subprocess
@@ -59,11 +59,72 @@ LARGEST_SURVEY = {
 }
 
 
+def largest_sections(event, herd_event, amount, food_count):
+    """Full sections, in which each line has the same event, spread over some of the foods."""
+
+    def lines(foods, **fields):
+        return [
+            {
+                "food": foods[-1 - at % food_count],
+                "season": SEASONS[at % 12],
+                "amount": amount,
+                "measure": MEASURES[-1],
+                **fields,
+            }
+            for at in range(300)
+        ]
+
+    def sums(kind):
+        cash = amount and 10**12
+        return [{"season": SEASONS[at % 12], "kind": kind, "cash": cash} for at in range(300)]
+
+    changes = [{"season": SEASONS[at % 12], "event": herd_event, "heads": amount} for at in range(100)]
+    herds = [
+        {"animal": name, "at_start": amount, "changes": changes, "at_end": amount} for name in ANIMALS
+    ]
+    return {
+        "household": {"people": 100},
+        "crops": {"food": lines(CROPS, event=event)},
+        "animals": {"herds": herds, "food": lines(PRODUCE, event=event)},
+        "work": {"cash_at_start": 10**12, "earnings": sums("trade"), "food": lines(CROPS)},
+        "purchases": {"cash_at_end": 10**12, "expenses": sums("school"), "food": lines(CROPS)},
+    }
+
+
+def interview(server, survey, sections):
+    """Returns the path of the results under the worst shock."""
+    path = f"{survey}/interviews/" + server.call("POST", f"{survey}/interviews")["id"]
+    for name, body in sections.items():
+        reply = server.call("PUT", f"{path}/{name}", body)
+    server.call("POST", f"{path}/follow-ups", {"gap": reply["next"]["id"], "outcome": "unexplained"})
+    assert server.call("GET", path)["next"]["id"] != reply["next"]["id"]
+    return f"{path}/results?harvest_loss=100&price_rise=1000"
+
+
 def main():
     server = Server()
     try:
         server.join("sue")
-        server.call("POST", "/surveys", LARGEST_SURVEY)
+        survey = "/surveys/" + server.call("POST", "/surveys", LARGEST_SURVEY)["id"]
+        results = {}
+        for sections, verdict in [
+            (largest_sections("sold", "sold", 10_000, food_count=1), "has_gaps"),
+            (largest_sections("produced", "bought", 10_000, food_count=100), "has_gaps"),
+            (largest_sections("sold", "sold", None, food_count=100), "incomplete"),
+        ]:
+            path = interview(server, survey, sections)
+            results[path] = server.call("GET", path)
+            assert results[path]["verdict"] == verdict
+        server.call("PUT", survey, LARGEST_SURVEY)
+
+        # The interviews are really on the disk.
+        server.process.kill()
+        server.process.wait()
+        server.start()
+        assert len(server.call("GET", survey)["foods"]) == 200
+        assert len(server.call("GET", f"{survey}/interviews")["items"]) == 3
+        for path, before in results.items():
+            assert server.call("GET", path) == before
 
         server.process.terminate()
         assert server.process.wait(10) == 0, "the server didn't stop cleanly"
