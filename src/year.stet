@@ -73,8 +73,7 @@ fn Year.add_purchases(edit self, local: Survey, purchases: answers.Purchases) {
 }
 
 fn Year.add_cash(edit self, season: Size, purpose: Purpose, item: Str, remembered: Cash?) {
-  sum: Sum = if remembered is some(amount) { :remembered(amount) } else { :unknown }
-  @payments.push(Payment { season, purpose, item, sum })
+  @payments.push(Payment { season, purpose, item, sum: sum_for(remembered, local_value: none) })
 }
 
 fn Year.add_herd(edit self, local: Survey, path: Str, line: answers.HerdLine) {
@@ -89,13 +88,13 @@ fn Year.add_herd(edit self, local: Survey, path: Str, line: answers.HerdLine) {
     change_path = "{path}.changes[{at}]"
     season = find_season(local, change_path, change.season)
     changes.push(herd.Change { season, event: change.event, heads: change.heads })
-    if change.event is :sold | :bought {
+    is_trade = change.event is :sold | :bought
+    check_cash(change_path, change.cash, is_trade, is_of_nothing: change.heads == 0)
+    if is_trade {
       purpose: Purpose = if change.event is :sold { :animal_sale } else { :animal_purchase }
       local_value = change.heads.map(heads => animal.price_per_head[season] * heads)
-      sum = sum_for(change_path, change.cash, local_value)
+      sum = sum_for(change.cash, local_value)
       @payments.push(Payment { season, purpose, item: animal.name, sum })
-    } else {
-      refuse_cash(change_path, change.cash)
     }
   }
 
@@ -129,16 +128,9 @@ fn Year.add_food_line(edit self, local: Survey, path: Str, line: FoodLine, from_
   kg = weigh(food, path, line.amount, line.measure)
   flow = Flow { season, event: granary_event(line.event), kg }
   @add_flow(food, flow)
+  check_cash(path, line.cash, is_trade: line.event is :sold, is_of_nothing: line.amount == 0)
   if line.event is :sold {
-    @add_food_payment(
-      path,
-      if from_animals { :produce_sale } else { :crop_sale },
-      food,
-      flow,
-      line.cash,
-    )
-  } else {
-    refuse_cash(path, line.cash)
+    @add_food_payment(if from_animals { :produce_sale } else { :crop_sale }, food, flow, line.cash)
   }
 }
 
@@ -157,11 +149,8 @@ fn Year.add_acquisition(edit self, local: Survey, path: Str, line: Acquisition, 
   }
 
   @add_flow(food, flow)
-  if is_bought {
-    @add_food_payment(path, :food_purchase, food, flow, line.cash)
-  } else {
-    refuse_cash(path, line.cash)
-  }
+  check_cash(path, line.cash, is_trade: is_bought, is_of_nothing: line.amount == 0)
+  if is_bought { @add_food_payment(:food_purchase, food, flow, line.cash) }
 }
 
 fn Year.add_flow(edit self, food: Food, flow: Flow) {
@@ -172,15 +161,8 @@ fn Year.add_flow(edit self, food: Food, flow: Flow) {
   }
 }
 
-fn Year.add_food_payment(
-  edit self,
-  path: Str,
-  purpose: Purpose,
-  food: Food,
-  flow: Flow,
-  paid: Cash?,
-) {
-  sum = sum_for(path, paid, flow.kg.map(kg => food.cost(kg, flow.season)))
+fn Year.add_food_payment(edit self, purpose: Purpose, food: Food, flow: Flow, paid: Cash?) {
+  sum = sum_for(paid, flow.kg.map(kg => food.cost(kg, flow.season)))
   @payments.push(Payment { season: flow.season, purpose, item: food.name, sum })
 }
 
@@ -207,23 +189,23 @@ fn weigh(food: Food, path: Str, amount: Amount?, measure: Name?) -> Weight? {
 }
 
 // What the household remembers comes before what the quantity is worth at the survey's price.
-fn sum_for(path: Str, remembered: Cash?, local_value: Money?) -> Sum {
-  claim if succeeds { result.amount() == (remembered else local_value) }
+fn sum_for(remembered: Cash?, local_value: Money?) -> Sum {
+  claim result.amount() == (remembered else local_value)
 
-  if remembered is some(amount) {
-    // Otherwise the cash would count, and so would eating what was sold for it.
-    if amount > 0 and local_value == 0 {
-      fail invalid("{path}.cash", "can't be for nothing. Leave out a quantity that isn't known")
-    }
-
-    return :remembered(amount)
-  }
-
+  if remembered is some(amount) { return :remembered(amount) }
   if local_value is some(amount) { :at_local_price(amount) } else { :unknown }
 }
 
-fn refuse_cash(path: Str, given: Cash?) {
-  if given is not none {
+// This goes by what was said, and not by a converted figure, which a correction to the survey could
+// round to zero after the answer has been saved.
+fn check_cash(path: Str, given: Cash?, is_trade: Bool, is_of_nothing: Bool) {
+  amount = given else return
+  if not is_trade {
     fail invalid("{path}.cash", "is only for a sale or a purchase")
+  }
+
+  // Otherwise the cash would count, and so would eating what was sold for it.
+  if is_of_nothing and amount > 0 {
+    fail invalid("{path}.cash", "can't be for nothing. Leave out a quantity that isn't known")
   }
 }

@@ -1,4 +1,5 @@
 import error
+import json
 import ./samples { said, valley }
 
 // The year of a household with one line of food, which has these fields.
@@ -94,4 +95,14 @@ test "savings that aren't given are unknown, and not zero" {
     Payment { season: 0, purpose: :cash_at_start, item: "", sum: :remembered(0) },
     Payment { season: 2, purpose: :cash_at_end, item: "", sum: :unknown },
   ]
+}
+
+test "an answer that fitted still fits once a correction rounds it to nothing" {
+  corrected = json.decode<Survey>(samples.valley_json.replace(`"tin": 12.5`, `"tin": 0.001`))
+  year = reconstruct(corrected, said(`
+    {"crops": {"food": [
+      {"food": "maize", "season": "dry", "event": "sold", "amount": 0.1, "measure": "tin", "cash": 5}
+    ]}}
+    `))
+  expect year.payments[0].sum == :remembered(5)
 }
