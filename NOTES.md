@@ -21,3 +21,36 @@
 6. Only a survey's team sees its interviews, and an interview has nowhere to say who the household
    is.
 7. An answer that the service has acknowledged is never lost.
+
+## Other rules
+- Everyone in a household needs the same energy, whatever their age, and is there all year.
+- Food, herds and cash have to balance at the end of each season. The order within a season doesn't
+  matter.
+- If more of a food was used than there was, its other uses stand, and the latest meals are cut.
+- While a food's sale, storage, seed, gift or loss is of unknown size, none of it counts as eaten
+  out of the store. What was bought or received to eat still counts.
+- A harvest of unknown size supplies no meals. No missing figure is worked out from the others, and
+  no weight from the cash that was paid. The imbalance among the known figures is shown beside it.
+- Follow-ups and results wait until all five sections are answered, which may be in any order.
+- Missing figures are asked about first. Other gaps are compared by their worth at the mean of the
+  seasons' prices, with energy priced as the staple.
+- The tolerance is a share of what came into a food's store, of all the cash that came in, or of a
+  season's need for energy.
+- A gap whose size changes is asked about again.
+- A slaughtered animal adds no meat by itself. Its meat is entered as a food.
+- A poor harvest cuts every crop by the same share. It spares stocks, which are used first, and
+  animals and work. A price rise is on all the food that's bought, and on nothing else.
+- Savings, unexplained cash and a season of plenty don't reduce a shortfall. The seed and the store
+  for next year that a poor harvest takes aren't added to it.
+- A correction to a survey changes the results of all its interviews. While it has any, it can't
+  change its currency or its list of seasons, drop a food, a measure or an animal, or change whether
+  a food comes from animals.
+- If two people replace the same section or survey, the later one stands.
+- A supervisor adds any user to the team by name, without asking them. A survey always keeps a
+  supervisor. Accounts and surveys can't be deleted.
+- Seasons add up to 365 or 366 days, and the staple has at least 500 kcal per kg.
+- A user may start 100 surveys. A survey may have 500 people, 10,000 interviews, 12 seasons, 20
+  animals, and 200 foods with 20 measures each. A measure is at most 1,000 kg, and a price at most a
+  million per kg or a billion per head.
+- A household may have 100 people, a list 300 lines, and a herd 100 changes. An amount or a count of
+  animals is at most 10,000.

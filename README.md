@@ -1,4 +1,134 @@
 # Making the Year Add Up
 
-A field interview service that reconstructs a farming household's yearly food and cash. SPEC.md
-describes it, and NOTES.md has its rules.
+An HTTP service for field interviews with farming households. A supervisor enters local seasons,
+foods, measures and prices. The service leads an interviewer through crops, animals, work and
+purchases, and then asks about the largest thing that doesn't add up. An analyst gets the anonymous
+household's seasonal budget, its shortfall under a poor harvest or higher prices, and every gap
+that's left.
+
+## Running it
+
+    stet build
+    tmp/main
+
+It listens on `HOST` and `PORT` (127.0.0.1:8080), and keeps its data in the folder `DATA` (data/).
+
+## A first interview
+
+```sh
+call() { curl -s -X "$1" "127.0.0.1:8080$2" ${TOKEN:+-H "Authorization: Bearer $TOKEN"} ${3:+--json "$3"}; echo; }
+field() { python3 -c "import json, sys; print(json.load(sys.stdin)['$1'])"; }
+
+TOKEN=$(call POST /join '{"name": "sue", "password": "a long password"}' | field token)
+
+# Prices are listed in the order of the seasons.
+SURVEY=/surveys/$(call POST /surveys '{
+  "title": "Valley", "currency": "KES", "staple": "maize",
+  "seasons": [{"name": "harvest", "days": 185}, {"name": "lean", "days": 180}],
+  "foods": [{"name": "maize", "kcal_per_kg": 3600, "kg_per_measure": {"bag": 90, "tin": 18},
+             "price_per_kg": [20, 40]}],
+  "animals": [{"name": "goat", "price_per_head": [3500, 2500]}]}' | field id)
+
+VISIT=$SURVEY/interviews/$(call POST $SURVEY/interviews | field id)
+call PUT $VISIT/household '{"people": 4}'
+call PUT $VISIT/crops '{"food": [
+  {"food": "maize", "season": "harvest", "event": "produced", "amount": 9, "measure": "bag"},
+  {"food": "maize", "season": "harvest", "event": "sold", "amount": 2, "measure": "bag"},
+  {"food": "maize", "season": "harvest", "event": "eaten", "amount": 5, "measure": "bag"}]}'
+call PUT $VISIT/animals '{"herds": [{"animal": "goat", "at_start": 6, "at_end": 3,
+  "changes": [{"season": "lean", "event": "sold", "heads": 2}]}]}'
+call PUT $VISIT/work '{"cash_at_start": 0,
+  "earnings": [{"season": "lean", "kind": "farm_work", "cash": 8500}]}'
+call PUT $VISIT/purchases '{"cash_at_end": 540,
+  "food": [{"food": "maize", "season": "lean", "amount": 23, "measure": "tin"}]}'
+# "What happened to the other 180 kg (2 × bag) of maize? Was it eaten, sold, stored, …"
+
+call POST $VISIT/follow-ups '{"gap": "food:maize:unaccounted:180.000", "outcome": "unexplained"}'
+# "The goat herd is 1 animal short. Did any others die, or were they sold, …"
+
+call GET "$VISIT/results?harvest_loss=50&price_rise=25"
+```
+
+## Routes
+
+| Route | Who | What it does |
+|-|-|-|
+| `POST /join`, `/login` | anyone | Takes `name` and `password`, and gives a bearer `token` |
+| `POST /logout` | signed in | Ends the session |
+| `GET`, `POST /surveys` | signed in | Lists yours, or starts one that you supervise |
+| `GET`, `PUT /surveys/S` | team; supervisor | Reads the survey, or replaces it |
+| `GET`, `POST /surveys/S/team` | team; supervisor | Lists the team, or gives a user `name` the `role` of `supervisor`, `interviewer` or `analyst` |
+| `DELETE /surveys/S/team/ID` | supervisor | Takes someone off the team |
+| `GET`, `POST /surveys/S/interviews` | team; not analysts | Lists interviews, or begins one |
+| `GET …/interviews/I` | team | The `answers` so far, and the `next` question |
+| `PUT …/I/SECTION` | its interviewer, or a supervisor | Answers a section, or replaces its answer |
+| `POST …/I/follow-ups` | the same | Records the `outcome` of asking about a `gap` |
+| `DELETE …/interviews/I` | the same | Removes an interview |
+| `GET …/I/results` | team | The budget, shortfall and gaps |
+| `GET /healthz` | anyone | Whether the service is ready |
+
+A list has `items`, and a `next` to send back as `?from=`. A refusal has an `error`, a `message`,
+and the `field` at fault if there is one.
+
+A survey may also set `kcal_per_person_day` (2100) and `tolerance_percent` (5). Mark milk, meat and
+eggs with `"from_animals": true`. Every food has the measure `kg`.
+
+## Answers
+
+| Section | Fields |
+|-|-|
+| `household` | `people` |
+| `crops` | `food`: lines of `food`, `season`, `event`, `amount`, `measure`, and for a sale `cash` |
+| `animals` | `herds`: `animal`, `at_start`, `at_end`, and `changes` of `season`, `event`, `heads`, `cash`. `food`: as for crops |
+| `work` | `cash_at_start`. `earnings`: `season`, `kind`, `cash`. `food` that was earned, gathered or received: `food`, `season`, `amount`, `measure`, `stocked` |
+| `purchases` | `food`: as for work, with `cash`. `expenses`: `season`, `kind`, `cash`. `cash_at_end` |
+
+- A food's events are `produced`, `carried_in` (from last year), `eaten`, `sold`, `stored` (for next
+  year), `seed`, `given` and `lost`.
+- A herd's are `born`, `bought`, `received`, `sold`, `slaughtered`, `died`, `given` and `lost`.
+- Earnings are `farm_work`, `other_work`, `trade`, `remittances`, `aid`, `loans` or `other_sources`.
+- Expenses are `farm_inputs`, `household_goods`, `school`, `health`, `repayments` or `other_costs`.
+- **A figure that's null or left out is unknown, and not zero.** But a sale or a purchase with a
+  quantity and no `cash` is valued at that season's price.
+- Food that's bought or received was eaten in that season. If it wasn't, mark it `"stocked": true`,
+  and give its uses under crops or animals.
+
+Each reply's `next.ask` is `section`, `follow_up` or `nothing`. If a follow-up jogs a memory, send
+that section again. If it doesn't, post its `next.id` as the `gap`, with the outcome `unexplained`.
+If the household really ate that little or that much, the outcome is `confirmed`.
+
+## Results
+
+- `gaps` has every missing figure, and then every imbalance from the largest down. Each is `open`,
+  `unexplained`, `confirmed`, or `tolerated` if it's too small to ask about. Something is
+  `overdrawn` if more went out than had come in, and `unaccounted` if it came in and went nowhere.
+- `verdict` is `incomplete` if a figure is missing, `has_gaps` if a gap is open or unexplained, and
+  otherwise `adds_up`.
+- `budget` has the diet, income and spending of each season and of the year, and each food in kg.
+  Its totals are of the known figures alone.
+- `shortfall` is for the `harvest_loss` and `price_rise` that you ask for, in percent. It has the
+  energy that the household would lack, and the weight of staple that would make it up.
+  `cash_needed` is that staple's cost, plus the crop income lost, plus the extra cost of the food
+  that the household already buys.
+
+## What's proved, and what's tested
+
+Proved, of figures that have already been converted to kg and cash:
+- At every point in the year, what counts as eaten of a food fits in what's left after all that was
+  sold, stored, kept for seed, given or lost. It's never more than the household said it ate, and
+  it's all of that if the story is complete and possible.
+- A herd with a missing count, or whose changes don't lead from its first count to its last, is
+  flagged, with no tolerance.
+- An unknown amount gets no weight. A food's or the cash's gaps show a missing figure if there is
+  one, and the imbalance that was found, at its full size. What's said in a follow-up changes no
+  answer, and removes or shrinks no gap.
+- The follow-up that's chosen is a missing figure, or else the open gap that's worth most.
+- A worse shock never lowers a season's food shortfall, or the cash that it needs.
+- A survey and its interviews are opened only for a member of its team. That each route passes its
+  own caller as that member is only tested.
+
+Only tested: converting measures and prices, adding up a food's or the cash's imbalance, valuing
+gaps, the diet's gaps, carrying all of these into the budget, the shortfall and the reply, what each
+role may do, that an interview takes no free text, and that acknowledged answers outlast crashes
+and disk faults. That the totals can't overflow is tested at the largest sizes, and checked as the
+service runs. Each write is also checked for the roles that may make it, and for the quotas.
