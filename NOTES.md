@@ -48,6 +48,7 @@
 - If two people replace the same section or survey, the later one stands.
 - A supervisor adds any user to the team by name, without asking them. A survey always keeps a
   supervisor. Accounts and surveys can't be deleted.
+- A user's name can't have an @, since the service can't confirm an email address.
 - Seasons add up to 365 or 366 days, and the staple has at least 500 kcal per kg.
 - A user may start 100 surveys. A survey may have 500 people, 10,000 interviews, 12 seasons, 20
   animals, and 200 foods with 20 measures each. A measure is at most 1,000 kg, and a price at most a

@@ -67,6 +67,13 @@ fn one_goat_short() -> Text { animals_json.replace(`"at_end": 7`, `"at_end": 6`)
 
 const goat_is_unexplained = `{"gap": "herd:goat:unaccounted:1", "outcome": "unexplained"}`
 
+test "nobody joins under an email address, by which no supervisor could find them" {
+  with_server(() => {
+    refused = anonymous().post("/join", `{"name": "bo@example.org", "password": "a long password"}`)
+    expect refused.status() == 400 and refused.text_at("field") == "name"
+  })
+}
+
 test "a member starts a survey, and is told which field doesn't fit" {
   with_server(() => {
     sue = sign_up("sue")

@@ -2,6 +2,7 @@
 import server/http { Anyone, NoLimit, Request, Response, SignedIn }
 import server/members
 import server/verbs { Verbs }
+import /src/input { invalid }
 import /src/state { database }
 
 pub fn add_routes(edit router: http.Router<Text>) {
@@ -16,6 +17,12 @@ pub fn add_routes(edit router: http.Router<Text>) {
 
 // server/members limits the rate of these two itself.
 fn join(_: Anyone<NoLimit>, request: Request) -> Response {
+  // The service sends no mail, so it couldn't confirm an address, and nobody could then add its
+  // owner to a team by that name.
+  if members.login_in(request, "name").name.has('@') {
+    fail invalid("name", "can't have an @ in it")
+  }
+
   members.sign_up_by_name(request, database)
 }
 
