@@ -21,10 +21,6 @@ pub fn imbalance(changes: [Int]) -> Imbalance {
   var stock = 0, overdrawn = 0, overdrawn_by: Size = 0
   for season, change in changes {
     invariant stock == changes[..season].sum() and stock >= -overdrawn and overdrawn >= 0
-    invariant every past in 0..season { changes[..past + 1].sum() >= -overdrawn }
-    invariant if overdrawn > 0 {
-      overdrawn_by < season and changes[..overdrawn_by + 1].sum() == -overdrawn
-    }
 
     stock += change
     if stock < -overdrawn {

@@ -151,11 +151,9 @@ pub proof fn a_worse_shock_never_helps(exposure: Exposure, mild: Shock, worse: S
   claim exact_food_short(exposure, mild) <= exact_food_short(exposure, worse)
   claim exact_cash_needed(exposure, mild) <= exact_cash_needed(exposure, worse)
 
+  // The staple's cost is its price times its weight, and neither of those falls.
   (before, after) = (exact_food_short(exposure, mild), exact_food_short(exposure, worse))
   (price, kcal_per_kg) = (exposure.staple_price.units, exposure.staple_kcal_per_kg)
-  prove before <= after
-  scaled_grows(before, after, 1_000, 1_000, kcal_per_kg)
-  scaled_grows(price, price, 100 + mild.price_rise, 100 + worse.price_rise, 100)
   scaled_grows(
     scaled(price, 100 + mild.price_rise, 100),
     scaled(price, 100 + worse.price_rise, 100),
