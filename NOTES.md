@@ -26,7 +26,9 @@
 - Everyone in a household needs the same energy, whatever their age, and is there all year.
 - Food, herds and cash have to balance at the end of each season. The order within a season doesn't
   matter.
-- If more of a food was used than there was, its other uses stand, and the latest meals are cut.
+- If more of a food was used than there was, its other uses stand, and the latest meals out of its
+  store are cut. What was bought or received to eat is cut only if the other uses alone took more
+  than the store had.
 - While a food's sale, storage, seed, gift or loss is of unknown size, none of it counts as eaten
   out of the store. What was bought or received to eat still counts.
 - A harvest of unknown size supplies no meals. No missing figure is worked out from the others, and

@@ -45,3 +45,13 @@ test "the diet has exactly the energy of what counts as eaten" (
     expect [eaten.harvest, eaten.stocks, eaten.bought, eaten.received].all(kcal => kcal >= 0)
   }
 }
+
+test "a harvest that's put to another use isn't eaten in place of a later purchase" {
+  maize = year_of("maize", [
+    (0, :produced, 10),
+    (0, :eaten, 10),
+    (1, each(Event.sold, :stored, :seed), 4),
+    (1, :bought_to_eat, 5),
+  ])
+  expect by_season([maize], 2) == [Energy { harvest: 24_000 }, Energy { bought: 20_000 }]
+}

@@ -66,10 +66,25 @@ spec fn said_eaten(flows: [Flow], season: Int) -> Int {
   })
 }
 
+spec fn said_acquired(flows: [Flow], season: Int) -> Int {
+  flows.sum(flow => {
+    is_acquired = flow.event is :bought_to_eat | :received_to_eat
+    if is_acquired and flow.season == season { grams(flow) } else { 0 }
+  })
+}
+
 spec fn is_possible(flows: [Flow], season_count: Int) -> Bool {
   flows.all(flow => flow.kg is not none) and every season in 0..season_count {
     eaten = range_list(0, season + 1).sum(past => said_eaten(flows, past))
     eaten + not_eaten_by(flows, season) <= had_by(flows, season)
+  }
+}
+
+// Whether the store alone had enough for every use but meals.
+spec fn spares_acquired(flows: [Flow], season_count: Int) -> Bool {
+  every season in 0..season_count {
+    acquired = range_list(0, season + 1).sum(past => said_acquired(flows, past))
+    acquired + not_eaten_by(flows, season) <= had_by(flows, season)
   }
 }
 
@@ -91,42 +106,97 @@ pub fn counted_as_eaten(flows: [Flow], season_count: Size) -> List<Kg> {
     every season in 0..season_count { result[season].units == said_eaten(flows, season) }
   }
 
-  meals = List.filled_by(season_count, season => credible_meals(flows, season))
-  edible = List.filled_by(season_count, season => edible_by(flows, season))
-  prove if is_possible(flows, season_count) {
-    every season in 0..season_count { meals[..season + 1].sum() <= edible[season] }
-  } by {
-    meals_add_up(flows, meals, season_count)
+  // Food that was bought or received to eat is cut only if the other uses took it. Otherwise the
+  // store's grain would be counted in its place, though that grain was sold.
+  claim if spares_acquired(flows, season_count) {
+    every season in 0..season_count { result[season].units >= said_acquired(flows, season) }
   }
 
-  fit_within(meals, edible)
+  acquired = List.filled_by(season_count, season => acquired_meals(flows, season))
+  from_store = List.filled_by(season_count, season => credible_store_meals(flows, season))
+  edible = List.filled_by(season_count, season => edible_by(flows, season))
+  proof meals_add_up(flows, acquired, from_store, season_count)
+  fit_in_turn(acquired, from_store, edible)
 }
 
-proof fn meals_add_up(flows: [Flow], meals: [Kg], count: Int) {
-  require 0 <= count <= meals.size
-  require every season in 0..meals.size { meals[season].units == said_eaten(flows, season) }
+proof fn meals_add_up(flows: [Flow], acquired: [Kg], from_store: [Kg], count: Int) {
+  require 0 <= count <= acquired.size, acquired.size == from_store.size
+  require every at in 0..acquired.size { acquired[at].units == said_acquired(flows, at) }
   claim every end in 0..=count {
-    meals[..end].sum().units == range_list(0, end).sum(past => said_eaten(flows, past))
+    acquired[..end].sum().units == range_list(0, end).sum(past => said_acquired(flows, past))
   }
 
-  if count > 0 { meals_add_up(flows, meals, count - 1) }
+  claim if every at in 0..acquired.size {
+    acquired[at].units + from_store[at].units == said_eaten(flows, at)
+  } {
+    every end in 0..=count {
+      acquired[..end].sum().units + from_store[..end].sum().units
+        == range_list(0, end).sum(past => said_eaten(flows, past))
+    }
+  }
+
+  if count > 0 { meals_add_up(flows, acquired, from_store, count - 1) }
+}
+
+fn acquired_meals(flows: [Flow], season: Int) -> Kg {
+  claim result.units == said_acquired(flows, season) and result >= 0
+
+  known(flows, flow => flow.season == season and flow.event.is_meal and flow.event.comes_in)
 }
 
 // While a sale or another use is of unknown size, it could have taken all of the store, so no meal
 // out of the store can be told apart from it.
-fn credible_meals(flows: [Flow], season: Int) -> Kg {
-  is_store_in_doubt = flows.any(flow => flow.event.is_set_aside and flow.kg is none)
-  known(flows, flow => {
-    flow.season == season
-      and flow.event.is_meal
-      and not (is_store_in_doubt and flow.event is :eaten)
-  })
+fn credible_store_meals(flows: [Flow], season: Int) -> Kg {
+  claim 0 <= result.units <= said_eaten(flows, season) - said_acquired(flows, season)
+  claim if flows.all(flow => flow.kg is not none) {
+    result.units == said_eaten(flows, season) - said_acquired(flows, season)
+  }
+
+  if flows.any(flow => flow.event.is_set_aside and flow.kg is none) { return 0 }
+  known(flows, flow => flow.season == season and flow.event is :eaten)
 }
 
 // What had come in by the end of a season, less what had gone to anything but meals.
 fn edible_by(flows: [Flow], season: Int) -> Kg {
+  claim result.units == had_by(flows, season) - not_eaten_by(flows, season)
+
   known(flows, flow => flow.season <= season and flow.event.comes_in)
     - known(flows, flow => flow.season <= season and flow.event.is_set_aside)
+}
+
+// Fits the `first` meals, and then the `second` into what's left. Returns each season's total.
+fn fit_in_turn(first: [Kg], second: [Kg], edible: [Kg]) -> List<Kg> {
+  require first.size == edible.size, second.size == edible.size
+  proved require every at in 0..edible.size { first[at] >= 0 and second[at] >= 0 }
+  claim result.size == edible.size
+  claim every at in 0..edible.size { 0 <= result[at] <= first[at] + second[at] }
+  claim every at in 0..edible.size { result[..at + 1].sum() <= max(edible[at], 0) }
+  claim if every at in 0..edible.size { first[..at + 1].sum() <= edible[at] } {
+    every at in 0..edible.size { result[at] >= first[at] }
+  }
+
+  claim if every at in 0..edible.size {
+    first[..at + 1].sum() + second[..at + 1].sum() <= edible[at]
+  } {
+    every at in 0..edible.size { result[at] == first[at] + second[at] }
+  }
+
+  of_first = fit_within(first, edible)
+  left = List.filled_by(edible.size, at => edible[at] - of_first[..at + 1].sum())
+  of_second = fit_within(second, left)
+  both = List.filled_by(edible.size, at => of_first[at] + of_second[at])
+  proof totals_add_up(of_first, of_second, both, edible.size)
+  both
+}
+
+proof fn totals_add_up(first: [Kg], second: [Kg], both: [Kg], count: Int) {
+  require 0 <= count <= both.size, first.size == both.size, second.size == both.size
+  require every at in 0..both.size { both[at] == first[at] + second[at] }
+  claim every end in 0..=count {
+    both[..end].sum() == first[..end].sum() + second[..end].sum()
+  }
+
+  if count > 0 { totals_add_up(first, second, both, count - 1) }
 }
 
 // Takes as much of each season's meals as keeps their running total within every `edible` to come.

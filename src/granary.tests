@@ -41,3 +41,13 @@ test "a sale of unknown size puts the store in doubt, but not what was bought to
 test "a harvest of unknown size isn't worked out from its uses" {
   expect counted_as_eaten([flow(0, :produced, none), flow(0, :eaten, 90)], 1) == [0]
 }
+
+test "a sale that took what was bought doesn't also come out of a later harvest" {
+  flows = [
+    flow(0, :bought_to_eat, 5),
+    flow(0, :sold, 5),
+    flow(1, :produced, 15),
+    flow(1, :eaten, 15),
+  ]
+  expect counted_as_eaten(flows, 2) == [0, 15]
+}
