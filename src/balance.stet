@@ -7,6 +7,28 @@ pub data Imbalance {
   unaccounted: Int,    // what came in, and was never said to go anywhere
 }
 
+// In these three, `stocks` has what should be left at the end of each season.
+pub spec fn most_overdrawn(stocks: [Int]) -> Int {
+  claim result >= 0 and every stock in stocks { stock >= -result }
+  claim result == 0 or any stock in stocks { stock == -result }
+
+  last = stocks.last() else return 0
+  max(most_overdrawn(stocks[..stocks.size - 1]), -last)
+}
+
+// What would be left at the end, if whatever was overdrawn had been there from the start.
+pub spec fn left_over(stocks: [Int]) -> Int { (stocks.last() else 0) + most_overdrawn(stocks) }
+
+pub spec fn Imbalance.is_of(self, stocks: [Int]) -> Bool {
+  @overdrawn == most_overdrawn(stocks)
+    and @unaccounted == left_over(stocks)
+    and (@overdrawn == 0 or stocks.get(@overdrawn_by) == -@overdrawn)
+}
+
+pub spec fn running_totals(changes: [Int]) -> [Int] {
+  range_list(0, changes.size).map(season => changes[..season + 1].sum())
+}
+
 // `changes` has what came in less what went out, for each season. What's left at the end of the
 // year counts as going out. The two gaps are kept apart so that they can't cancel each other.
 pub fn imbalance(changes: [Int]) -> Imbalance {
@@ -17,6 +39,8 @@ pub fn imbalance(changes: [Int]) -> Imbalance {
     result.overdrawn_by < changes.size
       and changes[..result.overdrawn_by + 1].sum() == -result.overdrawn
   }
+
+  claim result.is_of(running_totals(changes))
 
   var stock = 0, overdrawn = 0, overdrawn_by: Size = 0
   for season, change in changes {

@@ -35,13 +35,46 @@ pub fn known(payments: [Payment], is_wanted: fn(Payment) -> Bool) -> Money {
   })
 }
 
+// The claims name each purpose themselves, so that a slip in the table can't change them too.
+pub spec fn Payment.is_incoming(self) -> Bool {
+  @purpose is :cash_at_start | :crop_sale | :produce_sale | :animal_sale | :earning
+}
+
+pub spec fn Payment.hundredths(self) -> Int {
+  match @sum {
+    :remembered(amount) | :at_local_price(amount) => amount.units
+    :unknown => 0
+  }
+}
+
+spec fn left_by(payments: [Payment], season: Int) -> Int {
+  payments.sum(payment => {
+    gain = if payment.is_incoming() { payment.hundredths() } else { -payment.hundredths() }
+    if payment.season <= season { gain } else { 0 }
+  })
+}
+
+// The hundredths that the known sums leave at the end of each season.
+pub spec fn stocks(payments: [Payment], season_count: Int) -> [Int] {
+  range_list(0, season_count).map(season => left_by(payments, season))
+}
+
 // The imbalance among the sums that are known, in hundredths of the currency.
 pub fn imbalance(payments: [Payment], season_count: Size) -> Imbalance {
-  balance.imbalance(List.filled_by(season_count, season => {
-    came_in = known(payments, payment => payment.season == season and payment.purpose.comes_in)
-    went_out = known(payments, payment => payment.season == season and not payment.purpose.comes_in)
-    (came_in - went_out).units
-  }))
+  claim result.is_of(stocks(payments, season_count))
+
+  changes = List.filled_by(season_count, season => change_in(payments, season))
+  prove every end in 0..=season_count { changes[..end].sum() == left_by(payments, end - 1) }
+  prove balance.running_totals(changes) == stocks(payments, season_count)
+  balance.imbalance(changes)
+}
+
+fn change_in(payments: [Payment], season: Int) -> Int {
+  claim result == left_by(payments, season) - left_by(payments, season - 1)
+
+  came_in = known(payments, payment => payment.season == season and payment.purpose.comes_in)
+  went_out = known(payments, payment => payment.season == season and not payment.purpose.comes_in)
+  (came_in - went_out).units
 }
 
 test "cash balances over the sums that are known" {

@@ -30,14 +30,23 @@ pub fn known(flows: [Flow], is_wanted: fn(Flow) -> Bool) -> Kg {
 
 // The imbalance among the weights that are known, in grams.
 pub fn imbalance(flows: [Flow], season_count: Size) -> Imbalance {
-  balance.imbalance(List.filled_by(season_count, season => {
-    came_in = known(flows, flow => flow.season == season and flow.event.comes_in)
-    went_out = known(flows, flow => {
-      flow.season == season and (flow.event.is_meal or flow.event.is_set_aside)
-    })
+  claim result.is_of(stocks(flows, season_count))
 
-    (came_in - went_out).units
-  }))
+  changes = List.filled_by(season_count, season => change_in(flows, season))
+  prove every end in 0..=season_count { changes[..end].sum() == left_by(flows, end - 1) }
+  prove balance.running_totals(changes) == stocks(flows, season_count)
+  balance.imbalance(changes)
+}
+
+fn change_in(flows: [Flow], season: Int) -> Int {
+  claim result == left_by(flows, season) - left_by(flows, season - 1)
+
+  came_in = known(flows, flow => flow.season == season and flow.event.comes_in)
+  went_out = known(flows, flow => {
+    flow.season == season and (flow.event.is_meal or flow.event.is_set_aside)
+  })
+
+  (came_in - went_out).units
 }
 
 // The claims below name each event themselves, so that a slip in the table can't change them too.
@@ -57,6 +66,22 @@ spec fn not_eaten_by(flows: [Flow], season: Int) -> Int {
     is_other_use = flow.event is :sold | :stored | :seed | :given | :lost
     if is_other_use and flow.season <= season { grams(flow) } else { 0 }
   })
+}
+
+spec fn said_eaten_by(flows: [Flow], season: Int) -> Int {
+  flows.sum(flow => {
+    is_eaten = flow.event is :eaten | :bought_to_eat | :received_to_eat
+    if is_eaten and flow.season <= season { grams(flow) } else { 0 }
+  })
+}
+
+spec fn left_by(flows: [Flow], season: Int) -> Int {
+  had_by(flows, season) - not_eaten_by(flows, season) - said_eaten_by(flows, season)
+}
+
+// The grams that the known weights leave at the end of each season.
+pub spec fn stocks(flows: [Flow], season_count: Int) -> [Int] {
+  range_list(0, season_count).map(season => left_by(flows, season))
 }
 
 spec fn said_eaten(flows: [Flow], season: Int) -> Int {

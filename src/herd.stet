@@ -35,20 +35,41 @@ pub spec fn Herd.balances(self) -> Bool {
   (@at_start else 0) + @changes.sum(gain) == (@at_end else 0)
 }
 
+spec fn gained_by(changes: [Change], season: Int) -> Int {
+  changes.sum(change => if change.season <= season { gain(change) } else { 0 })
+}
+
+// The animals that the known counts leave at the end of each season, less those in the last count.
+pub spec fn Herd.stocks(self, season_count: Int) -> [Int] {
+  range_list(0, season_count).map(season => {
+    counted = if season == season_count - 1 { @at_end else 0 } else { 0 }
+    (@at_start else 0) + gained_by(@changes, season) - counted
+  })
+}
+
 // The imbalance among the counts that are known.
 pub fn Herd.imbalance(self, season_count: Size) -> Imbalance {
   require season_count > 0, @changes.all(change => change.season < season_count)
   claim result.overdrawn >= 0 and result.unaccounted >= 0
   claim @balances() == (result.overdrawn == result.unaccounted)
+  claim result.is_of(@stocks(season_count))
 
   var by_season = List.filled(season_count, 0)
   for at, change in @changes {
     invariant by_season.size == season_count and by_season.sum() == @changes[..at].sum(gain)
+    invariant every season in 0..season_count {
+      by_season[..season + 1].sum() == gained_by(@changes[..at], season)
+    }
 
     if change.heads is some(heads) { by_season[change.season] += change.event.sign * heads }
   }
 
   if @at_start is some(heads) { by_season[0] += heads }
   if @at_end is some(heads) { by_season[season_count - 1] -= heads }
+  prove every season in 0..season_count {
+    by_season[..season + 1].sum() == @stocks(season_count)[season]
+  }
+
+  prove balance.running_totals(by_season) == @stocks(season_count)
   balance.imbalance(by_season)
 }
