@@ -1,4 +1,6 @@
 // One food's year in a household: what came in, where it went, and how much counts as eaten.
+part lemmas/granary
+
 import ./balance { Imbalance }
 import ./units { Kg }
 
@@ -105,6 +107,12 @@ spec fn is_possible(flows: [Flow], season_count: Int) -> Bool {
   }
 }
 
+pub spec fn has_unknown_use(flows: [Flow]) -> Bool {
+  any flow in flows {
+    flow.event is :sold | :stored | :seed | :given | :lost and flow.kg is none
+  }
+}
+
 // Whether the store alone had enough for every use but meals.
 spec fn spares_acquired(flows: [Flow], season_count: Int) -> Bool {
   every season in 0..season_count {
@@ -131,6 +139,17 @@ pub fn counted_as_eaten(flows: [Flow], season_count: Size) -> List<Kg> {
     every season in 0..season_count { result[season].units == said_eaten(flows, season) }
   }
 
+  // If it's overdrawn, no more is cut than that. So one gram too many costs one gram of the meals.
+  claim if not has_unknown_use(flows) {
+    said_eaten_by(flows, season_count - 1) - result.sum().units
+      <= balance.most_overdrawn(stocks(flows, season_count))
+  }
+
+  // A sale or another use of unknown size may have taken all of the store, so none of that counts.
+  claim if has_unknown_use(flows) {
+    every season in 0..season_count { result[season].units <= said_acquired(flows, season) }
+  }
+
   // Food that was bought or received to eat is cut only if the other uses took it. Otherwise the
   // store's grain would be counted in its place, though that grain was sold.
   claim if spares_acquired(flows, season_count) {
@@ -141,26 +160,16 @@ pub fn counted_as_eaten(flows: [Flow], season_count: Size) -> List<Kg> {
   from_store = List.filled_by(season_count, season => credible_store_meals(flows, season))
   edible = List.filled_by(season_count, season => edible_by(flows, season))
   proof meals_add_up(flows, acquired, from_store, season_count)
-  fit_in_turn(acquired, from_store, edible)
-}
-
-proof fn meals_add_up(flows: [Flow], acquired: [Kg], from_store: [Kg], count: Int) {
-  require 0 <= count <= acquired.size, acquired.size == from_store.size
-  require every at in 0..acquired.size { acquired[at].units == said_acquired(flows, at) }
-  claim every end in 0..=count {
-    acquired[..end].sum().units == range_list(0, end).sum(past => said_acquired(flows, past))
+  counted = fit_in_turn(acquired, from_store, edible)
+  spec overdrawn = balance.most_overdrawn(stocks(flows, season_count))
+  prove if not has_unknown_use(flows) {
+    said_eaten_by(flows, season_count - 1) - counted.sum().units <= overdrawn
+  } by {
+    prove every at in 0..season_count { stocks(flows, season_count)[at] >= -overdrawn }
+    cuts_are_limited(flows, counted, edible, overdrawn, season_count)
   }
 
-  claim if every at in 0..acquired.size {
-    acquired[at].units + from_store[at].units == said_eaten(flows, at)
-  } {
-    every end in 0..=count {
-      acquired[..end].sum().units + from_store[..end].sum().units
-        == range_list(0, end).sum(past => said_eaten(flows, past))
-    }
-  }
-
-  if count > 0 { meals_add_up(flows, acquired, from_store, count - 1) }
+  counted
 }
 
 fn acquired_meals(flows: [Flow], season: Int) -> Kg {
@@ -173,7 +182,9 @@ fn acquired_meals(flows: [Flow], season: Int) -> Kg {
 // out of the store can be told apart from it.
 fn credible_store_meals(flows: [Flow], season: Int) -> Kg {
   claim 0 <= result.units <= said_eaten(flows, season) - said_acquired(flows, season)
-  claim if flows.all(flow => flow.kg is not none) {
+  claim if has_unknown_use(flows) {
+    result == 0
+  } else {
     result.units == said_eaten(flows, season) - said_acquired(flows, season)
   }
 
@@ -189,6 +200,13 @@ fn edible_by(flows: [Flow], season: Int) -> Kg {
     - known(flows, flow => flow.season <= season and flow.event.is_set_aside)
 }
 
+// Whether all that's edible has been counted, by the end of this season or a later one.
+spec fn runs_out(counted: [Kg], edible: [Kg], season: Int) -> Bool {
+  any later in max(season, 0)..min(counted.size, edible.size) {
+    counted[..later + 1].sum() >= edible[later]
+  }
+}
+
 // Fits the `first` meals, and then the `second` into what's left. Returns each season's total.
 fn fit_in_turn(first: [Kg], second: [Kg], edible: [Kg]) -> List<Kg> {
   require first.size == edible.size, second.size == edible.size
@@ -196,6 +214,10 @@ fn fit_in_turn(first: [Kg], second: [Kg], edible: [Kg]) -> List<Kg> {
   claim result.size == edible.size
   claim every at in 0..edible.size { 0 <= result[at] <= first[at] + second[at] }
   claim every at in 0..edible.size { result[..at + 1].sum() <= max(edible[at], 0) }
+  claim every at in 0..edible.size {
+    result[at] == first[at] + second[at] or runs_out(result, edible, at)
+  }
+
   claim if every at in 0..edible.size { first[..at + 1].sum() <= edible[at] } {
     every at in 0..edible.size { result[at] >= first[at] }
   }
@@ -211,17 +233,9 @@ fn fit_in_turn(first: [Kg], second: [Kg], edible: [Kg]) -> List<Kg> {
   of_second = fit_within(second, left)
   both = List.filled_by(edible.size, at => of_first[at] + of_second[at])
   proof totals_add_up(of_first, of_second, both, edible.size)
+  proof totals_grow(of_second, edible.size)
+  prove every at in 0..edible.size { of_second[..0].sum() <= of_second[..at + 1].sum() }
   both
-}
-
-proof fn totals_add_up(first: [Kg], second: [Kg], both: [Kg], count: Int) {
-  require 0 <= count <= both.size, first.size == both.size, second.size == both.size
-  require every at in 0..both.size { both[at] == first[at] + second[at] }
-  claim every end in 0..=count {
-    both[..end].sum() == first[..end].sum() + second[..end].sum()
-  }
-
-  if count > 0 { totals_add_up(first, second, both, count - 1) }
 }
 
 // Takes as much of each season's meals as keeps their running total within every `edible` to come.
@@ -232,6 +246,10 @@ fn fit_within(meals: [Kg], edible: [Kg]) -> List<Kg> {
   claim every season in 0..meals.size { result[..season + 1].sum() <= max(edible[season], 0) }
 
   // Meals that fit are all counted.
+  claim every season in 0..meals.size {
+    result[season] >= meals[season] or runs_out(result, edible, season)
+  }
+
   claim if every season in 0..meals.size {
     meals[season] >= 0 and meals[..season + 1].sum() <= edible[season]
   } {
@@ -244,6 +262,10 @@ fn fit_within(meals: [Kg], edible: [Kg]) -> List<Kg> {
     invariant every past in 0..season { 0 <= counted[past] <= max(meals[past], 0) }
     invariant every past in 0..season { counted[..past + 1].sum() <= max(edible[past], 0) }
     invariant every later in season..meals.size { total <= max(edible[later], 0) }
+    invariant every past in 0..season {
+      counted[past] >= meals[past]
+        or any later in past..meals.size { counted[..past + 1].sum() >= edible[later] }
+    }
 
     limit = edible[season..].min() else panic("this season has a limit")
     portion = max(min(meal, limit - total), 0)
@@ -251,5 +273,6 @@ fn fit_within(meals: [Kg], edible: [Kg]) -> List<Kg> {
     total += portion
   }
 
+  proof totals_grow(counted, counted.size)
   counted
 }
