@@ -18,6 +18,11 @@ pub Energy is Json
 
 pub fn Energy.total(self) -> Int { @harvest + @animals + @stocks + @bought + @received }
 
+// The same for claims, in which it can't overflow.
+pub spec fn Energy.kcal(self) -> Int { @harvest + @animals + @stocks + @bought + @received }
+
+spec fn Energy.acquired(self) -> Int { @bought + @received }
+
 pub fn Energy.plus(self, other: Energy) -> Energy {
   Energy {
     harvest: @harvest + other.harvest,
@@ -41,14 +46,61 @@ pub fn OwnShare.of_total(self, total: Int) -> Int {
 
 pub data FoodSeason { eaten: Energy, own_share: OwnShare }
 
+// The energy in what counts as eaten of a food in one season.
+pub spec fn counted_kcal(food_year: FoodYear, season_count: Size, season: Int) -> Int {
+  weights = counted_weights(food_year, season_count) else return 0
+  food_year.food.kcal_in_grams(weights.get(season)?.units else 0)
+}
+
+// A claim can add up code's answers only through an optional, which is none if the call panics.
+fn counted_weights(food_year: FoodYear, season_count: Size) -> List<Kg>? {
+  granary.counted_as_eaten(food_year.flows, season_count)
+}
+
+// The energy in what had come in by the end of a season, and had gone to no other use.
+pub spec fn spare_kcal(food_year: FoodYear, season: Int) -> Int {
+  food_year.food.kcal_in_grams(granary.spare_by(food_year.flows, season))
+}
+
+// The energy in what was bought or received to eat in a season.
+spec fn acquired_kcal(food_year: FoodYear, season: Int) -> Int {
+  food_year.food.kcal_in_grams(granary.said_acquired(food_year.flows, season))
+}
+
 // One food's part in each season's diet. Stocks are taken to be used before this year's produce.
 pub fn food_by_season(food_year: FoodYear, season_count: Size) -> List<FoodSeason> {
+  claim result.size == season_count
+  claim every at in 0..season_count {
+    result[at].eaten.kcal() == counted_kcal(food_year, season_count, at)
+  }
+
+  claim every at in 0..season_count {
+    result[..at + 1].sum(part => part.eaten.kcal()) <= spare_kcal(food_year, at)
+  }
+
+  claim if granary.spares_acquired(food_year.flows, season_count) {
+    every at in 0..season_count { result[at].eaten.acquired() == acquired_kcal(food_year, at) }
+  }
+
   FoodYear { food, flows } = food_year
   var seasons = List<FoodSeason>(), stocks = Kg(0)
   for season, counted in granary.counted_as_eaten(flows, season_count) {
+    invariant seasons.size == season
+    invariant every at in 0..season {
+      seasons[at].eaten.kcal() == counted_kcal(food_year, season_count, at)
+    }
+
+    invariant every end in 0..=season {
+      seasons[..end].sum(part => part.eaten.kcal()) * 1_000
+        <= granary.counted_as_eaten(flows, season_count)[..end].sum().units * food.kcal_per_kg
+    }
+
+    invariant if granary.spares_acquired(flows, season_count) {
+      every at in 0..season { seasons[at].eaten.acquired() == acquired_kcal(food_year, at) }
+    }
+
     now = flows.filter(flow => flow.season == season)
-    bought = min(known(now, flow => flow.event is :bought_to_eat), counted)
-    received = min(known(now, flow => flow.event is :received_to_eat), counted - bought)
+    (bought, received) = bought_and_received(flows, season, counted)
     taken = counted - bought - received + known(now, flow => flow.event.is_set_aside)
 
     stocks += known(now, flow => flow.event is :carried_in | :stocked)
@@ -65,6 +117,15 @@ pub fn food_by_season(food_year: FoodYear, season_count: Size) -> List<FoodSeaso
   seasons
 }
 
+// How much of what's `counted` as eaten in a season was bought to eat, and how much was received.
+fn bought_and_received(flows: [granary.Flow], season: Int, counted: Kg) -> (Kg, Kg) {
+  claim result.0.units + result.1.units == min(granary.said_acquired(flows, season), counted.units)
+
+  bought = known(flows, flow => flow.season == season and flow.event is :bought_to_eat)
+  received = known(flows, flow => flow.season == season and flow.event is :received_to_eat)
+  (min(bought, counted), min(received, max(counted - bought, 0)))
+}
+
 // Each source is a difference of rounded figures, so that together they're exactly what's counted.
 fn by_source(
   food: survey.Food,
@@ -73,7 +134,8 @@ fn by_source(
   received: Kg,
   own_share: OwnShare,
 ) -> Energy {
-  claim result.total() == food.kcal_in(counted)
+  claim result.kcal() == food.kcal_in_grams(counted.units)
+  claim result.acquired() == food.kcal_in_grams(bought.units + received.units)
 
   acquired = food.kcal_in(bought + received)
   from_store = food.kcal_in(counted) - acquired
@@ -88,12 +150,59 @@ fn by_source(
 }
 
 pub fn by_season(foods: [FoodYear], season_count: Size) -> List<Energy> {
-  var totals = List.filled(season_count, Energy {})
-  for food_year in foods {
-    for season, part in food_by_season(food_year, season_count) {
-      totals[season] = totals[season].plus(part.eaten)
+  claim result.size == season_count
+
+  // A season has all the energy of what counts as eaten, and no other.
+  claim every at in 0..season_count {
+    result[at].kcal() == foods.sum(food_year => counted_kcal(food_year, season_count, at))
+  }
+
+  // At no point in the year does the diet have energy that was sold, stored or kept for seed.
+  claim every at in 0..season_count {
+    result[..at + 1].sum(eaten => eaten.kcal()) <= foods.sum(food_year => spare_kcal(food_year, at))
+  }
+
+  // Nor does such grain take the place of food that was bought or received to eat.
+  claim if every food_year in foods { granary.spares_acquired(food_year.flows, season_count) } {
+    every at in 0..season_count {
+      result[at].acquired() == foods.sum(food_year => acquired_kcal(food_year, at))
     }
   }
 
+  var totals = List.filled(season_count, Energy {})
+  for done, food_year in foods {
+    invariant totals.size == season_count
+    invariant every at in 0..season_count {
+      totals[at].kcal() == foods[..done].sum(past => counted_kcal(past, season_count, at))
+    }
+
+    invariant every at in 0..season_count {
+      totals[..at + 1].sum(eaten => eaten.kcal()) <= foods[..done].sum(past => spare_kcal(past, at))
+    }
+
+    invariant if every each in foods { granary.spares_acquired(each.flows, season_count) } {
+      every at in 0..season_count {
+        totals[at].acquired() == foods[..done].sum(past => acquired_kcal(past, at))
+      }
+    }
+
+    totals = with_parts(totals, food_by_season(food_year, season_count))
+  }
+
   totals
+}
+
+fn with_parts(totals: [Energy], parts: [FoodSeason]) -> List<Energy> {
+  require totals.size == parts.size
+  claim result.size == totals.size
+  claim every at in 0..totals.size {
+    result[at].kcal() == totals[at].kcal() + parts[at].eaten.kcal()
+  }
+
+  claim every end in 0..=totals.size {
+    result[..end].sum(eaten => eaten.kcal())
+      == totals[..end].sum(eaten => eaten.kcal()) + parts[..end].sum(part => part.eaten.kcal())
+  }
+
+  List.filled_by(totals.size, at => totals[at].plus(parts[at].eaten))
 }

@@ -70,6 +70,11 @@ spec fn not_eaten_by(flows: [Flow], season: Int) -> Int {
   })
 }
 
+// The most that can have been eaten by the end of a season, in grams.
+pub spec fn spare_by(flows: [Flow], season: Int) -> Int {
+  max(had_by(flows, season) - not_eaten_by(flows, season), 0)
+}
+
 spec fn said_eaten_by(flows: [Flow], season: Int) -> Int {
   flows.sum(flow => {
     is_eaten = flow.event is :eaten | :bought_to_eat | :received_to_eat
@@ -93,7 +98,7 @@ spec fn said_eaten(flows: [Flow], season: Int) -> Int {
   })
 }
 
-spec fn said_acquired(flows: [Flow], season: Int) -> Int {
+pub spec fn said_acquired(flows: [Flow], season: Int) -> Int {
   flows.sum(flow => {
     is_acquired = flow.event is :bought_to_eat | :received_to_eat
     if is_acquired and flow.season == season { grams(flow) } else { 0 }
@@ -114,7 +119,7 @@ pub spec fn has_unknown_use(flows: [Flow]) -> Bool {
 }
 
 // Whether the store alone had enough for every use but meals.
-spec fn spares_acquired(flows: [Flow], season_count: Int) -> Bool {
+pub spec fn spares_acquired(flows: [Flow], season_count: Int) -> Bool {
   every season in 0..season_count {
     acquired = range_list(0, season + 1).sum(past => said_acquired(flows, past))
     acquired + not_eaten_by(flows, season) <= had_by(flows, season)
@@ -128,7 +133,7 @@ pub fn counted_as_eaten(flows: [Flow], season_count: Size) -> List<Kg> {
 
   // At no point in the year is anything that was sold, stored or kept for seed also eaten.
   claim every season in 0..season_count {
-    result[..season + 1].sum().units <= max(had_by(flows, season) - not_eaten_by(flows, season), 0)
+    result[..season + 1].sum().units <= spare_by(flows, season)
   }
 
   // Food that's unaccounted for is never taken to have been eaten.

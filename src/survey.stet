@@ -134,7 +134,13 @@ pub fn Food.describe(self, kg: Kg) -> Text {
   "{weight} ({count} × {largest.key})"
 }
 
-pub fn Food.kcal_in(self, kg: Kg) -> Int { (kg * @kcal_per_kg).to_int(:down) }
+pub fn Food.kcal_in(self, kg: Kg) -> Int {
+  claim result == @kcal_in_grams(kg.units)
+
+  (kg * @kcal_per_kg).to_int(:down)
+}
+
+pub spec fn Food.kcal_in_grams(self, grams: Int) -> Int { grams * @kcal_per_kg / 1_000 }
 
 pub fn Food.cost(self, kg: Kg, season: Size) -> Money {
   @price_per_kg[season].mul(kg, :half_even) else panic("prices and weights are bounded")
