@@ -7,7 +7,7 @@ pub data Imbalance {
   unaccounted: Int,    // what came in, and was never said to go anywhere
 }
 
-// In these three, `stocks` has what should be left at the end of each season.
+// In these four, `stocks` has what should be left at the end of each season.
 pub spec fn most_overdrawn(stocks: [Int]) -> Int {
   claim result >= 0 and every stock in stocks { stock >= -result }
   claim result == 0 or any stock in stocks { stock == -result }
@@ -19,10 +19,14 @@ pub spec fn most_overdrawn(stocks: [Int]) -> Int {
 // What would be left at the end, if whatever was overdrawn had been there from the start.
 pub spec fn left_over(stocks: [Int]) -> Int { (stocks.last() else 0) + most_overdrawn(stocks) }
 
+pub spec fn lowest_season(stocks: [Int]) -> Int {
+  stocks.find_where(stock => stock == -most_overdrawn(stocks)) else 0
+}
+
 pub spec fn Imbalance.is_of(self, stocks: [Int]) -> Bool {
   @overdrawn == most_overdrawn(stocks)
     and @unaccounted == left_over(stocks)
-    and (@overdrawn == 0 or stocks.get(@overdrawn_by) == -@overdrawn)
+    and (@overdrawn == 0 or @overdrawn_by == lowest_season(stocks))
 }
 
 pub spec fn running_totals(changes: [Int]) -> [Int] {
@@ -45,6 +49,11 @@ pub fn imbalance(changes: [Int]) -> Imbalance {
   var stock = 0, overdrawn = 0, overdrawn_by: Size = 0
   for season, change in changes {
     invariant stock == changes[..season].sum() and stock >= -overdrawn and overdrawn >= 0
+    invariant overdrawn_by <= season
+      and every past in 0..overdrawn_by { changes[..past + 1].sum() > -overdrawn }
+    invariant every past in 0..season { changes[..past + 1].sum() >= -overdrawn }
+    invariant overdrawn == 0
+      or (overdrawn_by < season and changes[..overdrawn_by + 1].sum() == -overdrawn)
 
     stock += change
     if stock < -overdrawn {
@@ -53,6 +62,10 @@ pub fn imbalance(changes: [Int]) -> Imbalance {
     }
   }
 
+  spec stocks = running_totals(changes)
+  prove every at in 0..changes.size { stocks[at] == changes[..at + 1].sum() }
+  prove overdrawn == 0 or stocks[overdrawn_by] == -overdrawn
+  prove overdrawn == most_overdrawn(stocks)
   Imbalance { overdrawn, overdrawn_by, unaccounted: stock + overdrawn }
 }
 

@@ -2,6 +2,7 @@
 import json { Json }
 import ./cash { Payment }
 import ./diet
+import ./due { agree }
 import ./granary
 import ./herd
 import ./survey { Survey }
@@ -30,20 +31,41 @@ pub Gap is Json {
 }
 
 pub fn find(local: Survey, year: Year, people: Int) -> List<Gap> {
-  // A herd balances in whole animals, or it's flagged.
-  claim every herd_year in year.herds {
-    (herd_year.herd.is_counted() and herd_year.herd.balances())
-      or any gap in result { flags(gap, herd_year) }
-  }
+  // Every gap is found, with its size, its worth and whether it's tolerated, and none is made up.
+  claim agree(result, due.of_year(local, year, people))
 
-  year.foods.flat_map(food_year => food_gaps(local, food_year))
-    + year.herds.flat_map(herd_year => herd_gaps(local, herd_year))
-    + cash_gaps(local, year.payments)
-    + diet_gaps(local, year.foods, people)
+  // A herd balances in whole animals, or it's flagged.
+  claim flags_herds(result, year.herds, local.seasons.size)
+
+  of_foods = year.foods.flat_map(food_year => food_gaps(local, food_year))
+  spec foods_due = due.of_foods(local, year.foods)
+  prove agree(of_foods, foods_due)
+
+  of_herds = year.herds.flat_map(herd_year => herd_gaps(local, herd_year))
+  prove flags_herds(of_herds, year.herds, local.seasons.size)
+  spec herds_due = due.of_herds(local, year.herds)
+  proof due.both_agree(of_foods, foods_due, of_herds, herds_due)
+
+  of_cash = cash_gaps(local, year.payments)
+  spec cash_due = due.of_cash(local, year.payments)
+  proof due.both_agree(of_foods + of_herds, foods_due + herds_due, of_cash, cash_due)
+
+  of_diet = diet_gaps(local, year.foods, people)
+  spec diet_due = due.of_diet(local, year.foods, people, local.seasons.size)
+  proof due.both_agree(
+    of_foods + of_herds + of_cash,
+    foods_due + herds_due + cash_due,
+    of_diet,
+    diet_due,
+  )
+
+  of_foods + of_herds + of_cash + of_diet
 }
 
-spec fn shows(found: [Gap], problem: Problem, size: Extent?) -> Bool {
-  any gap in found { gap.problem == problem and gap.size == size }
+spec fn flags_herds(found: [Gap], herds: [HerdYear], season_count: Int) -> Bool {
+  every herd_year in herds {
+    herd_year.herd.is_possible(season_count) or any gap in found { flags(gap, herd_year) }
+  }
 }
 
 spec fn flags(gap: Gap, herd_year: HerdYear) -> Bool {
@@ -52,6 +74,8 @@ spec fn flags(gap: Gap, herd_year: HerdYear) -> Bool {
 
 // What `count` of something is worth over the year, if each price is for `per` of it.
 fn worth_of(count: Int, prices: [Money], per: Int) -> i128 {
+  claim if per >= 0 { result == due.at_mean_price(count, prices, per) }
+
   i128(count) * prices.sum().units / (prices.size * per)
 }
 
@@ -70,27 +94,15 @@ table food_phrase(event: granary.Event) -> Str {
 }
 
 fn food_gaps(local: Survey, food_year: FoodYear) -> List<Gap> {
-  claim if food_year.flows.any(flow => flow.kg is none) { shows(result, :missing_figure, none) }
-  spec exact = granary.imbalance(food_year.flows, local.seasons.size)
-  claim if exact.overdrawn > 0 { shows(result, :overdrawn, :kg(Kg.units(exact.overdrawn))) }
-  claim if exact.unaccounted > 0 {
-    shows(result, :unaccounted, :kg(Kg.units(exact.unaccounted)))
-  }
+  claim agree(result, due.of_food(local, food_year))
 
   FoodYear { food, flows } = food_year
-  blank = Gap { about: :food, name: food.name, problem: :missing_figure, question: "" }
-  var found = List<Gap>()
-  for flow in flows {
-    if flow.kg is not none { continue }
-    season = local.seasons[flow.season].name
-    question = "How much {food.name} did you {food_phrase(flow.event)} in the {season} season?"
-    found.push_unique(Gap { ..blank, figure: flow.event.name, season, question })
-  }
-
+  var found = missing_weights(local, food.name, flows)
   imbalance = granary.imbalance(flows, local.seasons.size)
 
   // Food that's bought to eat always balances, so it mustn't widen the tolerance.
   supply = granary.known(flows, flow => flow.event.comes_in and not flow.event.is_meal)
+  prove supply.units == due.store_supply(flows)
   if imbalance.overdrawn > 0 {
     (kg, season) = (Kg.units(imbalance.overdrawn), local.seasons[imbalance.overdrawn_by].name)
     question = "By the end of the {season} season you had used {food.describe(kg)} more {food.name} than you had. Where did it come from, or was some counted twice?"
@@ -101,6 +113,23 @@ fn food_gaps(local: Survey, food_year: FoodYear) -> List<Gap> {
     kg = Kg.units(imbalance.unaccounted)
     question = "What happened to the other {food.describe(kg)} of {food.name}? Was it eaten, sold, stored, kept for seed, given away or lost?"
     found.push(food_gap(local, food, :unaccounted, kg, supply, question))
+  }
+
+  found
+}
+
+fn missing_weights(local: Survey, name: Str, flows: [granary.Flow]) -> List<Gap> {
+  claim agree(result, due.missing_weights(local, name, flows))
+
+  blank = Gap { about: :food, name, problem: :missing_figure, question: "" }
+  var found = List<Gap>()
+  for at, flow in flows {
+    invariant agree(found, due.missing_weights(local, name, flows[..at]))
+
+    if flow.kg is not none { continue }
+    season = local.seasons[flow.season].name
+    question = "How much {name} did you {food_phrase(flow.event)} in the {season} season?"
+    found.push_unique(Gap { ..blank, figure: flow.event.name, season, question })
   }
 
   found
@@ -138,8 +167,9 @@ table herd_phrase(event: herd.Event) -> Str {
 
 // A herd has no tolerance, so one animal is a gap.
 fn herd_gaps(local: Survey, herd_year: HerdYear) -> List<Gap> {
-  claim if not herd_year.herd.is_counted() or not herd_year.herd.balances() { result.size > 0 }
+  claim result.is_empty() == herd_year.herd.is_possible(local.seasons.size)
   claim every gap in result { flags(gap, herd_year) }
+  claim agree(result, due.of_herd(local, herd_year))
 
   animal = herd_year.animal
   var found = missing_counts(local, animal.name, herd_year.herd)
@@ -160,6 +190,8 @@ fn herd_gaps(local: Survey, herd_year: HerdYear) -> List<Gap> {
 }
 
 fn missing_counts(local: Survey, name: Str, counts: herd.Herd) -> List<Gap> {
+  claim agree(result, due.missing_counts(local, name, counts))
+
   blank = Gap { about: :herd, name, problem: :missing_figure, question: "" }
   var found = List<Gap>()
   if counts.at_start is none {
@@ -167,7 +199,11 @@ fn missing_counts(local: Survey, name: Str, counts: herd.Herd) -> List<Gap> {
     found.push(Gap { ..blank, figure: "at_start", question })
   }
 
-  for change in counts.changes {
+  spec first =
+    due.only_if(counts.at_start is none, due.Due { about: :herd, name, figure: "at_start" })
+  for at, change in counts.changes {
+    invariant agree(found, first + due.missing_changes(local, name, counts.changes[..at]))
+
     if change.heads is not none { continue }
     season = local.seasons[change.season].name
     question = "In the {name} herd, how many {herd_phrase(change.event)} in the {season} season?"
@@ -188,21 +224,9 @@ fn herd_gap(animal: survey.Animal, problem: Problem, heads: Int, question: Str) 
 }
 
 fn cash_gaps(local: Survey, payments: [Payment]) -> List<Gap> {
-  claim if payments.any(payment => payment.sum is :unknown) { shows(result, :missing_figure, none) }
-  spec exact = cash.imbalance(payments, local.seasons.size)
-  claim if exact.overdrawn > 0 {
-    shows(result, :overdrawn, :cash(Money.units(exact.overdrawn)))
-  }
+  claim agree(result, due.of_cash(local, payments))
 
-  claim if exact.unaccounted > 0 {
-    shows(result, :unaccounted, :cash(Money.units(exact.unaccounted)))
-  }
-
-  var found = List<Gap>()
-  for payment in payments {
-    if payment.sum is :unknown { found.push_unique(missing_sum(local, payment)) }
-  }
-
+  var found = missing_sums(local, payments)
   imbalance = cash.imbalance(payments, local.seasons.size)
   supply = cash.known(payments, payment => payment.purpose.comes_in)
   if imbalance.overdrawn > 0 {
@@ -221,7 +245,22 @@ fn cash_gaps(local: Survey, payments: [Payment]) -> List<Gap> {
   found
 }
 
+fn missing_sums(local: Survey, payments: [Payment]) -> List<Gap> {
+  claim agree(result, due.missing_sums(local, payments))
+
+  var found = List<Gap>()
+  for at, payment in payments {
+    invariant agree(found, due.missing_sums(local, payments[..at]))
+
+    if payment.sum is :unknown { found.push_unique(missing_sum(local, payment)) }
+  }
+
+  found
+}
+
 fn missing_sum(local: Survey, payment: Payment) -> Gap {
+  claim due.gist(result) == due.missing_sum(local, payment)
+
   Payment { purpose, item, .. } = payment
   blank = Gap { about: :cash, problem: :missing_figure, figure: purpose.name, question: "" }
   match purpose {
@@ -243,32 +282,38 @@ fn cash_gap(local: Survey, problem: Problem, sum: Money, supply: Money, question
 
 // Compares each season's food with what the household's people need.
 fn diet_gaps(local: Survey, foods: [FoodYear], people: Int) -> List<Gap> {
-  staple = local.staple_food()
+  claim agree(result, due.of_diet(local, foods, people, local.seasons.size))
+
   var found = List<Gap>()
   for at, eaten in diet.by_season(foods, local.seasons.size) {
-    (season, need) = (local.seasons[at].name, local.kcal_needed(people, at))
-    kcal = (eaten.total() - need).abs()
-    if kcal == 0 { continue }
+    invariant agree(found, due.of_diet(local, foods, people, at))
 
-    is_short = eaten.total() < need
-    finding =
-      "In the {season} season your food comes to {eaten.total() * 100 / need}% of what you need."
-    probe = if is_short {
-      "Did you eat anything else, or go hungry?"
-    } else {
-      "Was some of it sold, stored or shared?"
-    }
-
-    found.push(Gap {
-      about: :diet,
-      problem: if is_short { :too_little } else { :too_much },
-      season,
-      size: :kcal(kcal),
-      question: "{finding} {probe}",
-      worth: worth_of(kcal, staple.price_per_kg, per: staple.kcal_per_kg),
-      is_tolerated: local.tolerates(kcal, need),
-    })
+    need = local.kcal_needed(people, at)
+    if eaten.total() != need { found.push(diet_gap(local, at, eaten.total(), need)) }
   }
 
   found
+}
+
+fn diet_gap(local: Survey, at: Size, eaten: Int, need: Int) -> Gap {
+  claim due.gist(result) == due.of_meals(local, at, eaten, need)
+
+  staple = local.staple_food()
+  (season, kcal, is_short) = (local.seasons[at].name, (eaten - need).abs(), eaten < need)
+  finding = "In the {season} season your food comes to {eaten * 100 / need}% of what you need."
+  probe = if is_short {
+    "Did you eat anything else, or go hungry?"
+  } else {
+    "Was some of it sold, stored or shared?"
+  }
+
+  Gap {
+    about: :diet,
+    problem: if is_short { :too_little } else { :too_much },
+    season,
+    size: :kcal(kcal),
+    question: "{finding} {probe}",
+    worth: worth_of(kcal, staple.price_per_kg, per: staple.kcal_per_kg),
+    is_tolerated: local.tolerates(kcal, need),
+  }
 }

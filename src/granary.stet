@@ -52,7 +52,7 @@ fn change_in(flows: [Flow], season: Int) -> Int {
 }
 
 // The claims below name each event themselves, so that a slip in the table can't change them too.
-spec fn grams(flow: Flow) -> Int {
+pub spec fn grams(flow: Flow) -> Int {
   if flow.kg is some(kg) { kg.units } else { 0 }
 }
 

@@ -47,12 +47,21 @@ pub spec fn Herd.stocks(self, season_count: Int) -> [Int] {
   })
 }
 
+// Whether every count is known, they balance, and no animal left before the season that it came in.
+pub spec fn Herd.is_possible(self, season_count: Int) -> Bool {
+  @is_counted()
+    and @balances()
+    and every season in 0..season_count { (@at_start else 0) + gained_by(@changes, season) >= 0 }
+}
+
 // The imbalance among the counts that are known.
 pub fn Herd.imbalance(self, season_count: Size) -> Imbalance {
   require season_count > 0, @changes.all(change => change.season < season_count)
   claim result.overdrawn >= 0 and result.unaccounted >= 0
   claim @balances() == (result.overdrawn == result.unaccounted)
   claim result.is_of(@stocks(season_count))
+  claim @is_possible(season_count)
+    == (@is_counted() and result.overdrawn == 0 and result.unaccounted == 0)
 
   var by_season = List.filled(season_count, 0)
   for at, change in @changes {

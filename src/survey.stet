@@ -70,7 +70,13 @@ pub fn Survey.staple_food(self) -> read Food {
 }
 
 pub fn Survey.kcal_needed(self, people: Int, season: Size) -> Int {
+  claim result == @exact_need(people, season)
+
   people * @kcal_per_person_day * @seasons[season].days
+}
+
+pub spec fn Survey.exact_need(self, people: Int, season: Int) -> Int {
+  people * @kcal_per_person_day * (@seasons.get(season)?.days else 0)
 }
 
 pub fn Survey.animal(self, name: Str) -> read Animal? {
