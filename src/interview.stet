@@ -51,6 +51,15 @@ pub type Next = section(SectionQuestion) | follow_up(Finding) | nothing
 pub Next is Json { tag = :member("ask") }
 
 pub fn Interview.next(self, local: Survey) -> Next {
+  // Once the sections are answered, it's the largest open gap, for as long as there is one.
+  claim if @findings(local) returns findings {
+    succeeds and match result {
+      :section(_) => false
+      :follow_up(chosen) => probing.is_largest_open(chosen, findings)
+      :nothing => every finding in findings { finding.status is not :open }
+    }
+  }
+
   if @unanswered().first() is some(section) { return :section(question_for(section, local)) }
   if probing.follow_up(@findings(local)) is some(finding) { :follow_up(finding) } else { :nothing }
 }
@@ -94,6 +103,15 @@ pub fn Interview.revise(edit self, local: Survey, change: fn(edit Answers)) {
 // Records what came of asking about a gap.
 pub fn Interview.record(edit self, local: Survey, gap_id: Str, outcome: Outcome) {
   claim identical(@answers, old @answers)
+  claim if fails { identical(self, old self) } else { @outcomes.get(gap_id) == outcome }
+
+  // It says nothing about any other gap.
+  claim every id, said in @outcomes { id == gap_id or (old @outcomes).get(id) == said }
+  claim if (old self).findings(local) returns findings {
+    every finding in findings {
+      finding.id == gap_id or @outcomes.get(finding.id) == (old @outcomes).get(finding.id)
+    }
+  }
 
   current = Map.of(@findings(local), finding => (finding.id, finding.gap.value.about))
   about = current.get(gap_id)

@@ -1,7 +1,7 @@
 // What has come of asking about each gap, and which one to ask about next.
 import format
 import json { Json }
-import ./gaps { Gap }
+import ./gaps { Gap, Subject }
 
 // What a household said, if it had no answer to correct. Only a diet can be `confirmed`: people can
 // really go hungry, but grain, animals and cash can't really vanish.
@@ -26,16 +26,29 @@ fn id_of(gap: Gap) -> Text {
   parts.filter_map(part => part).join(":")
 }
 
-table status_of(outcome: Outcome?, is_tolerated: Bool) -> Status {
-  some(:confirmed)   | _     => :confirmed
-  some(:unexplained) | _     => :unexplained
-  none               | true  => :tolerated
-  none               | false => :open
+table status_of(outcome: Outcome?, about: Subject, is_tolerated: Bool) -> Status {
+  some(:confirmed) | :diet | _     => :confirmed
+  some(_)          | _     | _     => :unexplained
+  none             | _     | true  => :tolerated
+  none             | _     | false => :open
 }
 
 fn finding_for(gap: Gap, outcomes: Map<Text, Outcome>) -> Finding {
   id = id_of(gap)
-  Finding { id, status: status_of(outcomes.get(id), gap.is_tolerated), gap: format.Flat(gap) }
+  status = status_of(outcomes.get(id), gap.about, gap.is_tolerated)
+  Finding { id, status, gap: format.Flat(gap) }
+}
+
+// Whether the status is what came of asking about this gap.
+pub spec fn Finding.reflects(self, outcomes: Map<Text, Outcome>) -> Bool {
+  (said, gap) = (outcomes.get(@id), @gap.value)
+  is_confirmed = said == :confirmed and gap.about is :diet
+  match @status {
+    :open => said is none and not gap.is_tolerated
+    :tolerated => said is none and gap.is_tolerated
+    :confirmed => is_confirmed
+    :unexplained => said is not none and not is_confirmed
+  }
 }
 
 // Gives each gap its status. `outcomes` is by the gap's id.
@@ -44,10 +57,9 @@ pub fn review(found: [Gap], outcomes: Map<Text, Outcome>) -> List<Finding> {
   claim result.size == found.size
   claim every at in 0..found.size { result[at].gap.value == found[at] }
 
-  // It's open until it's been asked about, unless it's tolerated.
-  claim every finding in result {
-    (finding.status is :open) == not (outcomes.has(finding.id) or finding.gap.value.is_tolerated)
-  }
+  // It's open until it's been asked about, unless it's tolerated, and then shows what was said.
+  claim every at in 0..found.size { result[at].id == id_of(found[at]) }
+  claim every finding in result { finding.reflects(outcomes) }
 
   found.map(gap => finding_for(gap, outcomes))
 }
@@ -57,18 +69,20 @@ pub fn Finding.rank(self) -> (Bool, i128) {
   (@gap.value.problem is not :missing_figure, -@gap.value.worth)
 }
 
-spec fn is_at_least(gap: Gap, other: Gap) -> Bool {
+pub spec fn is_at_least(gap: Gap, other: Gap) -> Bool {
   gap.problem is :missing_figure
     or (other.problem is not :missing_figure and gap.worth >= other.worth)
 }
 
+pub spec fn is_largest_open(chosen: Finding, findings: [Finding]) -> Bool {
+  findings.has(chosen) and chosen.status is :open and every other in findings {
+    if other.status is :open { is_at_least(chosen.gap.value, other.gap.value) }
+  }
+}
+
 pub fn follow_up(findings: [Finding]) -> Finding? {
   claim (result is none) == findings.all(finding => finding.status is not :open)
-  claim if result is some(chosen) {
-    findings.has(chosen) and chosen.status is :open and every other in findings {
-      if other.status is :open { is_at_least(chosen.gap.value, other.gap.value) }
-    }
-  }
+  claim if result is some(chosen) { is_largest_open(chosen, findings) }
 
   findings.filter(finding => finding.status is :open).min_by(finding => finding.rank())
 }
@@ -76,10 +90,14 @@ pub fn follow_up(findings: [Finding]) -> Finding? {
 // How far the results can be relied on.
 pub type Verdict = adds_up | has_gaps | incomplete
 
+pub spec fn due_verdict(findings: [Finding]) -> Verdict {
+  is_complete = every finding in findings { finding.gap.value.problem is not :missing_figure }
+  is_settled = every finding in findings { finding.status is :tolerated | :confirmed }
+  if not is_complete { :incomplete } else if is_settled { :adds_up } else { :has_gaps }
+}
+
 pub fn verdict(findings: [Finding]) -> Verdict {
-  claim if result is :adds_up {
-    every finding in findings { finding.status is :tolerated | :confirmed }
-  }
+  claim result == due_verdict(findings)
 
   if findings.any(finding => finding.gap.value.problem is :missing_figure) { return :incomplete }
   if findings.any(finding => finding.status is :open | :unexplained) { :has_gaps } else { :adds_up }
