@@ -5,6 +5,7 @@ import ./granary { Flow, Weight }
 import ./herd { Herd }
 import ./input { invalid }
 import ./survey { Animal, Food, Survey }
+import ./told
 import ./units { Money, Name }
 
 // Everything that happened to one food, from whichever section of the interview.
@@ -21,55 +22,116 @@ pub data Year {
 // Converts the sections that have been answered. Fails with a 400 at the first line that doesn't
 // fit the survey. Each `path` below is that of the line in its section.
 pub fn reconstruct(local: Survey, said: Answers) -> Year {
+  claim if succeeds { told.is_year(result, local, said) }
+
   var year = Year {}
-  if said.crops is some(crops) { year.add_crops(local, crops) }
-  if said.animals is some(animals) { year.add_animals(local, animals) }
-  if said.work is some(work) { year.add_work(local, work) }
-  if said.purchases is some(purchases) { year.add_purchases(local, purchases) }
+  if said.crops is some(crops) { year.add_food_lines(local, crops.food, from_animals: false) }
+  if said.animals is some(animals) {
+    year.add_herds(local, animals.herds)
+    year.add_food_lines(local, animals.food, from_animals: true)
+  }
+
+  if said.work is some(work) {
+    year.add_cash(0, :cash_at_start, "", work.cash_at_start)
+    year.add_earnings(local, work.earnings)
+    year.add_acquisitions(local, work.food, is_bought: false)
+  }
+
+  if said.purchases is some(purchases) {
+    year.add_acquisitions(local, purchases.food, is_bought: true)
+    year.add_expenses(local, purchases.expenses)
+    year.add_cash(local.seasons.size - 1, :cash_at_end, "", purchases.cash_at_end)
+  }
+
   year
 }
 
-fn Year.add_crops(edit self, local: Survey, crops: answers.Crops) {
-  for at, line in crops.food {
-    @add_food_line(local, "food[{at}]", line, from_animals: false)
+// Whether each food has gained just the flows that are `added` for its name.
+spec fn Year.gained(self, before: Year, local: Survey, added: fn(Text) -> [Flow]) -> Bool {
+  (told.has_each_food_once(@foods, local) or not told.has_each_food_once(before.foods, local))
+    and every name: Text {
+      told.flows_in(@foods, name) == told.flows_in(before.foods, name) + added(name)
+    }
+}
+
+spec fn Year.gained_lines(
+  self,
+  before: Year,
+  local: Survey,
+  lines: [FoodLine],
+  from_animals: Bool,
+) -> Bool {
+  sales = told.food_sales(local, lines, if from_animals { :produce_sale } else { :crop_sale })
+  @gained(before, local, name => told.own_flows(local, lines, name))
+    and @payments == before.payments + sales
+}
+
+spec fn Year.gained_acquisitions(
+  self,
+  before: Year,
+  local: Survey,
+  lines: [Acquisition],
+  is_bought: Bool,
+) -> Bool {
+  meal: granary.Event = if is_bought { :bought_to_eat } else { :received_to_eat }
+  @gained(before, local, name => told.acquired_flows(local, lines, name, meal))
+    and @payments
+      == before.payments + if is_bought { told.food_purchases(local, lines) } else { [] }
+}
+
+fn Year.add_food_lines(edit self, local: Survey, lines: [FoodLine], from_animals: Bool) {
+  claim if succeeds { @gained_lines(old self, local, lines, from_animals) }
+
+  for at, line in lines {
+    invariant @gained_lines(old self, local, lines[..at], from_animals)
+
+    @add_food_line(local, "food[{at}]", line, from_animals)
   }
 }
 
-fn Year.add_animals(edit self, local: Survey, animals: answers.Animals) {
-  for at, line in animals.herds { @add_herd(local, "herds[{at}]", line) }
-  for at, line in animals.food {
-    @add_food_line(local, "food[{at}]", line, from_animals: true)
+fn Year.add_acquisitions(edit self, local: Survey, lines: [Acquisition], is_bought: Bool) {
+  claim if succeeds { @gained_acquisitions(old self, local, lines, is_bought) }
+
+  for at, line in lines {
+    invariant @gained_acquisitions(old self, local, lines[..at], is_bought)
+
+    @add_acquisition(local, "food[{at}]", line, is_bought)
   }
 }
 
-fn Year.add_work(edit self, local: Survey, work: answers.Work) {
-  @add_cash(0, :cash_at_start, "", work.cash_at_start)
-  for at, line in work.earnings {
-    @add_cash(
-      find_season(local, "earnings[{at}]", line.season),
-      :earning,
-      line.kind.name,
-      line.cash,
-    )
-  }
+fn Year.add_herds(edit self, local: Survey, lines: [answers.HerdLine]) {
+  proved require @herds.is_empty()
+  claim if succeeds { told.are_herds(@herds, local, lines) }
+  claim if succeeds { @payments == old @payments + told.herd_trades(local, lines) }
 
-  for at, line in work.food {
-    @add_acquisition(local, "food[{at}]", line, is_bought: false)
+  for at, line in lines {
+    invariant told.are_herds(@herds, local, lines[..at])
+    invariant @payments == old @payments + told.herd_trades(local, lines[..at])
+
+    @add_herd(local, "herds[{at}]", line)
   }
 }
 
-fn Year.add_purchases(edit self, local: Survey, purchases: answers.Purchases) {
-  for at, line in purchases.food { @add_acquisition(local, "food[{at}]", line, is_bought: true) }
-  for at, line in purchases.expenses {
-    @add_cash(
-      find_season(local, "expenses[{at}]", line.season),
-      :expense,
-      line.kind.name,
-      line.cash,
-    )
-  }
+fn Year.add_earnings(edit self, local: Survey, lines: [answers.Earning]) {
+  claim if succeeds { @payments == old @payments + told.earnings(local, lines) }
 
-  @add_cash(local.seasons.size - 1, :cash_at_end, "", purchases.cash_at_end)
+  for at, line in lines {
+    invariant @payments == old @payments + told.earnings(local, lines[..at])
+
+    season = find_season(local, "earnings[{at}]", line.season)
+    @add_cash(season, :earning, line.kind.name, line.cash)
+  }
+}
+
+fn Year.add_expenses(edit self, local: Survey, lines: [answers.Expense]) {
+  claim if succeeds { @payments == old @payments + told.expenses(local, lines) }
+
+  for at, line in lines {
+    invariant @payments == old @payments + told.expenses(local, lines[..at])
+
+    season = find_season(local, "expenses[{at}]", line.season)
+    @add_cash(season, :expense, line.kind.name, line.cash)
+  }
 }
 
 fn Year.add_cash(edit self, season: Size, purpose: Purpose, item: Str, remembered: Cash?) {
@@ -77,6 +139,16 @@ fn Year.add_cash(edit self, season: Size, purpose: Purpose, item: Str, remembere
 }
 
 fn Year.add_herd(edit self, local: Survey, path: Str, line: answers.HerdLine) {
+  claim if succeeds {
+    @herds.last() is some(added)
+      and told.is_herd(added, local, line)
+      and identical(@herds, old @herds + [added])
+  }
+
+  claim if succeeds {
+    @payments == old @payments + told.trades(local, line.animal, line.changes)
+  }
+
   animal = local.animal(line.animal)
     else fail invalid("{path}.animal", "isn't one of the survey's animals")
   if @herds.any(seen => seen.animal.name == animal.name) {
@@ -85,6 +157,9 @@ fn Year.add_herd(edit self, local: Survey, path: Str, line: answers.HerdLine) {
 
   var changes = List<herd.Change>()
   for at, change in line.changes {
+    invariant changes == told.herd_changes(local, line.changes[..at])
+    invariant @payments == old @payments + told.trades(local, line.animal, line.changes[..at])
+
     change_path = "{path}.changes[{at}]"
     season = find_season(local, change_path, change.season)
     changes.push(herd.Change { season, event: change.event, heads: change.heads })
@@ -116,6 +191,8 @@ table granary_event(event: FoodEvent) -> granary.Event {
 }
 
 fn Year.add_food_line(edit self, local: Survey, path: Str, line: FoodLine, from_animals: Bool) {
+  claim if succeeds { @gained_lines(old self, local, [line], from_animals) }
+
   food = find_food(local, path, line.food)
   if food.from_animals != from_animals {
     fail invalid(
@@ -135,6 +212,8 @@ fn Year.add_food_line(edit self, local: Survey, path: Str, line: FoodLine, from_
 }
 
 fn Year.add_acquisition(edit self, local: Survey, path: Str, line: Acquisition, is_bought: Bool) {
+  claim if succeeds { @gained_acquisitions(old self, local, [line], is_bought) }
+
   food = find_food(local, path, line.food)
   flow = Flow {
     season: find_season(local, path, line.season),
@@ -154,6 +233,19 @@ fn Year.add_acquisition(edit self, local: Survey, path: Str, line: Acquisition, 
 }
 
 fn Year.add_flow(edit self, food: Food, flow: Flow) {
+  claim every name: Text {
+    told.flows_in(@foods, name)
+      == told.flows_in(old @foods, name) + if name == food.name { [flow] } else { [] }
+  }
+
+  claim every local: Survey {
+    if told.has_each_food_once(old @foods, local)
+        and local.food(food.name) is some(listed)
+        and identical(listed, food) {
+      told.has_each_food_once(@foods, local)
+    }
+  }
+
   if edit @foods.first_where(seen => seen.food.name == food.name) is some(seen) {
     seen.flows.push(flow)
   } else {
@@ -171,6 +263,8 @@ fn find_food(local: Survey, path: Str, name: Str) -> read Food {
 }
 
 fn find_season(local: Survey, path: Str, name: Str) -> Size {
+  claim if succeeds { result == told.season(local, name) }
+
   local.seasons.find_where(season => season.name == name)
     else fail invalid("{path}.season", "isn't one of the survey's seasons")
 }
@@ -178,6 +272,7 @@ fn find_season(local: Survey, path: Str, name: Str) -> Size {
 fn weigh(food: Food, path: Str, amount: Amount?, measure: Name?) -> Weight? {
   // An amount that the household can't give stays unknown.
   claim if succeeds { (result is none) == (amount is none) }
+  claim if succeeds { result == told.weight_of(food, amount, measure) }
 
   name = measure else {
     if amount is none { return none }
