@@ -28,9 +28,101 @@ pub data Budget {
 
 pub Budget is Json { writes_null = true }
 
+// Each figure of a budget is a total of the year's known figures, and of nothing else.
+pub spec fn Budget.is_of(self, local: Survey, year: Year, people: Int) -> Bool {
+  @seasons.size == local.seasons.size
+    and (every at, season in @seasons { season.is_season(local, year, people, at) })
+    and @year.is_total(@seasons, year.payments)
+    and @cash_at_start
+      == year.payments.first_where(each => each.purpose is :cash_at_start)?.exact_sum()
+    and @cash_at_end == year.payments.first_where(each => each.purpose is :cash_at_end)?.exact_sum()
+    and @valued_at_local_prices.units
+      == year.payments.sum(each => if each.sum is :at_local_price(_) {
+        each.hundredths()
+      } else {
+        0
+      })
+    and @foods.size == year.foods.size
+    and every at, account in @foods { account.is_of(year.foods[at], local.seasons.size) }
+}
+
+spec fn Period.is_season(self, local: Survey, year: Year, people: Int, at: Int) -> Bool {
+  eaten = year.foods.sum(food_year => diet.counted_kcal(food_year, local.seasons.size, at))
+  local.seasons.get(at)?.name == @name
+    and @diet.shows(local.exact_need(people, at), eaten)
+    and @shows_cash(year.payments.filter(payment => payment.season == at))
+}
+
+spec fn Period.is_total(self, seasons: [Period], payments: [Payment]) -> Bool {
+  @diet.shows(
+    seasons.sum(season => season.diet.needed_kcal),
+    seasons.sum(season => season.diet.eaten_kcal),
+  ) and @shows_cash(payments)
+}
+
+spec fn Diet.shows(self, needed: Int, eaten: Int) -> Bool {
+  @needed_kcal == needed
+    and @eaten_kcal == eaten
+    and @kcal_from.kcal() == eaten
+    and needed != 0
+    and @percent_of_need == eaten * 100 / needed
+}
+
+spec fn Period.shows_cash(self, payments: [Payment]) -> Bool {
+  opaque
+  @income.crops.units == paid(payments, :crop_sale)
+    and @income.animal_products.units == paid(payments, :produce_sale)
+    and @income.animals.units == paid(payments, :animal_sale)
+    and @income.earnings.units == paid(payments, :earning)
+    and @spending.food.units == paid(payments, :food_purchase)
+    and @spending.animals.units == paid(payments, :animal_purchase)
+    and @spending.other.units == paid(payments, :expense)
+    and @net_cash.units == payments.sum(payment => {
+      if payment.purpose is :cash_at_start | :cash_at_end { 0 } else { payment.gain() }
+    })
+}
+
+spec fn paid(payments: [Payment], purpose: Purpose) -> Int {
+  payments.sum(payment => if payment.purpose == purpose { payment.hundredths() } else { 0 })
+}
+
+spec fn FoodAccount.is_of(self, food_year: FoodYear, season_count: Size) -> Bool {
+  opaque
+  @food == food_year.food.name
+    and @counted_as_eaten_kg.units <= granary.spare_by(food_year.flows, season_count - 1)
+    and @counted_as_eaten_kg.units == diet.counted_grams(food_year, season_count)
+    and every event: granary.Event { shows_said(@said_kg, food_year.flows, event) }
+}
+
+// A total that has an unknown part is shown as unknown.
+spec fn shows_said(
+  said_kg: Map<Text, Kg?>,
+  all_flows: [granary.Flow],
+  event: granary.Event,
+) -> Bool {
+  flows = all_flows.filter(flow => flow.event == event)
+  is_known = flows.all(flow => flow.kg is not none)
+  match said_kg.get(event.name) {
+    none => flows.is_empty()
+    some(none) => not is_known
+    some(some(kg)) => is_known and kg.units == flows.sum(granary.grams)
+  }
+}
+
 pub fn draw_up(local: Survey, year: Year, people: Int) -> Budget {
+  claim result.is_of(local, year, people)
+  claim result.seasons.map(season => season.diet.kcal_from)
+    == diet.by_season(year.foods, local.seasons.size)
+
+  diets = diet.by_season(year.foods, local.seasons.size)
   var seasons = List<Period>(), year_needed = 0, year_eaten = Energy {}
-  for at, eaten in diet.by_season(year.foods, local.seasons.size) {
+  for at, eaten in diets {
+    invariant seasons.size == at
+    invariant every past, season in seasons { season.is_season(local, year, people, past) }
+    invariant every past, season in seasons { season.diet.kcal_from == diets[past] }
+    invariant year_needed == seasons.sum(season => season.diet.needed_kcal)
+    invariant year_eaten.kcal() == seasons.sum(season => season.diet.eaten_kcal)
+
     needed = local.kcal_needed(people, at)
     payments = year.payments.filter(payment => payment.season == at)
     seasons.push(period(local.seasons[at].name, needed, eaten, payments))
@@ -38,17 +130,23 @@ pub fn draw_up(local: Survey, year: Year, people: Int) -> Budget {
     year_eaten = year_eaten.plus(eaten)
   }
 
+  foods = year.foods.map(food_year => account_for(food_year, local.seasons.size))
+  prove every at, account in foods { account.is_of(year.foods[at], local.seasons.size) }
   Budget {
     seasons,
     year: period("year", year_needed, year_eaten, year.payments),
     cash_at_start: savings(year.payments, :cash_at_start),
     cash_at_end: savings(year.payments, :cash_at_end),
     valued_at_local_prices: cash.known(year.payments, payment => payment.sum is :at_local_price(_)),
-    foods: year.foods.map(food_year => account_for(food_year, local.seasons.size)),
+    foods,
   }
 }
 
 fn period(name: Str, needed_kcal: Int, eaten: Energy, payments: [Payment]) -> Period {
+  claim result.name == name and result.diet.kcal_from == eaten
+  claim result.diet.shows(needed_kcal, eaten.kcal())
+  claim result.shows_cash(payments)
+
   income = Income {
     crops: total(payments, :crop_sale),
     animal_products: total(payments, :produce_sale),
@@ -77,6 +175,8 @@ fn Income.total(self) -> Money { @crops + @animal_products + @animals + @earning
 fn Spending.total(self) -> Money { @food + @animals + @other }
 
 fn total(payments: [Payment], purpose: Purpose) -> Money {
+  claim result.units == paid(payments, purpose)
+
   cash.known(payments, payment => payment.purpose == purpose)
 }
 
@@ -85,8 +185,18 @@ fn savings(payments: [Payment], purpose: Purpose) -> Money? {
 }
 
 fn account_for(food_year: FoodYear, season_count: Size) -> FoodAccount {
+  claim result.is_of(food_year, season_count)
+
   var said_kg = Map<Text, Kg?>()
-  for event in granary.Event.all {
+  for done, event in granary.Event.all {
+    invariant every each: granary.Event {
+      if Int(each) < done {
+        shows_said(said_kg, food_year.flows, each)
+      } else {
+        not said_kg.has(each.name)
+      }
+    }
+
     flows = food_year.flows.filter(flow => flow.event == event)
     if flows.is_empty() { continue }
     is_known = flows.all(flow => flow.kg is not none)

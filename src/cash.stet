@@ -40,18 +40,18 @@ pub spec fn Payment.is_incoming(self) -> Bool {
   @purpose is :cash_at_start | :crop_sale | :produce_sale | :animal_sale | :earning
 }
 
-pub spec fn Payment.hundredths(self) -> Int {
-  match @sum {
-    :remembered(amount) | :at_local_price(amount) => amount.units
-    :unknown => 0
-  }
+pub spec fn Payment.exact_sum(self) -> Money? {
+  if @sum is :remembered(amount) | :at_local_price(amount) { amount } else { none }
+}
+
+pub spec fn Payment.hundredths(self) -> Int { @exact_sum()?.units else 0 }
+
+pub spec fn Payment.gain(self) -> Int {
+  if @is_incoming() { @hundredths() } else { -@hundredths() }
 }
 
 spec fn left_by(payments: [Payment], season: Int) -> Int {
-  payments.sum(payment => {
-    gain = if payment.is_incoming() { payment.hundredths() } else { -payment.hundredths() }
-    if payment.season <= season { gain } else { 0 }
-  })
+  payments.sum(payment => if payment.season <= season { payment.gain() } else { 0 })
 }
 
 // The hundredths that the known sums leave at the end of each season.

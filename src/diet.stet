@@ -52,6 +52,12 @@ pub spec fn counted_kcal(food_year: FoodYear, season_count: Size, season: Int) -
   food_year.food.kcal_in_grams(weights.get(season)?.units else 0)
 }
 
+// What counts as eaten of a food over the year.
+pub spec fn counted_grams(food_year: FoodYear, season_count: Size) -> Int {
+  weights = counted_weights(food_year, season_count) else return 0
+  weights.sum(kg => kg.units)
+}
+
 // A claim can add up code's answers only through an optional, which is none if the call panics.
 fn counted_weights(food_year: FoodYear, season_count: Size) -> List<Kg>? {
   granary.counted_as_eaten(food_year.flows, season_count)
