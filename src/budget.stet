@@ -47,7 +47,7 @@ pub spec fn Budget.is_of(self, local: Survey, year: Year, people: Int) -> Bool {
 }
 
 spec fn Period.is_season(self, local: Survey, year: Year, people: Int, at: Int) -> Bool {
-  eaten = year.foods.sum(food_year => diet.counted_kcal(food_year, local.seasons.size, at))
+  eaten = diet.eaten_kcal(year.foods, local.seasons.size, at)
   local.seasons.get(at)?.name == @name
     and @diet.shows(local.exact_need(people, at), eaten)
     and @shows_cash(year.payments.filter(payment => payment.season == at))

@@ -47,9 +47,13 @@ pub fn OwnShare.of_total(self, total: Int) -> Int {
 pub data FoodSeason { eaten: Energy, own_share: OwnShare }
 
 // The energy in what counts as eaten of a food in one season.
-pub spec fn counted_kcal(food_year: FoodYear, season_count: Size, season: Int) -> Int {
+spec fn counted_kcal(food_year: FoodYear, season_count: Size, season: Int) -> Int {
   weights = counted_weights(food_year, season_count) else return 0
   food_year.food.kcal_in_grams(weights.get(season)?.units else 0)
+}
+
+pub spec fn eaten_kcal(foods: [FoodYear], season_count: Size, season: Int) -> Int {
+  foods.sum(food_year => counted_kcal(food_year, season_count, season))
 }
 
 // What counts as eaten of a food over the year.
@@ -159,9 +163,7 @@ pub fn by_season(foods: [FoodYear], season_count: Size) -> List<Energy> {
   claim result.size == season_count
 
   // A season has all the energy of what counts as eaten, and no other.
-  claim every at in 0..season_count {
-    result[at].kcal() == foods.sum(food_year => counted_kcal(food_year, season_count, at))
-  }
+  claim every at in 0..season_count { result[at].kcal() == eaten_kcal(foods, season_count, at) }
 
   // At no point in the year does the diet have energy that was sold, stored or kept for seed.
   claim every at in 0..season_count {
@@ -179,7 +181,7 @@ pub fn by_season(foods: [FoodYear], season_count: Size) -> List<Energy> {
   for done, food_year in foods {
     invariant totals.size == season_count
     invariant every at in 0..season_count {
-      totals[at].kcal() == foods[..done].sum(past => counted_kcal(past, season_count, at))
+      totals[at].kcal() == eaten_kcal(foods[..done], season_count, at)
     }
 
     invariant every at in 0..season_count {

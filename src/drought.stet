@@ -47,7 +47,30 @@ pub data Exposure {
   staple_kcal_per_kg: Kcal,
 } where staple_kcal_per_kg > 0
 
+spec fn Estimate.is_of(self, exposed: [Exposure], shock: Shock) -> Bool {
+  @shock == shock
+    and @seasons.size == exposed.size
+    and (every at, season in @seasons {
+      season.food_short_kcal == exact_food_short(exposed[at], shock)
+        and season.cash_needed.units == exact_cash_needed(exposed[at], shock)
+    })
+    and @year.food_short_kcal == exposed.sum(exposure => exact_food_short(exposure, shock))
+    and @year.cash_needed.units == exposed.sum(exposure => exact_cash_needed(exposure, shock))
+}
+
+// Whatever the shock, each season is short of at least the need that its counted meals didn't meet.
+spec fn Estimate.covers_hunger(self, local: Survey, year: Year, people: Int) -> Bool {
+  every at, season in @seasons {
+    eaten = diet.eaten_kcal(year.foods, local.seasons.size, at)
+    max(local.exact_need(people, at) - eaten, 0) == season.food_short_before_kcal
+      and season.food_short_before_kcal <= season.food_short_kcal
+  }
+}
+
 pub fn estimate(local: Survey, year: Year, people: Int, shock: Shock) -> Estimate {
+  claim result.is_of(exposures(local, year, people), shock)
+  claim result.covers_hunger(local, year, people)
+
   seasons = exposures(local, year, people).map(exposure => shortfall(exposure, shock))
 
   // A season in which the household ate more than it needed doesn't make up for a hungry one.
@@ -65,7 +88,29 @@ pub fn estimate(local: Survey, year: Year, people: Int, shock: Shock) -> Estimat
   Estimate { shock, seasons, year: whole_year }
 }
 
+// This leaves out `harvest_income`, which is only tested.
+spec fn Exposure.is_of(self, local: Survey, year: Year, people: Int, at: Int) -> Bool {
+  @needed_kcal == local.exact_need(people, at)
+    and @eaten_kcal == diet.eaten_kcal(year.foods, local.seasons.size, at)
+    and @food_spending.units == year.payments.sum(payment => {
+      if payment.purpose is :food_purchase and payment.season == at {
+        payment.hundredths()
+      } else {
+        0
+      }
+    })
+    and local.food(local.staple) is some(staple)
+    and staple.price_per_kg.get(at)?.units == @staple_price.units
+    and staple.kcal_per_kg == @staple_kcal_per_kg
+}
+
 fn exposures(local: Survey, year: Year, people: Int) -> List<Exposure> {
+  claim result.size == local.seasons.size
+  claim every at, exposure in result { exposure.is_of(local, year, people, at) }
+  claim every at, exposure in result {
+    exposure.harvest_kcal == diet.by_season(year.foods, local.seasons.size)[at].harvest
+  }
+
   (season_count, staple) = (local.seasons.size, local.staple_food())
   (eaten, income) = (diet.by_season(year.foods, season_count), harvest_income(year, season_count))
   purchases = year.payments.filter(payment => payment.purpose is :food_purchase)
@@ -146,7 +191,40 @@ spec fn exact_cash_needed(exposure: Exposure, shock: Shock) -> Int {
     + scaled(exposure.food_spending.units, shock.price_rise, 100)
 }
 
-pub proof fn a_worse_shock_never_helps(exposure: Exposure, mild: Shock, worse: Shock) {
+pub proof fn a_worse_shock_never_helps(
+  local: Survey,
+  year: Year,
+  people: Int,
+  mild: Shock,
+  worse: Shock,
+) {
+  require mild.harvest_loss <= worse.harvest_loss, mild.price_rise <= worse.price_rise
+  claim if estimate(local, year, people, mild) returns lesser
+      and estimate(local, year, people, worse) returns greater {
+    lesser.is_within(greater)
+  }
+
+  if exposures(local, year, people) returns exposed {
+    prove every exposure in exposed {
+      exact_food_short(exposure, mild) <= exact_food_short(exposure, worse)
+        and exact_cash_needed(exposure, mild) <= exact_cash_needed(exposure, worse)
+    } by {
+      a_worse_shock_never_helps_a_season(exposure, mild, worse)
+    }
+  }
+}
+
+spec fn Estimate.is_within(self, other: Estimate) -> Bool {
+  @year.is_within(other.year)
+    and @seasons.size == other.seasons.size
+    and every at, season in @seasons { season.is_within(other.seasons[at]) }
+}
+
+spec fn Shortfall.is_within(self, other: Shortfall) -> Bool {
+  @food_short_kcal <= other.food_short_kcal and @cash_needed <= other.cash_needed
+}
+
+proof fn a_worse_shock_never_helps_a_season(exposure: Exposure, mild: Shock, worse: Shock) {
   require mild.harvest_loss <= worse.harvest_loss, mild.price_rise <= worse.price_rise
   claim exact_food_short(exposure, mild) <= exact_food_short(exposure, worse)
   claim exact_cash_needed(exposure, mild) <= exact_cash_needed(exposure, worse)

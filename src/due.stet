@@ -140,7 +140,7 @@ pub spec fn missing_sum(local: Survey, payment: Payment) -> Due {
 // For the seasons before `end`.
 pub spec fn of_diet(local: Survey, foods: [FoodYear], people: Int, end: Int) -> [Due] {
   range_list(0, end).flat_map(at => {
-    eaten = foods.sum(food_year => diet.counted_kcal(food_year, local.seasons.size, at))
+    eaten = diet.eaten_kcal(foods, local.seasons.size, at)
     need = local.exact_need(people, at)
     only_if(eaten != need, of_meals(local, at, eaten, need))
   })
