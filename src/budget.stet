@@ -109,8 +109,17 @@ spec fn shows_said(
   }
 }
 
+// At no point in the year has more been eaten than had come in and gone to no other use.
+pub spec fn Budget.eats_only_spare(self, year: Year) -> Bool {
+  every at in 0..@seasons.size {
+    @seasons[..at + 1].sum(season => season.diet.eaten_kcal)
+      <= year.foods.sum(food_year => diet.spare_kcal(food_year, at))
+  }
+}
+
 pub fn draw_up(local: Survey, year: Year, people: Int) -> Budget {
   claim result.is_of(local, year, people)
+  claim result.eats_only_spare(year)
   claim result.seasons.map(season => season.diet.kcal_from)
     == diet.by_season(year.foods, local.seasons.size)
 
@@ -128,6 +137,10 @@ pub fn draw_up(local: Survey, year: Year, people: Int) -> Budget {
     seasons.push(period(local.seasons[at].name, needed, eaten, payments))
     year_needed += needed
     year_eaten = year_eaten.plus(eaten)
+  }
+
+  prove every end in 0..=seasons.size {
+    seasons[..end].sum(season => season.diet.eaten_kcal) == diets[..end].sum(eaten => eaten.kcal())
   }
 
   foods = year.foods.map(food_year => account_for(food_year, local.seasons.size))

@@ -117,14 +117,17 @@ pub spec fn missing_changes(local: Survey, name: Text, changes: [herd.Change]) -
 
 // The cash's tolerance is a share of all that came in.
 pub spec fn of_cash(local: Survey, payments: [Payment]) -> [Due] {
-  supply = payments.sum(payment => if payment.is_incoming() { payment.hundredths() } else { 0 })
   missing_sums(local, payments)
     + imbalances(local, cash.stocks(payments, local.seasons.size), hundredths => Due {
       about: :cash,
       size: :hundredths(hundredths),
       worth: hundredths,
-      is_tolerated: is_small(local, hundredths, supply),
+      is_tolerated: is_small(local, hundredths, cash_supply(payments)),
     })
+}
+
+pub spec fn cash_supply(payments: [Payment]) -> Int {
+  payments.sum(payment => if payment.is_incoming() { payment.hundredths() } else { 0 })
 }
 
 pub spec fn missing_sums(local: Survey, payments: [Payment]) -> [Due] {

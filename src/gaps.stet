@@ -34,12 +34,18 @@ pub fn find(local: Survey, year: Year, people: Int) -> List<Gap> {
   // Every gap is found, with its size, its worth and whether it's tolerated, and none is made up.
   claim agree(result, due.of_year(local, year, people))
 
+  // A year that isn't sound has a gap that can be neither tolerated nor confirmed.
+  claim is_sound(local, year) or has_serious(result)
+
   // A herd balances in whole animals, or it's flagged.
   claim flags_herds(result, year.herds, local.seasons.size)
 
   of_foods = year.foods.flat_map(food_year => food_gaps(local, food_year))
   spec foods_due = due.of_foods(local, year.foods)
   prove agree(of_foods, foods_due)
+  prove every food_year in year.foods {
+    is_sound_food(local, food_year.flows) or has_serious(of_foods)
+  }
 
   of_herds = year.herds.flat_map(herd_year => herd_gaps(local, herd_year))
   prove flags_herds(of_herds, year.herds, local.seasons.size)
@@ -59,7 +65,41 @@ pub fn find(local: Survey, year: Year, people: Int) -> List<Gap> {
     diet_due,
   )
 
+  proof stays_serious(of_foods, of_herds, of_cash, of_diet)
   of_foods + of_herds + of_cash + of_diet
+}
+
+// Whether every figure is known, every herd is possible, and no food or cash is out by more than
+// the tolerance.
+pub spec fn is_sound(local: Survey, year: Year) -> Bool {
+  (every food_year in year.foods { is_sound_food(local, food_year.flows) })
+    and (every herd_year in year.herds { herd_year.herd.is_possible(local.seasons.size) })
+    and is_sound_cash(local, year.payments)
+}
+
+spec fn is_sound_food(local: Survey, flows: [granary.Flow]) -> Bool {
+  (every flow in flows { flow.kg is not none })
+    and nearly_balances(local, granary.stocks(flows, local.seasons.size), due.store_supply(flows))
+}
+
+spec fn is_sound_cash(local: Survey, payments: [Payment]) -> Bool {
+  (every payment in payments { payment.sum is not :unknown })
+    and nearly_balances(local, cash.stocks(payments, local.seasons.size), due.cash_supply(payments))
+}
+
+spec fn nearly_balances(local: Survey, stocks: [Int], supply: Int) -> Bool {
+  slack = max(supply * local.tolerance_percent, 0)
+  (stocks.last() else 0) * 100 <= slack and every stock in stocks { -stock * 100 <= slack }
+}
+
+spec fn has_serious(found: [Gap]) -> Bool {
+  any gap in found { gap.about is not :diet and not gap.is_tolerated }
+}
+
+proof fn stays_serious(first: [Gap], second: [Gap], third: [Gap], fourth: [Gap]) {
+  claim if has_serious(first) or has_serious(second) or has_serious(third) {
+    has_serious(first + second + third + fourth)
+  }
 }
 
 spec fn flags_herds(found: [Gap], herds: [HerdYear], season_count: Int) -> Bool {
@@ -95,6 +135,7 @@ table food_phrase(event: granary.Event) -> Str {
 
 fn food_gaps(local: Survey, food_year: FoodYear) -> List<Gap> {
   claim agree(result, due.of_food(local, food_year))
+  claim is_sound_food(local, food_year.flows) or has_serious(result)
 
   FoodYear { food, flows } = food_year
   var found = missing_weights(local, food.name, flows)
@@ -120,6 +161,7 @@ fn food_gaps(local: Survey, food_year: FoodYear) -> List<Gap> {
 
 fn missing_weights(local: Survey, name: Str, flows: [granary.Flow]) -> List<Gap> {
   claim agree(result, due.missing_weights(local, name, flows))
+  claim if any flow in flows { flow.kg is none } { has_serious(result) }
 
   blank = Gap { about: :food, name, problem: :missing_figure, question: "" }
   var found = List<Gap>()
@@ -225,6 +267,7 @@ fn herd_gap(animal: survey.Animal, problem: Problem, heads: Int, question: Str) 
 
 fn cash_gaps(local: Survey, payments: [Payment]) -> List<Gap> {
   claim agree(result, due.of_cash(local, payments))
+  claim is_sound_cash(local, payments) or has_serious(result)
 
   var found = missing_sums(local, payments)
   imbalance = cash.imbalance(payments, local.seasons.size)
@@ -247,6 +290,7 @@ fn cash_gaps(local: Survey, payments: [Payment]) -> List<Gap> {
 
 fn missing_sums(local: Survey, payments: [Payment]) -> List<Gap> {
   claim agree(result, due.missing_sums(local, payments))
+  claim if any payment in payments { payment.sum is :unknown } { has_serious(result) }
 
   var found = List<Gap>()
   for at, payment in payments {

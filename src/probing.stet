@@ -65,13 +65,27 @@ pub fn review(found: [Gap], outcomes: Map<Text, Outcome>) -> List<Finding> {
 }
 
 // A missing figure could be of any size, and may be the cause of other gaps, so it comes first.
-pub fn Finding.rank(self) -> (Bool, i128) {
+fn Finding.rank(self) -> (Bool, i128) {
   (@gap.value.problem is not :missing_figure, -@gap.value.worth)
 }
 
-pub spec fn is_at_least(gap: Gap, other: Gap) -> Bool {
+spec fn is_at_least(gap: Gap, other: Gap) -> Bool {
   gap.problem is :missing_figure
     or (other.problem is not :missing_figure and gap.worth >= other.worth)
+}
+
+pub spec fn is_in_order(findings: [Finding]) -> Bool {
+  every later in 0..findings.size {
+    every earlier in 0..later {
+      is_at_least(findings[earlier].gap.value, findings[later].gap.value)
+    }
+  }
+}
+
+pub fn ranked(findings: [Finding]) -> List<Finding> {
+  claim is_permutation(result, findings) and is_in_order(result)
+
+  findings.sorted_by(finding => finding.rank())
 }
 
 pub spec fn is_largest_open(chosen: Finding, findings: [Finding]) -> Bool {

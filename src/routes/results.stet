@@ -5,10 +5,13 @@ import server/verbs { Verbs }
 import /src/access
 import /src/budget { Budget }
 import /src/drought { Estimate, Shock }
+import /src/due
+import /src/gaps
 import /src/interview { Interview }
 import /src/probing { Finding, Verdict }
 import /src/state { database }
 import /src/survey { Survey }
+import /src/told
 import /src/year
 
 pub fn add_routes(edit router: http.Router<Text>) {
@@ -39,11 +42,56 @@ fn show(
 }
 
 fn results_of(visit: Interview, local: Survey, shock: Shock) -> Results {
+  // The claims are about `told_year`, which is exactly what the household said.
+  spec told_year = year.reconstruct(local, visit.answers)
+  claim if succeeds {
+    told.is_year(told_year, local, visit.answers)
+      and visit.answers.household?.people == result.people
+  }
+
+  // There are results for every finished interview whose answers fit the survey.
+  claim succeeds == (visit.unanswered().is_empty() and told_year succeeds)
+
+  // Every gap is shown, and no other, from the largest down and with what came of asking about it.
+  claim if succeeds {
+    due.agree(
+      result.gaps.map(finding => finding.gap.value),
+      due.of_year(local, told_year, result.people),
+    )
+  }
+
+  claim if succeeds { probing.is_in_order(result.gaps) }
+  claim if succeeds {
+    every finding in result.gaps { finding.reflects(visit.outcomes) }
+  }
+
+  claim if succeeds { result.verdict == probing.due_verdict(result.gaps) }
+
+  // No follow-up has any part in the budget or the shortfall.
+  claim if succeeds { result.budget.is_of(local, told_year, result.people) }
+  claim if succeeds {
+    result.shortfall == drought.estimate(local, told_year, result.people, shock)
+  }
+
+  // An analyst is never shown a diet with grain that was sold, stored or kept for seed.
+  claim if succeeds { result.budget.eats_only_spare(told_year) }
+
+  // Nor are they told that a year adds up when it doesn't, whatever was said in its follow-ups.
+  claim if succeeds and result.verdict is :adds_up { gaps.is_sound(local, told_year) }
+
   (people, findings) = (visit.people(), visit.findings(local))
   reconstructed = year.reconstruct(local, visit.answers)
+  ranked = probing.ranked(findings)
+  spec found = gaps.find(local, reconstructed, people)
+  prove every at in 0..found.size { ranked.has(findings[at]) }
+  prove every gap in found {
+    any finding in ranked { finding.gap.value == gap }
+  }
+
+  prove every finding in ranked { found.has(finding.gap.value) }
   Results {
-    verdict: probing.verdict(findings),
-    gaps: findings.sorted_by(finding => finding.rank()),
+    verdict: probing.verdict(ranked),
+    gaps: ranked,
     people,
     currency: local.currency,
     budget: budget.draw_up(local, reconstructed, people),
