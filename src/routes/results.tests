@@ -1,10 +1,11 @@
 // These tests follow generated answers all the way to the results, and check them by sums of their
-// own. They cover the code between the functions that are proved.
+// own. They cover what isn't proved, and would notice a slip that the code and its claims share.
 import /src/answers { Acquisition, Amount, Answers, FoodEvent, FoodLine, HerdChange, HerdLine }
 import /src/herd
+import /src/model { Model }
 import /src/samples { valley }
+import /src/stories { Story, When }
 
-type When = harvest | dry | lean
 type Few = Int where 0 <= it <= 4
 
 // An interview in which every follow-up has been asked, and has come to nothing.
@@ -131,4 +132,61 @@ test "a missing figure leaves the results incomplete, and is listed first" {
   found = results_after_probing(said => said.work = answers.Work { cash_at_start: none })
   expect found.verdict == :incomplete and found.budget.cash_at_start is none
   expect found.gaps[0].id == "cash:missing_figure:cash_at_start"
+}
+
+test "any household's gaps are the model's, and are asked about from the largest down" (
+  story: Story,
+) {
+  (plain, local) = (Model(story), valley())
+  var visit = Interview { interviewer_id: "ian" }, asked = List<Text>()
+  visit.revise(local, said => said = story.answers())
+  while visit.next(local) is :follow_up(finding) {
+    asked.push(finding.id)
+    visit.record(local, finding.id, :unexplained)
+  }
+
+  imbalances = plain.imbalances.sorted_by(gap => -gap.worth)
+  to_ask = imbalances.filter(gap => not gap.is_tolerated)
+  expect Set.of(asked.first_items(plain.missing.size)) == plain.missing
+  worths = asked[plain.missing.size..].map(id => to_ask.first_where(gap => gap.id == id)?.worth)
+  expect worths == to_ask.map(gap => some(gap.worth))
+
+  found = results_of(visit, local, Shock {})
+  expect found.gaps.map(gap => gap.id).sorted()
+    == (plain.missing.keys() + imbalances.map(gap => gap.id)).sorted()
+  for gap in found.gaps {
+    expect gap.status == if asked.has(gap.id) { :unexplained } else { :tolerated }
+  }
+
+  expect (found.verdict is :incomplete) == (plain.missing.size > 0)
+  expect (found.verdict is :adds_up) == asked.is_empty()
+}
+
+test "any household's budget and shortfall are the model's" (story: Story, shock: Shock) {
+  visit = Interview { interviewer_id: "ian", answers: story.answers() }
+  (plain, found) = (Model(story), results_of(visit, valley(), shock))
+  expect found.budget.seasons.map(season => season.diet.kcal_from) == plain.diet
+  expect found.budget.year.net_cash.units == plain.income.sum() - plain.spending.sum()
+  for at in 0..3 {
+    (season, short) = (found.budget.seasons[at], found.shortfall.seasons[at])
+    expect season.net_cash.units == plain.income[at] - plain.spending[at]
+    expect season.spending.food.units == plain.food_spending[at]
+
+    kcal =
+      max(plain.unmet_kcal[at] + (plain.diet[at].harvest * shock.harvest_loss).ceil_div(100), 0)
+    expect short.food_short_kcal == kcal and kcal <= season.diet.needed_kcal
+    expect short.staple_kg.units == kcal.ceil_div(4)
+
+    price = model.price_of(:maize, at) * (100 + shock.price_rise) / 100
+    expect short.staple_cost.units == (kcal.ceil_div(4) * price).ceil_div(1_000)
+    expect short.income_lost.units == (plain.harvest_income[at] * shock.harvest_loss).ceil_div(100)
+    expect short.extra_food_cost.units == (plain.food_spending[at] * shock.price_rise).ceil_div(100)
+  }
+
+  Estimate { seasons, year: whole, .. } = found.shortfall
+  expect whole.food_short_before_kcal == plain.unmet_kcal.sum(kcal => max(kcal, 0))
+  expect whole.staple_kg == seasons.sum(season => season.staple_kg)
+  expect whole.income_lost == seasons.sum(season => season.income_lost)
+  expect whole.extra_food_cost == seasons.sum(season => season.extra_food_cost)
+  expect whole.cash_needed == whole.staple_cost + whole.income_lost + whole.extra_food_cost
 }
