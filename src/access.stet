@@ -21,6 +21,24 @@ pub check Viewer { reader: Reader, member_id: Text, role: Role }
 // Someone who isn't on the team gets 404, as if the survey didn't exist.
 pub fn admit(state: State, member_id: Str, survey_id: Str, action: Action) -> Viewer {
   claim if succeeds { state.role(result.reader.owner, member_id) is not none }
+  claim if succeeds {
+    result.reader.owner == survey_id
+      and result.member_id == member_id
+      and state.role(survey_id, member_id) == result.role
+  }
+
+  // An outsider's refusal is the same whatever is stored.
+  claim if state.role(survey_id, member_id) is none {
+    fails refusal and identical(refusal, error.not_found())
+  }
+
+  claim if state.role(survey_id, member_id) is some(role) {
+    succeeds == match action {
+      :see => true
+      :interview => role is not :analyst
+      :supervise => role is :supervisor
+    }
+  }
 
   role = error.found(state.role(survey_id, member_id))
   if not may(role, action) { fail error.forbidden("your role doesn't allow that") }
@@ -38,6 +56,8 @@ pub fn Viewer.interview(self, state: State, id: Str) -> Interview {
 }
 
 pub fn Viewer.interview_to_change(self, state: State, id: Str) -> Interview {
+  claim if succeeds { result.interviewer_id == @member_id or @role is :supervisor }
+
   found = @interview(state, id)
   if found.interviewer_id != @member_id and not may(@role, :supervise) {
     fail error.forbidden("only its interviewer or a supervisor may change an interview")

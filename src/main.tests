@@ -4,6 +4,7 @@ import tasks
 import server/access_test { Customer }
 import server/request_search
 import server/scenarios { Reply, TestClient, anonymous, as_user, power_loss, start }
+import server/two_worlds
 import ./samples { animals_json, crops_json, sections, valley_json }
 
 with scenarios
@@ -226,6 +227,32 @@ test "another survey's team can't read an interview, by either survey's path" {
     for tried in [path, path.replace(crew.path, other.path)] {
       expect other.supervisor.get(tried).status() == 404
       expect other.supervisor.get("{tried}/results").status() == 404
+    }
+  })
+}
+
+// The next test tries each word of its scene in each input, so its survey has as few as it can.
+const tiny_survey = `
+  {"title": "a", "currency": "a", "staple": "a", "seasons": [{"name": "a", "days": 365}],
+  "foods": [{"name": "a", "kcal_per_kg": 500, "price_per_kg": [1]}]}
+  `
+
+test "nobody outside a survey's team can tell that a household was interviewed" {
+  set_time_limit(5m)
+  two_worlds.run(with_server, worlds => {
+    (sue, ann) = (sign_up("sue"), sign_up("ann"))
+    surveys =
+      [sue, ann].map(owner => "/surveys/{owner.post("/surveys", tiny_survey).text_at("id")}")
+    secret =
+      worlds.secretly(owner: sue, outsiders: [ann], () => sue.post("{surveys[0]}/interviews", ""))
+    sue_id = sue.get("{surveys[0]}/team").text_at("items.0.id")
+    for survey in surveys {
+      path = "{survey}/interviews/{secret.text_at("id")}"
+      _ = ann.put("{path}/household", `{"people": 1}`)
+      _ = ann.post("{path}/follow-ups", goat_is_unexplained)
+      _ = ann.post("{survey}/interviews", "")
+      _ = ann.delete("{survey}/team/{sue_id}")
+      worlds.also_get([path, "{path}/results"])
     }
   })
 }

@@ -32,6 +32,8 @@ data Progress is Json { id: Text, next: Next }
 data Transcript is Json { id: Text, answers: Answers, next: Next }
 
 fn list(caller: Caller, request: Request, survey_id: Str, wanted: Wanted) -> Page<Summary> {
+  claim before access.admit(_, member_id, _, _) { member_id == caller.id }
+
   database.read(request, state => {
     viewer = access.admit(state, caller.id, survey_id, :see)
     page = state.interviews.all().under(survey_id).page(wanted.from, wanted.limit, ((_, id), _) => {
@@ -53,6 +55,8 @@ fn begin(caller: Caller, request: Request, survey_id: Str) -> Response {
 }
 
 fn show(caller: Caller, request: Request, survey_id: Str, id: Str) -> Transcript {
+  claim before access.admit(_, member_id, _, _) { member_id == caller.id }
+
   database.read(request, state => {
     viewer = access.admit(state, caller.id, survey_id, :see)
     found = viewer.interview(state, id)

@@ -35,6 +35,12 @@ fn show(
   id: Str,
   shock: Shock,
 ) -> Results {
+  claim before access.admit(_, member_id, _, _) { member_id == caller.id }
+  claim before results_of(_, _, used) { used == shock }
+  claim if succeeds {
+    any results_of(_, _, _) returned found { identical(found, result) }
+  }
+
   database.read(request, state => {
     viewer = access.admit(state, caller.id, survey_id, :see)
     results_of(viewer.interview(state, id), viewer.survey(state), shock)

@@ -22,6 +22,8 @@ pub fn add_routes(edit router: http.Router<Text>) {
 data SurveySummary is Json { id: Text, title: Text, role: Role }
 
 fn list(caller: SignedIn<Text>, request: Request, wanted: Wanted) -> Page<SurveySummary> {
+  claim before access.admit(_, member_id, _, _) { member_id == caller.id }
+
   database.read(request, state => {
     rows = state.roles.all_with_key(it => it.member, caller.id)
     page = rows.page(wanted.from, wanted.limit, ((id, _), role) => {
@@ -37,6 +39,8 @@ fn list(caller: SignedIn<Text>, request: Request, wanted: Wanted) -> Page<Survey
 }
 
 fn show(caller: SignedIn<Text>, request: Request, survey_id: Str) -> Survey {
+  claim before access.admit(_, member_id, _, _) { member_id == caller.id }
+
   database.read(request, state => access.admit(state, caller.id, survey_id, :see).survey(state))
 }
 
