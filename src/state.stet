@@ -55,22 +55,26 @@ pub State is saved_state.Stored {
         before.interviews,
         ((id, _), _, row) => row is none or row?.owner == id,
       )
-    tx.guard_rule("a row belongs to the survey that it's filed under", true_owner)
+    kept_true_owner = tx.keeps_rule("a row belongs to the survey that it's filed under", true_owner)
+    proved require kept_true_owner
 
     by_supervisor = surveys.all_changes(
       before.surveys,
       (id, _, _) => before.may_set_up(id, tx.user_id),
     ) and roles.all_changes(before.roles, ((id, _), _, _) => before.may_set_up(id, tx.user_id))
-    tx.guard_rule("only a supervisor changes a survey or its team", by_supervisor)
+    kept_by_supervisor =
+      tx.keeps_rule("only a supervisor changes a survey or its team", by_supervisor)
+    proved require kept_by_supervisor
 
     by_interviewer = interviews.all_changes(before.interviews, ((id, _), _, _) => {
       before.role(id, tx.user_id) is some(:supervisor | :interviewer)
     })
 
-    tx.guard_rule(
+    kept_by_interviewer = tx.keeps_rule(
       "only a survey's interviewers and supervisors change its interviews",
       by_interviewer,
     )
+    proved require kept_by_interviewer
 
     tx.guard_rule(
       "a survey keeps a supervisor",
