@@ -1,6 +1,7 @@
 // An interview with one household, and what to ask next.
 import error
 import json { Json }
+import ./anonymity
 import ./answers { Answers }
 import ./gaps
 import ./input { invalid }
@@ -94,6 +95,12 @@ fn question_for(section: Section, local: Survey) -> SectionQuestion {
 
 // Changes the answers, or fails with a 400 and keeps them if the new ones don't fit the survey.
 pub fn Interview.revise(edit self, local: Survey, change: fn(edit Answers)) {
+  claim if succeeds {
+    anonymity.uses_only_survey_names(local, @answers)
+  } else {
+    identical(self, old self)
+  }
+
   var revised = copy @answers
   change(edit revised)
   _ = year.reconstruct(local, revised)

@@ -1,4 +1,5 @@
 // Converts a household's answers from local measures to kilograms and cash.
+import ./anonymity
 import ./answers { Acquisition, Amount, Answers, Cash, FoodEvent, FoodLine }
 import ./cash { Payment, Purpose, Sum }
 import ./granary { Flow, Weight }
@@ -23,6 +24,7 @@ pub data Year {
 // fit the survey. Each `path` below is that of the line in its section.
 pub fn reconstruct(local: Survey, said: Answers) -> Year {
   claim if succeeds { told.is_year(result, local, said) }
+  claim if succeeds { anonymity.uses_only_survey_names(local, said) }
 
   var year = Year {}
   if said.crops is some(crops) { year.add_food_lines(local, crops.food, from_animals: false) }
@@ -81,6 +83,7 @@ spec fn Year.gained_acquisitions(
 
 fn Year.add_food_lines(edit self, local: Survey, lines: [FoodLine], from_animals: Bool) {
   claim if succeeds { @gained_lines(old self, local, lines, from_animals) }
+  claim if succeeds { anonymity.in_food_lines(local, lines) }
 
   for at, line in lines {
     invariant @gained_lines(old self, local, lines[..at], from_animals)
@@ -91,6 +94,7 @@ fn Year.add_food_lines(edit self, local: Survey, lines: [FoodLine], from_animals
 
 fn Year.add_acquisitions(edit self, local: Survey, lines: [Acquisition], is_bought: Bool) {
   claim if succeeds { @gained_acquisitions(old self, local, lines, is_bought) }
+  claim if succeeds { anonymity.in_acquisitions(local, lines) }
 
   for at, line in lines {
     invariant @gained_acquisitions(old self, local, lines[..at], is_bought)
@@ -103,6 +107,7 @@ fn Year.add_herds(edit self, local: Survey, lines: [answers.HerdLine]) {
   proved require @herds.is_empty()
   claim if succeeds { told.are_herds(@herds, local, lines) }
   claim if succeeds { @payments == old @payments + told.herd_trades(local, lines) }
+  claim if succeeds { anonymity.in_herds(local, lines) }
 
   for at, line in lines {
     invariant told.are_herds(@herds, local, lines[..at])
@@ -114,6 +119,7 @@ fn Year.add_herds(edit self, local: Survey, lines: [answers.HerdLine]) {
 
 fn Year.add_earnings(edit self, local: Survey, lines: [answers.Earning]) {
   claim if succeeds { @payments == old @payments + told.earnings(local, lines) }
+  claim if succeeds { anonymity.in_earnings(local, lines) }
 
   for at, line in lines {
     invariant @payments == old @payments + told.earnings(local, lines[..at])
@@ -125,6 +131,7 @@ fn Year.add_earnings(edit self, local: Survey, lines: [answers.Earning]) {
 
 fn Year.add_expenses(edit self, local: Survey, lines: [answers.Expense]) {
   claim if succeeds { @payments == old @payments + told.expenses(local, lines) }
+  claim if succeeds { anonymity.in_expenses(local, lines) }
 
   for at, line in lines {
     invariant @payments == old @payments + told.expenses(local, lines[..at])
@@ -139,6 +146,7 @@ fn Year.add_cash(edit self, season: Size, purpose: Purpose, item: Str, remembere
 }
 
 fn Year.add_herd(edit self, local: Survey, path: Str, line: answers.HerdLine) {
+  claim if succeeds { anonymity.in_herds(local, [line]) }
   claim if succeeds {
     @herds.last() is some(added)
       and told.is_herd(added, local, line)
@@ -157,6 +165,7 @@ fn Year.add_herd(edit self, local: Survey, path: Str, line: answers.HerdLine) {
 
   var changes = List<herd.Change>()
   for at, change in line.changes {
+    invariant anonymity.in_changes(local, line.changes[..at])
     invariant changes == told.herd_changes(local, line.changes[..at])
     invariant @payments == old @payments + told.trades(local, line.animal, line.changes[..at])
 
@@ -192,6 +201,7 @@ table granary_event(event: FoodEvent) -> granary.Event {
 
 fn Year.add_food_line(edit self, local: Survey, path: Str, line: FoodLine, from_animals: Bool) {
   claim if succeeds { @gained_lines(old self, local, [line], from_animals) }
+  claim if succeeds { anonymity.in_food_lines(local, [line]) }
 
   food = find_food(local, path, line.food)
   if food.from_animals != from_animals {
@@ -213,6 +223,7 @@ fn Year.add_food_line(edit self, local: Survey, path: Str, line: FoodLine, from_
 
 fn Year.add_acquisition(edit self, local: Survey, path: Str, line: Acquisition, is_bought: Bool) {
   claim if succeeds { @gained_acquisitions(old self, local, [line], is_bought) }
+  claim if succeeds { anonymity.in_acquisitions(local, [line]) }
 
   food = find_food(local, path, line.food)
   flow = Flow {
@@ -264,6 +275,7 @@ fn find_food(local: Survey, path: Str, name: Str) -> read Food {
 
 fn find_season(local: Survey, path: Str, name: Str) -> Size {
   claim if succeeds { result == told.season(local, name) }
+  claim if succeeds { anonymity.is_season(local, name) }
 
   local.seasons.find_where(season => season.name == name)
     else fail invalid("{path}.season", "isn't one of the survey's seasons")
