@@ -330,6 +330,29 @@ test "whatever fails, no acknowledged section is lost, even if they're all sent 
   })
 }
 
+test "whatever fails, an acknowledged correction or follow-up is kept, and none is half saved" {
+  with_server(() => {
+    crew = new_team("sue")
+    path = crew.interviewed()
+    _ = crew.interviewer.put("{path}/animals", one_goat_short())
+    crops = crew.analyst.get(path).json_at("answers.crops")
+    replies = simulate(() => tasks.map_index(2, at => match at {
+      0 => crew.supervisor.put("{path}/crops", crops_json.replace("harvest", "lean"))
+      else => crew.interviewer.post("{path}/follow-ups", goat_is_unexplained)
+    }))
+
+    power_loss()
+    start([])
+    saved = crew.analyst.get(path).json_at("answers.crops")
+    expect saved == crops.replace("harvest", "lean")
+      or (saved == crops and replies[0].end is not :status(200))
+    if replies[1].end is :status(200) {
+      expect crew.analyst.get("{path}/results").body
+        .contains(`"id":"herd:goat:unaccounted:1","status":"unexplained"`)
+    }
+  })
+}
+
 // The next two tests find each route by themselves. If they can't make one work, send it a request
 // here.
 fn set_up_customer(name: Str) -> Customer {

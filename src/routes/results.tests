@@ -190,3 +190,35 @@ test "any household's budget and shortfall are the model's" (story: Story, shock
   expect whole.extra_food_cost == seasons.sum(season => season.extra_food_cost)
   expect whole.cash_needed == whole.staple_cost + whole.income_lost + whole.extra_food_cost
 }
+
+// The proofs end before the results are written as JSON. These figures were worked out by hand.
+test "the reply has each figure under its own name" {
+  visit = Interview {
+    interviewer_id: "ian",
+    answers: samples.retold(`"amount": 8,`, `"amount": 7.5,`),
+  }
+
+  reply =
+    json.parse(json.encode(results_of(visit, valley(), Shock { harvest_loss: 50, price_rise: 25 })))
+  expect reply.at("gaps").item(0).json() == compact(`
+    {"id":"food:maize:overdrawn:dry:50.000","status":"open","about":"food","name":"maize",
+    "problem":"overdrawn","season":"dry","size":{"kg":50.000},
+    "question":"By the end of the dry season you had used 50 kg (4 × tin) more maize than you had. Where did it come from, or was some counted twice?"}
+    `)
+  expect reply.at("budget").at("year").json() == compact(`
+    {"name":"year","diet":{"needed_kcal":2920000,"eaten_kcal":2720000,"percent_of_need":93,
+    "kcal_from":{"harvest":1700000,"animals":60000,"stocks":0,"bought":800000,"received":160000}},
+    "income":{"crops":4000.00,"animal_products":0.00,"animals":5000.00,"earnings":3000.00},
+    "spending":{"food":8000.00,"animals":0.00,"other":3500.00},"net_cash":500.00}
+    `)
+  expect reply.at("budget").at("foods").item(0).json() == compact(`
+    {"food":"maize","said_kg":{"produced":750.000,"bought_to_eat":200.000,"received_to_eat":40.000,
+    "eaten":475.000,"sold":200.000,"stored":100.000,"seed":25.000},"counted_as_eaten_kg":665.000}
+    `)
+  expect reply.at("shortfall").at("year").json() == compact(`
+    {"name":"year","food_short_before_kcal":200000,"food_short_kcal":1050000,"staple_kg":262.500,
+    "staple_cost":8437.50,"income_lost":2000.00,"extra_food_cost":2000.00,"cash_needed":12437.50}
+    `)
+}
+
+fn compact(text: Str) -> Text { text.lines().join("") }
