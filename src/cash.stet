@@ -65,7 +65,6 @@ pub fn imbalance(payments: [Payment], season_count: Size) -> Imbalance {
 
   changes = List.filled_by(season_count, season => change_in(payments, season))
   prove every end in 0..=season_count { changes[..end].sum() == left_by(payments, end - 1) }
-  prove balance.running_totals(changes) == stocks(payments, season_count)
   balance.imbalance(changes)
 }
 

@@ -96,9 +96,6 @@ pub fn food_by_season(food_year: FoodYear, season_count: Size) -> List<FoodSeaso
   var seasons = List<FoodSeason>(), stocks = Kg(0)
   for season, counted in granary.counted_as_eaten(flows, season_count) {
     invariant seasons.size == season
-    invariant every at in 0..season {
-      seasons[at].eaten.kcal() == counted_kcal(food_year, season_count, at)
-    }
 
     invariant every end in 0..=season {
       seasons[..end].sum(part => part.eaten.kcal()) * 1_000
@@ -179,11 +176,6 @@ pub fn by_season(foods: [FoodYear], season_count: Size) -> List<Energy> {
 
   var totals = List.filled(season_count, Energy {})
   for done, food_year in foods {
-    invariant totals.size == season_count
-    invariant every at in 0..season_count {
-      totals[at].kcal() == eaten_kcal(foods[..done], season_count, at)
-    }
-
     invariant every at in 0..season_count {
       totals[..at + 1].sum(eaten => eaten.kcal()) <= foods[..done].sum(past => spare_kcal(past, at))
     }

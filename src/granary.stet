@@ -36,7 +36,6 @@ pub fn imbalance(flows: [Flow], season_count: Size) -> Imbalance {
 
   changes = List.filled_by(season_count, season => change_in(flows, season))
   prove every end in 0..=season_count { changes[..end].sum() == left_by(flows, end - 1) }
-  prove balance.running_totals(changes) == stocks(flows, season_count)
   balance.imbalance(changes)
 }
 

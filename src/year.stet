@@ -109,12 +109,7 @@ fn Year.add_herds(edit self, local: Survey, lines: [answers.HerdLine]) {
   claim if succeeds { @payments == old @payments + told.herd_trades(local, lines) }
   claim if succeeds { anonymity.in_herds(local, lines) }
 
-  for at, line in lines {
-    invariant told.are_herds(@herds, local, lines[..at])
-    invariant @payments == old @payments + told.herd_trades(local, lines[..at])
-
-    @add_herd(local, "herds[{at}]", line)
-  }
+  for at, line in lines { @add_herd(local, "herds[{at}]", line) }
 }
 
 fn Year.add_earnings(edit self, local: Survey, lines: [answers.Earning]) {
@@ -122,8 +117,6 @@ fn Year.add_earnings(edit self, local: Survey, lines: [answers.Earning]) {
   claim if succeeds { anonymity.in_earnings(local, lines) }
 
   for at, line in lines {
-    invariant @payments == old @payments + told.earnings(local, lines[..at])
-
     season = find_season(local, "earnings[{at}]", line.season)
     @add_cash(season, :earning, line.kind.name, line.cash)
   }
@@ -134,8 +127,6 @@ fn Year.add_expenses(edit self, local: Survey, lines: [answers.Expense]) {
   claim if succeeds { anonymity.in_expenses(local, lines) }
 
   for at, line in lines {
-    invariant @payments == old @payments + told.expenses(local, lines[..at])
-
     season = find_season(local, "expenses[{at}]", line.season)
     @add_cash(season, :expense, line.kind.name, line.cash)
   }

@@ -15,12 +15,6 @@ proof fn cuts_are_limited(flows: [Flow], counted: [Kg], edible: [Kg], overdrawn:
   if end == 0 { return }
   cuts_are_limited(flows, counted, edible, overdrawn, end - 1)
   cuts_grow(flows, counted, end, counted.size)
-  prove said_eaten_by(flows, end - 1) == said_eaten_by(flows, end - 2) + said_eaten(flows, end - 1)
-  prove every later in end - 1..counted.size {
-    if counted[..later + 1].sum() >= edible[later] {
-      cut_before(flows, counted, end) <= cut_before(flows, counted, later + 1) <= overdrawn
-    }
-  }
 }
 
 spec fn cut_before(flows: [Flow], counted: [Kg], end: Int) -> Int {
@@ -38,8 +32,6 @@ proof fn cuts_grow(flows: [Flow], counted: [Kg], start: Int, end: Int) {
 
   if start == end { return }
   cuts_grow(flows, counted, start, end - 1)
-  prove said_eaten_by(flows, end - 1) == said_eaten_by(flows, end - 2) + said_eaten(flows, end - 1)
-  prove cut_before(flows, counted, end - 1) <= cut_before(flows, counted, end)
 }
 
 proof fn meals_add_up(flows: [Flow], acquired: [Kg], from_store: [Kg], count: Int) {
