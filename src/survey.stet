@@ -63,7 +63,15 @@ pub fn Survey.tolerates(self, gap: Int, whole: Int) -> Bool {
   i128(gap) * 100 <= i128(whole) * @tolerance_percent
 }
 
-pub fn Survey.food(self, name: Str) -> read Food? { @foods.first_where(food => food.name == name) }
+pub fn Survey.food(self, name: Str) -> read Food? {
+  claim if result is some(found) {
+    found.name == name
+  } else {
+    @foods.all(food => food.name != name)
+  }
+
+  @foods.first_where(food => food.name == name)
+}
 
 pub fn Survey.staple_food(self) -> read Food {
   @food(@staple) else panic("a saved survey has its staple")
@@ -80,6 +88,12 @@ pub spec fn Survey.exact_need(self, people: Int, season: Int) -> Int {
 }
 
 pub fn Survey.animal(self, name: Str) -> read Animal? {
+  claim if result is some(found) {
+    found.name == name
+  } else {
+    @animals.all(animal => animal.name != name)
+  }
+
   @animals.first_where(animal => animal.name == name)
 }
 

@@ -75,6 +75,7 @@ fn results_of(visit: Interview, local: Survey, shock: Shock) -> Results {
 
   // No follow-up has any part in the budget or the shortfall.
   claim if succeeds { result.budget.is_of(local, told_year, result.people) }
+  claim if succeeds { result.currency == local.currency }
   claim if succeeds {
     result.shortfall == drought.estimate(local, told_year, result.people, shock)
   }
