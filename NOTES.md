@@ -6,6 +6,9 @@
   sold. The spec says "never", so none of that maize counts until the figure is given. That can
   overstate a shortfall by a lot, so such results are marked `incomplete`, and show what was said
   beside what was counted.
+- **Which meals are cut when a food is overdrawn?** If a household says that it ate its whole harvest,
+  sold some of it later, and also bought the same food, either could be the food that it sold. The
+  service takes it to be the harvest, so the hunger shows in the season when the harvest was eaten.
 - **Does a household cope with a drought?** The spec doesn't say how, so the estimate assumes that
   it does nothing new: it sells no more animals and finds no more work.
 - **Who may use the service?** The spec names roles and no way to get one. Anyone who can reach the

@@ -113,22 +113,54 @@ If the household really ate that little or that much, the outcome is `confirmed`
 
 ## What's proved, and what's tested
 
-Proved, of figures that have already been converted to kg and cash:
-- At every point in the year, what counts as eaten of a food fits in what's left after all that was
-  sold, stored, kept for seed, given or lost. It's never more than the household said it ate, and
-  it's all of that if the story is complete and possible.
-- A herd with a missing count, or whose changes don't lead from its first count to its last, is
-  flagged, with no tolerance.
-- An unknown amount gets no weight. A food's or the cash's gaps show a missing figure if there is
-  one, and the imbalance that was found, at its full size. What's said in a follow-up changes no
-  answer, and removes or shrinks no gap.
-- The follow-up that's chosen is a missing figure, or else the open gap that's worth most.
-- A worse shock never lowers a season's food shortfall, or the cash that it needs.
-- A survey and its interviews are opened only for a member of its team. That each route passes its
-  own caller as that member is only tested.
+The proofs run from the saved answers to the results that the route returns, for every survey and
+interview. They say nothing of a request that panics, and they take the store and the server library
+on trust.
 
-Only tested: converting measures and prices, adding up a food's or the cash's imbalance, valuing
-gaps, the diet's gaps, carrying all of these into the budget, the shortfall and the reply, what each
-role may do, that an interview takes no free text, and that acknowledged answers outlast crashes
-and disk faults. That the totals can't overflow is tested at the largest sizes, and checked as the
-service runs. Each write is also checked for the roles that may make it, and for the quotas.
+Proved:
+- **Converting.** Each line of an answer enters the year once, under its own food or animal, season
+  and event, at the survey's weights and prices. Nothing else enters it, and an unknown figure stays
+  unknown.
+- **Grain.** At every point in the year, what counts as eaten of a food fits in what's left after
+  all that was sold, stored, kept for seed, given or lost. The budget's diet has the energy of that
+  food and no other.
+  - It's never more than the household said it ate.
+  - If one of those uses is of unknown size, it's no more than was bought or received to eat.
+    Otherwise no more is cut than was overdrawn.
+  - What was bought or received to eat all counts, if the store had enough for those uses.
+- **Gaps.** The results show every missing figure, and every imbalance in a food, a herd, the cash
+  or a season's diet, and no other gap. Each has its exact size and season, and is valued and
+  tolerated as NOTES.md says.
+- **Herds.** A herd is flagged, with no tolerance, if a count is missing, its changes don't lead from
+  its first count to its last, or an animal left before the season that it came in.
+- **Follow-ups.** The next one is a missing figure, or else the open gap that's worth most, until
+  none is open. What's said in one changes no answer, budget or shortfall, and removes or shrinks no
+  gap. A gap's status is the outcome that's saved under its id, and only a diet shows as `confirmed`.
+- **The verdict** is exactly as described above. So under `adds_up`, every figure is known, every
+  herd balances, and no food or cash is out by more than the tolerance.
+- **The budget.** Its needs, energy, income, spending and weights are the totals of the known
+  figures. A `said_kg` with an unknown part is unknown.
+- **The shortfall.** A season is short of at least the need that its meals didn't meet. A worse shock
+  never lowers the food shortfall or the cash needed, in a season or over the year.
+- **Privacy.** A survey and its interviews are opened only for a member of its team, and that check
+  refuses everyone else in the same way, whatever is stored. Each route that reads them checks the
+  user who is signed in. An accepted answer has no text but the survey's own names.
+- **Roles.** On every route, only a supervisor changes an existing survey or its team, and only they
+  or its interviewers change its interviews.
+
+Only tested:
+- Against a plain model, on generated households with three foods, a herd, work, purchases and
+  forgotten figures:
+  - How a season's energy divides among `kcal_from`, and how much of a crop's sales came from this
+    year's harvest. Those decide how much a poor harvest takes.
+  - A shortfall's `staple_kg`, and the three parts of its `cash_needed`.
+  - That each gap is listed once, and has an id of its own that includes its size.
+- Reading and writing JSON, the wording of questions, and which surveys, corrections and answers are
+  refused.
+- That a route opens the interview that its path names, and that one interviewer can't change
+  another's.
+- That no reply tells an outsider that an interview exists. How long a reply takes isn't tested.
+- That acknowledged answers and follow-ups outlast crashes and disk faults.
+
+Checked as the service runs, and tested: the quotas, that a survey keeps a supervisor, and that no
+total overflows, which is tried at the largest sizes.
