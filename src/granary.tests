@@ -51,3 +51,9 @@ test "a sale that took what was bought doesn't also come out of a later harvest"
   ]
   expect counted_as_eaten(flows, 2) == [0, 15]
 }
+
+test "food aid isn't all eaten if some of it went to another use, and nobody knows how much" {
+  forgotten = flow(each(0, 1), each(Event.sold, :stored, :seed, :given, :lost), none)
+  acquired = flow(0, each(Event.received_to_eat, :bought_to_eat), 100)
+  expect counted_as_eaten([acquired, forgotten, flow(2, :bought_to_eat, 5)], 3) == [0, 0, 5]
+}
