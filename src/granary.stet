@@ -117,6 +117,15 @@ pub spec fn has_unknown_use(flows: [Flow]) -> Bool {
   }
 }
 
+// Whether a use of unknown size could have taken any of the food that was there in a season.
+spec fn is_in_doubt(flows: [Flow], season: Int) -> Bool {
+  any flow in flows {
+    flow.event is :sold | :stored | :seed | :given | :lost
+      and flow.kg is none
+      and flow.season >= season
+  }
+}
+
 // Whether the store alone had enough for every use but meals.
 pub spec fn spares_acquired(flows: [Flow], season_count: Int) -> Bool {
   every season in 0..season_count {
@@ -152,6 +161,11 @@ pub fn counted_as_eaten(flows: [Flow], season_count: Size) -> List<Kg> {
   // A sale or another use of unknown size may have taken all of the store, so none of that counts.
   claim if has_unknown_use(flows) {
     every season in 0..season_count { result[season].units <= said_acquired(flows, season) }
+  }
+
+  // Nor does any other food that it could have taken, however the household came by it.
+  claim every season in 0..season_count {
+    if is_in_doubt(flows, season) { result[season] == 0 }
   }
 
   // Food that was bought or received to eat is cut only if the other uses took it. Otherwise the

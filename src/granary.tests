@@ -57,3 +57,20 @@ test "food aid isn't all eaten if some of it went to another use, and nobody kno
   acquired = flow(0, each(Event.received_to_eat, :bought_to_eat), 100)
   expect counted_as_eaten([acquired, forgotten, flow(2, :bought_to_eat, 5)], 3) == [0, 0, 5]
 }
+
+type SeasonNumber = Int where 0 <= it < 3
+type FewKg = Int where 0 <= it <= 20
+
+test "forgetting the size of a use never adds to the meals that it could have come out of" (
+  lines: [(SeasonNumber, Event, FewKg); 6],
+) {
+  flows = lines.map(((season, event, kg)) => flow(season, event, Kg(kg)))
+  remembered = counted_as_eaten(flows, 3)
+  for at, use in flows {
+    if use.event is not :sold | :stored | :seed | :given | :lost { continue }
+    var vague = copy flows
+    vague[at].kg = none
+    forgotten = counted_as_eaten(vague, 3)
+    for season in 0..=use.season { expect forgotten[season] <= remembered[season] }
+  }
+}
