@@ -3,9 +3,9 @@
 ## Open questions
 - **Does a food count as eaten while one of its figures is forgotten?** If a household sold some of
   its maize and can't say how much, any of the maize that it says it ate could be the maize that it
-  sold. The spec says "never", so none of that maize counts until the figure is given. That can
-  overstate a shortfall by a lot, so such results are marked `incomplete`, and show what was said
-  beside what was counted.
+  sold. The spec says "never", so until the figure is given, only the maize that it bought or
+  received to eat in a later season counts. That can overstate a shortfall by a lot, so such results
+  are marked `incomplete`, and show what was said beside what was counted.
 - **Which meals are cut when a food is overdrawn?** If a household says that it ate its whole harvest,
   sold some of it later, and also bought the same food, either could be the food that it sold. The
   service takes it to be the harvest, so the hunger shows in the season when the harvest was eaten.
@@ -33,7 +33,7 @@
   store are cut. What was bought or received to eat is cut only if the other uses alone took more
   than the store had.
 - While a food's sale, storage, seed, gift or loss is of unknown size, none of it counts as eaten
-  out of the store. What was bought or received to eat still counts.
+  out of the store. What was bought or received to eat counts only in the seasons after that use.
 - A harvest of unknown size supplies no meals. No missing figure is worked out from the others, and
   no weight from the cash that was paid. The imbalance among the known figures is shown beside it.
 - Follow-ups and results wait until all five sections are answered, which may be in any order.

@@ -125,9 +125,10 @@ Proved:
   all that was sold, stored, kept for seed, given or lost. The budget's diet has the energy of that
   food and no other.
   - It's never more than the household said it ate.
-  - If one of those uses is of unknown size, it's no more than was bought or received to eat.
-    Otherwise no more is cut than was overdrawn.
-  - What was bought or received to eat all counts, if the store had enough for those uses.
+  - If one of those uses is of unknown size, it's nothing up to the end of that season, and after
+    that no more than was bought or received to eat. Otherwise no more is cut than was overdrawn.
+  - What was bought or received to eat all counts, if the store had enough for the uses of known
+    size, and it came in a later season than any of unknown size.
 - **Gaps.** The results show every missing figure, and every imbalance in a food, a herd, the cash
   or a season's diet, and no other gap. Each has its exact size and season, and is valued and
   tolerated as NOTES.md says.

@@ -72,9 +72,9 @@ pub spec fn spare_kcal(food_year: FoodYear, season: Int) -> Int {
   food_year.food.kcal_in_grams(granary.spare_by(food_year.flows, season))
 }
 
-// The energy in what was bought or received to eat in a season.
+// The energy in what was bought or received to eat in a season, unless a forgotten use may have it.
 spec fn acquired_kcal(food_year: FoodYear, season: Int) -> Int {
-  food_year.food.kcal_in_grams(granary.said_acquired(food_year.flows, season))
+  food_year.food.kcal_in_grams(granary.undoubted_acquired(food_year.flows, season))
 }
 
 // One food's part in each season's diet. Stocks are taken to be used before this year's produce.

@@ -126,7 +126,11 @@ spec fn is_in_doubt(flows: [Flow], season: Int) -> Bool {
   }
 }
 
-// Whether the store alone had enough for every use but meals.
+pub spec fn undoubted_acquired(flows: [Flow], season: Int) -> Int {
+  if is_in_doubt(flows, season) { 0 } else { said_acquired(flows, season) }
+}
+
+// Whether the store alone had enough for every use of known size but meals.
 pub spec fn spares_acquired(flows: [Flow], season_count: Int) -> Bool {
   every season in 0..season_count {
     acquired = range_list(0, season + 1).sum(past => said_acquired(flows, past))
@@ -168,13 +172,13 @@ pub fn counted_as_eaten(flows: [Flow], season_count: Size) -> List<Kg> {
     if is_in_doubt(flows, season) { result[season] == 0 }
   }
 
-  // Food that was bought or received to eat is cut only if the other uses took it. Otherwise the
-  // store's grain would be counted in its place, though that grain was sold.
+  // Food that was bought or received to eat is cut only if the other uses may have taken it.
+  // Otherwise the store's grain would be counted in its place, though that grain was sold.
   claim if spares_acquired(flows, season_count) {
-    every season in 0..season_count { result[season].units >= said_acquired(flows, season) }
+    every season in 0..season_count { result[season].units >= undoubted_acquired(flows, season) }
   }
 
-  acquired = List.filled_by(season_count, season => acquired_meals(flows, season))
+  acquired = List.filled_by(season_count, season => credible_acquired_meals(flows, season))
   from_store = List.filled_by(season_count, season => credible_store_meals(flows, season))
   edible = List.filled_by(season_count, season => edible_by(flows, season))
   proof meals_add_up(flows, acquired, from_store, season_count)
@@ -190,9 +194,14 @@ pub fn counted_as_eaten(flows: [Flow], season_count: Size) -> List<Kg> {
   counted
 }
 
-fn acquired_meals(flows: [Flow], season: Int) -> Kg {
-  claim result.units == said_acquired(flows, season) and result >= 0
+fn Flow.is_unknown_use(self) -> Bool { @event.is_set_aside and @kg is none }
 
+// A use of unknown size could have taken anything that had been bought or received by then.
+fn credible_acquired_meals(flows: [Flow], season: Int) -> Kg {
+  claim result.units == undoubted_acquired(flows, season)
+  claim 0 <= result.units <= said_acquired(flows, season)
+
+  if flows.any(flow => flow.is_unknown_use() and flow.season >= season) { return 0 }
   known(flows, flow => flow.season == season and flow.event.is_meal and flow.event.comes_in)
 }
 
@@ -206,7 +215,7 @@ fn credible_store_meals(flows: [Flow], season: Int) -> Kg {
     result.units == said_eaten(flows, season) - said_acquired(flows, season)
   }
 
-  if flows.any(flow => flow.event.is_set_aside and flow.kg is none) { return 0 }
+  if flows.any(flow => flow.is_unknown_use()) { return 0 }
   known(flows, flow => flow.season == season and flow.event is :eaten)
 }
 

@@ -17,7 +17,7 @@ data FoodBook {
   eaten: BySeason = [0; 3],
   other_uses: BySeason = [0; 3],
   sales: BySeason = [0; 3],
-  is_in_doubt: Bool = false,
+  forgotten_uses: BySeason = [0; 3],
 }
 
 pub data Imbalance { id: Text, worth: Int, is_tolerated: Bool }
@@ -86,7 +86,7 @@ fn Model.enter(edit self, story: Story, when: When, line: stories.Line) {
         :eaten => @foods[food].eaten[at] += grams
         :sold | :stored | :seed | :given | :lost => {
           @foods[food].other_uses[at] += grams
-          if grams_in(story, portion) is none { @foods[food].is_in_doubt = true }
+          if grams_in(story, portion) is none { @foods[food].forgotten_uses[at] += 1 }
         }
       }
 
@@ -215,11 +215,13 @@ fn Model.eat(edit self, fare: Fare) {
   for at in 0..3 {
     acquired[at] = book.bought[at] + book.received[at]
     available[at] = book.produced[at] + book.stocked[at] + acquired[at] - book.other_uses[at]
+    if book.forgotten_uses[at..].sum() > 0 { acquired[at] = 0 }
   }
 
   acquired = cut_to_fit(acquired, available)
   for at in 0..3 { available[at] -= acquired[at] }
-  from_store = cut_to_fit(if book.is_in_doubt { [0; 3] } else { book.eaten }, available)
+  from_store =
+    cut_to_fit(if book.forgotten_uses.sum() > 0 { [0; 3] } else { book.eaten }, available)
 
   var stocks = 0
   for at, edit eaten in @diet {

@@ -36,9 +36,9 @@ proof fn cuts_grow(flows: [Flow], counted: [Kg], start: Int, end: Int) {
 
 proof fn meals_add_up(flows: [Flow], acquired: [Kg], from_store: [Kg], count: Int) {
   require 0 <= count <= acquired.size, acquired.size == from_store.size
-  require every at in 0..acquired.size { acquired[at].units == said_acquired(flows, at) }
+  require every at in 0..acquired.size { acquired[at].units <= said_acquired(flows, at) }
   claim every end in 0..=count {
-    acquired[..end].sum().units == range_list(0, end).sum(past => said_acquired(flows, past))
+    acquired[..end].sum().units <= range_list(0, end).sum(past => said_acquired(flows, past))
   }
 
   claim if every at in 0..acquired.size {
