@@ -1,3 +1,4 @@
+import ./granary
 import ./samples { retold, valley }
 
 fn estimate_after(from: Str, to: Str, shock: Shock) -> Estimate {
@@ -43,4 +44,29 @@ test "hunger before the shock is part of the shortfall" {
 test "grain or cash that's unaccounted for doesn't soften a shock" (shock: Shock) {
   (from, to) = each((`"amount": 8,`, `"amount": 80,`), ("3000", "300000"))
   expect estimate_after(from, to, shock) == sample_under(shock)
+}
+
+// What a failed harvest takes from a household that sold maize for 9,000, and has only these flows.
+fn income_lost(lines: [(granary.Event, granary.Weight?)]) -> Money {
+  local = valley()
+  flows = lines.map(((event, kg)) => granary.Flow { season: 0, event, kg })
+  told = Year {
+    foods: [year.FoodYear { food: local.staple_food(), flows }],
+    payments: [
+      cash.Payment { season: 0, purpose: :crop_sale, item: "maize", sum: :remembered(9_000) },
+    ],
+  }
+
+  estimate(local, told, 4, Shock { harvest_loss: 100 }).year.income_lost
+}
+
+test "a poor harvest takes no sale of grain that the household didn't harvest" {
+  expect income_lost([(:carried_in, 500), (:sold, none)]) == 0
+  expect income_lost([(:received_to_eat, 500), (:sold, 450)]) == 0
+  expect income_lost([(:carried_in, none), (:produced, 45), (:sold, 450)]) == 900
+}
+
+test "a poor harvest takes a sale out of the harvest, even if either weight is forgotten" {
+  expect income_lost([(:produced, none), (:sold, 450)]) == 9_000
+  expect income_lost([(:carried_in, 25), (:produced, 800), (:seed, 25), (:sold, none)]) == 9_000
 }
