@@ -92,6 +92,12 @@ pub fn food_by_season(food_year: FoodYear, season_count: Size) -> List<FoodSeaso
     every at in 0..season_count { result[at].eaten.acquired() == acquired_kcal(food_year, at) }
   }
 
+  // A poor harvest can take no more than had been harvested.
+  claim every at in 0..season_count {
+    at_risk = result[..at + 1].sum(part => part.own_share.produced.units)
+    granary.may_have_produced(food_year.flows, at, at_risk)
+  }
+
   FoodYear { food, flows } = food_year
   var seasons = List<FoodSeason>(), stocks = Kg(0)
   for season, counted in granary.counted_as_eaten(flows, season_count) {

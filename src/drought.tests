@@ -1,5 +1,6 @@
 import ./granary
 import ./samples { retold, valley }
+import ./stories { Story }
 
 fn estimate_after(from: Str, to: Str, shock: Shock) -> Estimate {
   estimate(valley(), year.reconstruct(valley(), retold(from, to)), 4, shock)
@@ -69,4 +70,25 @@ test "a poor harvest takes no sale of grain that the household didn't harvest" {
 test "a poor harvest takes a sale out of the harvest, even if either weight is forgotten" {
   expect income_lost([(:produced, none), (:sold, 450)]) == 9_000
   expect income_lost([(:carried_in, 25), (:produced, 800), (:seed, 25), (:sold, none)]) == 9_000
+}
+
+test "any household loses only the sales of its own crops, and forgetting a weight spares none" (
+  story: Story,
+) {
+  told = year.reconstruct(valley(), story.answers())
+  for at, short in estimate(valley(), told, 4, Shock { harvest_loss: 100 }).seasons {
+    var least = Money(0), most = Money(0)
+    for crop in told.foods {
+      sales = cash.known(told.payments, sale => {
+        sale.purpose is :crop_sale and sale.item == crop.food.name and sale.season == at
+      })
+
+      harvests = crop.flows.filter(flow => flow.event is :produced and flow.kg != 0)
+      is_forgotten = crop.flows.has(granary.Flow { season: at, event: :sold, kg: none })
+      if harvests.any(harvest => harvest.season <= at) { most += sales }
+      if harvests.any(harvest => harvest.season == at) and is_forgotten { least += sales }
+    }
+
+    expect least <= short.income_lost <= most
+  }
 }
