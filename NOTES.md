@@ -45,6 +45,9 @@
 - A slaughtered animal adds no meat by itself. Its meat is entered as a food.
 - A poor harvest cuts every crop by the same share. It spares stocks, which are used first, and
   animals and work. A price rise is on all the food that's bought, and on nothing else.
+- Grain that was sold beyond what the household had isn't taken to be harvest. If a sale's weight is
+  unknown, a poor harvest cuts all of that crop's sales in that season, unless none of this year's
+  harvest was there to sell.
 - Savings, unexplained cash and a season of plenty don't reduce a shortfall. The seed and the store
   for next year that a poor harvest takes aren't added to it.
 - A correction to a survey changes the results of all its interviews. While it has any, it can't

@@ -2,7 +2,7 @@
 import json { Json }
 import ./granary { known }
 import ./survey
-import ./units { Kg }
+import ./units { Kg, Money }
 import ./year { FoodYear }
 
 // In kcal. `stocks` is food that was carried into the year, or was bought or received in bulk.
@@ -38,13 +38,18 @@ pub fn Energy.plus(self, other: Energy) -> Energy {
 pub data OwnShare { produced: Kg, taken: Kg } where 0 <= produced <= taken
 
 pub fn OwnShare.of_total(self, total: Int) -> Int {
-  // That includes a season in which nothing of known weight was taken, though it may have a sale.
-  if @produced == @taken { return total }
+  if @taken == 0 { return 0 }
   total.mul_div(@produced.units, @taken.units, :half_even)
     else panic("a share is at most the whole")
 }
 
-pub data FoodSeason { eaten: Energy, own_share: OwnShare }
+pub data FoodSeason { eaten: Energy, own_share: OwnShare, has_unweighed_own_sale: Bool }
+
+// The part of a season's `sales` that came from this year's produce. A sale of unknown weight can't
+// be shared out, so if it may have been of that produce, they all count.
+pub fn FoodSeason.own_sales(self, sales: Money) -> Money {
+  if @has_unweighed_own_sale { sales } else { Money.units(@own_share.of_total(sales.units)) }
+}
 
 // The energy in what counts as eaten of a food in one season.
 spec fn counted_kcal(food_year: FoodYear, season_count: Size, season: Int) -> Int {
@@ -78,6 +83,7 @@ spec fn acquired_kcal(food_year: FoodYear, season: Int) -> Int {
 }
 
 // One food's part in each season's diet. Stocks are taken to be used before this year's produce.
+// What was used beyond both of them came from nobody knows where, so it isn't taken to be produce.
 pub fn food_by_season(food_year: FoodYear, season_count: Size) -> List<FoodSeason> {
   claim result.size == season_count
   claim every at in 0..season_count {
@@ -99,13 +105,19 @@ pub fn food_by_season(food_year: FoodYear, season_count: Size) -> List<FoodSeaso
   }
 
   FoodYear { food, flows } = food_year
-  var seasons = List<FoodSeason>(), stocks = Kg(0)
+  var seasons = List<FoodSeason>(), stocks = Kg(0), produce_used = Kg(0)
   for season, counted in granary.counted_as_eaten(flows, season_count) {
     invariant seasons.size == season
 
     invariant every end in 0..=season {
       seasons[..end].sum(part => part.eaten.kcal()) * 1_000
         <= granary.counted_as_eaten(flows, season_count)[..end].sum().units * food.kcal_per_kg
+    }
+
+    invariant produce_used.units == seasons.sum(part => part.own_share.produced.units)
+    invariant every at in 0..season {
+      at_risk = seasons[..at + 1].sum(part => part.own_share.produced.units)
+      granary.may_have_produced(flows, at, at_risk)
     }
 
     invariant if granary.spares_acquired(flows, season_count) {
@@ -120,10 +132,16 @@ pub fn food_by_season(food_year: FoodYear, season_count: Size) -> List<FoodSeaso
     from_stocks = min(stocks, taken)
     stocks -= from_stocks
 
-    own_share = OwnShare { produced: taken - from_stocks, taken }
+    produce_left = granary.produce_by(flows, season).map(produce => produce - produce_used)
+    from_produce = min(taken - from_stocks, produce_left else taken)
+    produce_used += from_produce
+
+    own_share = OwnShare { produced: from_produce, taken }
+    has_unweighed_sale = now.any(flow => flow.event is :sold and flow.kg is none)
     seasons.push(FoodSeason {
       eaten: by_source(food, counted, bought, received, own_share),
       own_share,
+      has_unweighed_own_sale: has_unweighed_sale and produce_left != 0,
     })
   }
 

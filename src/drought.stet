@@ -133,8 +133,7 @@ fn harvest_income(year: Year, season_count: Size) -> List<Money> {
   for food_year in year.foods {
     sales = crop_sales.filter(sale => sale.item == food_year.food.name)
     for at, part in diet.food_by_season(food_year, season_count) {
-      income = cash.known(sales, sale => sale.season == at)
-      totals[at] += Money.units(part.own_share.of_total(income.units))
+      totals[at] += part.own_sales(cash.known(sales, sale => sale.season == at))
     }
   }
 

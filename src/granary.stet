@@ -50,6 +50,17 @@ fn change_in(flows: [Flow], season: Int) -> Int {
   (came_in - went_out).units
 }
 
+// What the household had produced by the end of a season, or none if any of that is unknown.
+pub fn produce_by(flows: [Flow], season: Int) -> Kg? {
+  claim every weight: Int {
+    may_have_produced(flows, season, weight) == (weight <= (result?.units else weight))
+  }
+
+  produce = flows.filter(flow => flow.event is :produced and flow.season <= season)
+  if produce.any(flow => flow.kg is none) { return none }
+  known(produce, _ => true)
+}
+
 // The claims below name each event themselves, so that a slip in the table can't change them too.
 pub spec fn grams(flow: Flow) -> Int {
   if flow.kg is some(kg) { kg.units } else { 0 }
@@ -114,11 +125,7 @@ spec fn is_possible(flows: [Flow], season_count: Int) -> Bool {
 // Whether the household may have produced this many grams by the end of a season.
 pub spec fn may_have_produced(flows: [Flow], season: Int, weight: Int) -> Bool {
   (any flow in flows { is_produced_by(flow, season) and flow.kg is none })
-    or weight <= produced_by(flows, season)
-}
-
-pub spec fn produced_by(flows: [Flow], season: Int) -> Int {
-  flows.sum(flow => if is_produced_by(flow, season) { grams(flow) } else { 0 })
+    or weight <= flows.sum(flow => if is_produced_by(flow, season) { grams(flow) } else { 0 })
 }
 
 spec fn is_produced_by(flow: Flow, season: Int) -> Bool {

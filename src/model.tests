@@ -8,6 +8,7 @@ type BySeason = [Int; 3]
 
 const days: BySeason = [120, 125, 120]
 const goat_prices: BySeason = [3_500_00, 3_000_00, 2_500_00]
+const more_than_any_use = 1_000_000_000
 
 data FoodBook {
   produced: BySeason = [0; 3],
@@ -18,6 +19,8 @@ data FoodBook {
   other_uses: BySeason = [0; 3],
   sales: BySeason = [0; 3],
   forgotten_uses: BySeason = [0; 3],
+  forgotten_sales: BySeason = [0; 3],
+  forgotten_harvests: BySeason = [0; 3],
 }
 
 pub data Imbalance { id: Text, worth: Int, is_tolerated: Bool }
@@ -88,6 +91,11 @@ fn Model.enter(edit self, story: Story, when: When, line: stories.Line) {
           @foods[food].other_uses[at] += grams
           if grams_in(story, portion) is none { @foods[food].forgotten_uses[at] += 1 }
         }
+      }
+
+      if grams_in(story, portion) is none {
+        if event is :produced { @foods[food].forgotten_harvests[at] += 1 }
+        if event is :sold { @foods[food].forgotten_sales[at] += 1 }
       }
 
       if event is :sold {
@@ -223,7 +231,7 @@ fn Model.eat(edit self, fare: Fare) {
   from_store =
     cut_to_fit(if book.forgotten_uses.sum() > 0 { [0; 3] } else { book.eaten }, available)
 
-  var stocks = 0
+  var stocks = 0, harvest = 0
   for at, edit eaten in @diet {
     taken = from_store[at] + book.other_uses[at]
     own = max(taken - stocks - book.stocked[at], 0)
@@ -238,7 +246,14 @@ fn Model.eat(edit self, fare: Fare) {
       eaten.animals += own_kcal
     } else {
       eaten.harvest += own_kcal
-      @harvest_income[at] += share(book.sales[at], own, taken)
+      harvest += if book.forgotten_harvests[at] > 0 { more_than_any_use } else { book.produced[at] }
+      @harvest_income[at] += if book.forgotten_sales[at] > 0 and harvest > 0 {
+        book.sales[at]
+      } else {
+        share(book.sales[at], min(own, harvest), taken)
+      }
+
+      harvest -= min(own, harvest)
     }
   }
 }
@@ -246,6 +261,6 @@ fn Model.eat(edit self, fare: Fare) {
 fn kcal_in(fare: Fare, grams: Int) -> Int { grams * fare.kcal_per_kg / 1_000 }
 
 fn share(total: Int, part: Int, whole: Int) -> Int {
-  if whole == 0 { return total }
+  if whole == 0 { return 0 }
   total.mul_div(part, whole, :half_even) else panic("the part is at most the whole")
 }
