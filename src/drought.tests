@@ -92,3 +92,10 @@ test "any household loses only the sales of its own crops, and forgetting a weig
     expect least <= short.income_lost <= most
   }
 }
+
+test "a rise of 1% adds 1% to the cost of a staple that's priced in cents" {
+  local = json.decode<Survey>(samples.valley_json.replace("[20, 30, 40]", "[0.2, 0.2, 0.2]"))
+  told = year.reconstruct(local, retold("maize", "maize"))
+  (price_rise, cost) = each((0, Money(95)), (1, Money(95.95)), (6, Money(100.70)))
+  expect estimate(local, told, 4, Shock { harvest_loss: 100, price_rise }).year.staple_cost == cost
+}
