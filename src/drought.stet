@@ -140,9 +140,31 @@ fn harvest_income(year: Year, season_count: Size) -> List<Money> {
   totals
 }
 
+spec fn rounds_up(figure: Int, numerator: Int, denominator: Int) -> Bool {
+  (figure - 1) * denominator < numerator <= figure * denominator
+}
+
 pub fn shortfall(exposure: Exposure, shock: Shock) -> Shortfall {
   claim result.food_short_kcal == exact_food_short(exposure, shock)
   claim result.cash_needed.units == exact_cash_needed(exposure, shock)
+
+  // Each figure is less than a gram or a hundredth above the exact one, whatever the prices are.
+  claim rounds_up(
+    result.staple_kg.units,
+    result.food_short_kcal * 1_000,
+    exposure.staple_kcal_per_kg,
+  )
+  claim rounds_up(
+    result.staple_cost.units,
+    result.staple_kg.units * exposure.staple_price.units * (100 + shock.price_rise),
+    100_000,
+  )
+  claim rounds_up(result.income_lost.units, exposure.harvest_income.units * shock.harvest_loss, 100)
+  claim rounds_up(
+    result.extra_food_cost.units,
+    exposure.food_spending.units * shock.price_rise,
+    100,
+  )
 
   unmet = exposure.needed_kcal - exposure.eaten_kcal
   food_short_kcal = max(unmet + percent_of(exposure.harvest_kcal, shock.harvest_loss), 0)
