@@ -169,8 +169,8 @@ pub fn shortfall(exposure: Exposure, shock: Shock) -> Shortfall {
   unmet = exposure.needed_kcal - exposure.eaten_kcal
   food_short_kcal = max(unmet + percent_of(exposure.harvest_kcal, shock.harvest_loss), 0)
   staple_kg = Kg.units(scale(food_short_kcal, Kg(1).units, exposure.staple_kcal_per_kg))
-  price = percent_of(exposure.staple_price.units, 100 + shock.price_rise)
-  staple_cost = Money.units(scale(price, staple_kg.units, Kg(1).units))
+  price_per_100_kg = exposure.staple_price.units * (100 + shock.price_rise)
+  staple_cost = Money.units(scale(price_per_100_kg, staple_kg.units, Kg(100).units))
   income_lost = Money.units(percent_of(exposure.harvest_income.units, shock.harvest_loss))
   extra_food_cost = Money.units(percent_of(exposure.food_spending.units, shock.price_rise))
   Shortfall {
@@ -207,7 +207,7 @@ spec fn exact_food_short(exposure: Exposure, shock: Shock) -> Int {
 
 spec fn exact_cash_needed(exposure: Exposure, shock: Shock) -> Int {
   grams = scaled(exact_food_short(exposure, shock), 1_000, exposure.staple_kcal_per_kg)
-  scaled(scaled(exposure.staple_price.units, 100 + shock.price_rise, 100), grams, 1_000)
+  scaled(exposure.staple_price.units * (100 + shock.price_rise), grams, 100_000)
     + scaled(exposure.harvest_income.units, shock.harvest_loss, 100)
     + scaled(exposure.food_spending.units, shock.price_rise, 100)
 }
@@ -254,11 +254,11 @@ proof fn a_worse_shock_never_helps_a_season(exposure: Exposure, mild: Shock, wor
   (before, after) = (exact_food_short(exposure, mild), exact_food_short(exposure, worse))
   (price, kcal_per_kg) = (exposure.staple_price.units, exposure.staple_kcal_per_kg)
   scaled_grows(
-    scaled(price, 100 + mild.price_rise, 100),
-    scaled(price, 100 + worse.price_rise, 100),
+    price * (100 + mild.price_rise),
+    price * (100 + worse.price_rise),
     scaled(before, 1_000, kcal_per_kg),
     scaled(after, 1_000, kcal_per_kg),
-    1_000,
+    100_000,
   )
 }
 
