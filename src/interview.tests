@@ -40,3 +40,14 @@ test "a herd that doesn't balance can't be confirmed" {
   id = visit.asked().id
   expect visit.record(valley(), id, :confirmed) fails error.Error { status: 400, .. }
 }
+
+test "a new gap is asked about, even if it's the size of one that was resolved" {
+  var visit = Interview { interviewer_id: "ian", answers: retold(`"at_end": 7`, `"at_end": 6`) }
+  visit.record(valley(), visit.asked().id, :unexplained)
+  visit.revise(valley(), said => said.animals = retold("goat", "goat").animals)
+  expect visit.findings(valley()).is_empty()
+
+  // The household remembers another birth.
+  visit.revise(valley(), said => said.animals = retold(`"heads": 3`, `"heads": 4`).animals)
+  expect visit.next(valley()) is :follow_up(Finding { id: "herd:goat:unaccounted:1", .. })
+}
