@@ -101,6 +101,14 @@ pub fn Interview.revise(edit self, local: Survey, change: fn(edit Answers)) {
     identical(self, old self)
   }
 
+  // An outcome lasts for just as long as its gap, so a later gap can't inherit it.
+  claim if succeeds and @findings(local) returns findings {
+    (every id, _ in @outcomes {
+      any finding in findings { finding.id == id }
+    })
+      and every finding in findings { @outcomes.get(finding.id) == (old @outcomes).get(finding.id) }
+  }
+
   var revised = copy @answers
   change(edit revised)
   _ = year.reconstruct(local, revised)
