@@ -41,7 +41,8 @@
   seasons' prices, with energy priced as the staple.
 - The tolerance is a share of what came into a food's store, of all the cash that came in, or of a
   season's need for energy.
-- A gap whose size changes is asked about again.
+- A gap whose size changes is asked about again, even if a correction to the survey changed it. So is
+  one that an answer resolved and a later answer brings back.
 - A slaughtered animal adds no meat by itself. Its meat is entered as a food.
 - A poor harvest cuts every crop by the same share. It spares stocks, which are used first, and
   animals and work. A price rise is on all the food that's bought, and on nothing else.

@@ -102,17 +102,19 @@ pub fn Interview.revise(edit self, local: Survey, change: fn(edit Answers)) {
   }
 
   // An outcome lasts for just as long as its gap, so a later gap can't inherit it.
-  claim if succeeds and @findings(local) returns findings {
-    (every id, _ in @outcomes {
-      any finding in findings { finding.id == id }
-    })
-      and every finding in findings { @outcomes.get(finding.id) == (old @outcomes).get(finding.id) }
+  claim if succeeds and @unanswered().is_empty() {
+    found = gaps.find(local, year.reconstruct(local, @answers), @people())
+    probing.are_outcomes_of(found, @outcomes, old @outcomes)
   }
 
-  var revised = copy @answers
-  change(edit revised)
-  _ = year.reconstruct(local, revised)
-  @answers = revised
+  var revised = copy self
+  change(edit revised.answers)
+  told = year.reconstruct(local, revised.answers)
+  if not @outcomes.is_empty() {
+    probing.keep_outcomes_of(gaps.find(local, told, revised.people()), edit revised.outcomes)
+  }
+
+  self = revised
 }
 
 // Records what came of asking about a gap.

@@ -64,6 +64,26 @@ pub fn review(found: [Gap], outcomes: Map<Text, Outcome>) -> List<Finding> {
   found.map(gap => finding_for(gap, outcomes))
 }
 
+// Whether `kept` has all that was `said` about these gaps, and nothing about any other.
+pub spec fn are_outcomes_of(
+  found: [Gap],
+  kept: Map<Text, Outcome>,
+  said: Map<Text, Outcome>,
+) -> Bool {
+  every id: Text {
+    kept.get(id) == if ids_of(found).has(id) { said.get(id) } else { none }
+  }
+}
+
+fn ids_of(found: [Gap]) -> Set<Text> { Set.of(found.map(id_of)) }
+
+pub fn keep_outcomes_of(found: [Gap], edit outcomes: Map<Text, Outcome>) {
+  claim are_outcomes_of(found, outcomes, old outcomes)
+
+  current = ids_of(found)
+  outcomes.retain((id, _) => current.has(id))
+}
+
 // A missing figure could be of any size, and may be the cause of other gaps, so it comes first.
 fn Finding.rank(self) -> (Bool, i128) {
   (@gap.value.problem is not :missing_figure, -@gap.value.worth)
