@@ -28,6 +28,16 @@ table prompt(section: Section) -> Str {
 }
 
 pub fn Interview.unanswered(self) -> List<Section> {
+  // Other claims take an empty list to mean that the interview is finished.
+  claim result.is_empty()
+    == (@answers is Answers {
+      household: some(_),
+      crops: some(_),
+      animals: some(_),
+      work: some(_),
+      purchases: some(_),
+    })
+
   Section.all.filter(section => match section {
     :household => @answers.household is none
     :crops => @answers.crops is none

@@ -5,6 +5,7 @@ import server/http { Created, Reply, Request, Response, SignedIn }
 import server/private_rows { Private }
 import server/verbs { Verbs }
 import /src/access
+import /src/anonymity
 import /src/answers { Animals, Answers, Crops, Household, Purchases, Work }
 import /src/interview { Interview, Next, Section }
 import /src/probing { Outcome }
@@ -81,6 +82,16 @@ fn update(
   id: Str,
   change: pure fn(edit Interview, Survey) fails error.Error,
 ) -> Response {
+  // Whichever route this is for, it saves no new answer that could say who the household is.
+  claim before Private<Interview>.new(_, saved) {
+    (any access.Viewer.interview_to_change(_, _, _) returned earlier {
+      identical(saved.answers, earlier.answers)
+    })
+      or any access.Viewer.survey(_, _) returned names {
+        anonymity.uses_only_survey_names(names, saved.answers)
+      }
+  }
+
   database.write(request, caller, (state, tx) => {
     viewer = access.admit(state, tx.user_id, survey_id, :interview)
     local = viewer.survey(state)

@@ -19,6 +19,9 @@ data Teammate is Json { id: Text, name: Text, role: Role }
 fn list(caller: SignedIn<Text>, survey_id: Str, wanted: Wanted) -> Page<Teammate> {
   claim before access.admit(_, member_id, _, _) { member_id == caller.id }
 
+  // A team's rows aren't private, so nothing else makes this route check its caller.
+  claim if succeeds { access.admit(_, caller.id, survey_id, _) returned _ }
+
   (state, accounts) = (database.state(), database.members())
   _ = access.admit(state, caller.id, survey_id, :see)
   page = state.roles.all().under(survey_id).page(wanted.from, wanted.limit, ((_, id), role) => {
