@@ -364,7 +364,8 @@ fn set_up_customer(name: Str) -> Customer {
   _ = crew.interviewer.post("{path}/follow-ups", goat_is_unexplained)
   _ = crew.follow_up(path, crew.interviewer.put("{path}/crops", hungry_dry_season()), "confirmed")
   for (section, body) in [("crops", crops_json), ("animals", animals_json)] {
-    _ = crew.interviewer.put("{path}/{section}", body.replace(`"sold"`, `"sold", "cash": 4500`))
+    sales = body.replace(`"eaten"`, `"sold"`).replace(`"sold"`, `"sold", "cash": 4500`)
+    _ = crew.interviewer.put("{path}/{section}", sales)
   }
 
   Customer {
