@@ -1,6 +1,11 @@
 # Notes
 
 ## Open questions
+- **Who may use the service?** The spec names roles and no way to get one. Anyone who can reach the
+  service may sign up and start a survey, and sees no other survey until its supervisor adds them.
+  But all the data is in memory, and the quotas don't stop one account from filling it. Then nobody
+  can save an interview, even after a restart, and only that account can remove its own. So keep the
+  service on a trusted network. The alternative is to let only invited people start a survey.
 - **Does a food count as eaten while one of its figures is forgotten?** If a household sold some of
   its maize and can't say how much, any of the maize that it says it ate could be the maize that it
   sold. The spec says "never", so until the figure is given, only the maize that it bought or
@@ -9,10 +14,18 @@
 - **Which meals are cut when a food is overdrawn?** If a household says that it ate its whole harvest,
   sold some of it later, and also bought the same food, either could be the food that it sold. The
   service takes it to be the harvest, so the hunger shows in the season when the harvest was eaten.
+- **Should a sale come out of food that's bought later?** If a household forgets the size of its
+  harvest, sells 200 kg, and buys 200 kg to eat two seasons later, none of that counts as eaten. That
+  overstates its hunger. Counting it would trust that the sale's season was remembered rightly.
 - **Does a household cope with a drought?** The spec doesn't say how, so the estimate assumes that
-  it does nothing new: it sells no more animals and finds no more work.
-- **Who may use the service?** The spec names roles and no way to get one. Anyone who can reach the
-  service may sign up and start a survey, and sees no other survey until its supervisor adds them.
+  it does nothing new: it sells no more animals and finds no more work. It even goes hungry
+  rather than eat last year's grain, if it put grain by for next year before those meals.
+- **May any excess of food be confirmed?** A household can confirm that it ate 40 times its need,
+  and its year then `adds_up`, with the excess absorbing a poor harvest. Above some limit, such a gap
+  could instead only be `unexplained`.
+- **May analysts know who did an interview, and when?** The list names each interviewer, and an
+  interview's id shows when it began. Someone who has the schedule of visits could work out the
+  household. Random ids, and hiding the interviewer, would make that harder.
 
 ## What must always hold
 1. Grain that was sold, stored or kept for seed is never also counted as eaten.
@@ -29,9 +42,10 @@
 - Everyone in a household needs the same energy, whatever their age, and is there all year.
 - Food, herds and cash have to balance at the end of each season. The order within a season doesn't
   matter.
+- Food that's `carried_in` is there from the season that its line names, so that should be the first.
 - If more of a food was used than there was, its other uses stand, and the latest meals out of its
   store are cut. What was bought or received to eat is cut only if the other uses alone took more
-  than the store had.
+  than the store is known to have had.
 - While a food's sale, storage, seed, gift or loss is of unknown size, none of it counts as eaten
   out of the store. What was bought or received to eat counts only in the seasons after that use.
 - A harvest of unknown size supplies no meals. No missing figure is worked out from the others, and
@@ -55,12 +69,16 @@
   change its currency or its list of seasons, drop a food, a measure or an animal, or change whether
   a food comes from animals.
 - If two people replace the same section or survey, the later one stands.
-- A supervisor adds any user to the team by name, without asking them. A survey always keeps a
-  supervisor. Accounts and surveys can't be deleted.
+- A supervisor adds any user to the team by name, without asking them, and only a supervisor can take
+  them off it. A survey always keeps a supervisor. Accounts and surveys can't be deleted.
+- A removed interview can stay in the data files for a day, and for as long, someone who repeats a
+  write with its `Idempotency-Key` gets the first reply again.
+- A query's unknown fields are ignored, so a misspelled shock is no shock. The results say which
+  was used.
 - A user's name can't have an @, since the service can't confirm an email address.
 - Seasons add up to 365 or 366 days, and the staple has at least 500 kcal per kg.
 - A user may start 100 surveys. A survey may have 500 people, 10,000 interviews, 12 seasons, 20
   animals, and 200 foods with 20 measures each. A measure is at most 1,000 kg, and a price at most a
   million per kg or a billion per head.
 - A household may have 100 people, a list 300 lines, and a herd 100 changes. An amount or a count of
-  animals is at most 10,000.
+  animals is at most 10,000, and a request's body at most 1 MiB.

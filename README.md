@@ -12,6 +12,7 @@ that's left.
     tmp/main
 
 It listens on `HOST` and `PORT` (127.0.0.1:8080), and keeps its data in the folder `DATA` (data/).
+Anyone who can reach it can sign up and fill its memory, so keep it on a trusted network.
 
 ## A first interview
 
@@ -137,12 +138,17 @@ Proved:
 - **Follow-ups.** The next one is a missing figure, or else the open gap that's worth most, until
   none is open. What's said in one changes no answer, budget or shortfall, and removes or shrinks no
   gap. A gap's status is the outcome that's saved under its id, and only a diet shows as `confirmed`.
+  A new answer keeps the outcomes whose ids still name a gap, and no others.
 - **The verdict** is exactly as described above. So under `adds_up`, every figure is known, every
   herd balances, and no food or cash is out by more than the tolerance.
 - **The budget.** Its needs, energy, income, spending and weights are the totals of the known
   figures. A `said_kg` with an unknown part is unknown.
 - **The shortfall.** A season is short of at least the need that its meals didn't meet. A worse shock
   never lowers the food shortfall or the cash needed, in a season or over the year.
+  - The weight of a food that's put down to this year's harvest is never more than had been
+    harvested by then, if that's known.
+  - Given what's at risk in a season, its `staple_kg` and each part of its `cash_needed` are rounded
+    up by less than a gram or a hundredth.
 - **Privacy.** A survey and its interviews are opened only for a member of its team, and that check
   refuses everyone else in the same way, whatever is stored. Each route that reads them checks the
   user who is signed in. An accepted answer has no text but the survey's own names.
@@ -154,12 +160,12 @@ Only tested:
   forgotten figures:
   - How a season's energy divides among `kcal_from`, and how much of a crop's sales came from this
     year's harvest. Those decide how much a poor harvest takes.
-  - A shortfall's `staple_kg`, and the three parts of its `cash_needed`.
+  - The year's totals of `staple_kg`, and of the three parts of `cash_needed`.
   - That each gap is listed once, and has an id of its own that includes its size.
 - Reading and writing JSON, the wording of questions, and which surveys, corrections and answers are
   refused.
-- That a route opens the interview that its path names, and that one interviewer can't change
-  another's.
+- That a route opens the interview that its path names and saves what it was sent, and that one
+  interviewer can't change another's.
 - That no reply tells an outsider that an interview exists. How long a reply takes isn't tested.
 - That acknowledged answers and follow-ups outlast crashes and disk faults.
 

@@ -77,7 +77,7 @@ pub spec fn spare_kcal(food_year: FoodYear, season: Int) -> Int {
   food_year.food.kcal_in_grams(granary.spare_by(food_year.flows, season))
 }
 
-// The energy in what was bought or received to eat in a season, unless a forgotten use may have it.
+// The energy in what was bought or received to eat in a season, if no forgotten use could take it.
 spec fn acquired_kcal(food_year: FoodYear, season: Int) -> Int {
   food_year.food.kcal_in_grams(granary.undoubted_acquired(food_year.flows, season))
 }
