@@ -200,6 +200,11 @@ pub fn by_season(foods: [FoodYear], season_count: Size) -> List<Energy> {
 
   var totals = List.filled(season_count, Energy {})
   for done, food_year in foods {
+    // The prover can do without this, but only by its longer search.
+    invariant every at in 0..season_count {
+      totals[at].kcal() == eaten_kcal(foods[..done], season_count, at)
+    }
+
     invariant every at in 0..season_count {
       totals[..at + 1].sum(eaten => eaten.kcal()) <= foods[..done].sum(past => spare_kcal(past, at))
     }
