@@ -6,20 +6,9 @@
   But all the data is in memory, and the quotas don't stop one account from filling it. Then nobody
   can save an interview, even after a restart, and only that account can remove its own. So keep the
   service on a trusted network. The alternative is to let only invited people start a survey.
-- **Does a food count as eaten while one of its figures is forgotten?** If a household sold some of
-  its maize and can't say how much, any of the maize that it says it ate could be the maize that it
-  sold. The spec says "never", so until the figure is given, only the maize that it bought or
-  received to eat in a later season counts. That can overstate a shortfall by a lot, so such results
-  are marked `incomplete`, and show what was said beside what was counted.
-- **Which meals are cut when a food is overdrawn?** If a household says that it ate its whole harvest,
-  sold some of it later, and also bought the same food, either could be the food that it sold. The
-  service takes it to be the harvest, so the hunger shows in the season when the harvest was eaten.
 - **Should a sale come out of food that's bought later?** If a household forgets the size of its
   harvest, sells 200 kg, and buys 200 kg to eat two seasons later, none of that counts as eaten. That
   overstates its hunger. Counting it would trust that the sale's season was remembered rightly.
-- **Does a household cope with a drought?** The spec doesn't say how, so the estimate assumes that
-  it does nothing new: it sells no more animals and finds no more work. It even goes hungry
-  rather than eat last year's grain, if it put grain by for next year before those meals.
 - **May any excess of food be confirmed?** A household can confirm that it ate 40 times its need,
   and its year then `adds_up`, with the excess absorbing a poor harvest. Above some limit, such a gap
   could instead only be `unexplained`.
@@ -44,10 +33,12 @@
   matter.
 - Food that's `carried_in` is there from the season that its line names, so that should be the first.
 - If more of a food was used than there was, its other uses stand, and the latest meals out of its
-  store are cut. What was bought or received to eat is cut only if the other uses alone took more
-  than the store is known to have had.
-- While a food's sale, storage, seed, gift or loss is of unknown size, none of it counts as eaten
-  out of the store. What was bought or received to eat counts only in the seasons after that use.
+  store are cut before bought food, so the hunger shows in the season when the store was eaten. What
+  was bought or received to eat is cut only if the other uses alone took more than the store is known
+  to have had.
+- A sale, storage, seed, gift or loss of unknown size keeps all that it could have taken from counting
+  as eaten. That's all of that food's store, and what was bought or received to eat up to the end of
+  that season. It can overstate a shortfall by a lot, in results that are marked `incomplete`.
 - A harvest of unknown size supplies no meals. No missing figure is worked out from the others, and
   no weight from the cash that was paid. The imbalance among the known figures is shown beside it.
 - Follow-ups and results wait until all five sections are answered, which may be in any order.
@@ -58,6 +49,8 @@
 - A gap whose size changes is asked about again, even if a correction to the survey changed it. So is
   one that an answer resolved and a later answer brings back.
 - A slaughtered animal adds no meat by itself. Its meat is entered as a food.
+- The shortfall assumes that a household does nothing new. It sells no more animals, finds no more
+  work, and doesn't eat the grain that it put by.
 - A poor harvest cuts every crop by the same share. It spares stocks, which are used first, and
   animals and work. A price rise is on all the food that's bought, and on nothing else.
 - Grain that was sold beyond what the household had isn't taken to be harvest. If a sale's weight is
