@@ -1,6 +1,6 @@
 // A survey that the tests share. Its figures are round, so that results can be checked by hand.
 import json
-import ./answers { Answers }
+import ./answers { Acquisition, Amount, Answers, FoodEvent, FoodLine }
 import ./survey { Survey }
 
 pub const valley_json = `
@@ -77,3 +77,37 @@ const purchases_json = `
   {"food": [{"food": "maize", "season": "lean", "amount": 16, "measure": "tin"}],
   "expenses": [{"season": "dry", "kind": "school", "cash": 3500}], "cash_at_end": 1000}
   `
+
+// The survey in README.md. Four people need 431.667 kg of its maize at harvest, and 420 in lean.
+pub const readme_valley_json = `
+  {
+    "title": "Valley", "currency": "KES", "staple": "maize",
+    "seasons": [{"name": "harvest", "days": 185}, {"name": "lean", "days": 180}],
+    "foods": [{"name": "maize", "kcal_per_kg": 3600, "kg_per_measure": {"bag": 90, "tin": 18},
+               "price_per_kg": [20, 40]}],
+    "animals": [{"name": "goat", "price_per_head": [3500, 2500]}]
+  }
+  `
+
+pub fn readme_valley() -> Survey {
+  json.decode<Survey>(readme_valley_json) catch e { panic("{e}") }
+}
+
+pub fn maize(season: Str, event: FoodEvent, kg: Amount?) -> FoodLine {
+  FoodLine { food: "maize", season, event, amount: kg, measure: "kg", cash: none }
+}
+
+pub fn bought_maize(season: Str, kg: Amount) -> Acquisition {
+  Acquisition { food: "maize", season, amount: kg, measure: "kg", cash: none }
+}
+
+// Four people who have no animals or work, and end the year with no cash.
+pub fn farmers(own: [FoodLine], bought: [Acquisition], cash_at_start: answers.Cash = 0) -> Answers {
+  Answers {
+    household: answers.Household { people: 4 },
+    crops: answers.Crops { food: own },
+    animals: answers.Animals {},
+    work: answers.Work { cash_at_start },
+    purchases: answers.Purchases { food: bought, cash_at_end: 0 },
+  }
+}

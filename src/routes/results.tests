@@ -3,24 +3,14 @@
 import /src/answers { Acquisition, Amount, Answers, FoodEvent, FoodLine, HerdChange, HerdLine }
 import /src/herd
 import /src/model { Model }
-import /src/samples { valley }
+import /src/samples { bought_maize, farmers, maize, readme_valley, valley }
 import /src/stories { Story, When }
 
 type Few = Int where 0 <= it <= 4
 
 // An interview in which every follow-up has been asked, and has come to nothing.
 fn results_after_probing(change: fn(edit Answers), shock: Shock = Shock {}) -> Results {
-  var visit = Interview {
-    interviewer_id: "ian",
-    answers: Answers {
-      household: answers.Household { people: 4 },
-      crops: answers.Crops {},
-      animals: answers.Animals {},
-      work: answers.Work { cash_at_start: 0 },
-      purchases: answers.Purchases { cash_at_end: 0 },
-    },
-  }
-
+  var visit = Interview { interviewer_id: "ian", answers: farmers([], []) }
   local = valley()
   visit.revise(local, change)
   while visit.next(local) is :follow_up(finding) { visit.record(local, finding.id, :unexplained) }
@@ -77,6 +67,44 @@ test "each gram of maize is eaten, put to another use, or shown as a gap" (story
   eaten_kcal = found.budget.seasons.sum(season => season.diet.eaten_kcal)
   expect eaten_kcal <= 4 * min(max(had - other_uses, 0), said_eaten)
   expect is_overdrawn or eaten_kcal == 4 * said_eaten
+}
+
+fn readme_results(own: [FoodLine], bought: [Acquisition]) -> Results {
+  visit = Interview { interviewer_id: "ian", answers: farmers(own, bought) }
+  results_of(visit, readme_valley(), Shock {})
+}
+
+test "a sale at harvest doesn't cancel maize that's bought in the lean season, and is still a gap" {
+  own = [maize("harvest", :produced, 100), maize("harvest", :sold, 300)]
+  found = readme_results(own, [bought_maize("lean", 400)])
+  expect found.budget.foods[0].counted_as_eaten_kg == 400
+  expect found.shortfall.seasons[1].staple_kg == 20
+  expect found.gaps.any(gap => gap.id == "food:maize:overdrawn:harvest:200.000")
+}
+
+test "a sale from a forgotten harvest doesn't cancel maize that's bought later" {
+  own = [maize("harvest", :produced, none), maize("harvest", :sold, 200)]
+  found = readme_results(own, [bought_maize("lean", 200)])
+  expect found.budget.foods[0].counted_as_eaten_kg == 200
+  expect found.shortfall.seasons[1].staple_kg == 220 and found.verdict == :incomplete
+}
+
+test "a crop that's sold before its harvest isn't eaten after it" {
+  own = [
+    maize("harvest", :produced, 100),
+    maize("harvest", :sold, 300),
+    maize("lean", :produced, 500),
+    maize("lean", :eaten, 500),
+  ]
+  found = readme_results(own, [bought_maize("lean", 400)])
+  expect found.budget.foods[0].counted_as_eaten_kg == 700
+  eaten = found.budget.seasons[1].diet.kcal_from
+  expect eaten.bought == 400 * 3_600 and eaten.harvest == 300 * 3_600
+}
+
+test "a sale can take maize that's bought in its own season" {
+  own = [maize("harvest", :produced, 100), maize("lean", :sold, 300)]
+  expect readme_results(own, [bought_maize("lean", 400)]).budget.foods[0].counted_as_eaten_kg == 200
 }
 
 test "a worse shock never lowers the year's shortfall" (
