@@ -55,3 +55,12 @@ test "a harvest that's put to another use isn't eaten in place of a later purcha
   ])
   expect by_season([maize], 2) == [Energy { harvest: 24_000 }, Energy { bought: 20_000 }]
 }
+
+test "what was bought or received feeds a season at least as well as if the year began then" (
+  lines: [(SeasonNumber, Event, SmallWeight?)],
+  season: SeasonNumber,
+) {
+  whole = by_season([year_of("maize", lines)], 3)[season]
+  fresh = by_season([year_of("maize", lines.filter(line => line.0 >= season))], 3)[season]
+  expect whole.bought >= fresh.bought and whole.received >= fresh.received
+}

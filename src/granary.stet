@@ -80,6 +80,16 @@ spec fn not_eaten_by(flows: [Flow], season: Int) -> Int {
   })
 }
 
+// What came in less what went to anything but meals, from the start of one season to the end of
+// another.
+spec fn gain_over(flows: [Flow], first: Int, last: Int) -> Int {
+  net_by(flows, last) - net_by(flows, first - 1)
+}
+
+spec fn net_by(flows: [Flow], season: Int) -> Int {
+  had_by(flows, season) - not_eaten_by(flows, season)
+}
+
 // The most that can have been eaten by the end of a season, in grams.
 pub spec fn spare_by(flows: [Flow], season: Int) -> Int {
   max(had_by(flows, season) - not_eaten_by(flows, season), 0)
@@ -197,6 +207,14 @@ pub fn counted_as_eaten(flows: [Flow], season_count: Size) -> List<Kg> {
   // Otherwise the store's grain would be counted in its place, though that grain was sold.
   claim if spares_acquired(flows, season_count) {
     every season in 0..season_count { result[season].units >= undoubted_acquired(flows, season) }
+  }
+
+  // It's never cut for a use in an earlier season. Whatever went before, it's cut only as far as
+  // the uses from its own season on can't be met without it.
+  claim every season in 0..season_count {
+    result[season].units >= undoubted_acquired(flows, season) or any later in season..season_count {
+      result[season].units >= gain_over(flows, season, later)
+    }
   }
 
   acquired = List.filled_by(season_count, season => credible_acquired_meals(flows, season))
