@@ -6,9 +6,6 @@
   But all the data is in memory, and the quotas don't stop one account from filling it. Then nobody
   can save an interview, even after a restart, and only that account can remove its own. So keep the
   service on a trusted network. The alternative is to let only invited people start a survey.
-- **Should a sale come out of food that's bought later?** If a household forgets the size of its
-  harvest, sells 200 kg, and buys 200 kg to eat two seasons later, none of that counts as eaten. That
-  overstates its hunger. Counting it would trust that the sale's season was remembered rightly.
 - **May any excess of food be confirmed?** A household can confirm that it ate 40 times its need,
   and its year then `adds_up`, with the excess absorbing a poor harvest. Above some limit, such a gap
   could instead only be `unexplained`.
@@ -17,7 +14,8 @@
   household. Random ids, and hiding the interviewer, would make that harder.
 
 ## What must always hold
-1. Grain that was sold, stored or kept for seed is never also counted as eaten.
+1. Grain that was sold, stored or kept for seed is never also counted as eaten, and food that's
+   bought or received to eat is never cut for a use in an earlier season.
 2. A herd's changes balance in whole animals, or the herd is flagged.
 3. A gap that nobody has resolved stays visible in the results, and is never filled with an
    invented figure.
@@ -33,9 +31,10 @@
   matter.
 - Food that's `carried_in` is there from the season that its line names, so that should be the first.
 - If more of a food was used than there was, its other uses stand, and the latest meals out of its
-  store are cut before bought food, so the hunger shows in the season when the store was eaten. What
-  was bought or received to eat is cut only if the other uses alone took more than the store is known
-  to have had.
+  store are cut before bought food, so the hunger shows in the season when the store was eaten. They
+  are cut for an earlier use too, since a crop can be sold before it's harvested.
+- What was bought or received to eat is cut only if the other uses, in its own season or a later one,
+  took more than the store is known to have had for them. An earlier overdraft isn't owed out of that.
 - A sale, storage, seed, gift or loss of unknown size keeps all that it could have taken from counting
   as eaten. That's all of that food's store, and what was bought or received to eat up to the end of
   that season. It can overstate a shortfall by a lot, in results that are marked `incomplete`.

@@ -123,8 +123,11 @@ Proved:
   and event, at the survey's weights and prices. Nothing else enters it, and an unknown figure stays
   unknown.
 - **Grain.** At every point in the year, what counts as eaten of a food fits in what's left after
-  all that was sold, stored, kept for seed, given or lost. The budget's diet has the energy of that
-  food and no other.
+  all that was sold, stored, kept for seed, given or lost, where each of those uses takes only what
+  had come in by the end of its season. The budget's diet has the energy of that food and no other.
+  - Once a meal out of the store counts, the meals leave enough for the whole of those uses, even one
+    that came before the harvest.
+  - What was bought or received to eat is never cut for a use in an earlier season.
   - It's never more than the household said it ate.
   - If one of those uses is of unknown size, it's nothing up to the end of that season, and after
     that no more than was bought or received to eat. Otherwise no more is cut than was overdrawn.

@@ -80,19 +80,28 @@ spec fn not_eaten_by(flows: [Flow], season: Int) -> Int {
   })
 }
 
+spec fn net_by(flows: [Flow], season: Int) -> Int {
+  had_by(flows, season) - not_eaten_by(flows, season)
+}
+
 // What came in less what went to anything but meals, from the start of one season to the end of
 // another.
 spec fn gain_over(flows: [Flow], first: Int, last: Int) -> Int {
   net_by(flows, last) - net_by(flows, first - 1)
 }
 
-spec fn net_by(flows: [Flow], season: Int) -> Int {
-  had_by(flows, season) - not_eaten_by(flows, season)
+// What no other use had taken by the end of a season. A use can take only what has come in by then.
+spec fn untaken_by(flows: [Flow], season: Int) -> Int {
+  claim result >= max(net_by(flows, season), 0)
+
+  if season < 0 { return 0 }
+  max(untaken_by(flows, season - 1) + gain_over(flows, season, season), 0)
 }
 
-// The most that can have been eaten by the end of a season, in grams.
+// The most that can have been eaten by the end of a season, in grams. It's what's left after every
+// other use, but a use doesn't reach forward to food that's bought or received to eat later.
 pub spec fn spare_by(flows: [Flow], season: Int) -> Int {
-  max(had_by(flows, season) - not_eaten_by(flows, season), 0)
+  max(net_by(flows, season), min(untaken_by(flows, season), acquired_by(flows, season)))
 }
 
 spec fn said_eaten_by(flows: [Flow], season: Int) -> Int {
@@ -123,6 +132,10 @@ pub spec fn said_acquired(flows: [Flow], season: Int) -> Int {
     is_acquired = flow.event is :bought_to_eat | :received_to_eat
     if is_acquired and flow.season == season { grams(flow) } else { 0 }
   })
+}
+
+spec fn acquired_by(flows: [Flow], season: Int) -> Int {
+  range_list(0, season + 1).sum(past => said_acquired(flows, past))
 }
 
 spec fn is_possible(flows: [Flow], season_count: Int) -> Bool {
@@ -163,20 +176,27 @@ pub spec fn undoubted_acquired(flows: [Flow], season: Int) -> Int {
 
 // Whether the store alone had enough for every use of known size but meals.
 pub spec fn spares_acquired(flows: [Flow], season_count: Int) -> Bool {
-  every season in 0..season_count {
-    acquired = range_list(0, season + 1).sum(past => said_acquired(flows, past))
-    acquired + not_eaten_by(flows, season) <= had_by(flows, season)
-  }
+  every season in 0..season_count { acquired_by(flows, season) <= net_by(flows, season) }
 }
 
 // How much counts as eaten in each season. That's what the household says it ate, as far as the
-// food was there to eat: every other use comes first, even one that's later in the year.
+// food was there to eat: every other use comes first, even one that's later in the year. An earlier
+// one comes before meals out of the store too, since a crop can be sold before it's harvested.
 pub fn counted_as_eaten(flows: [Flow], season_count: Size) -> List<Kg> {
   claim result.size == season_count
 
   // At no point in the year is anything that was sold, stored or kept for seed also eaten.
   claim every season in 0..season_count {
     result[..season + 1].sum().units <= spare_by(flows, season)
+  }
+
+  // Once a meal out of the store counts, the meals leave enough for every other use, early or late.
+  claim every season in 0..season_count {
+    if result[season].units > said_acquired(flows, season) {
+      every later in season..season_count {
+        result[..later + 1].sum().units <= net_by(flows, later)
+      }
+    }
   }
 
   // Food that's unaccounted for is never taken to have been eaten.
@@ -217,11 +237,12 @@ pub fn counted_as_eaten(flows: [Flow], season_count: Size) -> List<Kg> {
     }
   }
 
-  acquired = List.filled_by(season_count, season => credible_acquired_meals(flows, season))
+  acquired = counted_acquired(flows, season_count)
   from_store = List.filled_by(season_count, season => credible_store_meals(flows, season))
   edible = List.filled_by(season_count, season => edible_by(flows, season))
+  proof acquired_adds_up(flows, acquired, season_count)
   proof meals_add_up(flows, acquired, from_store, season_count)
-  counted = fit_in_turn(acquired, from_store, edible)
+  counted = top_up(acquired, from_store, edible)
   spec overdrawn = balance.most_overdrawn(stocks(flows, season_count))
   prove if not has_unknown_use(flows) {
     said_eaten_by(flows, season_count - 1) - counted.sum().units <= overdrawn
@@ -231,6 +252,28 @@ pub fn counted_as_eaten(flows: [Flow], season_count: Size) -> List<Kg> {
   }
 
   counted
+}
+
+// How much of what was bought or received to eat counts in each season.
+fn counted_acquired(flows: [Flow], season_count: Size) -> List<Kg> {
+  claim result.size == season_count
+  claim every at in 0..season_count { 0 <= result[at].units <= undoubted_acquired(flows, at) }
+  claim every at in 0..season_count { result[..at + 1].sum().units <= untaken_by(flows, at) }
+  claim every at in 0..season_count {
+    result[at].units == undoubted_acquired(flows, at) or any later in at..season_count {
+      result[..at + 1].sum().units >= net_by(flows, later)
+        and result[at].units >= gain_over(flows, at, later)
+    }
+  }
+
+  claim if spares_acquired(flows, season_count) {
+    every at in 0..season_count { result[at].units == undoubted_acquired(flows, at) }
+  }
+
+  meals = List.filled_by(season_count, season => credible_acquired_meals(flows, season))
+  proof acquired_adds_up(flows, meals, season_count)
+  proof gains_are_untaken(flows, season_count)
+  fit_within(meals, untaken(flows, season_count))
 }
 
 fn Flow.is_unknown_use(self) -> Bool { @event.is_set_aside and @kg is none }
@@ -260,10 +303,29 @@ fn credible_store_meals(flows: [Flow], season: Int) -> Kg {
 
 // What had come in by the end of a season, less what had gone to anything but meals.
 fn edible_by(flows: [Flow], season: Int) -> Kg {
-  claim result.units == had_by(flows, season) - not_eaten_by(flows, season)
+  claim result.units == net_by(flows, season)
 
   known(flows, flow => flow.season <= season and flow.event.comes_in)
     - known(flows, flow => flow.season <= season and flow.event.is_set_aside)
+}
+
+// The same for each season, if what's overdrawn isn't made good out of what comes in later.
+fn untaken(flows: [Flow], season_count: Size) -> List<Kg> {
+  claim result.size == season_count
+  claim every at in 0..season_count { result[at].units == untaken_by(flows, at) }
+
+  var totals = List<Kg>(), overdrawn = Kg(0)
+  for season in 0..season_count {
+    invariant overdrawn.units == untaken_by(flows, season - 1) - net_by(flows, season - 1)
+    invariant totals.size == season
+    invariant every at in 0..season { totals[at].units == untaken_by(flows, at) }
+
+    edible = edible_by(flows, season)
+    overdrawn = max(overdrawn, -edible)
+    totals.push(edible + overdrawn)
+  }
+
+  totals
 }
 
 // Whether all that's edible has been counted, by the end of this season or a later one.
@@ -273,19 +335,28 @@ spec fn runs_out(counted: [Kg], edible: [Kg], season: Int) -> Bool {
   }
 }
 
-// Fits the `first` meals, and then the `second` into what's left. Returns each season's total.
-fn fit_in_turn(first: [Kg], second: [Kg], edible: [Kg]) -> List<Kg> {
+// Fits the `second` meals into what the `first` leave. Returns each season's total.
+fn top_up(first: [Kg], second: [Kg], edible: [Kg]) -> List<Kg> {
   require first.size == edible.size, second.size == edible.size
   proved require every at in 0..edible.size { first[at] >= 0 and second[at] >= 0 }
   claim result.size == edible.size
-  claim every at in 0..edible.size { 0 <= result[at] <= first[at] + second[at] }
-  claim every at in 0..edible.size { result[..at + 1].sum() <= max(edible[at], 0) }
+  claim every at in 0..edible.size { first[at] <= result[at] <= first[at] + second[at] }
+  claim every at in 0..edible.size {
+    result[..at + 1].sum() <= max(edible[at], first[..at + 1].sum())
+  }
+
+  claim every at in 0..edible.size {
+    if result[at] > first[at] {
+      every later in at..edible.size { result[..later + 1].sum() <= edible[later] }
+    }
+  }
+
   claim every at in 0..edible.size {
     result[at] == first[at] + second[at] or runs_out(result, edible, at)
   }
 
-  claim if every at in 0..edible.size { first[..at + 1].sum() <= edible[at] } {
-    every at in 0..edible.size { result[at] >= first[at] }
+  claim every later in 0..edible.size {
+    every at in 0..=later { first[..at + 1].sum() <= result[..later + 1].sum() }
   }
 
   claim if every at in 0..edible.size {
@@ -294,11 +365,11 @@ fn fit_in_turn(first: [Kg], second: [Kg], edible: [Kg]) -> List<Kg> {
     every at in 0..edible.size { result[at] == first[at] + second[at] }
   }
 
-  of_first = fit_within(first, edible)
-  left = List.filled_by(edible.size, at => edible[at] - of_first[..at + 1].sum())
+  left = List.filled_by(edible.size, at => edible[at] - first[..at + 1].sum())
   of_second = fit_within(second, left)
-  both = List.filled_by(edible.size, at => of_first[at] + of_second[at])
-  proof totals_add_up(of_first, of_second, both, edible.size)
+  both = List.filled_by(edible.size, at => first[at] + of_second[at])
+  proof totals_add_up(first, of_second, both, edible.size)
+  proof totals_grow(first, edible.size)
   proof totals_grow(of_second, edible.size)
   prove every at in 0..edible.size { of_second[..0].sum() <= of_second[..at + 1].sum() }
   both
@@ -314,6 +385,12 @@ fn fit_within(meals: [Kg], edible: [Kg]) -> List<Kg> {
   // Meals that fit are all counted.
   claim every season in 0..meals.size {
     result[season] >= meals[season] or runs_out(result, edible, season)
+  }
+
+  // None is cut to make room for a later one.
+  claim every season in 0..meals.size {
+    result[season] >= meals[season]
+      or any later in season..meals.size { result[..season + 1].sum() >= edible[later] }
   }
 
   claim if every season in 0..meals.size {

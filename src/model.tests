@@ -226,7 +226,10 @@ fn Model.eat(edit self, fare: Fare) {
     if book.forgotten_uses[at..].sum() > 0 { acquired[at] = 0 }
   }
 
-  acquired = cut_to_fit(acquired, available)
+  // A season's uses can take all that has come in by then, but no food that's bought later.
+  var on_hand: BySeason = [0; 3]
+  for at in 0..3 { on_hand[at] = max(available[at], -on_hand.sum()) }
+  acquired = cut_to_fit(acquired, on_hand)
   for at in 0..3 { available[at] -= acquired[at] }
   from_store =
     cut_to_fit(if book.forgotten_uses.sum() > 0 { [0; 3] } else { book.eaten }, available)

@@ -34,13 +34,20 @@ proof fn cuts_grow(flows: [Flow], counted: [Kg], start: Int, end: Int) {
   cuts_grow(flows, counted, start, end - 1)
 }
 
-proof fn meals_add_up(flows: [Flow], acquired: [Kg], from_store: [Kg], count: Int) {
-  require 0 <= count <= acquired.size, acquired.size == from_store.size
+proof fn acquired_adds_up(flows: [Flow], acquired: [Kg], count: Int) {
+  require 0 <= count <= acquired.size
   require every at in 0..acquired.size { acquired[at].units <= said_acquired(flows, at) }
-  claim every end in 0..=count {
-    acquired[..end].sum().units <= range_list(0, end).sum(past => said_acquired(flows, past))
+  claim every at in 0..count {
+    acquired[..at + 1].sum().units
+      <= acquired_by(flows, at)
+      <= range_list(0, at + 1).sum(past => said_eaten(flows, past))
   }
 
+  if count > 0 { acquired_adds_up(flows, acquired, count - 1) }
+}
+
+proof fn meals_add_up(flows: [Flow], acquired: [Kg], from_store: [Kg], count: Int) {
+  require 0 <= count <= acquired.size, acquired.size == from_store.size
   claim if every at in 0..acquired.size {
     acquired[at].units + from_store[at].units == said_eaten(flows, at)
   } {
@@ -51,6 +58,16 @@ proof fn meals_add_up(flows: [Flow], acquired: [Kg], from_store: [Kg], count: In
   }
 
   if count > 0 { meals_add_up(flows, acquired, from_store, count - 1) }
+}
+
+proof fn gains_are_untaken(flows: [Flow], count: Int) {
+  claim every last in 0..count {
+    every first in 0..=last {
+      untaken_by(flows, first - 1) + gain_over(flows, first, last) <= untaken_by(flows, last)
+    }
+  }
+
+  if count > 0 { gains_are_untaken(flows, count - 1) }
 }
 
 proof fn totals_grow(meals: [Kg], count: Int) {

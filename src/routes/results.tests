@@ -38,16 +38,23 @@ fn MaizeStory.results(self, shock: Shock = Shock {}) -> Results {
 }
 
 test "each gram of maize is eaten, put to another use, or shown as a gap" (story: MaizeStory) {
-  var had = story.bought.sum(line => line.1.units * 100), other_uses = 0
-  var said_eaten = story.bought.filter(line => not line.2).sum(line => line.1.units * 100)
-  for (_, event, bags) in story.own {
+  var net = [0; 3], said_eaten = 0  // `net` is what came in less the other uses, in each season
+  for (season, bags, is_stocked) in story.bought {
+    net[Int(season)] += bags.units * 100
+    if not is_stocked { said_eaten += bags.units * 100 }
+  }
+
+  for (season, event, bags) in story.own {
     grams = bags.units * 100
     match event {
-      :produced | :carried_in => had += grams
+      :produced | :carried_in => net[Int(season)] += grams
       :eaten => said_eaten += grams
-      :sold | :stored | :seed | :given | :lost => other_uses += grams
+      :sold | :stored | :seed | :given | :lost => net[Int(season)] -= grams
     }
   }
+
+  var untaken = 0
+  for grams in net { untaken = max(untaken + grams, 0) }
 
   found = story.results()
   var shown = 0, is_overdrawn = false
@@ -61,11 +68,12 @@ test "each gram of maize is eaten, put to another use, or shown as a gap" (story
     }
   }
 
-  expect shown == had - other_uses - said_eaten
+  expect shown == net.sum() - said_eaten
 
-  // A gram has 4 kcal.
+  // A gram has 4 kcal. Only what's bought to eat can escape a use, by coming after it.
   eaten_kcal = found.budget.seasons.sum(season => season.diet.eaten_kcal)
-  expect eaten_kcal <= 4 * min(max(had - other_uses, 0), said_eaten)
+  is_all_bought = eaten_kcal == found.budget.year.diet.kcal_from.bought
+  expect eaten_kcal <= 4 * min(if is_all_bought { untaken } else { net.sum() }, said_eaten)
   expect is_overdrawn or eaten_kcal == 4 * said_eaten
 }
 
