@@ -5,7 +5,8 @@ import server/access_test { Customer }
 import server/request_search
 import server/scenarios { Reply, TestClient, anonymous, as_user, power_loss, start }
 import server/two_worlds
-import ./samples { animals_json, crops_json, sections, valley_json }
+import ./answers { Answers }
+import ./samples { animals_json, buyers, crops_json, readme_valley_json, sections, valley_json }
 
 with scenarios
 
@@ -18,9 +19,9 @@ fn sign_up(name: Str) -> TestClient {
 // A survey's path, and a person in each role.
 data Team { path: Text, supervisor: TestClient, interviewer: TestClient, analyst: TestClient }
 
-fn new_team(name: Str) -> Team {
+fn new_team(name: Str, survey: Str = valley_json) -> Team {
   supervisor = sign_up(name)
-  id = supervisor.post("/surveys", valley_json.replace("Valley", "{name} valley")).text_at("id")
+  id = supervisor.post("/surveys", survey.replace("Valley", "{name} valley")).text_at("id")
   new = Team {
     path: "/surveys/{id}",
     supervisor,
@@ -49,6 +50,16 @@ fn Team.interviewed(self) -> Text {
   path = @begin()
   for (name, body) in sections {
     expect @interviewer.put("{path}/{name}", body).status() == 200
+  }
+
+  path
+}
+
+// The same for a household that `said` something else.
+fn Team.heard(self, said: Answers) -> Text {
+  (path, bodies) = (@begin(), json.parse(json.encode(said)))
+  for (name, _) in sections {
+    expect @interviewer.put("{path}/{name}", bodies.at(name).json()).status() == 200
   }
 
   path
@@ -184,6 +195,34 @@ test "hunger that a household confirms adds up, and is still shown" {
 
     found = crew.analyst.get("{path}/results")
     expect found.text_at("verdict") == "adds_up" and found.text_at("gaps.0.problem") == "too_little"
+  })
+}
+
+test "a diet of a quarter of the need, or of twice it, can be confirmed" {
+  with_server(() => {
+    crew = new_team("sue", readme_valley_json)
+    for lean_kg in [105, 840] {
+      path = crew.heard(buyers(lean_kg))
+      expect crew.follow_up(path, crew.interviewer.get(path), "confirmed").status() == 200
+      expect crew.analyst.get("{path}/results").text_at("verdict") == "adds_up"
+    }
+  })
+}
+
+test "a diet beyond those limits can only be unexplained" {
+  with_server(() => {
+    crew = new_team("sue", readme_valley_json)
+    for lean_kg in [0, 104, 841, 10_000] {
+      path = crew.heard(buyers(lean_kg))
+      asked = crew.interviewer.get(path)
+      refused = crew.follow_up(path, asked, "confirmed")
+      expect refused.status() == 400 and refused.text_at("field") == "outcome"
+      expect refused.contains("from a quarter of the need to twice it")
+      expect crew.analyst.get("{path}/results").text_at("gaps.0.status") == "open"
+
+      expect crew.follow_up(path, asked, "unexplained").status() == 200
+      expect crew.analyst.get("{path}/results").text_at("verdict") == "has_gaps"
+    }
   })
 }
 

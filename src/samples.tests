@@ -2,6 +2,7 @@
 import json
 import ./answers { Acquisition, Amount, Answers, FoodEvent, FoodLine }
 import ./survey { Survey }
+import ./units { Money }
 
 pub const valley_json = `
   {
@@ -110,4 +111,11 @@ pub fn farmers(own: [FoodLine], bought: [Acquisition], cash_at_start: answers.Ca
     work: answers.Work { cash_at_start },
     purchases: answers.Purchases { food: bought, cash_at_end: 0 },
   }
+}
+
+// A household in README.md's valley that buys all its food, and has enough at harvest. Its cash
+// balances.
+pub fn buyers(lean_kg: Int) -> Answers {
+  bought = [bought_maize("harvest", 432), bought_maize("lean", answers.Count(lean_kg))]
+  farmers([], bought, cash_at_start: Money(432 * 20 + lean_kg * 40))
 }

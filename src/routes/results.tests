@@ -3,7 +3,7 @@
 import /src/answers { Acquisition, Amount, Answers, FoodEvent, FoodLine, HerdChange, HerdLine }
 import /src/herd
 import /src/model { Model }
-import /src/samples { bought_maize, farmers, maize, readme_valley, valley }
+import /src/samples { bought_maize, buyers, farmers, maize, readme_valley, valley }
 import /src/stories { Story, When }
 
 type Few = Int where 0 <= it <= 4
@@ -113,6 +113,15 @@ test "a crop that's sold before its harvest isn't eaten after it" {
 test "a sale can take maize that's bought in its own season" {
   own = [maize("harvest", :produced, 100), maize("lean", :sold, 300)]
   expect readme_results(own, [bought_maize("lean", 400)]).budget.foods[0].counted_as_eaten_kg == 200
+}
+
+test "a saved confirmation of an impossible diet shows as unexplained" {
+  id = "diet:too_much:lean:34488000"
+  var visit = Interview { interviewer_id: "ian", answers: buyers(10_000) }
+  visit.outcomes[id] = :confirmed
+  found = results_of(visit, readme_valley(), Shock {})
+  expect found.gaps[0].id == id and found.gaps[0].status == :unexplained
+  expect found.verdict == :has_gaps
 }
 
 test "a worse shock never lowers the year's shortfall" (
