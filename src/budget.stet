@@ -68,6 +68,11 @@ spec fn Diet.shows(self, needed: Int, eaten: Int) -> Bool {
     and @percent_of_need == eaten * 100 / needed
 }
 
+// Whether people could really have eaten this little or this much.
+pub spec fn Diet.is_possible(self) -> Bool {
+  @needed_kcal <= 4 * @eaten_kcal and @eaten_kcal <= 2 * @needed_kcal
+}
+
 spec fn Period.shows_cash(self, payments: [Payment]) -> Bool {
   opaque
   @income.crops.units == paid(payments, :crop_sale)

@@ -85,6 +85,20 @@ fn results_of(visit: Interview, local: Survey, shock: Shock) -> Results {
 
   // Nor are they told that a year adds up when it doesn't, whatever was said in its follow-ups.
   claim if succeeds and result.verdict is :adds_up { gaps.is_sound(local, told_year) }
+  claim if succeeds and result.verdict is :adds_up {
+    every season in result.budget.seasons { season.diet.is_possible() }
+  }
+
+  // Whatever is saved, nothing shows as confirmed but a season's diet that's possible.
+  claim if succeeds {
+    every finding in result.gaps {
+      if finding.status is :confirmed {
+        finding.gap.value.about is :diet and any season in result.budget.seasons {
+          finding.gap.value.season == season.name and season.diet.is_possible()
+        }
+      }
+    }
+  }
 
   (people, findings) = (visit.people(), visit.findings(local))
   reconstructed = year.reconstruct(local, visit.answers)
