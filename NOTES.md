@@ -6,9 +6,6 @@
   But all the data is in memory, and the quotas don't stop one account from filling it. Then nobody
   can save an interview, even after a restart, and only that account can remove its own. So keep the
   service on a trusted network. The alternative is to let only invited people start a survey.
-- **May any excess of food be confirmed?** A household can confirm that it ate 40 times its need,
-  and its year then `adds_up`, with the excess absorbing a poor harvest. Above some limit, such a gap
-  could instead only be `unexplained`.
 - **May analysts know who did an interview, and when?** The list names each interviewer, and an
   interview's id shows when it began. Someone who has the schedule of visits could work out the
   household. Random ids, and hiding the interviewer, would make that harder.
@@ -24,6 +21,7 @@
 6. Only a survey's team sees its interviews, and an interview has nowhere to say who the household
    is.
 7. An answer that the service has acknowledged is never lost.
+8. No season's diet of under a quarter of its need, or over twice it, ever shows as `confirmed`.
 
 ## Other rules
 - Everyone in a household needs the same energy, whatever their age, and is there all year.

@@ -96,7 +96,9 @@ eggs with `"from_animals": true`. Every food has the measure `kg`.
 
 Each reply's `next.ask` is `section`, `follow_up` or `nothing`. If a follow-up jogs a memory, send
 that section again. If it doesn't, post its `next.id` as the `gap`, with the outcome `unexplained`.
-If the household really ate that little or that much, the outcome is `confirmed`.
+If the household really ate that little or that much, the outcome is `confirmed`. That's refused
+unless the season's `eaten_kcal` is from a quarter of its `needed_kcal` to twice it, both included. A
+saved confirmation of a diet outside those limits shows as `unexplained`.
 
 ## Results
 
@@ -140,10 +142,12 @@ Proved:
   its first count to its last, or an animal left before the season that it came in.
 - **Follow-ups.** The next one is a missing figure, or else the open gap that's worth most, until
   none is open. What's said in one changes no answer, budget or shortfall, and removes or shrinks no
-  gap. A gap's status is the outcome that's saved under its id, and only a diet shows as `confirmed`.
+  gap. A gap's status is the outcome that's saved under its id, but nothing shows as `confirmed`
+  except a diet from a quarter of the season's need to twice it.
   A new answer keeps the outcomes whose ids still name a gap, and no others.
 - **The verdict** is exactly as described above. So under `adds_up`, every figure is known, every
-  herd balances, and no food or cash is out by more than the tolerance.
+  herd balances, no food or cash is out by more than the tolerance, and every season's diet is within
+  those limits.
 - **The budget.** Its needs, energy, income, spending and weights are the totals of the known
   figures. A `said_kg` with an unknown part is unknown.
 - **The shortfall.** A season is short of at least the need that its meals didn't meet. A worse shock
@@ -165,8 +169,8 @@ Only tested:
     year's harvest. Those decide how much a poor harvest takes.
   - The year's totals of `staple_kg`, and of the three parts of `cash_needed`.
   - That each gap is listed once, and has an id of its own that includes its size.
-- Reading and writing JSON, the wording of questions, and which surveys, corrections and answers are
-  refused.
+- Reading and writing JSON, the wording of questions, and which surveys, corrections, answers and
+  outcomes are refused.
 - That a route opens the interview that its path names and saves what it was sent, and that one
   interviewer can't change another's.
 - That no reply tells an outsider that an interview exists. How long a reply takes isn't tested.

@@ -2,6 +2,8 @@
 //
 // This is written from the rules in NOTES.md, and shares no arithmetic with the code that it
 // judges.
+part lemmas/due
+
 import ./balance
 import ./cash { Payment }
 import ./diet
@@ -24,6 +26,7 @@ pub spec data Due {
   size: Quantity = :unknown,
   worth: Int = 0,
   is_tolerated: Bool = false,
+  is_confirmable: Bool = false,
 }
 
 pub spec fn gist(gap: Gap) -> Due {
@@ -35,8 +38,8 @@ pub spec fn gist(gap: Gap) -> Due {
     none => :unknown
   }
 
-  Gap { about, name, problem, figure, season, worth, is_tolerated, .. } = gap
-  Due { about, name, problem, figure, season, size, worth, is_tolerated }
+  Gap { about, name, problem, figure, season, worth, is_tolerated, is_confirmable, .. } = gap
+  Due { about, name, problem, figure, season, size, worth, is_tolerated, is_confirmable }
 }
 
 // Every gap that's due was found, and no other.
@@ -68,6 +71,8 @@ pub spec fn of_herds(local: Survey, herds: [HerdYear]) -> [Due] {
 
 // A food's tolerance is a share of what came into its store.
 pub spec fn of_food(local: Survey, food_year: FoodYear) -> [Due] {
+  claim every gap in result { not gap.is_confirmable }
+
   FoodYear { food, flows } = food_year
   missing_weights(local, food.name, flows)
     + imbalances(local, granary.stocks(flows, local.seasons.size), grams => Due {
@@ -93,6 +98,8 @@ pub spec fn missing_weights(local: Survey, name: Text, flows: [granary.Flow]) ->
 
 // A herd has no tolerance.
 pub spec fn of_herd(local: Survey, herd_year: HerdYear) -> [Due] {
+  claim every gap in result { not gap.is_confirmable }
+
   animal = herd_year.animal
   missing_counts(local, animal.name, herd_year.herd)
     + imbalances(local, herd_year.herd.stocks(local.seasons.size), heads => Due {
@@ -117,6 +124,8 @@ pub spec fn missing_changes(local: Survey, name: Text, changes: [herd.Change]) -
 
 // The cash's tolerance is a share of all that came in.
 pub spec fn of_cash(local: Survey, payments: [Payment]) -> [Due] {
+  claim every gap in result { not gap.is_confirmable }
+
   missing_sums(local, payments)
     + imbalances(local, cash.stocks(payments, local.seasons.size), hundredths => Due {
       about: :cash,
@@ -149,7 +158,8 @@ pub spec fn of_diet(local: Survey, foods: [FoodYear], people: Int, end: Int) -> 
   })
 }
 
-// The diet's tolerance is a share of the season's need, and energy is priced as the staple.
+// The diet's tolerance is a share of the season's need, and energy is priced as the staple. No
+// other gap can be confirmed.
 pub spec fn of_meals(local: Survey, at: Int, eaten: Int, need: Int) -> Due {
   kcal = (eaten - need).abs()
   Due {
@@ -159,8 +169,11 @@ pub spec fn of_meals(local: Survey, at: Int, eaten: Int, need: Int) -> Due {
     size: :kcal(kcal),
     worth: as_staple(local, kcal),
     is_tolerated: is_small(local, kcal, need),
+    is_confirmable: is_possible(eaten, need),
   }
 }
+
+spec fn is_possible(eaten: Int, need: Int) -> Bool { 25 * need <= 100 * eaten <= 200 * need }
 
 // `stocks` is what should be left at the end of each season, and `sized` describes a gap in it.
 spec fn imbalances(local: Survey, stocks: [Int], sized: fn(Int) -> Due) -> [Due] {

@@ -23,11 +23,13 @@ pub data Gap {
   question: Text,
   worth: i128 = 0,  // in hundredths of the currency, so that gaps of every kind can be compared
   is_tolerated: Bool = false,
+  is_confirmable: Bool = false,  // whether it could really have happened
 }
 
 pub Gap is Json {
   skip worth
   skip is_tolerated
+  skip is_confirmable
 }
 
 pub fn find(local: Survey, year: Year, people: Int) -> List<Gap> {
@@ -50,6 +52,7 @@ pub fn find(local: Survey, year: Year, people: Int) -> List<Gap> {
   of_herds = year.herds.flat_map(herd_year => herd_gaps(local, herd_year))
   prove flags_herds(of_herds, year.herds, local.seasons.size)
   spec herds_due = due.of_herds(local, year.herds)
+  prove agree(of_herds, herds_due)
   proof due.both_agree(of_foods, foods_due, of_herds, herds_due)
 
   of_cash = cash_gaps(local, year.payments)
@@ -92,8 +95,10 @@ spec fn nearly_balances(local: Survey, stocks: [Int], supply: Int) -> Bool {
   (stocks.last() else 0) * 100 <= slack and every stock in stocks { -stock * 100 <= slack }
 }
 
+spec fn is_serious(gap: Gap) -> Bool { not gap.is_tolerated and not gap.is_confirmable }
+
 spec fn has_serious(found: [Gap]) -> Bool {
-  any gap in found { gap.about is not :diet and not gap.is_tolerated }
+  any gap in found { is_serious(gap) }
 }
 
 proof fn stays_serious(first: [Gap], second: [Gap], third: [Gap], fourth: [Gap]) {
@@ -109,7 +114,7 @@ spec fn flags_herds(found: [Gap], herds: [HerdYear], season_count: Int) -> Bool 
 }
 
 spec fn flags(gap: Gap, herd_year: HerdYear) -> Bool {
-  gap.about is :herd and gap.name == herd_year.animal.name and not gap.is_tolerated
+  gap.about is :herd and gap.name == herd_year.animal.name and is_serious(gap)
 }
 
 // What `count` of something is worth over the year, if each price is for `per` of it.
@@ -359,5 +364,6 @@ fn diet_gap(local: Survey, at: Size, eaten: Int, need: Int) -> Gap {
     question: "{finding} {probe}",
     worth: worth_of(kcal, staple.price_per_kg, per: staple.kcal_per_kg),
     is_tolerated: local.tolerates(kcal, need),
+    is_confirmable: need.ceil_div(4) <= eaten <= need * 2,
   }
 }

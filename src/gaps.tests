@@ -74,6 +74,11 @@ test "a forgotten wage is a gap" {
     == "How much cash came from farm work in the dry season?"
 }
 
+test "the limits on confirming a diet are exact to the kcal" {
+  (eaten, is_confirmable) = each((250, false), (251, true), (2_002, true), (2_003, false))
+  expect diet_gap(valley(), 0, eaten, need: 1_001).is_confirmable == is_confirmable
+}
+
 test "a season's food is compared with what the people need" {
   (tins, problem, percent) =
     each(("8", Problem.too_little, "58%"), ("24", Problem.too_much, "141%"))

@@ -140,11 +140,15 @@ pub fn Interview.record(edit self, local: Survey, gap_id: Str, outcome: Outcome)
     }
   }
 
-  current = Map.of(@findings(local), finding => (finding.id, finding.gap.value.about))
-  about = current.get(gap_id)
+  current = Map.of(@findings(local), finding => (finding.id, finding.gap.value))
+  gap = current.get(gap_id)
     else fail error.conflict("there is no such gap, or it has changed", code: "no_such_gap")
-  if outcome is :confirmed and about is not :diet {
-    fail invalid("outcome", "can be confirmed only for a gap in the diet")
+  if outcome is :confirmed and not gap.is_confirmable {
+    fail if gap.about is :diet {
+      invalid("outcome", "can be confirmed only for a diet from a quarter of the need to twice it")
+    } else {
+      invalid("outcome", "can be confirmed only for a gap in the diet")
+    }
   }
 
   @outcomes.retain((id, _) => current.has(id))  // so that they can't grow without limit

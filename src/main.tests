@@ -72,7 +72,11 @@ fn Team.follow_up(self, path: Str, asked: Reply, outcome: Str) -> Reply {
 }
 
 fn hungry_dry_season() -> Text {
-  crops_json.replace(`"eaten", "amount": 20`, `"lost", "amount": 20`)
+  half_lost = `
+    "amount": 10, "measure": "tin"},
+    {"food": "maize", "season": "dry", "event": "lost", "amount": 10
+    `
+  crops_json.replace(`"amount": 20`, half_lost)
 }
 
 fn one_goat_short() -> Text { animals_json.replace(`"at_end": 7`, `"at_end": 6`) }

@@ -1,10 +1,10 @@
 // What has come of asking about each gap, and which one to ask about next.
 import format
 import json { Json }
-import ./gaps { Gap, Subject }
+import ./gaps { Gap }
 
-// What a household said, if it had no answer to correct. Only a diet can be `confirmed`: people can
-// really go hungry, but grain, animals and cash can't really vanish.
+// What a household said, if it had no answer to correct. Only a possible diet can be `confirmed`:
+// people can really go hungry, but grain, animals and cash can't really vanish.
 pub type Outcome = unexplained | confirmed
 pub Outcome is Json
 
@@ -26,23 +26,23 @@ fn id_of(gap: Gap) -> Text {
   parts.filter_map(part => part).join(":")
 }
 
-table status_of(outcome: Outcome?, about: Subject, is_tolerated: Bool) -> Status {
-  some(:confirmed) | :diet | _     => :confirmed
-  some(_)          | _     | _     => :unexplained
-  none             | _     | true  => :tolerated
-  none             | _     | false => :open
+table status_of(outcome: Outcome?, is_confirmable: Bool, is_tolerated: Bool) -> Status {
+  some(:confirmed) | true | _     => :confirmed
+  some(_)          | _    | _     => :unexplained
+  none             | _    | true  => :tolerated
+  none             | _    | false => :open
 }
 
 fn finding_for(gap: Gap, outcomes: Map<Text, Outcome>) -> Finding {
   id = id_of(gap)
-  status = status_of(outcomes.get(id), gap.about, gap.is_tolerated)
+  status = status_of(outcomes.get(id), gap.is_confirmable, gap.is_tolerated)
   Finding { id, status, gap: format.Flat(gap) }
 }
 
 // Whether the status is what came of asking about this gap.
 pub spec fn Finding.reflects(self, outcomes: Map<Text, Outcome>) -> Bool {
   (said, gap) = (outcomes.get(@id), @gap.value)
-  is_confirmed = said == :confirmed and gap.about is :diet
+  is_confirmed = said == :confirmed and gap.is_confirmable
   match @status {
     :open => said is none and not gap.is_tolerated
     :tolerated => said is none and gap.is_tolerated

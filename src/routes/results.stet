@@ -47,6 +47,11 @@ fn show(
   })
 }
 
+spec fn is_about_possible_diet(gap: gaps.Gap, shown: Budget) -> Bool {
+  gap.about is :diet
+    and any season in shown.seasons { gap.season == season.name and season.diet.is_possible() }
+}
+
 fn results_of(visit: Interview, local: Survey, shock: Shock) -> Results {
   // The claims are about `told_year`, which is exactly what the household said.
   spec told_year = year.reconstruct(local, visit.answers)
@@ -92,11 +97,7 @@ fn results_of(visit: Interview, local: Survey, shock: Shock) -> Results {
   // Whatever is saved, nothing shows as confirmed but a season's diet that's possible.
   claim if succeeds {
     every finding in result.gaps {
-      if finding.status is :confirmed {
-        finding.gap.value.about is :diet and any season in result.budget.seasons {
-          finding.gap.value.season == season.name and season.diet.is_possible()
-        }
-      }
+      if finding.status is :confirmed { is_about_possible_diet(finding.gap.value, result.budget) }
     }
   }
 
@@ -110,12 +111,23 @@ fn results_of(visit: Interview, local: Survey, shock: Shock) -> Results {
   }
 
   prove every finding in ranked { found.has(finding.gap.value) }
+  drawn_up = budget.draw_up(local, reconstructed, people)
+  proof due.year_keeps_diet_limits(local, reconstructed, people)
+  prove every at, season in drawn_up.seasons {
+    season.diet.is_possible() == due.has_possible_diet(local, reconstructed.foods, people, at)
+  }
+
+  prove every at in 0..local.seasons.size { local.seasons[at].name == drawn_up.seasons[at].name }
+  prove every gap in found {
+    if gap.is_confirmable { is_about_possible_diet(gap, drawn_up) }
+  }
+
   Results {
     verdict: probing.verdict(ranked),
     gaps: ranked,
     people,
     currency: local.currency,
-    budget: budget.draw_up(local, reconstructed, people),
+    budget: drawn_up,
     shortfall: drought.estimate(local, reconstructed, people, shock),
   }
 }
