@@ -242,6 +242,14 @@ test "an analyst chooses the shock" {
   })
 }
 
+test "a misspelled shock is refused" {
+  with_server(() => {
+    crew = new_team("sue")
+    refused = crew.analyst.get("{crew.interviewed()}/results?harvest_los=50")
+    expect refused.status() == 400 and refused.text_at("field") == "harvest_los"
+  })
+}
+
 test "there are no results until every section is answered" {
   with_server(() => {
     crew = new_team("sue")
