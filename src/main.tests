@@ -250,6 +250,33 @@ test "a misspelled shock is refused" {
   })
 }
 
+test "each field of the results' query is used in the shock, or else refused by name" (
+  slips: [(Bool, Char); 4],
+) {
+  with_server(() => {
+    crew = new_team("sue")
+    path = crew.interviewed()
+    var names: List<Text> = [
+      "harvest_loss", "Harvest_Loss", "harvest loss", "harvest_loss[]", "limit",
+    ]
+    for (is_suffix, slip) in slips {
+      names.push(if is_suffix { "harvest_loss{slip}" } else { "{slip}" })
+    }
+
+    for name in names {
+      sent = name.percent_encode().replace("_", "%5F")
+      for query in ["{sent}=50", "price_rise=25&{sent}=50", "{sent}=50&price_rise=25&"] {
+        reply = crew.analyst.get("{path}/results?{query}")
+        if name == "harvest_loss" {
+          expect reply.int_at("shortfall.shock.harvest_loss") == 50
+        } else {
+          expect reply.status() == 400 and reply.text_at("field") == name
+        }
+      }
+    }
+  })
+}
+
 test "there are no results until every section is answered" {
   with_server(() => {
     crew = new_team("sue")
