@@ -63,8 +63,7 @@
   them off it. A survey always keeps a supervisor. Accounts and surveys can't be deleted.
 - A removed interview can stay in the data files for a day, and for as long, someone who repeats a
   write with its `Idempotency-Key` gets the first reply again.
-- A query's unknown fields are ignored, so a misspelled shock is no shock. The results say which
-  was used.
+- A list ignores its query's unknown fields.
 - A user's name can't have an @, since the service can't confirm an email address.
 - Seasons add up to 365 or 366 days, and the staple has at least 500 kcal per kg.
 - A user may start 100 surveys. A survey may have 500 people, 10,000 interviews, 12 seasons, 20

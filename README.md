@@ -114,6 +114,8 @@ saved confirmation of a diet outside those limits shows as `unexplained`.
   `cash_needed` is that staple's cost, plus the crop income lost, plus the extra cost of the food
   that the household already buys.
 
+Any other field in the query gets 400, so that a misspelled shock isn't taken for none.
+
 ## What's proved, and what's tested
 
 The proofs run from the saved answers to the results that the route returns, for every survey and
@@ -169,8 +171,8 @@ Only tested:
     year's harvest. Those decide how much a poor harvest takes.
   - The year's totals of `staple_kg`, and of the three parts of `cash_needed`.
   - That each gap is listed once, and has an id of its own that includes its size.
-- Reading and writing JSON, the wording of questions, and which surveys, corrections, answers and
-  outcomes are refused.
+- Reading and writing JSON, the wording of questions, and which surveys, corrections, answers,
+  outcomes and queries are refused.
 - That a route opens the interview that its path names and saves what it was sent, and that one
   interviewer can't change another's.
 - That no reply tells an outsider that an interview exists. How long a reply takes isn't tested.

@@ -7,6 +7,7 @@ import /src/budget { Budget }
 import /src/drought { Estimate, Shock }
 import /src/due
 import /src/gaps
+import /src/input
 import /src/interview { Interview }
 import /src/probing { Finding, Verdict }
 import /src/state { database }
@@ -41,6 +42,8 @@ fn show(
     any results_of(_, _, _) returned found { identical(found, result) }
   }
 
+  // A misspelled shock would otherwise be no shock.
+  input.check_query_fields(request, ["harvest_loss", "price_rise"])
   database.read(request, state => {
     viewer = access.admit(state, caller.id, survey_id, :see)
     results_of(viewer.interview(state, id), viewer.survey(state), shock)
