@@ -1,14 +1,9 @@
 # Notes
 
 ## Open questions
-- **Who may use the service?** The spec names roles and no way to get one. Anyone who can reach the
-  service may sign up and start a survey, and sees no other survey until its supervisor adds them.
-  But all the data is in memory, and the quotas don't stop one account from filling it. Then nobody
-  can save an interview, even after a restart, and only that account can remove its own. So keep the
-  service on a trusted network. The alternative is to let only invited people start a survey.
-- **May analysts know who did an interview, and when?** The list names each interviewer, and an
-  interview's id shows when it began. Someone who has the schedule of visits could work out the
-  household. Random ids, and hiding the interviewer, would make that harder.
+- **Should analysts wait until the fieldwork is over?** No reply tells them who did an interview, or
+  when. But one who keeps asking for the list sees each interview appear, and they can list the team,
+  which may have one interviewer. For now, a supervisor can add them once the visits are done.
 
 ## What must always hold
 1. Grain that was sold, stored or kept for seed is never also counted as eaten, and food that's
@@ -22,6 +17,9 @@
    is.
 7. An answer that the service has acknowledged is never lost.
 8. No season's diet of under a quarter of its need, or over twice it, ever shows as `confirmed`.
+9. While there is a join code, nobody gets an account without it, and no reply or log shows it.
+10. An analyst isn't told who did an interview. A new interview's id, its place in the list and a
+    page's `next` don't show when it began.
 
 ## Other rules
 - Everyone in a household needs the same energy, whatever their age, and is there all year.
@@ -64,6 +62,10 @@
 - A removed interview can stay in the data files for a day, and for as long, someone who repeats a
   write with its `Idempotency-Key` gets the first reply again.
 - A list ignores its query's unknown fields.
+- One address may sign up 600 times at once, and 600 more each hour. While there is a join code,
+  every try at it counts, and past the limit even the right code gets 429.
+- Anyone with an account may start a survey, and sees no other until its supervisor adds them. The
+  quotas don't stop one account from filling the service's memory.
 - A user's name can't have an @, since the service can't confirm an email address.
 - Seasons add up to 365 or 366 days, and the staple has at least 500 kcal per kg.
 - A user may start 100 surveys. A survey may have 500 people, 10,000 interviews, 12 seasons, 20
