@@ -12,7 +12,11 @@ that's left.
     tmp/main
 
 It listens on `HOST` and `PORT` (127.0.0.1:8080), and keeps its data in the folder `DATA` (data/).
-Anyone who can reach it can sign up and fill its memory, so keep it on a trusted network.
+
+**Set `JOIN_CODE` on any network that isn't trusted.** Without it, anyone who can reach the service
+can sign up and fill its memory. With it, `POST /join` needs the same text as `code`, or gets 403, and
+existing accounts work as before. The service won't start if the code is empty or has under 12
+characters.
 
 ## A first interview
 
@@ -54,7 +58,7 @@ call GET "$VISIT/results?harvest_loss=50&price_rise=25"
 
 | Route | Who | What it does |
 |-|-|-|
-| `POST /join`, `/login` | anyone | Takes `name` and `password`, and gives a bearer `token` |
+| `POST /join`, `/login` | anyone | Takes `name` and `password`, and gives a bearer `token`. `/join` also takes the `code`, if one is set |
 | `POST /logout` | signed in | Ends the session |
 | `GET`, `POST /surveys` | signed in | Lists yours, or starts one that you supervise |
 | `GET`, `PUT /surveys/S` | team; supervisor | Reads the survey, or replaces it |
@@ -163,6 +167,8 @@ Proved:
   user who is signed in. An accepted answer has no text but the survey's own names.
 - **Roles.** On every route, only a supervisor changes an existing survey or its team, and only they
   or its interviewers change its interviews.
+- **Sign-up.** Only `POST /join` makes an account, and if the service holds a join code, only once it
+  has read that same code from a request.
 
 Only tested:
 - Against a plain model, on generated households with three foods, a herd, work, purchases and
@@ -176,6 +182,8 @@ Only tested:
 - That a route opens the interview that its path names and saves what it was sent, and that one
   interviewer can't change another's.
 - That no reply tells an outsider that an interview exists. How long a reply takes isn't tested.
+- Reading `JOIN_CODE`, that wrong codes use up the limit on sign-ups, and that neither the code nor
+  a name that's taken is given away.
 - That acknowledged answers and follow-ups outlast crashes and disk faults.
 
 Checked as the service runs, and tested: the quotas, that a survey keeps a supervisor, and that no

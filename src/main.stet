@@ -3,6 +3,7 @@
 import cores
 import settings
 import system
+import server/account
 import server/auth
 import server/config
 import server/http
@@ -10,6 +11,7 @@ import server/members
 import server/private_rows
 import server/saved_state
 import ./access
+import ./join_code { JoinCode }
 import ./routes/accounts
 import ./routes/interviews
 import ./routes/results
@@ -19,6 +21,13 @@ import ./state { database }
 
 // The only way to look inside a survey's rows is as someone on its team.
 claim never uses private_rows.read_as except [access.admit]
+
+// The only way to get an account is by the route that checks the join code.
+claim never uses account.sign_up_with_rules except [members.sign_up_by_name]
+claim never uses members.sign_up_by_name except [accounts.join]
+claim never uses members.sign_up_with_identity
+claim never uses members.sign_up_as_guest
+claim never uses members.add_account
 
 fn add_routes(edit router: http.Router<Text>) {
   accounts.add_routes(edit router)
@@ -37,11 +46,12 @@ fn main() {
   system.private_file_modes()  // so that this machine's other users can't read what it saves
   host = settings.host("HOST") else "127.0.0.1"
   port = settings.port("PORT") else 8080
+  join_code = JoinCode.from_settings()
   http_config = http.Config { max_body: 1 << 20 }
 
   // Check the settings first, since opening the data may upgrade it, and that can't be undone.
   http_config.validate(host)
-  with saved_state.Store = database.open() {
+  with saved_state.Store = database.open(), settings.Given = settings.give(join_code) {
     cores.each(config.core_count(port), _ => {
       http.serve(
         host,

@@ -101,7 +101,14 @@ def interview(server, survey, sections):
     return f"{path}/results?harvest_loss=100&price_rise=1000"
 
 
+def check_empty_join_code():
+    settings = {**os.environ, "JOIN_CODE": ""}
+    refused = subprocess.run([os.environ["PROGRAM"]], env=settings, capture_output=True, timeout=30)
+    assert refused.returncode == 2 and b"at least 12 characters" in refused.stderr
+
+
 def main():
+    check_empty_join_code()
     server = Server()
     try:
         server.join("sue")
