@@ -75,6 +75,11 @@ call GET "$VISIT/results?harvest_loss=50&price_rise=25"
 A list has `items`, and a `next` to send back as `?from=`. A refusal has an `error`, a `message`,
 and the `field` at fault if there is one.
 
+An analyst's list of interviews leaves out `interviewer_id`, since with a schedule of visits it would
+identify the household. For the same reason a new interview's id is random, and the list is in the
+order of the ids. **Interviews that an earlier version began keep their ids, and those show the time
+when they began.**
+
 A survey may also set `kcal_per_person_day` (2100) and `tolerance_percent` (5). Mark milk, meat and
 eggs with `"from_animals": true`. Every food has the measure `kg`.
 
@@ -182,6 +187,7 @@ Only tested:
 - That a route opens the interview that its path names and saves what it was sent, and that one
   interviewer can't change another's.
 - That no reply tells an outsider that an interview exists. How long a reply takes isn't tested.
+- That an analyst's replies leave out the interviewer, and that new ids show no time or order.
 - Reading `JOIN_CODE`, that wrong codes use up the limit on sign-ups, and that neither the code nor
   a name that's taken is given away.
 - That acknowledged answers and follow-ups outlast crashes and disk faults.

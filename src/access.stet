@@ -55,6 +55,13 @@ pub fn Viewer.interview(self, state: State, id: Str) -> Interview {
   stored.read(@reader) else panic("a survey owns the interviews that are filed under it")
 }
 
+// With a schedule of visits, an analyst could tell the household by its interviewer.
+pub fn Viewer.interviewer_of(self, visit: Interview) -> Text? {
+  claim if @role is :analyst { result is none } else { result == visit.interviewer_id }
+
+  if may(@role, :interview) { visit.interviewer_id } else { none }
+}
+
 pub fn Viewer.interview_to_change(self, state: State, id: Str) -> Interview {
   claim if succeeds { result.interviewer_id == @member_id or @role is :supervisor }
 

@@ -396,6 +396,44 @@ test "another survey's team can't read an interview, by either survey's path" {
   })
 }
 
+// Each interview in the list, as `reader` gets them 7 to a page.
+fn Team.listed(self, reader: TestClient) -> List<Listed> {
+  var items = List<Listed>(), from = ""
+  loop {
+    page = json.decode<ListedPage>(reader.get("{@path}/interviews?limit=7&from={from}").body)
+    items.append(page.items)
+    from = page.next else return items
+  }
+}
+
+data Listed { id: Text, interviewer_id: Text?? }  // A null would be some(none).
+data ListedPage is json.Json { items: List<Listed>, next: Text? }
+
+test "an analyst isn't told who did an interview, or when" {
+  with_server(() => {
+    crew = new_team("sue")
+    interviewer_id = crew.appoint("sue-interviewer", "interviewer").replace("{crew.path}/team/", "")
+    begun = List.filled_by(30, _ => crew.begin().replace("{crew.path}/interviews/", ""))
+    listed = crew.listed(crew.analyst)
+    expect listed.all(item => item.interviewer_id is none)
+
+    // The ids alone give the order, and they don't start with a clock or a counter.
+    ids = listed.map(item => item.id)
+    expect ids == begun.sorted() and ids != begun and ids != begun.reversed()
+    expect Set.of(ids.map(id => Text(id[..8]))).size == 30
+
+    for reader in [crew.supervisor, crew.interviewer] {
+      expect crew.listed(reader)
+        == ids.map(id => Listed { id, interviewer_id: some(interviewer_id) })
+    }
+
+    path = crew.interviewed()
+    for read in [path, "{path}/results"] {
+      expect not crew.analyst.get(read).contains(interviewer_id)
+    }
+  })
+}
+
 // The next test tries each word of its scene in each input, so its survey has as few as it can.
 const tiny_survey = `
   {"title": "a", "currency": "a", "staple": "a", "seasons": [{"name": "a", "days": 365}],

@@ -1,4 +1,5 @@
 // The routes that lead an interviewer through an interview.
+import codec
 import error
 import json { Json }
 import server/http { Created, Reply, Request, Response, SignedIn }
@@ -28,7 +29,7 @@ pub fn add_routes(edit router: http.Router<Text>) {
 
 type Caller = SignedIn<Text>
 
-data Summary is Json { id: Text, interviewer_id: Text, unanswered: List<Section> }
+data Summary is Json { id: Text, interviewer_id: Text?, unanswered: List<Section> }
 data Progress is Json { id: Text, next: Next }
 data Transcript is Json { id: Text, answers: Answers, next: Next }
 
@@ -39,7 +40,7 @@ fn list(caller: Caller, request: Request, survey_id: Str, wanted: Wanted) -> Pag
     viewer = access.admit(state, caller.id, survey_id, :see)
     page = state.interviews.all().under(survey_id).page(wanted.from, wanted.limit, ((_, id), _) => {
       found = viewer.interview(state, id)
-      Summary { id, interviewer_id: found.interviewer_id, unanswered: found.unanswered() }
+      Summary { id, interviewer_id: viewer.interviewer_of(found), unanswered: found.unanswered() }
     })
 
     Page { items: page.items, next: page.next }
@@ -49,7 +50,8 @@ fn list(caller: Caller, request: Request, survey_id: Str, wanted: Wanted) -> Pag
 fn begin(caller: Caller, request: Request, survey_id: Str) -> Response {
   database.write(request, caller, (state, tx) => {
     viewer = access.admit(state, tx.user_id, survey_id, :interview)
-    (id, new) = (tx.new_id(), Interview { interviewer_id: tx.user_id })
+    id = codec.hex(Random.bytes(16))  // tx.new_id() would show when the household was visited.
+    new = Interview { interviewer_id: tx.user_id }
     state.interviews.insert((survey_id, id), Private(survey_id, new))
     Created(Progress { id, next: new.next(viewer.survey(state)) }).respond()
   })
