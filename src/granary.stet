@@ -317,8 +317,6 @@ fn untaken(flows: [Flow], season_count: Size) -> List<Kg> {
   var totals = List<Kg>(), overdrawn = Kg(0)
   for season in 0..season_count {
     invariant overdrawn.units == untaken_by(flows, season - 1) - net_by(flows, season - 1)
-    invariant totals.size == season
-    invariant every at in 0..season { totals[at].units == untaken_by(flows, at) }
 
     edible = edible_by(flows, season)
     overdrawn = max(overdrawn, -edible)

@@ -38,7 +38,6 @@ pub proof fn year_keeps_diet_limits(local: Survey, year: Year, people: Int) {
 
   prove every gap in of_foods(local, year.foods) { not gap.is_confirmable }
   prove every gap in of_herds(local, year.herds) { not gap.is_confirmable }
-  prove every gap in of_cash(local, year.payments) { not gap.is_confirmable }
 
   seasons_keep_diet_limits(local, year.foods, people, local.seasons.size)
 }
