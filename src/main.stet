@@ -28,6 +28,8 @@ claim never uses members.sign_up_by_name except [accounts.join]
 claim never uses members.sign_up_with_identity
 claim never uses members.sign_up_as_guest
 claim never uses members.add_account
+claim never uses members.add_admin_from_env
+claim never uses members.add_admin_from_env_with
 
 fn add_routes(edit router: http.Router<Text>) {
   accounts.add_routes(edit router)
