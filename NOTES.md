@@ -1,9 +1,9 @@
 # Notes
 
 ## Open questions
-- **Should analysts wait until the fieldwork is over?** No reply tells them who did an interview, or
-  when. But one who keeps asking for the list sees each interview appear, and they can list the team,
-  which may have one interviewer. For now, a supervisor can add them once the visits are done.
+- **Should analysts wait until the fieldwork is over?** They aren't told who did a new interview,
+  or when. But one who keeps asking for the list sees each interview appear, and they can list the
+  team, which may have one interviewer. For now, a supervisor can add them once the visits are done.
 
 ## What must always hold
 1. Grain that was sold, stored or kept for seed is never also counted as eaten, and food that's

@@ -138,14 +138,14 @@ Proved:
 - **Grain.** At every point in the year, what counts as eaten of a food fits in what's left after
   all that was sold, stored, kept for seed, given or lost, where each of those uses takes only what
   had come in by the end of its season. The budget's diet has the energy of that food and no other.
-  - Once a meal out of the store counts, the meals leave enough for the whole of those uses, even one
-    that came before the harvest.
-  - What was bought or received to eat is never cut for a use in an earlier season.
   - It's never more than the household said it ate.
   - If one of those uses is of unknown size, it's nothing up to the end of that season, and after
     that no more than was bought or received to eat. Otherwise no more is cut than was overdrawn.
-  - What was bought or received to eat all counts, if the store had enough for the uses of known
-    size, and it came in a later season than any of unknown size.
+  - Once a meal out of the store counts, the meals leave enough for the whole of those uses, even one
+    that came before the harvest.
+  - What was bought or received to eat is never cut for a use in an earlier season. It all counts if
+    the store had enough for the uses of known size, and it came in a later season than any of
+    unknown size.
 - **Gaps.** The results show every missing figure, and every imbalance in a food, a herd, the cash
   or a season's diet, and no other gap. Each has its exact size and season, and is valued and
   tolerated as NOTES.md says.
@@ -154,8 +154,8 @@ Proved:
 - **Follow-ups.** The next one is a missing figure, or else the open gap that's worth most, until
   none is open. What's said in one changes no answer, budget or shortfall, and removes or shrinks no
   gap. A gap's status is the outcome that's saved under its id, but nothing shows as `confirmed`
-  except a diet from a quarter of the season's need to twice it.
-  A new answer keeps the outcomes whose ids still name a gap, and no others.
+  except a diet from a quarter of the season's need to twice it. A new answer keeps the outcomes whose
+  ids still name a gap, and no others.
 - **The verdict** is exactly as described above. So under `adds_up`, every figure is known, every
   herd balances, no food or cash is out by more than the tolerance, and every season's diet is within
   those limits.
@@ -188,8 +188,8 @@ Only tested:
   interviewer can't change another's.
 - That no reply tells an outsider that an interview exists. How long a reply takes isn't tested.
 - That an analyst's replies leave out the interviewer, and that new ids show no time or order.
-- Reading `JOIN_CODE`, that wrong codes use up the limit on sign-ups, and that neither the code nor
-  a name that's taken is given away.
+- Reading `JOIN_CODE` and a request's `code`, that wrong codes use up the limit on sign-ups, and that
+  neither the code nor a name that's taken is given away.
 - That acknowledged answers and follow-ups outlast crashes and disk faults.
 
 Checked as the service runs, and tested: the quotas, that a survey keeps a supervisor, and that no
