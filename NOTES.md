@@ -1,9 +1,9 @@
 # Notes
 
 ## Open questions
-- **Should analysts wait until the fieldwork is over?** They aren't told who did a new interview,
-  or when. But one who keeps asking for the list sees each interview appear, and they can list the
-  team, which may have one interviewer. For now, a supervisor can add them once the visits are done.
+- **Should a household be able to give up spending that its known cash doesn't explain?** For now an
+  outlook cuts any known expense, even if the cash is overdrawn or another cash figure is missing, so
+  what paid for that expense may be unknown. The gap is shown beside it.
 
 ## What must always hold
 1. Grain that was sold, stored or kept for seed is never also counted as eaten, and food that's
@@ -12,7 +12,8 @@
 3. A gap that nobody has resolved stays visible in the results, and is never filled with an
    invented figure.
 4. The follow-up is always about the largest gap that hasn't been asked about.
-5. A poorer harvest or a higher price never makes a household look better off.
+5. A poorer harvest or a higher price never makes a household look better off. In an outlook, a
+   greater loss, rise or fall never lowers any season's deficit.
 6. Only a survey's team sees its interviews, and an interview has nowhere to say who the household
    is.
 7. An answer that the service has acknowledged is never lost.
@@ -20,6 +21,10 @@
 9. While there is a join code, nobody gets an account without it, and no reply or log shows it.
 10. An analyst isn't told who did an interview. A new interview's id, its place in the list and a
     page's `next` don't show when it began.
+11. In every season of an outlook, the three sources and the deficit add up to `cash_needed`, and
+    none is negative.
+12. In an outlook, a household never spends cash or sells an animal twice, or before it has it, and
+    nothing unknown or unaccounted for pays for anything.
 
 ## Other rules
 - Everyone in a household needs the same energy, whatever their age, and is there all year.
@@ -44,21 +49,29 @@
 - A gap whose size changes is asked about again, even if a correction to the survey changed it. So is
   one that an answer resolved and a later answer brings back.
 - A slaughtered animal adds no meat by itself. Its meat is entered as a food.
-- The shortfall assumes that a household does nothing new. It sells no more animals, finds no more
-  work, and doesn't eat the grain that it put by.
-- A poor harvest cuts every crop by the same share. It spares stocks, which are used first, and
-  animals and work. A price rise is on all the food that's bought, and on nothing else.
+- The shortfall in `results` assumes that a household does nothing new. It sells no more animals,
+  finds no more work, and doesn't eat the grain that it put by.
+- In `results`, a poor harvest cuts every crop by the same share, and spares animals and work. A price
+  rise is on all the food that's bought, and on nothing else. An outlook has a share for each name.
+  Both spare stocks, which are used first.
 - Grain that was sold beyond what the household had isn't taken to be harvest. If a sale's weight is
   unknown, a poor harvest cuts all of that crop's sales in that season, unless none of this year's
   harvest was there to sell.
 - Savings, unexplained cash and a season of plenty don't reduce a shortfall. The seed and the store
   for next year that a poor harvest takes aren't added to it.
+- In an outlook, a household meets each season's need by giving up spending, then from its savings,
+  and then by selling whole animals. What's left is its deficit.
+- An outlook's animals are cheapest by what they'd fetch after the fall.
+- An outlook gives 404 or 409 before it looks at the scenario. It refuses any field in its query, so
+  that a shock which is put there isn't taken for none.
 - A correction to a survey changes the results of all its interviews. While it has any, it can't
   change its currency or its list of seasons, drop a food, a measure or an animal, or change whether
   a food comes from animals.
 - If two people replace the same section or survey, the later one stands.
 - A supervisor adds any user to the team by name, without asking them, and only a supervisor can take
   them off it. A survey always keeps a supervisor. Accounts and surveys can't be deleted.
+- Analysts needn't wait until the fieldwork is over, though one who keeps asking for the list sees
+  each interview appear, and can list the team, which may have one interviewer.
 - A removed interview can stay in the data files for a day, and for as long, someone who repeats a
   write with its `Idempotency-Key` gets the first reply again.
 - A list ignores its query's unknown fields.

@@ -78,7 +78,8 @@ and the `field` at fault if there is one.
 An analyst's list of interviews leaves out `interviewer_id`, since with a schedule of visits it would
 identify the household. For the same reason a new interview's id is random, and the list is in the
 order of the ids. **Interviews that an earlier version began keep their ids, and those show the time
-when they began.**
+when they began.** An analyst who's on the team during the fieldwork can watch each interview appear.
+Adding analysts afterwards hides when the visits were.
 
 A survey may also set `kcal_per_person_day` (2100) and `tolerance_percent` (5). Mark milk, meat and
 eggs with `"from_animals": true`. Every food has the measure `kg`.
