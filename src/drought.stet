@@ -47,6 +47,9 @@ pub data Exposure {
   staple_kcal_per_kg: Kcal,
 } where staple_kcal_per_kg > 0
 
+// What a drought takes in one season.
+pub data Losses { kcal: Int, income: Money, extra_food_cost: Money, staple_rise: PriceRise }
+
 spec fn Estimate.is_of(self, exposed: [Exposure], shock: Shock) -> Bool {
   @shock == shock
     and @seasons.size == exposed.size
@@ -72,9 +75,12 @@ pub fn estimate(local: Survey, year: Year, people: Int, shock: Shock) -> Estimat
   claim result.covers_hunger(local, year, people)
 
   seasons = exposures(local, year, people).map(exposure => shortfall(exposure, shock))
+  Estimate { shock, seasons, year: whole_year(seasons) }
+}
 
-  // A season in which the household ate more than it needed doesn't make up for a hungry one.
-  whole_year = Shortfall {
+// A season in which the household ate more than it needed doesn't make up for a hungry one.
+pub fn whole_year(seasons: [Shortfall]) -> Shortfall {
+  Shortfall {
     name: "year",
     food_short_before_kcal: seasons.sum(season => season.food_short_before_kcal),
     food_short_kcal: seasons.sum(season => season.food_short_kcal),
@@ -84,8 +90,6 @@ pub fn estimate(local: Survey, year: Year, people: Int, shock: Shock) -> Estimat
     extra_food_cost: seasons.sum(season => season.extra_food_cost),
     cash_needed: seasons.sum(season => season.cash_needed),
   }
-
-  Estimate { shock, seasons, year: whole_year }
 }
 
 // This leaves out `harvest_income`, which is only tested.
@@ -166,22 +170,29 @@ pub fn shortfall(exposure: Exposure, shock: Shock) -> Shortfall {
     100,
   )
 
-  unmet = exposure.needed_kcal - exposure.eaten_kcal
-  food_short_kcal = max(unmet + percent_of(exposure.harvest_kcal, shock.harvest_loss), 0)
-  staple_kg = Kg.units(scale(food_short_kcal, Kg(1).units, exposure.staple_kcal_per_kg))
-  price_per_100_kg = exposure.staple_price.units * (100 + shock.price_rise)
+  exposure.after(Losses {
+    kcal: percent_of(exposure.harvest_kcal, shock.harvest_loss),
+    income: Money.units(percent_of(exposure.harvest_income.units, shock.harvest_loss)),
+    extra_food_cost: Money.units(percent_of(exposure.food_spending.units, shock.price_rise)),
+    staple_rise: shock.price_rise,
+  })
+}
+
+pub fn Exposure.after(self, lost: Losses) -> Shortfall {
+  unmet = @needed_kcal - @eaten_kcal
+  food_short_kcal = max(unmet + lost.kcal, 0)
+  staple_kg = Kg.units(scale(food_short_kcal, Kg(1).units, @staple_kcal_per_kg))
+  price_per_100_kg = @staple_price.units * (100 + lost.staple_rise)
   staple_cost = Money.units(scale(price_per_100_kg, staple_kg.units, Kg(100).units))
-  income_lost = Money.units(percent_of(exposure.harvest_income.units, shock.harvest_loss))
-  extra_food_cost = Money.units(percent_of(exposure.food_spending.units, shock.price_rise))
   Shortfall {
-    name: exposure.name,
+    name: @name,
     food_short_before_kcal: max(unmet, 0),
     food_short_kcal,
     staple_kg,
     staple_cost,
-    income_lost,
-    extra_food_cost,
-    cash_needed: staple_cost + income_lost + extra_food_cost,
+    income_lost: lost.income,
+    extra_food_cost: lost.extra_food_cost,
+    cash_needed: staple_cost + lost.income + lost.extra_food_cost,
   }
 }
 
