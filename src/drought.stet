@@ -108,7 +108,7 @@ spec fn Exposure.is_of(self, local: Survey, year: Year, people: Int, at: Int) ->
     and staple.kcal_per_kg == @staple_kcal_per_kg
 }
 
-fn exposures(local: Survey, year: Year, people: Int) -> List<Exposure> {
+pub fn exposures(local: Survey, year: Year, people: Int) -> List<Exposure> {
   claim result.size == local.seasons.size
   claim every at, exposure in result { exposure.is_of(local, year, people, at) }
   claim every at, exposure in result {

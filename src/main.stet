@@ -14,6 +14,7 @@ import ./access
 import ./join_code { JoinCode }
 import ./routes/accounts
 import ./routes/interviews
+import ./routes/outlooks
 import ./routes/results
 import ./routes/surveys
 import ./routes/team
@@ -37,6 +38,7 @@ fn add_routes(edit router: http.Router<Text>) {
   team.add_routes(edit router)
   interviews.add_routes(edit router)
   results.add_routes(edit router)
+  outlooks.add_routes(edit router)
   router.health("/healthz", () => true)
 }
 

@@ -9,7 +9,10 @@ import server/scenarios {
 }
 import server/two_worlds
 import ./answers { Answers }
-import ./samples { animals_json, buyers, crops_json, readme_valley_json, sections, valley_json }
+import ./samples {
+  animals_json, buyers, crops_json, dairy_valley_json, dry_json, farm_json, readme_valley_json,
+  sections, valley_json,
+}
 
 with scenarios
 
@@ -375,6 +378,94 @@ test "there are no results until every section is answered" {
   })
 }
 
+test "an outlook has the shortfall of the results, under the same shock" {
+  with_server(() => {
+    crew = new_team("sue", dairy_valley_json)
+    path = crew.heard(samples.said(farm_json))
+    same = `{"yield_loss": {"maize": 50}, "price_rise": {"maize": 25, "milk": 25}}`
+    found = crew.analyst.post("{path}/outlook", same)
+    results = crew.analyst.get("{path}/results?harvest_loss=50&price_rise=25")
+    expect found.json_at("seasons.0.cash_needed") == "6450.00"
+    expect found.json_at("seasons.1.cash_needed") == "6900.00"
+    for period in ["seasons.0", "seasons.1", "year"] {
+      shortfall = json.parse(results.json_at("shortfall.{period}"))
+      for figure in shortfall.root().entries() {
+        expect found.json_at("{period}.{figure.name}") == figure.value.json()
+      }
+    }
+  })
+}
+
+test "an outlook has the gaps of the results, and changes nothing" {
+  with_server(() => {
+    crew = new_team("sue")
+    path = crew.interviewed()
+    _ = crew.interviewer.put("{path}/crops", hungry_dry_season())
+    _ = crew.interviewer.put("{path}/animals", one_goat_short())
+    _ = crew.interviewer.post("{path}/follow-ups", goat_is_unexplained)
+    (answers, results) = (crew.analyst.get(path), crew.analyst.get("{path}/results"))
+    expect results.int_at("gaps.size") == 2
+    for member in [crew.supervisor, crew.interviewer, crew.analyst] {
+      found = member.post("{path}/outlook", dry_json)
+      for field in ["verdict", "gaps", "people", "currency"] {
+        expect found.json_at(field) == results.json_at(field)
+      }
+    }
+
+    expect crew.analyst.get(path).body == answers.body
+    expect crew.analyst.get("{path}/results").body == results.body
+  })
+}
+
+test "an outlook gives 404 or 409 where the results do, whatever the scenario" {
+  with_server(() => {
+    (crew, other) = (new_team("sue"), new_team("ann"))
+    (path, unfinished) = (crew.interviewed(), crew.begin())
+    for body in ["\{\}", `{"yield_loss": {"rice": 10}}`, `{"yield_los": {}}`] {
+      for tried in [path, path.replace(crew.path, other.path)] {
+        expect other.supervisor.post("{tried}/outlook", body).status() == 404
+      }
+
+      expect crew.analyst.post("{crew.path}/interviews/nobody/outlook", body).status() == 404
+      refused = crew.analyst.post("{unfinished}/outlook", body)
+      expect refused.status() == 409 and refused.text_at("error") == "unfinished"
+    }
+  })
+}
+
+const bad_scenarios: List<(Text, Text)> = [
+  (`{"yield_los": {}}`, "yield_los"),
+  (`{"yield_loss": 10}`, "yield_loss"),
+  (`{"yield_loss": {"rice": 10}}`, "yield_loss.rice"),
+  (`{"yield_loss": {"Maize": 0}}`, "yield_loss.Maize"),
+  (`{"yield_loss": {"maize": 101}}`, "yield_loss.maize"),
+  (`{"yield_loss": {"maize": -1}}`, "yield_loss.maize"),
+  (`{"yield_loss": {"maize": null}}`, "yield_loss.maize"),
+  (`{"yield_loss": {"maize": "10"}}`, "yield_loss.maize"),
+  (`{"yield_loss": {"maïs no. 2": 10}}`, "yield_loss.maïs no. 2"),
+  (`{"yield_loss": {"maïs no. 2": 101}}`, "yield_loss.maïs no. 2"),
+  (`{"price_rise": {"goat": 10}}`, "price_rise.goat"),
+  (`{"price_rise": {"maize": 1001}}`, "price_rise.maize"),
+  (`{"earnings_loss": {"school": 10}}`, "earnings_loss.school"),
+  (`{"earnings_loss": {"trade": 101}}`, "earnings_loss.trade"),
+  (`{"animal_price_fall": {"milk": 10}}`, "animal_price_fall.milk"),
+  (`{"animal_price_fall": {"goat": 101}}`, "animal_price_fall.goat"),
+]
+
+test "an unknown field or name in a scenario, or a bad number, is refused by name" {
+  with_server(() => {
+    crew = new_team("sue")
+    path = crew.interviewed()
+    for (body, field) in bad_scenarios {
+      refused = crew.analyst.post("{path}/outlook", body)
+      expect refused.status() == 400 and refused.text_at("field") == field
+    }
+
+    misplaced = crew.analyst.post("{path}/outlook?harvest_loss=50", dry_json)
+    expect misplaced.status() == 400 and misplaced.text_at("field") == "harvest_loss"
+  })
+}
+
 test "a corrected measure reaches an interview that's already done" {
   with_server(() => {
     crew = new_team("sue")
@@ -431,6 +522,8 @@ test "an analyst isn't told who did an interview, or when" {
     for read in [path, "{path}/results"] {
       expect not crew.analyst.get(read).contains(interviewer_id)
     }
+
+    expect not crew.analyst.post("{path}/outlook", dry_json).contains(interviewer_id)
   })
 }
 
@@ -453,6 +546,7 @@ test "nobody outside a survey's team can tell that a household was interviewed" 
       path = "{survey}/interviews/{secret.text_at("id")}"
       _ = ann.put("{path}/household", `{"people": 1}`)
       _ = ann.post("{path}/follow-ups", goat_is_unexplained)
+      _ = ann.post("{path}/outlook", `{"yield_loss": {"a": 1}}`)
       _ = ann.post("{survey}/interviews", "")
       _ = ann.delete("{survey}/team/{sue_id}")
       worlds.also_get([path, "{path}/results"])
@@ -563,6 +657,7 @@ fn set_up_customer(name: Str) -> Customer {
   seat = crew.appoint("{name}-spare", "supervisor")
   _ = crew.supervisor.put(crew.path, valley_json.replace("Valley", "{name} hills"))
   path = crew.interviewed()
+  _ = crew.analyst.post("{path}/outlook", dry_json)
   _ = crew.interviewer.put("{path}/animals", one_goat_short())
   _ = crew.interviewer.post("{path}/follow-ups", goat_is_unexplained)
   _ = crew.follow_up(path, crew.interviewer.put("{path}/crops", hungry_dry_season()), "confirmed")
@@ -575,7 +670,10 @@ fn set_up_customer(name: Str) -> Customer {
     people: [crew.supervisor, crew.interviewer, crew.analyst],
     refused: [
       (crew.interviewer, "POST DELETE /surveys/:survey_id/team/*"),
-      (crew.analyst, "POST PUT DELETE /surveys/:survey_id/*"),
+      (
+        crew.analyst,
+        "POST PUT DELETE /surveys/:survey_id/* except /surveys/:survey_id/interviews/:id/outlook",
+      ),
     ],
     leavers: [(spare, crew.supervisor.new_request("DELETE", seat, ""))],
   }

@@ -119,3 +119,51 @@ pub fn buyers(lean_kg: Int) -> Answers {
   bought = [bought_maize("harvest", 432), bought_maize("lean", answers.Count(lean_kg))]
   farmers([], bought, cash_at_start: Money(432 * 20 + lean_kg * 40))
 }
+
+// README.md's valley, with milk and a cow.
+pub const dairy_valley_json = `
+  {
+    "title": "Valley", "currency": "KES", "staple": "maize",
+    "seasons": [{"name": "harvest", "days": 185}, {"name": "lean", "days": 180}],
+    "foods": [{"name": "maize", "kcal_per_kg": 3600, "kg_per_measure": {"bag": 90, "tin": 18},
+               "price_per_kg": [20, 40]},
+              {"name": "milk", "kcal_per_kg": 600, "from_animals": true, "price_per_kg": [50, 50]}],
+    "animals": [{"name": "cow", "price_per_head": [30000, 20000]},
+                {"name": "goat", "price_per_head": [3500, 2500]}]
+  }
+  `
+
+pub fn dairy_valley() -> Survey {
+  json.decode<Survey>(dairy_valley_json) catch e { panic("{e}") }
+}
+
+// A farm in that valley, which has no gaps.
+pub const farm_json = `
+  {"household": {"people": 4},
+  "crops": {"food": [
+    {"food": "maize", "season": "harvest", "event": "produced", "amount": 720, "measure": "kg"},
+    {"food": "maize", "season": "harvest", "event": "sold", "amount": 120, "measure": "kg"},
+    {"food": "maize", "season": "harvest", "event": "eaten", "amount": 420, "measure": "kg"},
+    {"food": "maize", "season": "lean", "event": "eaten", "amount": 180, "measure": "kg"}]},
+  "animals": {
+    "herds": [
+      {"animal": "goat", "at_start": 8, "at_end": 8, "changes": [
+        {"season": "harvest", "event": "born", "heads": 2},
+        {"season": "lean", "event": "sold", "heads": 2}]},
+      {"animal": "cow", "at_start": 1, "at_end": 1}],
+    "food": [
+      {"food": "milk", "season": "harvest", "event": "produced", "amount": 170, "measure": "kg"},
+      {"food": "milk", "season": "harvest", "event": "eaten", "amount": 70, "measure": "kg"},
+      {"food": "milk", "season": "harvest", "event": "sold", "amount": 100, "measure": "kg"}]},
+  "work": {"cash_at_start": 1000,
+    "earnings": [{"season": "lean", "kind": "farm_work", "cash": 6000}]},
+  "purchases": {"cash_at_end": 2800,
+    "food": [{"food": "maize", "season": "lean", "amount": 240, "measure": "kg"}],
+    "expenses": [{"season": "lean", "kind": "household_goods", "cash": 4000},
+                 {"season": "lean", "kind": "school", "cash": 3000}]}}
+  `
+
+pub const dry_json = `
+  {"yield_loss": {"maize": 50, "milk": 60}, "price_rise": {"maize": 50},
+  "earnings_loss": {"farm_work": 50}, "animal_price_fall": {"goat": 20}}
+  `

@@ -1,0 +1,39 @@
+// A drought as an analyst describes it for an outlook. What isn't named is untouched.
+import json { Json }
+import ./answers { EarningKind }
+import ./drought { PriceRise }
+import ./input { invalid }
+import ./survey { Survey }
+
+pub type Percent = Int where 0 <= it <= 100
+
+pub data Scenario {
+  yield_loss: Map<Text, Percent> = Map(),         // by food
+  price_rise: Map<Text, PriceRise> = Map(),       // by food
+  earnings_loss: Map<Text, Percent> = Map(),      // by kind
+  animal_price_fall: Map<Text, Percent> = Map(),  // by animal
+}
+
+pub Scenario is Json
+
+// Fails with a 400 at the first unknown name, which would otherwise be no shock.
+pub fn Scenario.validate(self, local: Survey) {
+  check_names("yield_loss", @yield_loss.keys(), name => local.food(name) is not none)
+  check_names("price_rise", @price_rise.keys(), name => local.food(name) is not none)
+  check_names(
+    "earnings_loss",
+    @earnings_loss.keys(),
+    name => EarningKind.from_name(name) is not none,
+  )
+  check_names(
+    "animal_price_fall",
+    @animal_price_fall.keys(),
+    name => local.animal(name) is not none,
+  )
+}
+
+fn check_names(field: Str, names: [Text], is_known: fn(Str) -> Bool) {
+  if names.first_where(name => not is_known(name)) is some(unknown) {
+    fail invalid("{field}.{unknown}", "isn't a name that this field takes")
+  }
+}

@@ -1,0 +1,69 @@
+// What each of a household's livelihoods gives it in a season, and how much of that a scenario
+// takes.
+import ./cash { Payment, Purpose }
+import ./diet
+import ./drought { Losses }
+import ./scenario { Scenario }
+import ./units { Money }
+import ./year { Year }
+
+// The kcal or the hundredths that depend on a food, an animal, or a kind of earnings or expense.
+pub data Part { name: Text, amount: Int } where amount >= 0
+
+// `own_meals` and `own_sales` are out of this year's produce.
+pub data Stakes {
+  own_meals: List<Part> = [],
+  own_sales: List<Part> = [],
+  earnings: List<Part>,
+  animal_sales: List<Part>,
+  food_purchases: List<Part>,
+}
+
+pub fn by_season(year: Year, season_count: Size) -> List<Stakes> {
+  var seasons = List.filled_by(season_count, at => Stakes {
+    earnings: paid(year.payments, :earning, at),
+    animal_sales: paid(year.payments, :animal_sale, at),
+    food_purchases: paid(year.payments, :food_purchase, at),
+  })
+
+  food_sales = year.payments.filter(payment => payment.purpose is :crop_sale | :produce_sale)
+  for food_year in year.foods {
+    name = food_year.food.name
+    sales = food_sales.filter(sale => sale.item == name)
+    for at, part in diet.food_by_season(food_year, season_count) {
+      own_sales = part.own_sales(cash.known(sales, sale => sale.season == at))
+      seasons[at].own_meals.push(Part { name, amount: part.eaten.harvest + part.eaten.animals })
+      seasons[at].own_sales.push(Part { name, amount: own_sales.units })
+    }
+  }
+
+  seasons
+}
+
+// A season's known sums for one purpose.
+fn paid(payments: [Payment], purpose: Purpose, season: Int) -> List<Part> {
+  payments
+    .filter(payment => payment.purpose == purpose and payment.season == season)
+    .filter_map(payment => Part { name: payment.item, amount: (try payment.sum.amount()).units })
+}
+
+pub fn Stakes.losses(self, under: Scenario, staple: Str) -> Losses {
+  meals = weighted(@own_meals, name => under.yield_loss.get(name) else 0)
+  income = weighted(@own_sales, name => under.yield_loss.get(name) else 0)
+    + weighted(@earnings, name => under.earnings_loss.get(name) else 0)
+    + weighted(@animal_sales, name => under.animal_price_fall.get(name) else 0)
+  extra_cost = weighted(@food_purchases, name => under.price_rise.get(name) else 0)
+  Losses {
+    kcal: rounded_up(meals),
+    income: Money.units(rounded_up(income)),
+    extra_food_cost: Money.units(rounded_up(extra_cost)),
+    staple_rise: under.price_rise.get(staple) else 0,
+  }
+}
+
+// The sum of each part times its percent. It isn't divided by 100 yet, so it's exact.
+fn weighted(parts: [Part], percent: fn(Text) -> Int) -> i128 {
+  parts.sum(part => i128(part.amount) * percent(part.name))
+}
+
+fn rounded_up(weighted_sum: i128) -> Int { Int((weighted_sum + 99) / 100) }
