@@ -69,6 +69,16 @@ pub fn imbalance(changes: [Int]) -> Imbalance {
   Imbalance { overdrawn, overdrawn_by, unaccounted: stock + overdrawn }
 }
 
+// How much of a stock can have been taken by the end of each season, if `kept` has to be left then
+// and at the end of every later one.
+pub fn spare(stocks: [Int], kept: Int) -> List<Int> {
+  List.filled_by(stocks.size, at => {
+    least = stocks[at..].min() else panic("this season has a stock")
+    max(least - kept, 0)
+  })
+}
+
+expect spare([9, 1, 7, 5], kept: 2) == [0, 0, 3, 3]
 expect imbalance([10, -4, -6]) is Imbalance { overdrawn: 0, unaccounted: 0, .. }
 expect imbalance([10, -4, -1]) is Imbalance { overdrawn: 0, unaccounted: 5, .. }
 expect imbalance([10, -11, -2]) == Imbalance { overdrawn: 3, overdrawn_by: 2, unaccounted: 0 }

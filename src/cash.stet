@@ -76,6 +76,22 @@ fn change_in(payments: [Payment], season: Int) -> Int {
   (came_in - went_out).units
 }
 
+// The savings that can have been spent by the end of each season. Cash that's unaccounted for may
+// have gone at any time, and so may any amount while a sum is unknown.
+pub fn spare(payments: [Payment], season_count: Size) -> List<Money> {
+  if payments.any(payment => payment.sum is :unknown) { return List.filled(season_count, Money(0)) }
+  held = List.filled_by(season_count, season => held_after(payments, season).units)
+  balance.spare(held, kept: imbalance(payments, season_count).unaccounted)
+    .map(each => Money.units(each))
+}
+
+fn held_after(payments: [Payment], season: Int) -> Money {
+  so_far =
+    payments.filter(payment => payment.season <= season and payment.purpose is not :cash_at_end)
+  known(so_far, payment => payment.purpose.comes_in)
+    - known(so_far, payment => not payment.purpose.comes_in)
+}
+
 test "cash balances over the sums that are known" {
   payments = [
     Payment { season: 0, purpose: :earning, item: "farm_work", sum: :remembered(100) },

@@ -450,6 +450,8 @@ const bad_scenarios: List<(Text, Text)> = [
   (`{"earnings_loss": {"trade": 101}}`, "earnings_loss.trade"),
   (`{"animal_price_fall": {"milk": 10}}`, "animal_price_fall.milk"),
   (`{"animal_price_fall": {"goat": 101}}`, "animal_price_fall.goat"),
+  (`{"spending_cut": {"farm_work": 10}}`, "spending_cut.farm_work"),
+  (`{"spending_cut": {"school": 101}}`, "spending_cut.school"),
 ]
 
 test "an unknown field or name in a scenario, or a bad number, is refused by name" {

@@ -1,6 +1,6 @@
 // A drought as an analyst describes it for an outlook. What isn't named is untouched.
 import json { Json }
-import ./answers { EarningKind }
+import ./answers { EarningKind, ExpenseKind }
 import ./drought { PriceRise }
 import ./input { invalid }
 import ./survey { Survey }
@@ -12,6 +12,7 @@ pub data Scenario {
   price_rise: Map<Text, PriceRise> = Map(),       // by food
   earnings_loss: Map<Text, Percent> = Map(),      // by kind
   animal_price_fall: Map<Text, Percent> = Map(),  // by animal
+  spending_cut: Map<Text, Percent> = Map(),       // by kind: the most that it would give up
 }
 
 pub Scenario is Json
@@ -30,6 +31,7 @@ pub fn Scenario.validate(self, local: Survey) {
     @animal_price_fall.keys(),
     name => local.animal(name) is not none,
   )
+  check_names("spending_cut", @spending_cut.keys(), name => ExpenseKind.from_name(name) is not none)
 }
 
 fn check_names(field: Str, names: [Text], is_known: fn(Str) -> Bool) {

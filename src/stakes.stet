@@ -17,6 +17,7 @@ pub data Stakes {
   earnings: List<Part>,
   animal_sales: List<Part>,
   food_purchases: List<Part>,
+  expenses: List<Part>,
 }
 
 pub fn by_season(year: Year, season_count: Size) -> List<Stakes> {
@@ -24,6 +25,7 @@ pub fn by_season(year: Year, season_count: Size) -> List<Stakes> {
     earnings: paid(year.payments, :earning, at),
     animal_sales: paid(year.payments, :animal_sale, at),
     food_purchases: paid(year.payments, :food_purchase, at),
+    expenses: paid(year.payments, :expense, at),
   })
 
   food_sales = year.payments.filter(payment => payment.purpose is :crop_sale | :produce_sale)
@@ -59,6 +61,11 @@ pub fn Stakes.losses(self, under: Scenario, staple: Str) -> Losses {
     extra_food_cost: Money.units(rounded_up(extra_cost)),
     staple_rise: under.price_rise.get(staple) else 0,
   }
+}
+
+// The most of its expenses that the household would give up, rounded down.
+pub fn Stakes.spending_cut(self, under: Scenario) -> Money {
+  Money.units(Int(weighted(@expenses, name => under.spending_cut.get(name) else 0) / 100))
 }
 
 // The sum of each part times its percent. It isn't divided by 100 yet, so it's exact.

@@ -1,6 +1,7 @@
-import /src/drought { Shock }
+import /src/drought { Shock, Shortfall }
 import /src/samples { dairy_valley, dry_json, farm_json, valley }
 import /src/stories { Story }
+import /src/units { Money }
 
 fn report_for(said: Str, under: Str) -> Report {
   visit = Interview { interviewer_id: "ian", answers: samples.said(said) }
@@ -9,21 +10,27 @@ fn report_for(said: Str, under: Str) -> Report {
 
 fn outlook_for(said: Str, under: Str) -> Outlook { report_for(said, under).outlook.value }
 
+fn Outlook.shortfalls(self) -> List<Shortfall> { @seasons.map(season => season.shortfall.value) }
+
+fn Outlook.savings(self) -> List<Money> { @seasons.map(season => season.from_savings) }
+
+fn Outlook.deficits(self) -> List<Money> { @seasons.map(season => season.deficit) }
+
 test "a drought takes the farm's maize, milk, wages and the price of its goats" {
-  seasons = outlook_for(farm_json, dry_json).seasons
-  expect seasons.map(season => season.food_short_kcal) == [781_200, 324_000]
-  expect seasons.map(season => season.staple_kg) == [217, 90]
-  expect seasons.map(season => season.staple_cost) == [6_510, 5_400]
-  expect seasons.map(season => season.income_lost) == [4_200, 4_000]
-  expect seasons.map(season => season.extra_food_cost) == [0, 4_800]
-  expect seasons.map(season => season.cash_needed) == [10_710, 14_200]
+  seasons = outlook_for(farm_json, dry_json).shortfalls()
+  expect seasons.map(short => short.food_short_kcal) == [781_200, 324_000]
+  expect seasons.map(short => short.staple_kg) == [217, 90]
+  expect seasons.map(short => short.staple_cost) == [6_510, 5_400]
+  expect seasons.map(short => short.income_lost) == [4_200, 4_000]
+  expect seasons.map(short => short.extra_food_cost) == [0, 4_800]
+  expect seasons.map(short => short.cash_needed) == [10_710, 14_200]
 }
 
 test "a season's lost income is summed exactly, and rounded up once" {
   said = farm_json
     .replace(`"cash": 6000`, `"cash": 0.01`)
     .replace(`"heads": 2}]`, `"heads": 2, "cash": 0.01}]`)
-  expect outlook_for(said, dry_json).seasons[1].income_lost == 0.01
+  expect outlook_for(said, dry_json).shortfalls()[1].income_lost == 0.01
 }
 
 test "any household's shortfall is that of its results, if every crop and price moves alike" (
@@ -39,5 +46,45 @@ test "any household's shortfall is that of its results, if every crop and price 
   found = report_on(visit, valley(), under).outlook.value
   wanted =
     drought.estimate(valley(), year.reconstruct(valley(), visit.answers), story.people, shock)
-  expect found.seasons == wanted.seasons and found.year == wanted.year
+  expect found.shortfalls() == wanted.seasons and found.year.shortfall.value == wanted.year
+}
+
+test "the farm's savings go at harvest, and aren't there again in the lean season" {
+  found = outlook_for(farm_json, dry_json)
+  expect found.savings() == [2_800, 0]
+  expect found.deficits() == [7_910, 14_200] and found.year.deficit == 22_110
+}
+
+test "cash that's unaccounted for isn't savings, even if it's tolerated" {
+  (at_end, verdict, deficit) = each((800, Verdict.has_gaps, 9_910), (2_700, Verdict.adds_up, 8_010))
+  found = report_for(farm_json.replace("2800", "{at_end}"), dry_json)
+  expect found.verdict == verdict and found.outlook.value.savings() == [Money(at_end), 0]
+  expect found.outlook.value.deficits() == [Money(deficit), 14_200]
+}
+
+test "a household has no savings while any cash figure is missing" {
+  found = report_for(farm_json.replace(each("2800", "1000", "3000"), "null"), dry_json)
+  expect found.verdict == :incomplete and found.outlook.value.savings() == [0, 0]
+  expect found.outlook.value.deficits() == [10_710, 14_200]
+}
+
+test "cash that the year's payments don't explain isn't savings" {
+  expect outlook_for(farm_json.replace("2800", "50000"), dry_json).savings() == [2_800, 0]
+}
+
+test "spending is given up first, in its own season, and only as far as it's needed" {
+  under = `{"earnings_loss": {"farm_work": 50}, "spending_cut": {"household_goods": 100}}`
+  lean = outlook_for(farm_json, under).seasons[1]
+  expect lean.from_spending == 3_000 and lean.from_savings == 0 and lean.deficit == 0
+
+  early =
+    farm_json.replace(`"lean", "kind": "household_goods"`, `"harvest", "kind": "household_goods"`)
+  found = outlook_for(early, under)
+  expect found.year.from_spending == 0 and found.deficits() == [0, 200]
+}
+
+test "a season's cuts are summed exactly, and rounded down once" {
+  said = farm_json.replace("4000", "0.01").replace("3000", "0.01")
+  under = `{"yield_loss": {"maize": 50}, "spending_cut": {"household_goods": 90, "school": 90}}`
+  expect outlook_for(said, under).seasons[1].from_spending == 0.01
 }
