@@ -82,3 +82,23 @@ pub fn Herd.imbalance(self, season_count: Size) -> Imbalance {
   prove balance.running_totals(by_season) == @stocks(season_count)
   balance.imbalance(by_season)
 }
+
+// How many animals can have been sold by the end of each season, beyond those that were, if the
+// herd is never to have fewer than `kept`. A herd that's flagged has none to spare.
+pub fn Herd.spare(self, kept: Heads, season_count: Size) -> List<Int> {
+  gap = @imbalance(season_count)
+  is_known = @at_start is not none
+    and @at_end is not none
+    and @changes.all(change => change.heads is not none)
+  if not is_known or gap.overdrawn > 0 or gap.unaccounted > 0 {
+    return List.filled(season_count, 0)
+  }
+
+  balance.spare(List.filled_by(season_count, season => @count_after(season)), kept)
+}
+
+// What the known counts leave at the end of a season.
+fn Herd.count_after(self, season: Int) -> Int {
+  so_far = @changes.filter(change => change.season <= season)
+  (@at_start else 0) + so_far.sum(change => change.event.sign * (change.heads else 0))
+}

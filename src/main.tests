@@ -10,8 +10,8 @@ import server/scenarios {
 import server/two_worlds
 import ./answers { Answers }
 import ./samples {
-  animals_json, buyers, crops_json, dairy_valley_json, dry_json, farm_json, readme_valley_json,
-  sections, valley_json,
+  animals_json, buyers, coping_json, crops_json, dairy_valley_json, dry_json, farm_json,
+  readme_valley_json, sections, valley_json,
 }
 
 with scenarios
@@ -378,6 +378,42 @@ test "there are no results until every section is answered" {
   })
 }
 
+test "an analyst learns what the farm can cover, with each figure under its own name" {
+  with_server(() => {
+    crew = new_team("sue", dairy_valley_json)
+    path = crew.heard(samples.said(farm_json))
+    expect crew.analyst.post("{path}/outlook", coping_json).body.trim()
+      == `
+        {"verdict":"adds_up","gaps":[],"people":4,"currency":"KES","seasons":[
+        {"name":"harvest","food_short_before_kcal":0,"food_short_kcal":781200,"staple_kg":217.000,
+        "staple_cost":6510.00,"income_lost":4200.00,"extra_food_cost":0.00,"cash_needed":10710.00,
+        "from_spending":0.00,"from_savings":2800.00,"from_animals":7910.00,
+        "animals_sold":{"goat":4},"deficit":0.00},
+        {"name":"lean","food_short_before_kcal":0,"food_short_kcal":324000,"staple_kg":90.000,
+        "staple_cost":5400.00,"income_lost":4000.00,"extra_food_cost":4800.00,"cash_needed":14200.00,
+        "from_spending":2000.00,"from_savings":0.00,"from_animals":2090.00,
+        "animals_sold":{"goat":1},"deficit":10110.00}],
+        "year":{"name":"year","food_short_before_kcal":0,"food_short_kcal":1105200,"staple_kg":307.000,
+        "staple_cost":11910.00,"income_lost":8200.00,"extra_food_cost":4800.00,"cash_needed":24910.00,
+        "from_spending":2000.00,"from_savings":2800.00,"from_animals":10000.00,
+        "animals_sold":{"goat":5},"deficit":10110.00}}
+        `.lines()
+        .join("")
+
+    calm = crew.analyst.post("{path}/outlook", "\{\}")
+    for period in ["seasons.0", "seasons.1", "year"] {
+      figures = json.parse(calm.json_at(period))
+      for figure in figures.root().entries() {
+        match figure.name {
+          "name" => {}
+          "animals_sold" => expect figure.value.json() == "\{\}"
+          else => expect figure.value.float() == 0
+        }
+      }
+    }
+  })
+}
+
 test "an outlook has the shortfall of the results, under the same shock" {
   with_server(() => {
     crew = new_team("sue", dairy_valley_json)
@@ -406,7 +442,7 @@ test "an outlook has the gaps of the results, and changes nothing" {
     (answers, results) = (crew.analyst.get(path), crew.analyst.get("{path}/results"))
     expect results.int_at("gaps.size") == 2
     for member in [crew.supervisor, crew.interviewer, crew.analyst] {
-      found = member.post("{path}/outlook", dry_json)
+      found = member.post("{path}/outlook", coping_json)
       for field in ["verdict", "gaps", "people", "currency"] {
         expect found.json_at(field) == results.json_at(field)
       }
@@ -452,6 +488,9 @@ const bad_scenarios: List<(Text, Text)> = [
   (`{"animal_price_fall": {"goat": 101}}`, "animal_price_fall.goat"),
   (`{"spending_cut": {"farm_work": 10}}`, "spending_cut.farm_work"),
   (`{"spending_cut": {"school": 101}}`, "spending_cut.school"),
+  (`{"sell_down_to": {"maize": 1}}`, "sell_down_to.maize"),
+  (`{"sell_down_to": {"goat": 1.5}}`, "sell_down_to.goat"),
+  (`{"sell_down_to": {"goat": 10001}}`, "sell_down_to.goat"),
 ]
 
 test "an unknown field or name in a scenario, or a bad number, is refused by name" {
@@ -659,7 +698,7 @@ fn set_up_customer(name: Str) -> Customer {
   seat = crew.appoint("{name}-spare", "supervisor")
   _ = crew.supervisor.put(crew.path, valley_json.replace("Valley", "{name} hills"))
   path = crew.interviewed()
-  _ = crew.analyst.post("{path}/outlook", dry_json)
+  _ = crew.analyst.post("{path}/outlook", coping_json)
   _ = crew.interviewer.put("{path}/animals", one_goat_short())
   _ = crew.interviewer.post("{path}/follow-ups", goat_is_unexplained)
   _ = crew.follow_up(path, crew.interviewer.put("{path}/crops", hungry_dry_season()), "confirmed")

@@ -2,19 +2,21 @@
 import format
 import json { Json }
 import ./cash
-import ./coping { Cover, Means }
+import ./coping { Cover, Means, Offer, Sale }
 import ./drought { Shortfall }
 import ./scenario { Scenario }
 import ./stakes
 import ./survey { Survey }
-import ./units { Money }
-import ./year { Year }
+import ./units { Money, Name }
+import ./year { HerdYear, Year }
 
 // A season, or the whole year.
 pub data Period {
   shortfall: format.Flat<Shortfall>,
   from_spending: Money,
   from_savings: Money,
+  from_animals: Money,
+  animals_sold: Map<Name, Int>,
   deficit: Money,
 }
 
@@ -30,6 +32,8 @@ pub fn work_out(local: Survey, year: Year, people: Int, under: Scenario) -> Outl
   means = Means {
     cuts: at_stake.map(season => season.spending_cut(under)),
     savings: cash.spare(year.payments, season_count),
+    herds: in_survey_order(local, year.herds)
+      .map(herd_year => offer(herd_year, under, season_count)),
   }
 
   covers = coping.cover(shortfalls.map(season => season.cash_needed), means)
@@ -39,11 +43,41 @@ pub fn work_out(local: Survey, year: Year, people: Int, under: Scenario) -> Outl
   }
 }
 
+fn in_survey_order(local: Survey, herds: [HerdYear]) -> List<HerdYear> {
+  herds.sorted_by(herd_year => {
+    local.animals.find_where(animal => animal.name == herd_year.animal.name)
+      else panic("each herd is of one of the survey's animals")
+  })
+}
+
+fn offer(herd_year: HerdYear, under: Scenario, season_count: Size) -> Offer {
+  HerdYear { animal, herd } = herd_year
+  lowest = animal.price_per_head.min() else panic("an animal has a price for each season")
+  fall = under.animal_price_fall.get(animal.name) else 0
+  Offer {
+    animal: animal.name,
+    price: Money.units(lowest.units * (100 - fall) / 100),
+    spare: match under.sell_down_to.get(animal.name) {
+      some(kept) => herd.spare(kept, season_count)
+      none => List.filled(season_count, 0)
+    },
+  }
+}
+
 fn period(shortfall: Shortfall, covers: [Cover]) -> Period {
   Period {
     shortfall: format.Flat(shortfall),
     from_spending: covers.sum(cover => cover.from_spending),
     from_savings: covers.sum(cover => cover.from_savings),
+    from_animals: covers.sum(cover => cover.from_animals),
+    animals_sold: heads_by_animal(covers.flat_map(cover => cover.sales)),
     deficit: covers.sum(cover => cover.deficit),
   }
+}
+
+fn heads_by_animal(sales: [Sale]) -> Map<Name, Int> {
+  var heads = Map<Name, Int>()
+  for sale in sales { heads.get_or_insert(sale.animal, 0) += sale.heads }
+
+  heads
 }

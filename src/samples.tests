@@ -167,3 +167,10 @@ pub const dry_json = `
   {"yield_loss": {"maize": 50, "milk": 60}, "price_rise": {"maize": 50},
   "earnings_loss": {"farm_work": 50}, "animal_price_fall": {"goat": 20}}
   `
+
+// The same drought, for a household that would do something about it.
+pub const coping_json = `
+  {"yield_loss": {"maize": 50, "milk": 60}, "price_rise": {"maize": 50},
+  "earnings_loss": {"farm_work": 50}, "animal_price_fall": {"goat": 20},
+  "spending_cut": {"household_goods": 50}, "sell_down_to": {"goat": 3}}
+  `

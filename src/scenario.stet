@@ -2,6 +2,7 @@
 import json { Json }
 import ./answers { EarningKind, ExpenseKind }
 import ./drought { PriceRise }
+import ./herd { Heads }
 import ./input { invalid }
 import ./survey { Survey }
 
@@ -13,6 +14,7 @@ pub data Scenario {
   earnings_loss: Map<Text, Percent> = Map(),      // by kind
   animal_price_fall: Map<Text, Percent> = Map(),  // by animal
   spending_cut: Map<Text, Percent> = Map(),       // by kind: the most that it would give up
+  sell_down_to: Map<Text, Heads> = Map(),         // by animal: how many it would keep
 }
 
 pub Scenario is Json
@@ -32,6 +34,7 @@ pub fn Scenario.validate(self, local: Survey) {
     name => local.animal(name) is not none,
   )
   check_names("spending_cut", @spending_cut.keys(), name => ExpenseKind.from_name(name) is not none)
+  check_names("sell_down_to", @sell_down_to.keys(), name => local.animal(name) is not none)
 }
 
 fn check_names(field: Str, names: [Text], is_known: fn(Str) -> Bool) {

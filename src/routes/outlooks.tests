@@ -1,5 +1,5 @@
 import /src/drought { Shock, Shortfall }
-import /src/samples { dairy_valley, dry_json, farm_json, valley }
+import /src/samples { coping_json, dairy_valley, dry_json, farm_json, valley }
 import /src/stories { Story }
 import /src/units { Money }
 
@@ -15,6 +15,8 @@ fn Outlook.shortfalls(self) -> List<Shortfall> { @seasons.map(season => season.s
 fn Outlook.savings(self) -> List<Money> { @seasons.map(season => season.from_savings) }
 
 fn Outlook.deficits(self) -> List<Money> { @seasons.map(season => season.deficit) }
+
+fn Outlook.sold(self) -> List<Text> { @seasons.map(season => json.encode(season.animals_sold)) }
 
 test "a drought takes the farm's maize, milk, wages and the price of its goats" {
   seasons = outlook_for(farm_json, dry_json).shortfalls()
@@ -51,7 +53,7 @@ test "any household's shortfall is that of its results, if every crop and price 
 
 test "the farm's savings go at harvest, and aren't there again in the lean season" {
   found = outlook_for(farm_json, dry_json)
-  expect found.savings() == [2_800, 0]
+  expect found.savings() == [2_800, 0] and found.year.animals_sold.is_empty()
   expect found.deficits() == [7_910, 14_200] and found.year.deficit == 22_110
 }
 
@@ -87,4 +89,53 @@ test "a season's cuts are summed exactly, and rounded down once" {
   said = farm_json.replace("4000", "0.01").replace("3000", "0.01")
   under = `{"yield_loss": {"maize": 50}, "spending_cut": {"household_goods": 90, "school": 90}}`
   expect outlook_for(said, under).seasons[1].from_spending == 0.01
+}
+
+fn coping_with_the_cow() -> Text { coping_json.replace(`"goat": 3`, `"goat": 3, "cow": 0`) }
+
+test "the cow is sold only once the goats are down to those that are kept" {
+  found = outlook_for(farm_json, coping_with_the_cow())
+  expect found.seasons[0] == outlook_for(farm_json, coping_json).seasons[0]
+  expect found.sold() == [`{"goat":4}`, `{"goat":1,"cow":1}`]
+  expect found.seasons[1].from_animals == 12_200 and found.deficits() == [0, 0]
+}
+
+test "of two animals that fetch the same, the survey's first is sold first" {
+  local = json.decode<Survey>(samples.dairy_valley_json.replace("[30000, 20000]", "[4000, 5000]"))
+  visit = Interview { interviewer_id: "ian", answers: samples.said(farm_json) }
+  under =
+    json.decode<Scenario>(coping_with_the_cow().replace(`"goat": 20`, `"goat": 20, "cow": 50`))
+  expect report_on(visit, local, under).outlook.value.sold() == [`{"cow":1,"goat":3}`, `{"goat":2}`]
+}
+
+test "an animal that would fetch nothing isn't sold" {
+  found = outlook_for(farm_json, coping_with_the_cow().replace(`"goat": 20`, `"goat": 100`))
+  expect found.sold() == [`{"cow":1}`, `{}`]
+  expect found.seasons.map(season => season.from_animals) == [7_910, 12_090]
+}
+
+test "a flagged herd is shown, and none of it is sold" {
+  found = report_for(farm_json.replace(`"at_end": 8`, `"at_end": 7`), coping_json)
+  expect found.verdict == :has_gaps and found.gaps.map(gap => gap.id) == ["herd:goat:unaccounted:1"]
+  expect found.outlook.value.year.animals_sold.is_empty()
+  expect found.outlook.value.deficits() == [7_910, 12_200]
+}
+
+test "a labourer can't spend wages or sell goats before they come" {
+  labourer = `
+    {"household": {"people": 4}, "crops": {},
+    "animals": {"herds": [{"animal": "goat", "at_start": 0, "at_end": 2,
+      "changes": [{"season": "lean", "event": "received", "heads": 2}]}]},
+    "work": {"cash_at_start": 8640,
+      "earnings": [{"season": "lean", "kind": "farm_work", "cash": 26800}]},
+    "purchases": {"cash_at_end": 10000, "food": [
+      {"food": "maize", "season": "harvest", "amount": 432, "measure": "kg"},
+      {"food": "maize", "season": "lean", "amount": 420, "measure": "kg"}]}}
+    `
+  found = outlook_for(labourer, `
+    {"price_rise": {"maize": 25}, "earnings_loss": {"farm_work": 30}, "sell_down_to": {"goat": 0}}
+    `)
+  expect found.shortfalls().map(short => short.cash_needed) == [2_160, 12_240]
+  expect found.savings() == [0, 10_000] and found.sold() == [`{}`, `{"goat":1}`]
+  expect found.seasons[1].from_animals == 2_240 and found.deficits() == [2_160, 0]
 }
