@@ -7,7 +7,7 @@ import ./units { Kg, Money }
 type BySeason = [Int; 3]
 
 const days: BySeason = [120, 125, 120]
-const goat_prices: BySeason = [3_500_00, 3_000_00, 2_500_00]
+pub const goat_prices: BySeason = [3_500_00, 3_000_00, 2_500_00]
 const more_than_any_use = 1_000_000_000
 
 data FoodBook {
@@ -25,15 +25,18 @@ data FoodBook {
 
 pub data Imbalance { id: Text, worth: Int, is_tolerated: Bool }
 
+pub data Entry { at: Int, purpose: Text, item: Text, amount: Int }
+
 pub type Model {
   foods: [FoodBook; 3] = [FoodBook {}; 3],
-  goats: BySeason = [0; 3],
+  pub goats: BySeason = [0; 3],
   pub income: BySeason = [0; 3],
   pub spending: BySeason = [0; 3],
   pub food_spending: BySeason = [0; 3],
   pub harvest_income: BySeason = [0; 3],
   pub diet: [Energy; 3] = [Energy {}; 3],
   pub unmet_kcal: BySeason = [0; 3],
+  pub entries: List<Entry> = [],  // each sum, and each food's "own_meals" and "own_sales"
   pub missing: Set<Text> = Set(),
   pub imbalances: List<Imbalance> = [],
 }
@@ -75,7 +78,9 @@ fn Model.weigh(edit self, story: Story, when: When, portion: Portion, event: Str
 }
 
 fn Model.count_cash(edit self, sum: Int?, when: When, item: Str, purpose: Str) -> Int {
-  @known(sum, "cash:{item}:missing_figure:{purpose}:{when.name}")
+  amount = @known(sum, "cash:{item}:missing_figure:{purpose}:{when.name}")
+  @entries.push(Entry { at: Int(when), purpose, item, amount })
+  amount
 }
 
 fn Model.enter(edit self, story: Story, when: When, line: stories.Line) {
@@ -245,18 +250,21 @@ fn Model.eat(edit self, fare: Fare) {
     eaten.received += kcal_in(fare, acquired[at] - bought)
     own_kcal = share(kcal_in(fare, from_store[at]), own, taken)
     eaten.stocks += kcal_in(fare, from_store[at]) - own_kcal
+    harvest += if book.forgotten_harvests[at] > 0 { more_than_any_use } else { book.produced[at] }
+    own_sales = if book.forgotten_sales[at] > 0 and harvest > 0 {
+      book.sales[at]
+    } else {
+      share(book.sales[at], min(own, harvest), taken)
+    }
+
+    harvest -= min(own, harvest)
+    @entries.push(Entry { at, purpose: "own_meals", item: fare.name, amount: own_kcal })
+    @entries.push(Entry { at, purpose: "own_sales", item: fare.name, amount: own_sales })
     if fare is :milk {
       eaten.animals += own_kcal
     } else {
       eaten.harvest += own_kcal
-      harvest += if book.forgotten_harvests[at] > 0 { more_than_any_use } else { book.produced[at] }
-      @harvest_income[at] += if book.forgotten_sales[at] > 0 and harvest > 0 {
-        book.sales[at]
-      } else {
-        share(book.sales[at], min(own, harvest), taken)
-      }
-
-      harvest -= min(own, harvest)
+      @harvest_income[at] += own_sales
     }
   }
 }

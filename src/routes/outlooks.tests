@@ -1,4 +1,5 @@
 import /src/drought { Shock, Shortfall }
+import /src/outlook_model { Drought }
 import /src/samples { coping_json, dairy_valley, dry_json, farm_json, valley }
 import /src/stories { Story }
 import /src/units { Money }
@@ -138,4 +139,48 @@ test "a labourer can't spend wages or sell goats before they come" {
   expect found.shortfalls().map(short => short.cash_needed) == [2_160, 12_240]
   expect found.savings() == [0, 10_000] and found.sold() == [`{}`, `{"goat":1}`]
   expect found.seasons[1].from_animals == 2_240 and found.deficits() == [2_160, 0]
+}
+
+fn Story.outlook(self, dry: Drought) -> Outlook {
+  (visit, under) = (Interview { interviewer_id: "ian", answers: @answers() }, dry.scenario())
+  under.validate(valley())
+  report_on(visit, valley(), under).outlook.value
+}
+
+test "any household's outlook is the model's" (told: Story, is_recounted: Bool, dry: Drought) {
+  story = if is_recounted { outlook_model.recounted(told) } else { told }
+  (found, plain) = (story.outlook(dry), outlook_model.seasons(story, dry))
+  for at, season in found.seasons {
+    (short, wanted) = (season.shortfall.value, plain[at])
+    expect short.food_short_kcal == wanted.kcal and short.income_lost.units == wanted.income_lost
+    expect short.extra_food_cost.units == wanted.extra_food_cost
+    expect short.cash_needed.units == wanted.cash_needed
+    expect season.from_spending.units == wanted.from_spending
+    expect season.from_savings.units == wanted.from_savings
+    expect season.from_animals.units == wanted.from_animals
+    expect season.animals_sold.get("goat") == if wanted.goats > 0 { wanted.goats } else { none }
+    expect season.deficit.units == wanted.deficit
+  }
+
+  expect found.year.shortfall.value.cash_needed.units == plain.sum(season => season.cash_needed)
+  expect found.year.from_spending.units == plain.sum(season => season.from_spending)
+  expect found.year.from_savings.units == plain.sum(season => season.from_savings)
+  expect found.year.from_animals.units == plain.sum(season => season.from_animals)
+  expect found.year.animals_sold.values().sum() == plain.sum(season => season.goats)
+  expect found.year.deficit.units == plain.sum(season => season.deficit)
+}
+
+test "no household uses more cash or goats than it said it ended with" (told: Story, dry: Drought) {
+  story = outlook_model.recounted(told)
+  whole = story.outlook(dry).year
+  expect whole.from_savings.units <= (stories.hundredths(story.recall(story.cash_at_end)) else 0)
+  goats = whole.animals_sold.get("goat") else 0
+  expect goats <= (story.recall(story.goats_at_end) else 0)
+  expect whole.from_animals <= Money(2_500) * goats
+}
+
+test "a worse drought never lowers a season's deficit" (told: Story, dry: Drought, other: Drought) {
+  story = outlook_model.recounted(told)
+  (mild, worse) = (story.outlook(dry), story.outlook(dry.worsened_by(other)))
+  for at, season in mild.seasons { expect 0 <= season.deficit <= worse.seasons[at].deficit }
 }
