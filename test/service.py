@@ -1,5 +1,6 @@
 #!/usr/bin/env python3
 """Tries the built server, with real sockets and files, on the largest inputs that it allows."""
+import decimal
 import json
 import os
 import subprocess
@@ -23,7 +24,7 @@ class Server:
         with urllib.request.urlopen(request, timeout=30) as response:
             reply = response.read()
         print(f"{method} {path}: {len(reply)} bytes in {time.monotonic() - began:.3f} s")
-        return json.loads(reply)
+        return json.loads(reply, parse_float=decimal.Decimal)
 
     def join(self, name):
         token = self.call("POST", "/join", {"name": name, "password": "a long password"})["token"]
@@ -91,6 +92,38 @@ def largest_sections(event, herd_event, amount, food_count):
     }
 
 
+def selling_sections():
+    """A household that has the most to lose, and the most animals that it could sell."""
+    sections = largest_sections("sold", "sold", 10_000, food_count=100)
+    for herd in sections["animals"]["herds"]:
+        herd["changes"] = [
+            {"season": SEASONS[at // 2 % 12], "event": ["born", "sold"][at % 2], "heads": 10_000}
+            for at in range(100)
+        ]
+    return sections
+
+
+def worst_scenario(animal_price_fall):
+    return {
+        "yield_loss": dict.fromkeys(FOODS, 100),
+        "price_rise": dict.fromkeys(FOODS, 1000),
+        "earnings_loss": {"trade": 100},
+        "animal_price_fall": dict.fromkeys(ANIMALS, animal_price_fall),
+        "spending_cut": {"school": 100},
+        "sell_down_to": dict.fromkeys(ANIMALS, 0),
+    }
+
+
+def check_outlook(server, results_path, animal_price_fall):
+    """Returns how many animals are sold."""
+    path = results_path.split("/results")[0] + "/outlook"
+    outlook = server.call("POST", path, worst_scenario(animal_price_fall))
+    for period in outlook["seasons"] + [outlook["year"]]:
+        parts = [period[name] for name in ["from_spending", "from_savings", "from_animals", "deficit"]]
+        assert min(parts) >= 0 and sum(parts) == period["cash_needed"] > 0
+    return sum(outlook["year"]["animals_sold"].values())
+
+
 def interview(server, survey, sections):
     """Returns the path of the results under the worst shock."""
     path = f"{survey}/interviews/" + server.call("POST", f"{survey}/interviews")["id"]
@@ -122,6 +155,7 @@ def main():
             path = interview(server, survey, sections)
             results[path] = server.call("GET", path)
             assert results[path]["verdict"] == verdict
+            assert check_outlook(server, path, animal_price_fall=100) == 0
         server.call("PUT", survey, LARGEST_SURVEY)
 
         # The interviews are really on the disk.
@@ -132,6 +166,9 @@ def main():
         assert len(server.call("GET", f"{survey}/interviews")["items"]) == 3
         for path, before in results.items():
             assert server.call("GET", path) == before
+
+        path = interview(server, survey, selling_sections())
+        assert check_outlook(server, path, animal_price_fall=99) == 20 * 10_000
 
         server.process.terminate()
         assert server.process.wait(10) == 0, "the server didn't stop cleanly"
