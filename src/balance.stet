@@ -69,9 +69,26 @@ pub fn imbalance(changes: [Int]) -> Imbalance {
   Imbalance { overdrawn, overdrawn_by, unaccounted: stock + overdrawn }
 }
 
+// Whether `kept` is still left at the end of this season and every later one, if `taken` has gone.
+pub spec fn can_spare(taken: Int, stocks: [Int], kept: Int, season: Int) -> Bool {
+  taken <= 0 or every later in max(season, 0)..stocks.size { stocks[later] - taken >= kept }
+}
+
+pub spec fn is_most_spare(taken: Int, stocks: [Int], kept: Int, season: Int) -> Bool {
+  can_spare(taken, stocks, kept, season) and not can_spare(taken + 1, stocks, kept, season)
+}
+
+// Whether a running total starts at zero or more, and only grows.
+pub spec fn never_falls(totals: [Int]) -> Bool {
+  every at in 0..totals.size { 0 <= (totals.get(at - 1) else 0) <= totals[at] }
+}
+
 // How much of a stock can have been taken by the end of each season, if `kept` has to be left then
 // and at the end of every later one.
 pub fn spare(stocks: [Int], kept: Int) -> List<Int> {
+  claim result.size == stocks.size and never_falls(result)
+  claim every at in 0..stocks.size { is_most_spare(result[at], stocks, kept, at) }
+
   List.filled_by(stocks.size, at => {
     least = stocks[at..].min() else panic("this season has a stock")
     max(least - kept, 0)

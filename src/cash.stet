@@ -76,16 +76,63 @@ fn change_in(payments: [Payment], season: Int) -> Int {
   (came_in - went_out).units
 }
 
+spec fn held_by(payments: [Payment], season: Int) -> Int {
+  payments.sum(payment => {
+    if payment.season <= season and payment.purpose is not :cash_at_end {
+      payment.gain()
+    } else {
+      0
+    }
+  })
+}
+
+// Whether the household can have spent this many more hundredths by the end of a season, out of
+// cash that it's known to have had from then on.
+pub spec fn can_spare(payments: [Payment], season_count: Int, season: Int, spent: Int) -> Bool {
+  held = range_list(0, season_count).map(at => held_by(payments, at))
+  unaccounted = balance.left_over(stocks(payments, season_count))
+  spent <= 0
+    or ((every payment in payments { payment.sum is not :unknown })
+      and balance.can_spare(spent, held, unaccounted, season))
+}
+
+pub spec fn said_left(payments: [Payment], season_count: Int) -> Int {
+  payments.sum(payment => {
+    if payment.season < season_count and payment.purpose is :cash_at_end {
+      payment.hundredths()
+    } else {
+      0
+    }
+  })
+}
+
 // The savings that can have been spent by the end of each season. Cash that's unaccounted for may
 // have gone at any time, and so may any amount while a sum is unknown.
 pub fn spare(payments: [Payment], season_count: Size) -> List<Money> {
+  claim result.size == season_count and balance.never_falls(result.map(each => each.units))
+  claim every at in 0..season_count {
+    can_spare(payments, season_count, at, result[at].units)
+      and not can_spare(payments, season_count, at, result[at].units + 1)
+  }
+
+  // It's never more than the household said it ended the year with.
+  claim every savings in result { savings.units <= max(said_left(payments, season_count), 0) }
+
   if payments.any(payment => payment.sum is :unknown) { return List.filled(season_count, Money(0)) }
   held = List.filled_by(season_count, season => held_after(payments, season).units)
+  prove if season_count > 0 {
+    held[season_count - 1] - left_by(payments, season_count - 1)
+        == said_left(payments, season_count)
+      and balance.left_over(stocks(payments, season_count)) >= left_by(payments, season_count - 1)
+  }
+
   balance.spare(held, kept: imbalance(payments, season_count).unaccounted)
     .map(each => Money.units(each))
 }
 
 fn held_after(payments: [Payment], season: Int) -> Money {
+  claim result.units == held_by(payments, season)
+
   so_far =
     payments.filter(payment => payment.season <= season and payment.purpose is not :cash_at_end)
   known(so_far, payment => payment.purpose.comes_in)

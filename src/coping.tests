@@ -11,6 +11,7 @@ fn sales_for(needs: [Need], flocks: [Flock]) -> List<Cover> {
   herds = List.filled_by(flocks.size, at => Offer {
     animal: "{at}",
     price: Money(flocks[at].price),
+    rank: at,
     spare: List.filled_by(4, season => flocks[at].gains[..season + 1].sum(gain => Int(gain))),
   })
 

@@ -48,7 +48,7 @@ pub data Exposure {
 } where staple_kcal_per_kg > 0
 
 // What a drought takes in one season.
-pub data Losses { kcal: Int, income: Money, extra_food_cost: Money, staple_rise: PriceRise }
+pub data Losses { kcal: Kcal, income: Stake, extra_food_cost: Stake, staple_rise: PriceRise }
 
 spec fn Estimate.is_of(self, exposed: [Exposure], shock: Shock) -> Bool {
   @shock == shock
@@ -179,6 +179,8 @@ pub fn shortfall(exposure: Exposure, shock: Shock) -> Shortfall {
 }
 
 pub fn Exposure.after(self, lost: Losses) -> Shortfall {
+  claim result.cash_needed >= 0
+
   unmet = @needed_kcal - @eaten_kcal
   food_short_kcal = max(unmet + lost.kcal, 0)
   staple_kg = Kg.units(scale(food_short_kcal, Kg(1).units, @staple_kcal_per_kg))

@@ -83,9 +83,24 @@ pub fn Herd.imbalance(self, season_count: Size) -> Imbalance {
   balance.imbalance(by_season)
 }
 
+// Whether this many more animals can have been sold by the end of a season.
+pub spec fn Herd.can_spare(self, kept: Int, season_count: Int, season: Int, sold: Int) -> Bool {
+  counts = range_list(0, season_count).map(at => (@at_start else 0) + gained_by(@changes, at))
+  sold <= 0 or (@is_possible(season_count) and balance.can_spare(sold, counts, kept, season))
+}
+
 // How many animals can have been sold by the end of each season, beyond those that were, if the
 // herd is never to have fewer than `kept`. A herd that's flagged has none to spare.
 pub fn Herd.spare(self, kept: Heads, season_count: Size) -> List<Int> {
+  claim result.size == season_count and balance.never_falls(result)
+  claim every at in 0..season_count {
+    @can_spare(kept, season_count, at, result[at])
+      and not @can_spare(kept, season_count, at, result[at] + 1)
+  }
+
+  // The household ends the year with all that it would keep.
+  claim every sold in result { sold == 0 or (@at_end is some(left) and left - sold >= kept) }
+
   gap = @imbalance(season_count)
   is_known = @at_start is not none
     and @at_end is not none
@@ -99,6 +114,8 @@ pub fn Herd.spare(self, kept: Heads, season_count: Size) -> List<Int> {
 
 // What the known counts leave at the end of a season.
 fn Herd.count_after(self, season: Int) -> Int {
+  claim result == (@at_start else 0) + gained_by(@changes, season)
+
   so_far = @changes.filter(change => change.season <= season)
   (@at_start else 0) + so_far.sum(change => change.event.sign * (change.heads else 0))
 }

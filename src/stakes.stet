@@ -20,7 +20,20 @@ pub data Stakes {
   expenses: List<Part>,
 }
 
+pub spec fn known_expenses(payments: [Payment], season: Int) -> Int {
+  payments.sum(payment => if payment.purpose is :expense and payment.season == season {
+    payment.hundredths()
+  } else {
+    0
+  })
+}
+
 pub fn by_season(year: Year, season_count: Size) -> List<Stakes> {
+  claim result.size == season_count
+  claim every at in 0..season_count {
+    result[at].expenses.sum(part => part.amount) == known_expenses(year.payments, at)
+  }
+
   var seasons = List.filled_by(season_count, at => Stakes {
     earnings: paid(year.payments, :earning, at),
     animal_sales: paid(year.payments, :animal_sale, at),
@@ -44,6 +57,13 @@ pub fn by_season(year: Year, season_count: Size) -> List<Stakes> {
 
 // A season's known sums for one purpose.
 fn paid(payments: [Payment], purpose: Purpose, season: Int) -> List<Part> {
+  claim result.sum(part => part.amount)
+    == payments.sum(payment => if payment.purpose == purpose and payment.season == season {
+      payment.hundredths()
+    } else {
+      0
+    })
+
   payments
     .filter(payment => payment.purpose == purpose and payment.season == season)
     .filter_map(payment => Part { name: payment.item, amount: (try payment.sum.amount()).units })
@@ -65,6 +85,8 @@ pub fn Stakes.losses(self, under: Scenario, staple: Str) -> Losses {
 
 // The most of its expenses that the household would give up, rounded down.
 pub fn Stakes.spending_cut(self, under: Scenario) -> Money {
+  claim 0 <= result.units <= @expenses.sum(part => part.amount)
+
   Money.units(Int(weighted(@expenses, name => under.spending_cut.get(name) else 0) / 100))
 }
 

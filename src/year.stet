@@ -20,11 +20,18 @@ pub data Year {
   payments: List<Payment> = [],
 }
 
+pub spec fn has_each_herd_once(herds: [HerdYear]) -> Bool {
+  every at, each in herds {
+    every earlier in 0..at { herds[earlier].animal.name != each.animal.name }
+  }
+}
+
 // Converts the sections that have been answered. Fails with a 400 at the first line that doesn't
 // fit the survey. Each `path` below is that of the line in its section.
 pub fn reconstruct(local: Survey, said: Answers) -> Year {
   claim if succeeds { told.is_year(result, local, said) }
   claim if succeeds { anonymity.uses_only_survey_names(local, said) }
+  claim if succeeds { has_each_herd_once(result.herds) }
 
   var year = Year {}
   if said.crops is some(crops) { year.add_food_lines(local, crops.food, from_animals: false) }
@@ -105,7 +112,10 @@ fn Year.add_acquisitions(edit self, local: Survey, lines: [Acquisition], is_boug
 
 fn Year.add_herds(edit self, local: Survey, lines: [answers.HerdLine]) {
   proved require @herds.is_empty()
-  claim if succeeds { told.are_herds(@herds, local, lines) }
+  claim if succeeds {
+    told.are_herds(@herds, local, lines) and has_each_herd_once(@herds)
+  }
+
   claim if succeeds { @payments == old @payments + told.herd_trades(local, lines) }
   claim if succeeds { anonymity.in_herds(local, lines) }
 
@@ -138,6 +148,10 @@ fn Year.add_cash(edit self, season: Size, purpose: Purpose, item: Str, remembere
 
 fn Year.add_herd(edit self, local: Survey, path: Str, line: answers.HerdLine) {
   claim if succeeds { anonymity.in_herds(local, [line]) }
+  claim if succeeds {
+    every each in old @herds { each.animal.name != line.animal }
+  }
+
   claim if succeeds {
     @herds.last() is some(added)
       and told.is_herd(added, local, line)

@@ -4,6 +4,7 @@ import json { Json }
 import server/http { Later, Request, SignedIn }
 import server/verbs { Verbs }
 import /src/access
+import /src/drought { Shock }
 import /src/input
 import /src/interview { Interview }
 import /src/outlook { Outlook }
@@ -12,6 +13,7 @@ import /src/scenario { Scenario }
 import /src/state { database }
 import /src/survey { Survey }
 import /src/year
+import ./results
 
 pub fn add_routes(edit router: http.Router<Text>) {
   router.read("POST /surveys/:survey_id/interviews/:id/outlook", show)
@@ -34,6 +36,9 @@ fn show(
   body: Later<Scenario>,
 ) -> Report {
   claim before access.admit(_, member_id, _, _) { member_id == caller.id }
+  claim if succeeds {
+    any report_on(_, _, _) returned found { identical(found, result) }
+  }
 
   database.read(request, state => {
     viewer = access.admit(state, caller.id, survey_id, :see)
@@ -47,6 +52,22 @@ fn show(
 }
 
 fn report_on(visit: Interview, local: Survey, under: Scenario) -> Report {
+  spec told_year = year.reconstruct(local, visit.answers)
+  claim succeeds == (visit.unanswered().is_empty() and told_year succeeds)
+  claim if succeeds {
+    result.outlook.value == outlook.work_out(local, told_year, result.people, under)
+  }
+
+  claim if succeeds { result.outlook.value.is_affordable(told_year, under) }
+
+  // No gap is hidden by asking for an outlook.
+  claim if succeeds and results.results_of(visit, local, Shock {}) returns shown {
+    result.verdict == shown.verdict
+      and result.gaps == shown.gaps
+      and result.people == shown.people
+      and result.currency == shown.currency
+  }
+
   (people, ranked) = (visit.people(), probing.ranked(visit.findings(local)))
   reconstructed = year.reconstruct(local, visit.answers)
   Report {

@@ -1,4 +1,4 @@
-import /src/drought { Shock, Shortfall }
+import /src/drought { Shortfall }
 import /src/outlook_model { Drought }
 import /src/samples { coping_json, dairy_valley, dry_json, farm_json, valley }
 import /src/stories { Story }

@@ -19,8 +19,8 @@ pub fn add_routes(edit router: http.Router<Text>) {
   router.read("GET /surveys/:survey_id/interviews/:id/results", show)
 }
 
-// No other reply has these figures, so nobody gets them without their gaps.
-data Results is Json {
+// Nobody gets these figures without their gaps.
+internal data Results is Json {
   verdict: Verdict,
   gaps: List<Finding>,
   people: Int,
@@ -55,7 +55,7 @@ spec fn is_about_possible_diet(gap: gaps.Gap, shown: Budget) -> Bool {
     and any season in shown.seasons { gap.season == season.name and season.diet.is_possible() }
 }
 
-fn results_of(visit: Interview, local: Survey, shock: Shock) -> Results {
+internal fn results_of(visit: Interview, local: Survey, shock: Shock) -> Results {
   // The claims are about `told_year`, which is exactly what the household said.
   spec told_year = year.reconstruct(local, visit.answers)
   claim if succeeds {
