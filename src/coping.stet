@@ -1,5 +1,7 @@
 // How a household meets each season's need for cash: by giving up spending, then from its savings,
 // and then by selling animals.
+part lemmas/coping
+
 import ./balance { never_falls }
 import ./units { Money, Name }
 
@@ -103,6 +105,16 @@ spec fn heads_gone(lots: [Lot], animal: Text) -> Int {
 }
 
 spec fn raised(lots: [Lot]) -> Int { lots.sum(lot => lot.offer.price.units * lot.sold) }
+
+// Whether the two differ only in that animals fetch no more than in `other`.
+pub spec fn Means.are_within(self, other: Means) -> Bool {
+  @cuts == other.cuts
+    and @savings == other.savings
+    and @herds.size == other.herds.size
+    and every at, offer in @herds {
+      offer.spare == other.herds[at].spare and offer.price <= other.herds[at].price
+    }
+}
 
 pub fn cover(needs: [Money], means: Means) -> List<Cover> {
   proved require means.fit(needs)

@@ -179,7 +179,7 @@ pub fn shortfall(exposure: Exposure, shock: Shock) -> Shortfall {
 }
 
 pub fn Exposure.after(self, lost: Losses) -> Shortfall {
-  claim result.cash_needed >= 0
+  claim result.cash_needed >= 0 and result.cash_needed.units == @cash_after(lost)
 
   unmet = @needed_kcal - @eaten_kcal
   food_short_kcal = max(unmet + lost.kcal, 0)
@@ -223,6 +223,35 @@ spec fn exact_cash_needed(exposure: Exposure, shock: Shock) -> Int {
   scaled(exposure.staple_price.units * (100 + shock.price_rise), grams, 100_000)
     + scaled(exposure.harvest_income.units, shock.harvest_loss, 100)
     + scaled(exposure.food_spending.units, shock.price_rise, 100)
+}
+
+pub spec fn Exposure.cash_after(self, lost: Losses) -> Int {
+  grams = scaled(max(@needed_kcal - @eaten_kcal + lost.kcal, 0), 1_000, @staple_kcal_per_kg)
+  scaled(@staple_price.units * (100 + lost.staple_rise), grams, 100_000)
+    + lost.income.units
+    + lost.extra_food_cost.units
+}
+
+pub spec fn Losses.are_within(self, other: Losses) -> Bool {
+  @kcal <= other.kcal
+    and @income <= other.income
+    and @extra_food_cost <= other.extra_food_cost
+    and @staple_rise <= other.staple_rise
+}
+
+pub proof fn greater_losses_never_help(exposure: Exposure, mild: Losses, worse: Losses) {
+  require mild.are_within(worse)
+  claim exposure.cash_after(mild) <= exposure.cash_after(worse)
+
+  unmet = exposure.needed_kcal - exposure.eaten_kcal
+  (price, kcal_per_kg) = (exposure.staple_price.units, exposure.staple_kcal_per_kg)
+  scaled_grows(
+    price * (100 + mild.staple_rise),
+    price * (100 + worse.staple_rise),
+    scaled(max(unmet + mild.kcal, 0), 1_000, kcal_per_kg),
+    scaled(max(unmet + worse.kcal, 0), 1_000, kcal_per_kg),
+    100_000,
+  )
 }
 
 pub proof fn a_worse_shock_never_helps(

@@ -1,4 +1,6 @@
 // What a scenario would leave a household short of, and how much of that it could cover.
+part lemmas/outlook
+
 import format
 import json { Json }
 import ./balance
@@ -112,53 +114,6 @@ spec fn Period.shows(self, cover: Cover) -> Bool {
     }
 }
 
-proof fn within_means(
-  so_far: [Period],
-  covers: [Cover],
-  means: Means,
-  year: Year,
-  under: Scenario,
-  season_count: Int,
-) {
-  require has_each_herd_once(year.herds),
-    are_means(means, year, under, season_count),
-    means.allow(covers)
-  require 0 < covers.size <= season_count, so_far.size == covers.size
-  require every at in 0..covers.size { so_far[at].shows(covers[at]) }
-  claim stays_within(so_far, year, under, season_count)
-
-  at = covers.size - 1
-  prove so_far.sum(each => each.from_savings.units) == coping.savings_spent(covers)
-  prove so_far.sum(each => each.from_animals.units) == coping.takings_spent(covers)
-  prove every animal: Text {
-    heads_sold(so_far, animal) == coping.all_sold(covers, animal)
-  }
-
-  prove every animal: Text {
-    heads_sold(so_far, animal) <= 0 or any owned in year.herds {
-      owned.animal.name == animal
-        and may_sell(owned, under, season_count, at, heads_sold(so_far, animal))
-    }
-  } by {
-    one_herd_spares(means.herds, animal, at)
-  }
-
-  prove coping.fetched(means.herds, covers) == year.herds.sum(
-    owned => exact_price(owned.animal, under) * heads_sold(so_far, owned.animal.name)
-  )
-}
-
-proof fn one_herd_spares(herds: [Offer], animal: Text, season: Int) {
-  require every at, each in herds {
-    every earlier in 0..at { herds[earlier].animal != each.animal }
-  }
-
-  claim coping.heads_spare(herds, animal, season) == 0 or any at in 0..herds.size {
-    herds[at].animal == animal
-      and herds[at].spare_by(season) == coping.heads_spare(herds, animal, season)
-  }
-}
-
 fn shortfalls_under(
   under: Scenario,
   local: Survey,
@@ -248,4 +203,34 @@ fn heads_by_animal(sales: [Sale]) -> Map<Name, Int> {
   for sale in sales { heads.get_or_insert(sale.animal, 0) += sale.heads }
 
   heads
+}
+
+pub proof fn a_worse_drought_never_helps(
+  local: Survey,
+  year: Year,
+  people: Int,
+  mild: Scenario,
+  worse: Scenario,
+) {
+  require has_each_herd_once(year.herds), mild.is_within(worse)
+  claim if work_out(local, year, people, mild) returns lesser
+      and work_out(local, year, people, worse) returns greater {
+    every at in 0..local.seasons.size { lesser.seasons[at].deficit <= greater.seasons[at].deficit }
+  }
+
+  if stakes.by_season(year, local.seasons.size) returns at_stake
+      and drought.exposures(local, year, people) returns exposed
+      and shortfalls_under(mild, local, exposed, at_stake) returns short
+      and shortfalls_under(worse, local, exposed, at_stake) returns shorter
+      and means_under(mild, local, year, at_stake) returns more
+      and means_under(worse, local, year, at_stake) returns less {
+    needs_grow(exposed, at_stake, local, mild, worse)
+    means_shrink(year, at_stake, local, mild, worse)
+    (needs, greater_needs) =
+      (short.map(season => season.cash_needed), shorter.map(season => season.cash_needed))
+    if coping.cover(needs, more) returns covers
+        and coping.cover(greater_needs, less) returns worse_covers {
+      coping.deficits_grow(covers, needs, more, worse_covers, greater_needs, less, needs.size)
+    }
+  }
 }

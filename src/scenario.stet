@@ -19,6 +19,17 @@ pub data Scenario {
 
 pub Scenario is Json
 
+// Whether no loss, rise or fall is greater than in `worse`, where the household does as much to
+// cope.
+pub spec fn Scenario.is_within(self, worse: Scenario) -> Bool {
+  @spending_cut == worse.spending_cut and @sell_down_to == worse.sell_down_to and every name: Text {
+    (@yield_loss.get(name) else 0) <= (worse.yield_loss.get(name) else 0)
+      and (@price_rise.get(name) else 0) <= (worse.price_rise.get(name) else 0)
+      and (@earnings_loss.get(name) else 0) <= (worse.earnings_loss.get(name) else 0)
+      and (@animal_price_fall.get(name) else 0) <= (worse.animal_price_fall.get(name) else 0)
+  }
+}
+
 // Fails with a 400 at the first unknown name, which would otherwise be no shock.
 pub fn Scenario.validate(self, local: Survey) {
   check_names("yield_loss", @yield_loss.keys(), name => local.food(name) is not none)

@@ -69,7 +69,30 @@ fn paid(payments: [Payment], purpose: Purpose, season: Int) -> List<Part> {
     .filter_map(payment => Part { name: payment.item, amount: (try payment.sum.amount()).units })
 }
 
+spec fn exact_sum(parts: [Part], percent: fn(Text) -> Int) -> Int {
+  parts.sum(part => part.amount * percent(part.name))
+}
+
+// Each figure is summed exactly over its names, and then rounded up once.
+pub spec fn Stakes.lose(self, lost: Losses, under: Scenario, staple: Text) -> Bool {
+  meals = exact_sum(@own_meals, name => under.yield_loss.get(name) else 0)
+  income = exact_sum(@own_sales, name => under.yield_loss.get(name) else 0)
+    + exact_sum(@earnings, name => under.earnings_loss.get(name) else 0)
+    + exact_sum(@animal_sales, name => under.animal_price_fall.get(name) else 0)
+  extra_cost = exact_sum(@food_purchases, name => under.price_rise.get(name) else 0)
+  lost.kcal == meals.ceil_div(100)
+    and lost.income.units == income.ceil_div(100)
+    and lost.extra_food_cost.units == extra_cost.ceil_div(100)
+    and lost.staple_rise == (under.price_rise.get(staple) else 0)
+}
+
+pub spec fn Stakes.exact_cut(self, under: Scenario) -> Int {
+  exact_sum(@expenses, name => under.spending_cut.get(name) else 0) / 100
+}
+
 pub fn Stakes.losses(self, under: Scenario, staple: Str) -> Losses {
+  claim @lose(result, under, staple)
+
   meals = weighted(@own_meals, name => under.yield_loss.get(name) else 0)
   income = weighted(@own_sales, name => under.yield_loss.get(name) else 0)
     + weighted(@earnings, name => under.earnings_loss.get(name) else 0)
@@ -85,6 +108,7 @@ pub fn Stakes.losses(self, under: Scenario, staple: Str) -> Losses {
 
 // The most of its expenses that the household would give up, rounded down.
 pub fn Stakes.spending_cut(self, under: Scenario) -> Money {
+  claim result.units == @exact_cut(under)
   claim 0 <= result.units <= @expenses.sum(part => part.amount)
 
   Money.units(Int(weighted(@expenses, name => under.spending_cut.get(name) else 0) / 100))
@@ -96,3 +120,48 @@ fn weighted(parts: [Part], percent: fn(Text) -> Int) -> i128 {
 }
 
 fn rounded_up(weighted_sum: i128) -> Int { Int((weighted_sum + 99) / 100) }
+
+pub proof fn losses_grow(
+  at_stake: Stakes,
+  staple: Text,
+  mild: Scenario,
+  worse: Scenario,
+  lesser: Losses,
+  greater: Losses,
+) {
+  require mild.is_within(worse),
+    at_stake.lose(lesser, mild, staple),
+    at_stake.lose(greater, worse, staple)
+  claim lesser.are_within(greater)
+
+  sum_grows(
+    at_stake.own_meals,
+    name => mild.yield_loss.get(name) else 0,
+    name => worse.yield_loss.get(name) else 0,
+  )
+  sum_grows(
+    at_stake.own_sales,
+    name => mild.yield_loss.get(name) else 0,
+    name => worse.yield_loss.get(name) else 0,
+  )
+  sum_grows(
+    at_stake.earnings,
+    name => mild.earnings_loss.get(name) else 0,
+    name => worse.earnings_loss.get(name) else 0,
+  )
+  sum_grows(
+    at_stake.animal_sales,
+    name => mild.animal_price_fall.get(name) else 0,
+    name => worse.animal_price_fall.get(name) else 0,
+  )
+  sum_grows(
+    at_stake.food_purchases,
+    name => mild.price_rise.get(name) else 0,
+    name => worse.price_rise.get(name) else 0,
+  )
+}
+
+proof fn sum_grows(parts: [Part], percent: fn(Text) -> Int, greater: fn(Text) -> Int) {
+  require every part in parts { percent(part.name) <= greater(part.name) }
+  claim exact_sum(parts, percent) <= exact_sum(parts, greater)
+}
