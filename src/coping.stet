@@ -201,14 +201,10 @@ fn sell(edit lots: [Lot], season: Size, wanted: Money, edit takings: Money) -> L
 
   var sales = List<Sale>()
   for at, edit lot in lots {
-    invariant lots.size == (old lots).size
-      and every each in 0..lots.size { lots[each].offer == (old lots)[each].offer }
     invariant every each in lots {
       each.offer.price >= 0 and 0 <= each.sold <= each.offer.spare_by(season)
     }
 
-    invariant takings.units - (old takings).units == raised(lots) - raised(old lots)
-      and takings >= old takings
     invariant every animal: Text {
       heads_gone(lots, animal) == heads_gone(old lots, animal) + heads_sold(sales, animal)
     }

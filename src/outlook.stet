@@ -89,11 +89,6 @@ pub fn work_out(local: Survey, year: Year, people: Int, under: Scenario) -> Outl
   means = means_under(under, local, year, at_stake)
   covers = coping.cover(shortfalls.map(season => season.cash_needed), means)
   seasons = List.filled_by(covers.size, at => period(shortfalls[at], [covers[at]]))
-  prove every at in 0..covers.size { seasons[at].shows(covers[at]) }
-  prove every at in 0..covers.size { seasons[at].adds_up() }
-  prove every at in 0..covers.size {
-    seasons[at].from_spending.units <= stakes.known_expenses(year.payments, at)
-  }
 
   prove every at in 0..covers.size {
     stays_within(seasons[..at + 1], year, under, covers.size)

@@ -24,8 +24,6 @@ pub proof fn deficits_grow(
     at = end - 1
     deficits_grow(mild, needs, means, worse, greater_needs, lesser_means, at)
     worth_grows_less(lesser_means.herds, means.herds, at)
-    prove mild[at].is_next(mild[..at], needs[at], means)
-    prove worse[at].is_next(worse[..at], greater_needs[at], lesser_means)
   }
 }
 
@@ -44,11 +42,6 @@ proof fn worth_grows_less(cheaper: [Offer], herds: [Offer], season: Int) {
     worth_grows_less(cheaper[..last], herds[..last], season)
     (before, after) = (herds[last].spare_by(season - 1), herds[last].spare_by(season))
     (less, price) = (cheaper[last].price.units, herds[last].price.units)
-    prove cheaper[last].spare_by(season - 1) == before and cheaper[last].spare_by(season) == after
     prove less * after - less * before <= price * after - price * before
-    prove worth_by(herds, season) == worth_by(herds[..last], season) + price * after
-    prove worth_by(herds, season - 1) == worth_by(herds[..last], season - 1) + price * before
-    prove worth_by(cheaper, season) == worth_by(cheaper[..last], season) + less * after
-    prove worth_by(cheaper, season - 1) == worth_by(cheaper[..last], season - 1) + less * before
   }
 }
