@@ -4,7 +4,7 @@ An HTTP service for field interviews with farming households. A supervisor enter
 foods, measures and prices. The service leads an interviewer through crops, animals, work and
 purchases, and then asks about the largest thing that doesn't add up. An analyst gets the anonymous
 household's seasonal budget, its shortfall under a poor harvest or higher prices, and every gap
-that's left.
+that's left. They can also ask for a drought outlook, which says how much the household could cover.
 
 ## Running it
 
@@ -70,6 +70,7 @@ call GET "$VISIT/results?harvest_loss=50&price_rise=25"
 | `POST …/I/follow-ups` | the same | Records the `outcome` of asking about a `gap` |
 | `DELETE …/interviews/I` | the same | Removes an interview |
 | `GET …/I/results` | team | The budget, shortfall and gaps |
+| `POST …/I/outlook` | team | What a drought would take, and what the household could cover. It saves nothing |
 | `GET /healthz` | anyone | Whether the service is ready |
 
 A list has `items`, and a `next` to send back as `?from=`. A refusal has an `error`, a `message`,
@@ -126,11 +127,66 @@ saved confirmation of a diet outside those limits shows as `unexplained`.
 
 Any other field in the query gets 400, so that a misspelled shock isn't taken for none.
 
+## A drought outlook
+
+This carries on from the first interview. A flagged herd spares no animals, so the goats are
+recounted first.
+
+```sh
+call PUT $VISIT/animals '{"herds": [{"animal": "goat", "at_start": 6, "at_end": 4,
+  "changes": [{"season": "lean", "event": "sold", "heads": 2}]}]}'
+call POST $VISIT/outlook '{"yield_loss": {"maize": 50}, "price_rise": {"maize": 25},
+  "earnings_loss": {"farm_work": 50}, "animal_price_fall": {"goat": 20}, "sell_down_to": {"goat": 1}}'
+```
+
+The reply has `verdict`, `gaps`, `people` and `currency`, as the results do. Its `seasons` and `year`
+have the shortfall's fields, with all lost income in `income_lost`, and how the need is met:
+
+| `name` | `cash_needed` | `from_spending` | `from_savings` | `from_animals` | `animals_sold` | `deficit` |
+|-|-:|-:|-:|-:|-|-:|
+| harvest | 6966.68 | 0.00 | 540.00 | 6000.00 | `{"goat": 3}` | 426.68 |
+| lean | 9690.00 | 0.00 | 0.00 | 0.00 | `{}` | 9690.00 |
+| year | 16656.68 | 0.00 | 540.00 | 6000.00 | `{"goat": 3}` | 10116.68 |
+
+A scenario has six optional objects, from names to whole numbers. They're percentages from 0 to 100,
+unless the table says otherwise, and what isn't named is untouched. An unknown field or name, or a bad
+number, gets 400 with its `field`, such as `yield_loss.rice`.
+
+| Field | Names | Effect |
+|-|-|-|
+| `yield_loss` | foods, including those from animals | Cuts the meals and sales from this year's produce |
+| `price_rise` | foods | Up to 1000. Raises what's paid for that food. The staple's also raises `staple_cost` |
+| `earnings_loss` | kinds of earnings | Cuts those earnings |
+| `animal_price_fall` | animals | Cuts what their sales bring in. Buying is no cheaper |
+| `spending_cut` | kinds of expense | The most of it that the household would give up |
+| `sell_down_to` | animals | The heads that it would keep, 0 to 10,000. No other animal is sold |
+
+A season's loss is summed exactly over its names, and then rounded up once. Season by season, the
+household meets `cash_needed` in this order, taking no more than it needs. What remains is the `deficit`.
+
+1. **Spending.** It gives up that season's known expenses, as far as the scenario allows, rounded down
+   once. An unneeded cut isn't carried forward.
+2. **Savings.** Its cash at a season's end is `cash_at_start` plus the budget's `net_cash` so far. It
+   can spend the least of that over this and all later seasons, less any unaccounted cash, tolerated or
+   not, and less the savings already spent. If any cash figure is missing, it has none.
+3. **Animals.** It spends what's left from the outlook's earlier sales, and then sells whole animals,
+   cheapest first, with ties in the survey's order. Each fetches the lowest of its seasons' prices, less
+   the fall, rounded down, and one that would fetch nothing isn't sold. A herd can spare its least count
+   at the end of this or any later season, less `sell_down_to`, and less those already sold this way. A
+   flagged herd spares none. `from_animals` is what's spent in the season, and not what the sales fetch.
+
+**An outlook assumes** that the household otherwise repeats the year that it described. It makes up
+all its missing food with the staple, including any hunger from before the drought. It finds no new
+work, loans or aid, doesn't eat the grain that it put by, and gets no more for the food that it sells.
+The drought is the same in every season, and kills no animals. Selling an animal changes nothing else,
+such as the milk, and nor does giving up an expense, such as farm inputs. A deficit isn't carried into
+the next season, and what the household has left for next year isn't counted.
+
 ## What's proved, and what's tested
 
-The proofs run from the saved answers to the results that the route returns, for every survey and
-interview. They say nothing of a request that panics, and they take the store and the server library
-on trust.
+The proofs run from the saved answers to the results and outlooks that the routes return, for every
+survey and interview. They say nothing of a request that panics, and they take the store and the
+server library on trust.
 
 Proved:
 - **Converting.** Each line of an answer enters the year once, under its own food or animal, season
@@ -168,6 +224,15 @@ Proved:
     harvested by then, if that's known.
   - Given what's at risk in a season, its `staple_kg` and each part of its `cash_needed` are rounded
     up by less than a gram or a hundredth.
+- **The outlook** has the same verdict and gaps as the results.
+  - In every season, the three sources and the deficit add up to `cash_needed`, and none is negative.
+  - A season gives up no more spending than its known expenses.
+  - The savings spent so far fit in the household's cash at the end of that season and every later
+    one, less what's unaccounted for. None are spent if a cash figure is missing.
+  - An animal is sold only if `sell_down_to` names it and its herd isn't flagged. Those sold so far
+    leave that many at the end of that season and every later one. No more has been spent from animals
+    than they fetched.
+  - A greater loss, rise or fall never lowers a season's deficit.
 - **Privacy.** A survey and its interviews are opened only for a member of its team, and that check
   refuses everyone else in the same way, whatever is stored. Each route that reads them checks the
   user who is signed in. An accepted answer has no text but the survey's own names.
@@ -182,9 +247,11 @@ Only tested:
   - How a season's energy divides among `kcal_from`, and how much of a crop's sales came from this
     year's harvest. Those decide how much a poor harvest takes.
   - The year's totals of `staple_kg`, and of the three parts of `cash_needed`.
+  - An outlook's figures: what each name has at stake, that the household uses all that it may, in
+    order, and the year's totals. Which of several animals is sold first has a model of its own.
   - That each gap is listed once, and has an id of its own that includes its size.
 - Reading and writing JSON, the wording of questions, and which surveys, corrections, answers,
-  outcomes and queries are refused.
+  outcomes, queries and scenarios are refused.
 - That a route opens the interview that its path names and saves what it was sent, and that one
   interviewer can't change another's.
 - That no reply tells an outsider that an interview exists. How long a reply takes isn't tested.
