@@ -1,9 +1,9 @@
 # Notes
 
 ## Open questions
-- **Should a household be able to give up spending that its known cash doesn't explain?** For now an
-  outlook cuts any known expense, even if the cash is overdrawn or another cash figure is missing, so
-  what paid for that expense may be unknown. The gap is shown beside it.
+- **Should a survey's outlook say how many of its households have unresolved gaps?** For now it has
+  just the fields that were asked for. A finished interview counts whatever its verdict, and its gaps
+  show only in its own results and outlook. So a total can rest on a missing figure without saying so.
 
 ## What must always hold
 1. Grain that was sold, stored or kept for seed is never also counted as eaten, and food that's
@@ -24,7 +24,11 @@
 11. In every season of an outlook, the three sources and the deficit add up to `cash_needed`, and
     none is negative.
 12. In an outlook, a household never spends cash or sells an animal twice, or before it has it, and
-    nothing unknown or unaccounted for pays for anything.
+    nothing unknown or unaccounted for pays for anything. It may give up any expense of known size,
+    whatever paid for it.
+13. Every total in a survey's outlook is exactly the sum of the households' own outlooks under that
+    scenario, as their answers and the survey now stand.
+14. One household's spending, savings or animals never cover another's deficit.
 
 ## Other rules
 - Everyone in a household needs the same energy, whatever their age, and is there all year.
@@ -62,8 +66,12 @@
 - In an outlook, a household meets each season's need by giving up spending, then from its savings,
   and then by selling whole animals. What's left is its deficit.
 - An outlook's animals are cheapest by what they'd fetch after the fall.
-- An outlook gives 404 or 409 before it looks at the scenario. It refuses any field in its query, so
-  that a shock which is put there isn't taken for none.
+- An outlook gives 404, or 409 for an unfinished interview, before it looks at the scenario. It refuses
+  any field in its query, so that a shock which is put there isn't taken for none.
+- A survey's outlook counts an interview as a household once all five sections are answered, even with
+  follow-ups still to ask. The year counts a household in deficit once, however many seasons it's short in.
+- A survey's outlook gets 409 if a total is too large to give exactly. For money, that's over
+  92,233,720,368,547,758.07.
 - A correction to a survey changes the results of all its interviews. While it has any, it can't
   change its currency or its list of seasons, drop a food, a measure or an animal, or change whether
   a food comes from animals.
