@@ -10,8 +10,8 @@ import server/scenarios {
 import server/two_worlds
 import ./answers { Answers }
 import ./samples {
-  animals_json, buyers, coping_json, crops_json, dairy_valley_json, dry_json, farm_json,
-  readme_valley_json, sections, valley_json,
+  animals_json, big_herd_json, buyers, coping_json, crops_json, dairy_valley_json, dry_json,
+  farm_json, labourers_json, readme_valley_json, sections, valley_json,
 }
 
 with scenarios
@@ -495,15 +495,143 @@ const bad_scenarios: List<(Text, Text)> = [
 
 test "an unknown field or name in a scenario, or a bad number, is refused by name" {
   with_server(() => {
-    crew = new_team("sue")
-    path = crew.interviewed()
-    for (body, field) in bad_scenarios {
-      refused = crew.analyst.post("{path}/outlook", body)
-      expect refused.status() == 400 and refused.text_at("field") == field
+    (crew, empty) = (new_team("sue"), new_team("ann"))
+    for (analyst, path) in [
+      (crew.analyst, crew.interviewed()),
+      (crew.analyst, crew.path),
+      (empty.analyst, empty.path),
+    ] {
+      for (body, field) in bad_scenarios {
+        refused = analyst.post("{path}/outlook", body)
+        expect refused.status() == 400 and refused.text_at("field") == field
+      }
+
+      misplaced = analyst.post("{path}/outlook?harvest_loss=50", dry_json)
+      expect misplaced.status() == 400 and misplaced.text_at("field") == "harvest_loss"
+    }
+  })
+}
+
+fn Team.totals(self, under: Str) -> Reply { @analyst.post("{@path}/outlook", under) }
+
+// Returns the paths of the farm, the big herd and the labourers.
+fn Team.heard_all_three(self) -> List<Text> {
+  [farm_json, big_herd_json, labourers_json].map(said => @heard(samples.said(said)))
+}
+
+fn counts(totals: Reply) -> List<Int> {
+  ["households", "people", "unfinished"].map(field => totals.int_at(field))
+}
+
+// One field of harvest, lean and the year.
+fn column(totals: Reply, field: Str) -> List<Text> {
+  ["seasons.0", "seasons.1", "year"].map(period => totals.json_at("{period}.{field}"))
+}
+
+test "a survey of one household has that household's outlook" {
+  with_server(() => {
+    crew = new_team("sue", dairy_valley_json)
+    own = crew.analyst.post("{crew.heard(samples.said(farm_json))}/outlook", coping_json)
+    found = crew.totals(coping_json)
+    expect counts(found) == [1, 4, 0] and found.text_at("currency") == "KES"
+    figures = json.parse(own.json_at("year"))
+    for figure in figures.root().entries() {
+      expect column(found, figure.name) == column(own, figure.name)
     }
 
-    misplaced = crew.analyst.post("{path}/outlook?harvest_loss=50", dry_json)
-    expect misplaced.status() == 400 and misplaced.text_at("field") == "harvest_loss"
+    expect column(found, "deficit") == ["0.00", "10110.00", "10110.00"]
+    expect column(found, "households_in_deficit") == ["0", "1", "1"]
+    expect column(found, "people_in_deficit") == ["0", "4", "4"]
+  })
+}
+
+test "a survey's outlook adds up its households, and the big herd's goats don't help the others" {
+  with_server(() => {
+    crew = new_team("sue", dairy_valley_json)
+    _ = crew.heard_all_three()
+    found = crew.totals(coping_json)
+    expect counts(found) == [3, 14, 0]
+    expect found.json_at("year.food_short_kcal") == "2210400"
+    expect found.json_at("year.staple_kg") == "614.000"
+    expect found.json_at("year.staple_cost") == "23820.00"
+    expect found.json_at("year.income_lost") == "44000.00"
+    expect found.json_at("year.extra_food_cost") == "28675.00"
+    expect column(found, "cash_needed") == ["27895.00", "68600.00", "96495.00"]
+    expect column(found, "from_spending") == ["0.00", "4000.00", "4000.00"]
+    expect column(found, "from_savings") == ["5600.00", "30000.00", "35600.00"]
+    expect column(found, "from_animals") == ["15820.00", "14290.00", "30110.00"]
+    expect column(found, "animals_sold") == [`{"goat":8}`, `{"goat":8}`, `{"goat":16}`]
+    expect column(found, "deficit") == ["6475.00", "20310.00", "26785.00"]
+    expect column(found, "households_in_deficit") == ["1", "2", "2"]
+    expect column(found, "people_in_deficit") == ["6", "10", "10"]
+  })
+}
+
+test "the year counts the households that are short in any season" {
+  with_server(() => {
+    crew = new_team("sue", dairy_valley_json)
+    _ = crew.heard_all_three()
+    found = crew.totals(`{"price_rise": {"maize": 50}, "sell_down_to": {"goat": 8}}`)
+    expect column(found, "deficit") == ["6475.00", "2000.00", "8475.00"]
+    expect column(found, "households_in_deficit") == ["1", "1", "2"]
+    expect column(found, "people_in_deficit") == ["6", "4", "10"]
+    expect found.json_at("year.animals_sold") == `{"goat":1}`
+  })
+}
+
+test "an interview that's unfinished or removed adds nothing to a survey's outlook" {
+  with_server(() => {
+    crew = new_team("sue", dairy_valley_json)
+    labourers = crew.heard_all_three()[2]
+    before = crew.totals(coping_json).body
+    _ = crew.interviewer.put("{crew.begin()}/household", `{"people": 9}`)
+    expect crew.totals(coping_json).body == before.replace(`"unfinished":0`, `"unfinished":1`)
+
+    _ = crew.interviewer.delete(labourers)
+    found = crew.totals(coping_json)
+    expect counts(found) == [2, 8, 1] and found.json_at("year.cash_needed") == "49820.00"
+    expect found.json_at("year.deficit") == "10110.00"
+    expect found.int_at("year.households_in_deficit") == 1
+    expect found.int_at("year.people_in_deficit") == 4
+  })
+}
+
+test "a survey with no interviews has every season with zeros, whatever other surveys have" {
+  with_server(() => {
+    crew = new_team("sue", dairy_valley_json)
+    _ = crew.heard_all_three()
+    second = crew.supervisor.post("/surveys", dairy_valley_json).text_at("id")
+    zeros = `
+      "food_short_before_kcal":0,"food_short_kcal":0,"staple_kg":0.000,"staple_cost":0.00,
+      "income_lost":0.00,"extra_food_cost":0.00,"cash_needed":0.00,"from_spending":0.00,
+      "from_savings":0.00,"from_animals":0.00,"animals_sold":{},"deficit":0.00,
+      "households_in_deficit":0,"people_in_deficit":0
+      `
+    wanted = `
+      {"currency":"KES","households":0,"people":0,"unfinished":0,
+      "seasons":[{"name":"harvest",ZEROS},{"name":"lean",ZEROS}],"year":{"name":"year",ZEROS}}
+      `
+    found = crew.supervisor.post("/surveys/{second}/outlook", coping_json)
+    expect found.status() == 200
+    expect found.body.trim() == wanted.replace("ZEROS", zeros).lines().join("")
+  })
+}
+
+test "a survey's outlook is for its whole team and nobody else, and changes nothing" {
+  with_server(() => {
+    (crew, other) = (new_team("sue", dairy_valley_json), new_team("ann"))
+    paths = crew.heard_all_three()
+    before = paths.map(path => crew.analyst.get(path).body)
+    for member in [crew.supervisor, crew.interviewer] {
+      expect member.post("{crew.path}/outlook", coping_json).body == crew.totals(coping_json).body
+    }
+
+    expect paths.map(path => crew.analyst.get(path).body) == before
+    for body in [coping_json, `{"yield_loss": {"rice": 10}}`, `{"yield_los": {}}`] {
+      for query in ["", "?harvest_loss=50"] {
+        expect other.supervisor.post("{crew.path}/outlook{query}", body).status() == 404
+      }
+    }
   })
 }
 
@@ -588,6 +716,8 @@ test "nobody outside a survey's team can tell that a household was interviewed" 
       _ = ann.put("{path}/household", `{"people": 1}`)
       _ = ann.post("{path}/follow-ups", goat_is_unexplained)
       _ = ann.post("{path}/outlook", `{"yield_loss": {"a": 1}}`)
+      _ = ann.post("{survey}/outlook", `{"yield_loss": {"a": 1}}`)
+      _ = ann.put(survey, tiny_survey)
       _ = ann.post("{survey}/interviews", "")
       _ = ann.delete("{survey}/team/{sue_id}")
       worlds.also_get([path, "{path}/results"])
@@ -699,6 +829,7 @@ fn set_up_customer(name: Str) -> Customer {
   _ = crew.supervisor.put(crew.path, valley_json.replace("Valley", "{name} hills"))
   path = crew.interviewed()
   _ = crew.analyst.post("{path}/outlook", coping_json)
+  _ = crew.totals(coping_json)
   _ = crew.interviewer.put("{path}/animals", one_goat_short())
   _ = crew.interviewer.post("{path}/follow-ups", goat_is_unexplained)
   _ = crew.follow_up(path, crew.interviewer.put("{path}/crops", hungry_dry_season()), "confirmed")
@@ -713,7 +844,7 @@ fn set_up_customer(name: Str) -> Customer {
       (crew.interviewer, "POST DELETE /surveys/:survey_id/team/*"),
       (
         crew.analyst,
-        "POST PUT DELETE /surveys/:survey_id/* except /surveys/:survey_id/interviews/:id/outlook",
+        "POST PUT DELETE /surveys/:survey_id/* except /surveys/:survey_id/outlook /surveys/:survey_id/interviews/:id/outlook",
       ),
     ],
     leavers: [(spare, crew.supervisor.new_request("DELETE", seat, ""))],

@@ -163,6 +163,18 @@ pub const farm_json = `
                  {"season": "lean", "kind": "school", "cash": 3000}]}}
   `
 
+pub const big_herd_json =
+  farm_json.replace(`"at_start": 8, "at_end": 8`, `"at_start": 30, "at_end": 30`)
+
+pub const labourers_json = `
+  {"household": {"people": 6}, "crops": {}, "animals": {},
+  "work": {"cash_at_start": 12950,
+    "earnings": [{"season": "lean", "kind": "farm_work", "cash": 55200}]},
+  "purchases": {"cash_at_end": 30000, "food": [
+    {"food": "maize", "season": "harvest", "amount": 647.5, "measure": "kg"},
+    {"food": "maize", "season": "lean", "amount": 630, "measure": "kg"}]}}
+  `
+
 pub const dry_json = `
   {"yield_loss": {"maize": 50, "milk": 60}, "price_rise": {"maize": 50},
   "earnings_loss": {"farm_work": 50}, "animal_price_fall": {"goat": 20}}

@@ -1,9 +1,10 @@
-// The route by which an analyst asks how a household would fare in a drought.
+// The routes by which an analyst asks how a household, or a whole survey, would fare in a drought.
 import format
 import json { Json }
 import server/http { Later, Request, SignedIn }
 import server/verbs { Verbs }
 import /src/access
+import /src/area { Totals }
 import /src/drought { Shock }
 import /src/input
 import /src/interview { Interview }
@@ -17,6 +18,7 @@ import ./results
 
 pub fn add_routes(edit router: http.Router<Text>) {
   router.read("POST /surveys/:survey_id/interviews/:id/outlook", show)
+  router.read("POST /surveys/:survey_id/outlook", show_totals)
 }
 
 // As with the results, nobody gets the figures without their gaps.
@@ -44,11 +46,15 @@ fn show(
     viewer = access.admit(state, caller.id, survey_id, :see)
     (visit, local) = (viewer.interview(state, id), viewer.survey(state))
     _ = visit.people()  // An unfinished interview gets its 409, whatever was sent.
-    input.check_query_fields(request, [])
-    under = body.read()
-    under.validate(local)
-    report_on(visit, local, under)
+    report_on(visit, local, read_scenario(request, body, local))
   })
+}
+
+fn read_scenario(request: Request, body: Later<Scenario>, local: Survey) -> Scenario {
+  input.check_query_fields(request, [])
+  under = body.read()
+  under.validate(local)
+  under
 }
 
 fn report_on(visit: Interview, local: Survey, under: Scenario) -> Report {
@@ -77,4 +83,33 @@ fn report_on(visit: Interview, local: Survey, under: Scenario) -> Report {
     currency: local.currency,
     outlook: format.Flat(outlook.work_out(local, reconstructed, people, under)),
   }
+}
+
+fn show_totals(
+  caller: SignedIn<Text>,
+  request: Request,
+  survey_id: Str,
+  body: Later<Scenario>,
+) -> Totals {
+  claim before access.admit(_, member_id, _, _) { member_id == caller.id }
+
+  database.read(request, state => {
+    viewer = access.admit(state, caller.id, survey_id, :see)
+    local = viewer.survey(state)
+    under = read_scenario(request, body, local)
+    var totals = Totals(local)
+
+    // One at a time, since a large survey's interviews wouldn't fit in a request's memory.
+    for (_, id) in state.interviews.all().under(survey_id).keys() {
+      visit = viewer.interview(state, id)
+      if visit.unanswered().is_empty() {
+        (people, reconstructed) = (visit.people(), year.reconstruct(local, visit.answers))
+        totals.add_household(people, outlook.work_out(local, reconstructed, people, under))
+      } else {
+        totals.unfinished += 1
+      }
+    }
+
+    totals
+  })
 }
