@@ -5,6 +5,7 @@ import json
 import os
 import subprocess
 import time
+import urllib.error
 import urllib.request
 
 
@@ -17,11 +18,11 @@ class Server:
         self.process = subprocess.Popen([os.environ["PROGRAM"]], stdout=subprocess.PIPE)
         assert self.process.stdout.readline(), "the server didn't start"
 
-    def call(self, method, path, body=None):
+    def call(self, method, path, body=None, timeout=30):
         data = None if body is None else json.dumps(body).encode()
         request = urllib.request.Request(os.environ["URL"] + path, data, self.headers, method=method)
         began = time.monotonic()
-        with urllib.request.urlopen(request, timeout=30) as response:
+        with urllib.request.urlopen(request, timeout=timeout) as response:
             reply = response.read()
         print(f"{method} {path}: {len(reply)} bytes in {time.monotonic() - began:.3f} s")
         return json.loads(reply, parse_float=decimal.Decimal)
@@ -134,6 +135,38 @@ def interview(server, survey, sections):
     return f"{path}/results?harvest_loss=100&price_rise=1000"
 
 
+def check_totals(totals, own, count):
+    """The survey has `count` households, each with the outlook `own`."""
+    assert (totals["households"], totals["people"]) == (count, own["people"] * count)
+    assert len(totals["seasons"]) == len(own["seasons"])
+    for total, period in zip(totals["seasons"] + [totals["year"]], own["seasons"] + [own["year"]]):
+        short = count if period["deficit"] > 0 else 0
+        assert total == {
+            **{name: period[name] * count for name in period.keys() - {"name", "animals_sold"}},
+            "name": period["name"],
+            "animals_sold": {name: heads * count for name, heads in period["animals_sold"].items()},
+            "households_in_deficit": short,
+            "people_in_deficit": own["people"] * short,
+        }
+
+
+def check_largest_totals(server):
+    """Two households with the most to lose are given exactly, and three are too much."""
+    survey = "/surveys/" + server.call("POST", "/surveys", LARGEST_SURVEY)["id"]
+    scenario = worst_scenario(animal_price_fall=99)
+    for count in [1, 2]:
+        path = interview(server, survey, selling_sections()).split("/results")[0]
+        own = server.call("POST", f"{path}/outlook", scenario)
+        check_totals(server.call("POST", f"{survey}/outlook", scenario), own, count)
+
+    interview(server, survey, selling_sections())
+    try:
+        server.call("POST", f"{survey}/outlook", scenario)
+        assert False, "a total that's too large wasn't refused"
+    except urllib.error.HTTPError as refusal:
+        assert refusal.code == 409 and json.load(refusal)["error"] == "too_large"
+
+
 def check_empty_join_code():
     settings = {**os.environ, "JOIN_CODE": ""}
     refused = subprocess.run([os.environ["PROGRAM"]], env=settings, capture_output=True, timeout=30)
@@ -169,6 +202,7 @@ def main():
 
         path = interview(server, survey, selling_sections())
         assert check_outlook(server, path, animal_price_fall=99) == 20 * 10_000
+        check_largest_totals(server)
 
         server.process.terminate()
         assert server.process.wait(10) == 0, "the server didn't stop cleanly"
@@ -176,4 +210,5 @@ def main():
         server.process.kill()
 
 
-main()
+if __name__ == "__main__":
+    main()
