@@ -26,8 +26,71 @@ pub data Totals {
 
 pub Totals is Json
 
-// The totals of no households.
+pub data Household { people: Int, outlook: Outlook }
+
+// For claims, each number in a period.
+type Figure =
+  | food_short_before_kcal
+  | food_short_kcal
+  | staple_kg
+  | staple_cost
+  | income_lost
+  | extra_food_cost
+  | cash_needed
+  | from_spending
+  | from_savings
+  | from_animals
+  | sold(animal: Text)
+  | deficit
+
+spec fn figure_in(period: Period, figure: Figure) -> Int {
+  short = period.shortfall.value
+  match figure {
+    :food_short_before_kcal => short.food_short_before_kcal
+    :food_short_kcal => short.food_short_kcal
+    :staple_kg => short.staple_kg.units
+    :staple_cost => short.staple_cost.units
+    :income_lost => short.income_lost.units
+    :extra_food_cost => short.extra_food_cost.units
+    :cash_needed => short.cash_needed.units
+    :from_spending => period.from_spending.units
+    :from_savings => period.from_savings.units
+    :from_animals => period.from_animals.units
+    :sold(animal) => period.animals_sold.get(animal) else 0
+    :deficit => period.deficit.units
+  }
+}
+
+// `own` gives a household's outlook for this period.
+spec fn Total.is_of(self, households: [Household], own: fn(Outlook) -> Period?) -> Bool {
+  short = households.filter(each => own(each.outlook) is some(period) and period.deficit > 0)
+  @households_in_deficit == short.size
+    and @people_in_deficit == short.sum(each => each.people)
+    and every figure: Figure {
+      figure_in(@sums.value, figure) == households.sum(each => {
+        if own(each.outlook) is some(period) { figure_in(period, figure) } else { 0 }
+      })
+    }
+}
+
+pub spec fn Totals.are_of(self, households: [Household]) -> Bool {
+  @households == households.size
+    and @people == households.sum(each => each.people)
+    and @year.is_of(households, own => own.year)
+    and every at, season in @seasons { season.is_of(households, own => own.seasons.get(at)) }
+}
+
+spec fn Total.name(self) -> Text { @sums.value.shortfall.value.name }
+
+pub spec fn Totals.are_for(self, local: Survey) -> Bool {
+  @currency == local.currency
+    and @seasons.size == local.seasons.size
+    and every at, season in @seasons { season.name() == local.seasons[at].name }
+}
+
 pub fn Totals.new(local: Survey) -> Totals {
+  claim result.are_of([]) and result.are_for(local) and result.unfinished == 0
+
   Totals {
     currency: local.currency,
     seasons: local.seasons.map(season => Total(season.name)),
@@ -49,14 +112,45 @@ fn Total.new(name: Str) -> Total {
 }
 
 // Fails with a 409 if a total would be too large.
-pub fn Totals.add_household(edit self, people: Int, own: Outlook) {
+pub fn Totals.add(edit self, household: Household) {
+  claim if succeeds {
+    every earlier: List<Household> {
+      if (old self).are_of(earlier) { @are_of(earlier + [household]) }
+    }
+  }
+
+  claim every local: Survey {
+    if succeeds and (old self).are_for(local) { @are_for(local) }
+  }
+
+  Household { people, outlook: own } = household
   @households += 1
   @people += people
-  for at, edit season in @seasons { season.add(people, own.seasons[at]) }
+  for at, edit season in @seasons {
+    invariant at <= own.seasons.size and every past in 0..at {
+      @seasons[past].gained((old @seasons)[past], people, own.seasons[past])
+    }
+
+    season.add(people, own.seasons[at])
+  }
+
   @year.add(people, own.year)
 }
 
+spec fn Total.gained(self, before: Total, people: Int, own: Period) -> Bool {
+  @name() == before.name()
+    and @households_in_deficit
+      == before.households_in_deficit + (if own.deficit > 0 { 1 } else { 0 })
+    and @people_in_deficit == before.people_in_deficit + (if own.deficit > 0 { people } else { 0 })
+    and every figure: Figure {
+      figure_in(@sums.value, figure)
+        == figure_in(before.sums.value, figure) + figure_in(own, figure)
+    }
+}
+
 fn Total.add(edit self, people: Int, own: Period) {
+  claim if succeeds { @gained(old self, people, own) }
+
   @sums = format.Flat(sum_of_periods(@sums.value, own))
   if own.deficit > 0 {
     @households_in_deficit += 1
@@ -90,8 +184,19 @@ fn sum_of_shortfalls(a: Shortfall, b: Shortfall) -> Shortfall {
 
 // A herd sells at most 10,000 animals, so these counts stay small, like those of people.
 fn sum_by_animal(a: Map<Name, Int>, b: Map<Name, Int>) -> Map<Name, Int> {
+  claim every animal: Text {
+    (result.get(animal) else 0) == (a.get(animal) else 0) + (b.get(animal) else 0)
+  }
+
   var both = copy a
-  for animal, heads in b { both.get_or_insert(animal, 0) += heads }
+  for animal, heads in b {
+    invariant every name: Text {
+      (both.get(name) else 0)
+        == (a.get(name) else 0) + if _rest.has(name) { 0 } else { b.get(name) else 0 }
+    }
+
+    both.get_or_insert(animal, 0) += heads
+  }
 
   both
 }

@@ -1,10 +1,11 @@
 import ./samples { readme_valley }
 
-// An outlook whose figures are all zero but one, which is the same in each period.
-fn outlook_with(field: Str, figure: Str) -> Outlook {
+// A household whose figures are all zero but one, which is the same in each period.
+fn household_with(field: Str, figure: Str) -> Household {
   zeros = json.encode(Totals(readme_valley()))
   zero = json.parse(zeros).at("year").at(field).json()
-  json.decode<Outlook>(zeros.replace("\"{field}\":{zero}", "\"{field}\":{figure}"))
+  own = json.decode<Outlook>(zeros.replace("\"{field}\":{zero}", "\"{field}\":{figure}"))
+  Household { people: 1, outlook: own }
 }
 
 test "each total is exact up to the largest that can be given, and then refused" {
@@ -26,8 +27,8 @@ test "each total is exact up to the largest that can be given, and then refused"
   )
 
   var totals = Totals(readme_valley())
-  totals.add_household(1, outlook_with(field, nearly))
-  totals.add_household(1, outlook_with(field, least))
+  totals.add(household_with(field, nearly))
+  totals.add(household_with(field, least))
   expect json.encode(totals).count("\"{field}\":{largest},") == 3
-  expect totals.add_household(1, outlook_with(field, least)) fails error.Error { status: 409, .. }
+  expect totals.add(household_with(field, least)) fails error.Error { status: 409, .. }
 }

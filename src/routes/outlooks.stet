@@ -3,15 +3,15 @@ import format
 import json { Json }
 import server/http { Later, Request, SignedIn }
 import server/verbs { Verbs }
-import /src/access
-import /src/area { Totals }
+import /src/access { Viewer }
+import /src/area { Household, Totals }
 import /src/drought { Shock }
 import /src/input
 import /src/interview { Interview }
 import /src/outlook { Outlook }
 import /src/probing { Finding, Verdict }
 import /src/scenario { Scenario }
-import /src/state { database }
+import /src/state { State, database }
 import /src/survey { Survey }
 import /src/year
 import ./results
@@ -96,24 +96,68 @@ fn show_totals(
   body: Later<Scenario>,
 ) -> Totals {
   claim before access.admit(_, member_id, _, _) { member_id == caller.id }
+  claim if succeeds {
+    any totals_of(_, _, _, _, _) returned found { identical(found, result) }
+  }
 
   database.read(request, state => {
     viewer = access.admit(state, caller.id, survey_id, :see)
     local = viewer.survey(state)
-    under = read_scenario(request, body, local)
-    var totals = Totals(local)
-
-    // One at a time, since a large survey's interviews wouldn't fit in a request's memory.
-    for (_, id) in state.interviews.all().under(survey_id).keys() {
-      visit = viewer.interview(state, id)
-      if visit.unanswered().is_empty() {
-        (people, reconstructed) = (visit.people(), year.reconstruct(local, visit.answers))
-        totals.add_household(people, outlook.work_out(local, reconstructed, people, under))
-      } else {
-        totals.unfinished += 1
-      }
-    }
-
-    totals
+    totals_of(state, viewer, survey_id, local, read_scenario(request, body, local))
   })
+}
+
+// This reads one interview at a time, since a large survey's wouldn't fit in a request's memory.
+fn totals_of(
+  state: State,
+  viewer: Viewer,
+  survey_id: Str,
+  local: Survey,
+  under: Scenario,
+) -> Totals {
+  spec filed = state.interviews.keys_in(:under(survey_id))
+  claim if succeeds {
+    result.are_of(filed.filter_map(((_, id)) => household(state, viewer, id, local, under)))
+  }
+
+  claim if succeeds {
+    result.households + result.unfinished == filed.size and result.are_for(local)
+  }
+
+  keys = state.interviews.keys_in(:under(survey_id))
+  var totals = Totals(local)
+  for at, (_, id) in keys {
+    invariant totals.are_for(local) and totals.households + totals.unfinished == at
+    invariant totals.are_of(
+      keys[..at].filter_map(((_, done)) => household(state, viewer, done, local, under))
+    )
+
+    match household(state, viewer, id, local, under) {
+      some(finished) => totals.add(finished)
+      none => totals.unfinished += 1
+    }
+  }
+
+  totals
+}
+
+// Returns none if the interview is unfinished.
+fn household(state: State, viewer: Viewer, id: Str, local: Survey, under: Scenario) -> Household? {
+  // It's just what the household's own route gives.
+  claim if viewer.interview(state, id) returns visit
+      and report_on(visit, local, under) returns own {
+    succeeds
+      and result is some(found)
+      and found.people == own.people
+      and found.outlook == own.outlook.value
+  }
+
+  claim if succeeds {
+    (result is not none) == viewer.interview(state, id).unanswered().is_empty()
+  }
+
+  visit = viewer.interview(state, id)
+  if not visit.unanswered().is_empty() { return none }
+  (people, reconstructed) = (visit.people(), year.reconstruct(local, visit.answers))
+  Household { people, outlook: outlook.work_out(local, reconstructed, people, under) }
 }
