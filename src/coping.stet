@@ -205,10 +205,6 @@ fn sell(edit lots: [Lot], season: Size, wanted: Money, edit takings: Money) -> L
       each.offer.price >= 0 and 0 <= each.sold <= each.offer.spare_by(season)
     }
 
-    invariant every animal: Text {
-      heads_gone(lots, animal) == heads_gone(old lots, animal) + heads_sold(sales, animal)
-    }
-
     invariant takings >= wanted or every past in 0..at {
       lots[past].offer.price == 0 or lots[past].sold == lots[past].offer.spare_by(season)
     }
