@@ -635,6 +635,24 @@ test "a survey's outlook is for its whole team and nobody else, and changes noth
   })
 }
 
+test "a survey's outlook is of one moment, and follows corrections that are made at the same time" {
+  with_server(() => {
+    crew = new_team("sue", dairy_valley_json)
+    labourers = crew.heard_all_three()[2]
+    half_pay = `{"cash_at_start": 12950, "earnings": [{"season": "lean", "kind": "farm_work", "cash": 27600}]}`
+    replies = simulate(only: [], () => tasks.map_index(3, at => match at {
+      0 => crew.interviewer.put("{labourers}/work", half_pay)
+      1 => crew.totals(coping_json)
+      else => crew.supervisor.put(crew.path, dairy_valley_json.replace("[50, 50]", "[100, 100]"))
+    }))
+
+    // The labourers lose 13,800 less in wages, and each farm 3,000 more on its milk.
+    expect replies[1].json_at("year.income_lost") is "44000.00" | "30200.00" | "50000.00"
+      | "36200.00"
+    expect crew.totals(coping_json).json_at("year.income_lost") == "36200.00"
+  })
+}
+
 test "a corrected measure reaches an interview that's already done" {
   with_server(() => {
     crew = new_team("sue")

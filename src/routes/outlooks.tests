@@ -1,3 +1,5 @@
+import server/private_rows { Private }
+import /src/answers { Answers }
 import /src/drought { Shortfall }
 import /src/outlook_model { Drought }
 import /src/samples { coping_json, dairy_valley, dry_json, farm_json, valley }
@@ -183,4 +185,91 @@ test "a worse drought never lowers a season's deficit" (told: Story, dry: Drough
   story = outlook_model.recounted(told)
   (mild, worse) = (story.outlook(dry), story.outlook(dry.worsened_by(other)))
   for at, season in mild.seasons { expect 0 <= season.deficit <= worse.seasons[at].deficit }
+}
+
+fn totals_for(heard: [Answers], under: Scenario) -> Totals {
+  var stored = State {}
+  stored.roles.put(("valley", "ana"), :analyst)
+  for at, said in heard {
+    visit = Interview { interviewer_id: "ian", answers: said }
+    stored.interviews.put(("valley", "{at}"), Private("valley", visit))
+  }
+
+  totals_of(stored, access.admit(stored, "ana", "valley", :see), "valley", valley(), under)
+}
+
+// Every number in a reply's seasons and year, by its path and in its smallest unit. This goes by
+// the JSON, so that a figure which an outlook gains can't be left out of the totals.
+fn numbers_in(reply: Str) -> Map<Text, Int> {
+  parsed = json.parse(reply)
+  var numbers = Map<Text, Int>()
+  for season in parsed.at("seasons").items() { add_numbers(edit numbers, season) }
+  add_numbers(edit numbers, parsed.at("year"))
+  numbers
+}
+
+fn add_numbers(edit numbers: Map<Text, Int>, period: json.Node) {
+  name = period.at("name").text()
+  for field in period.entries() {
+    match field.name {
+      "name" => {}
+      "animals_sold" => for sold in field.value.entries() {
+        numbers["{name} {sold.name}"] = sold.value.int()
+      }
+      else => numbers["{name} {field.name}"] =
+        field.value.json().replace(".", "").to_int() else panic("not a number")
+    }
+  }
+}
+
+type Village = List<(Story, Bool)> where it.size <= 6
+
+test "any survey's totals are what an analyst would add up by hand" (
+  village: Village,
+  dry: Drought,
+) {
+  var heard = List<Answers>(), wanted = numbers_in(json.encode(totals_for([], Scenario {})))
+  var households = 0, people = 0
+  for (told, is_finished) in village {
+    story = outlook_model.recounted(told)
+    if not is_finished {
+      heard.push(Answers { ..story.answers(), purchases: none })
+      continue
+    }
+
+    heard.push(story.answers())
+    households += 1
+    people += story.people
+    for path, number in numbers_in(json.encode(story.outlook(dry))) {
+      wanted.get_or_insert(path, 0) += number
+      if path.strip_suffix(" deficit") is some(period) and number > 0 {
+        wanted.increment("{period} households_in_deficit")
+        wanted.get_or_insert("{period} people_in_deficit", 0) += story.people
+      }
+    }
+  }
+
+  found = totals_for(heard, dry.scenario())
+  expect numbers_in(json.encode(found)) == wanted
+  expect found.households == households and found.people == people
+  expect found.unfinished == village.size - households
+}
+
+test "a neighbour with spending, savings and goats to spare changes nobody's deficit" (
+  story: Story,
+  dry: Drought,
+) {
+  rich = samples.said(`
+    {"household": {"people": 1}, "crops": {},
+    "animals": {"herds": [{"animal": "goat", "at_start": 10000, "at_end": 10000}]},
+    "work": {"cash_at_start": 2000000000},
+    "purchases": {"cash_at_end": 1000000000,
+      "expenses": [{"season": "lean", "kind": "school", "cash": 1000000000}]}}
+    `)
+  (own, poor) = (story.outlook(dry), story.answers())
+  for heard in [[rich, poor], [poor, rich]] {
+    found = totals_for(heard, dry.scenario())
+    expect found.seasons.map(season => season.sums.value.deficit) == own.deficits()
+    expect found.year.people_in_deficit == if own.deficits().sum() > 0 { story.people } else { 0 }
+  }
 }
