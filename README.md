@@ -71,6 +71,7 @@ call GET "$VISIT/results?harvest_loss=50&price_rise=25"
 | `DELETE …/interviews/I` | the same | Removes an interview |
 | `GET …/I/results` | team | The budget, shortfall and gaps |
 | `POST …/I/outlook` | team | What a drought would take, and what the household could cover. It saves nothing |
+| `POST /surveys/S/outlook` | team | The same, added up over the survey's households |
 | `GET /healthz` | anyone | Whether the service is ready |
 
 A list has `items`, and a `next` to send back as `?from=`. A refusal has an `error`, a `message`,
@@ -182,6 +183,31 @@ The drought is the same in every season, and kills no animals. Selling an animal
 such as the milk, and nor does giving up an expense, such as farm inputs. A deficit isn't carried into
 the next season, and what the household has left for next year isn't counted.
 
+## A whole survey's outlook
+
+```sh
+call POST $SURVEY/outlook '{"yield_loss": {"maize": 50}, "price_rise": {"maize": 25},
+  "earnings_loss": {"farm_work": 50}, "animal_price_fall": {"goat": 20}, "sell_down_to": {"goat": 1}}'
+# {"currency": "KES", "households": 1, "people": 4, "unfinished": 0, "seasons": […],
+#  "year": {…, "deficit": 10116.68, "households_in_deficit": 1, "people_in_deficit": 4}}
+```
+
+It takes the same scenario as a household's outlook, and refuses a bad one in the same way.
+
+- `households` is the number of interviews with all five sections answered, and `people` the people
+  in them. `unfinished` is the number of other interviews, which add nothing to any other figure.
+- `seasons` and `year` have the fields of a household's outlook, each summed over those households,
+  with `animals_sold` summed by animal. Each household copes alone, so what one can spare never covers
+  another's deficit. With no households, every season is listed with zeros.
+- Each also has `households_in_deficit`, those whose own `deficit` for that period is above zero, and
+  `people_in_deficit`, the people in them. The year counts a household once.
+
+**The totals don't show gaps.** A household counts whatever its verdict, and a missing figure can
+overstate its shortfall by a lot, so read the households' own results too.
+
+If a total is too large to give exactly, the reply is 409 with the error `too_large`. A survey with
+10,000 of the longest interviews takes about a minute, so this route is allowed ten.
+
 ## What's proved, and what's tested
 
 The proofs run from the saved answers to the results and outlooks that the routes return, for every
@@ -233,6 +259,9 @@ Proved:
     leave that many at the end of that season and every later one. No more has been spent from animals
     than they fetched.
   - A greater loss, rise or fall never lowers a season's deficit.
+- **A survey's outlook** counts each of its interviews once, as a household or as unfinished. Each
+  figure of each season and of the year is exactly the sum of those households' own, including the
+  deficit, so no household covers another's. Those in deficit are just those whose own is above zero.
 - **Privacy.** A survey and its interviews are opened only for a member of its team, and that check
   refuses everyone else in the same way, whatever is stored. Each route that reads them checks the
   user who is signed in. An accepted answer has no text but the survey's own names.
@@ -252,7 +281,9 @@ Only tested:
   - That each gap is listed once, and has an id of its own that includes its size.
 - Reading and writing JSON, the wording of questions, and which surveys, corrections, answers,
   outcomes, queries and scenarios are refused.
-- That a route opens the interview that its path names and saves what it was sent, and that one
+- That a survey's outlook gets 409 just when a total is too large. slow/full_survey.py, which is run by
+  hand, checks that the largest survey gets its outlook in time.
+- That a route opens the survey or interview that its path names and saves what it was sent, and that one
   interviewer can't change another's.
 - That no reply tells an outsider that an interview exists. How long a reply takes isn't tested.
 - That an analyst's replies leave out the interviewer, and that new ids show no time or order.
@@ -261,4 +292,4 @@ Only tested:
 - That acknowledged answers and follow-ups outlast crashes and disk faults.
 
 Checked as the service runs, and tested: the quotas, that a survey keeps a supervisor, and that no
-total overflows, which is tried at the largest sizes.
+household's total overflows, which is tried at the largest sizes.

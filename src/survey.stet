@@ -1,7 +1,7 @@
 // What a supervisor enters for one place and one year: its seasons, foods, measures and prices.
 //
 // The upper limits here and on an interview's answers are far above any household's figures. They
-// keep every total within an Int.
+// keep each household's totals within an Int.
 import error
 import json { Json }
 import unicode
