@@ -202,54 +202,53 @@ It takes the same scenario as a household's outlook, and refuses a bad one in th
 - Each also has `households_in_deficit`, those whose own `deficit` for that period is above zero, and
   `people_in_deficit`, the people in them. The year counts a household once.
 
-**The totals don't show gaps.** A household counts whatever its verdict, and a missing figure can
-overstate its shortfall by a lot, so read the households' own results too.
+**The totals don't show gaps.** A household counts whatever its verdict. A missing figure can overstate
+its shortfall by a lot, or hide it, since a scenario takes nothing from a wage of unknown size. So read
+the households' own results too.
 
 If a total is too large to give exactly, the reply is 409 with the error `too_large`. A survey with
 10,000 of the longest interviews takes about a minute, so this route is allowed ten.
 
 ## What's proved, and what's tested
 
-The proofs run from the saved answers to the results and outlooks that the routes return, for every
-survey and interview. They say nothing of a request that panics, and they take the store and the
-server library on trust.
+The proofs hold for every survey and interview. They say nothing of a request that panics, and they
+take the store and the server library on trust.
+
+**How much a drought takes from a household is only tested.** So the sizes of its shortfall,
+`cash_needed` and `deficit` aren't proved, though they're proved to keep the rules below.
 
 Proved:
 - **Converting.** Each line of an answer enters the year once, under its own food or animal, season
   and event, at the survey's weights and prices. Nothing else enters it, and an unknown figure stays
   unknown.
-- **Grain.** At every point in the year, what counts as eaten of a food fits in what's left after
-  all that was sold, stored, kept for seed, given or lost, where each of those uses takes only what
-  had come in by the end of its season. The budget's diet has the energy of that food and no other.
-  - It's never more than the household said it ate.
-  - If one of those uses is of unknown size, it's nothing up to the end of that season, and after
-    that no more than was bought or received to eat. Otherwise no more is cut than was overdrawn.
-  - Once a meal out of the store counts, the meals leave enough for the whole of those uses, even one
-    that came before the harvest.
-  - What was bought or received to eat is never cut for a use in an earlier season. It all counts if
-    the store had enough for the uses of known size, and it came in a later season than any of
-    unknown size.
+- **Grain.** Food that went to another use (sold, stored, kept for seed, given or lost) never also
+  counts as eaten, at any point in the year. The budget's diet has only the food that counts.
+  - No more counts than the household said it ate. If the size of every use is known, no more is cut
+    than was overdrawn.
+  - If a use is of unknown size, none of that food counts up to the end of that season. After that,
+    only what was bought or received to eat can count.
+  - Meals out of the store leave enough for every other use, even a sale before the harvest.
+  - What was bought or received to eat is never cut for a use in an earlier season. If the store had
+    enough for the known uses, only a use of unknown size can cut it.
 - **Gaps.** The results show every missing figure, and every imbalance in a food, a herd, the cash
   or a season's diet, and no other gap. Each has its exact size and season, and is valued and
   tolerated as NOTES.md says.
 - **Herds.** A herd is flagged, with no tolerance, if a count is missing, its changes don't lead from
   its first count to its last, or an animal left before the season that it came in.
-- **Follow-ups.** The next one is a missing figure, or else the open gap that's worth most, until
-  none is open. What's said in one changes no answer, budget or shortfall, and removes or shrinks no
-  gap. A gap's status is the outcome that's saved under its id, but nothing shows as `confirmed`
-  except a diet from a quarter of the season's need to twice it. A new answer keeps the outcomes whose
-  ids still name a gap, and no others.
+- **Follow-ups.** The one that's chosen is an open missing figure, or else the open gap that's worth
+  most, until none is open.
+  - Recording an outcome changes no answer, budget or shortfall, and removes or shrinks no gap.
+  - A gap shows the outcome that's saved under its id. But only a diet from a quarter of the season's
+    need to twice it can show as `confirmed`.
+  - A new answer keeps the outcomes of the gaps that are still there, and no others.
 - **The verdict** is exactly as described above. So under `adds_up`, every figure is known, every
-  herd balances, no food or cash is out by more than the tolerance, and every season's diet is within
-  those limits.
+  herd balances, no food or cash is out by more than the tolerance, and every season's diet is from a
+  quarter of its need to twice it.
 - **The budget.** Its needs, energy, income, spending and weights are the totals of the known
   figures. A `said_kg` with an unknown part is unknown.
-- **The shortfall.** A season is short of at least the need that its meals didn't meet. A worse shock
-  never lowers the food shortfall or the cash needed, in a season or over the year.
-  - The weight of a food that's put down to this year's harvest is never more than had been
-    harvested by then, if that's known.
-  - Given what's at risk in a season, its `staple_kg` and each part of its `cash_needed` are rounded
-    up by less than a gram or a hundredth.
+- **The shortfall in the results.** A season is short of at least the need that its meals didn't meet.
+  A worse shock never lowers the food shortfall or the cash needed, in a season or over the year. If
+  the meals and sales that depend on the harvest are right, so are `food_short_kcal` and `cash_needed`.
 - **The outlook** has the same verdict and gaps as the results.
   - In every season, the three sources and the deficit add up to `cash_needed`, and none is negative.
   - A season gives up no more spending than its known expenses.
@@ -267,24 +266,28 @@ Proved:
   user who is signed in. An accepted answer has no text but the survey's own names.
 - **Roles.** On every route, only a supervisor changes an existing survey or its team, and only they
   or its interviewers change its interviews.
-- **Sign-up.** Only `POST /join` makes an account, and if the service holds a join code, only once it
-  has read that same code from a request.
+- **Sign-up.** Only `POST /join` makes an account. If the service has a join code, the request's code
+  has to match it.
 
 Only tested:
 - Against a plain model, on generated households with three foods, a herd, work, purchases and
   forgotten figures:
-  - How a season's energy divides among `kcal_from`, and how much of a crop's sales came from this
-    year's harvest. Those decide how much a poor harvest takes.
-  - The year's totals of `staple_kg`, and of the three parts of `cash_needed`.
-  - An outlook's figures: what each name has at stake, that the household uses all that it may, in
-    order, and the year's totals. Which of several animals is sold first has a model of its own.
+  - How a season's energy divides among `kcal_from`, and which meals and sales depend on this year's
+    harvest. Their weight is proved to be within a harvest of known size, but turning that weight into
+    energy and cash is only tested.
+  - The `staple_kg` and the three parts of `cash_needed` that are shown for each season and the year.
+  - What an outlook's scenario takes from each food, animal and kind of earnings, and what it adds to
+    the cost of food.
+  - That an outlook shows a household using all that it may, in order, and that its year totals its
+    seasons. Which of several animals is sold first has a model of its own.
   - That each gap is listed once, and has an id of its own that includes its size.
 - Reading and writing JSON, the wording of questions, and which surveys, corrections, answers,
   outcomes, queries and scenarios are refused.
 - That a survey's outlook gets 409 just when a total is too large. slow/full_survey.py, which is run by
   hand, checks that the largest survey gets its outlook in time.
-- That a route opens the survey or interview that its path names and saves what it was sent, and that one
-  interviewer can't change another's.
+- That a route opens the survey or interview that its path names, saves the answer or uses the scenario
+  that it was sent, and replies with the follow-up for the answers as they now stand.
+- That one interviewer can't change another's interview.
 - That no reply tells an outsider that an interview exists. How long a reply takes isn't tested.
 - That an analyst's replies leave out the interviewer, and that new ids show no time or order.
 - Reading `JOIN_CODE` and a request's `code`, that wrong codes use up the limit on sign-ups, and that
