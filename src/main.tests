@@ -617,6 +617,50 @@ test "a survey with no interviews has every season with zeros, whatever other su
   })
 }
 
+// The `with_gaps` for these interviews' paths and verdicts.
+fn Team.with_gaps(self, verdicts: [(Text, Text)]) -> Text {
+  items = verdicts.sorted().map(((path, verdict)) => {
+    json.object()
+      .put("id", path.trim_prefix("{@path}/interviews/"))
+      .put("verdict", verdict)
+      .finish()
+  })
+
+  "[{items.join(",")}]"
+}
+
+test "a survey's outlook points to each household with gaps, until it's mended or removed" {
+  with_server(() => {
+    crew = new_team("sue", readme_valley_json)
+    no_wages = `{"earnings_loss": {"farm_work": 100}}`
+    _ = crew.heard(samples.said(labourers_json))
+    forgetful = crew.heard(samples.said(labourers_json.replace("55200", "null")))
+    overspent = crew.heard(samples.growers())
+    fees = `{"cash_at_end": 0, "expenses": [{"season": "lean", "kind": "school", "cash": 9000}]}`
+    asked = crew.interviewer.put("{overspent}/purchases", fees)
+    _ = crew.interviewer.put("{crew.begin()}/household", `{"people": 9}`)
+
+    found = crew.totals(no_wages)
+    expect counts(found) == [3, 16, 1] and found.json_at("year.deficit") == "25200.00"
+    expect found.int_at("year.people_in_deficit") == 6
+    expect found.text_at("verdict") == "incomplete"
+    expect found.json_at("with_gaps")
+      == crew.with_gaps([(forgetful, "incomplete"), (overspent, "has_gaps")])
+    expect crew.supervisor.post("{crew.path}/outlook", no_wages).body == found.body
+
+    _ = crew.interviewer.put("{forgetful}/work", json.parse(labourers_json).at("work").json())
+    mended = crew.totals(no_wages)
+    expect mended.text_at("verdict") == "has_gaps"
+    expect mended.json_at("with_gaps") == crew.with_gaps([(overspent, "has_gaps")])
+    expect crew.follow_up(overspent, asked, "unexplained").status() == 200
+    expect crew.totals(no_wages).body == mended.body
+
+    _ = crew.interviewer.delete(overspent)
+    removed = crew.totals(no_wages)
+    expect removed.text_at("verdict") == "adds_up" and removed.json_at("with_gaps") == "[]"
+  })
+}
+
 test "a survey's outlook is for its whole team and nobody else, and changes nothing" {
   with_server(() => {
     (crew, other) = (new_team("sue", dairy_valley_json), new_team("ann"))

@@ -113,6 +113,17 @@ pub fn farmers(own: [FoodLine], bought: [Acquisition], cash_at_start: answers.Ca
   }
 }
 
+// A household in README.md's valley that grows all its food, and has no cash. Its maize balances,
+// if the `more` lines do.
+pub fn growers(lean_kg: Int = 420, more: [FoodLine] = []) -> Answers {
+  own: List<FoodLine> = [
+    maize("harvest", :produced, answers.Count(432 + lean_kg)),
+    maize("harvest", :eaten, 432),
+    maize("lean", :eaten, answers.Count(lean_kg)),
+  ]
+  farmers(own + more, [])
+}
+
 // A household in README.md's valley that buys all its food, and has enough at harvest. Its cash
 // balances.
 pub fn buyers(lean_kg: Int) -> Answers {
