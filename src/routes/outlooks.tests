@@ -187,15 +187,23 @@ test "a worse drought never lowers a season's deficit" (told: Story, dry: Drough
   for at, season in mild.seasons { expect 0 <= season.deficit <= worse.seasons[at].deficit }
 }
 
-fn totals_for(heard: [Answers], under: Scenario) -> Totals {
+fn totals_by_id(visits: Map<Text, Interview>, local: Survey, under: Scenario) -> Totals {
   var stored = State {}
   stored.roles.put(("valley", "ana"), :analyst)
-  for at, said in heard {
-    visit = Interview { interviewer_id: "ian", answers: said }
-    stored.interviews.put(("valley", "{at}"), Private("valley", visit))
+  for id, visit in visits {
+    stored.interviews.put(("valley", id), Private("valley", visit))
   }
 
-  totals_of(stored, access.admit(stored, "ana", "valley", :see), "valley", valley(), under)
+  totals_of(stored, access.admit(stored, "ana", "valley", :see), "valley", local, under)
+}
+
+fn totals_for(heard: [Answers], under: Scenario) -> Totals {
+  var visits = Map<Text, Interview>()
+  for at, said in heard {
+    visits["{at}"] = Interview { interviewer_id: "ian", answers: said }
+  }
+
+  totals_by_id(visits, valley(), under)
 }
 
 // Every number in a reply's seasons and year, by its path and in its smallest unit. This goes by
@@ -272,4 +280,53 @@ test "a neighbour with spending, savings and goats to spare changes nobody's def
     expect found.seasons.map(season => season.sums.value.deficit) == own.deficits()
     expect found.year.people_in_deficit == if own.deficits().sum() > 0 { story.people } else { 0 }
   }
+}
+
+// Few stories add up, so the other cases are the sample household, which does.
+type Visit = told(Story) | exact | nearly | hungry | unfinished
+
+// If it `is_probed`, each follow-up has been asked, and has been confirmed if it can be.
+fn Visit.interview(self, is_probed: Bool) -> Interview {
+  answers = match self {
+    :told(story) => story.answers()
+    :exact => samples.retold("maize", "maize")
+    :nearly => samples.retold(`"amount": 40,`, `"amount": 39,`)
+    :hungry => samples.retold(`"amount": 40,`, `"amount": 0,`)
+    :unfinished => Answers {}
+  }
+
+  var visit = Interview { interviewer_id: "ian", answers }
+  while is_probed and visit.next(valley()) is :follow_up(asked) {
+    visit.record(
+      valley(),
+      asked.id,
+      if asked.gap.value.is_confirmable { :confirmed } else { :unexplained },
+    )
+  }
+
+  visit
+}
+
+type Visits = List<(u8, Visit, Bool)> where it.size <= 6
+
+test "any survey's outlook points to just the households whose own results don't add up" (
+  drawn: Visits,
+  dry: Drought,
+) {
+  visits = Map.of(drawn, ((id, visit, is_probed)) => ("{id}", visit.interview(is_probed)))
+  var wanted = List<(Text, Text)>()
+  for id, visit in visits {
+    if not visit.unanswered().is_empty() { continue }
+    own = results.results_of(visit, valley(), Shock {}).verdict
+    if own is not :adds_up { wanted.push((id, own.name)) }
+  }
+
+  reply = json.parse(json.encode(totals_by_id(visits, valley(), dry.scenario())))
+  listed =
+    reply.at("with_gaps").items().map(item => (item.at("id").text(), item.at("verdict").text()))
+  expect listed == wanted.sorted()
+
+  verdict = reply.at("verdict").text()
+  expect (verdict == "adds_up") == wanted.is_empty()
+  expect (verdict == "incomplete") == wanted.any(((_, own)) => own == "incomplete")
 }
