@@ -1,9 +1,7 @@
 # Notes
 
 ## Open questions
-- **Should a survey's outlook say how many of its households have unresolved gaps?** For now it has
-  just the fields that were asked for. A finished interview counts whatever its verdict, and its gaps
-  show only in its own results and outlook. So a total can rest on a missing figure without saying so.
+None.
 
 ## What must always hold
 1. Grain that was sold, stored or kept for seed is never also counted as eaten, and food that's
@@ -29,6 +27,8 @@
 13. Every total in a survey's outlook is exactly the sum of the households' own outlooks under that
     scenario, as their answers and the survey now stand.
 14. One household's spending, savings or animals never cover another's deficit.
+15. A survey's outlook never says `adds_up` while a household in it doesn't, and it points to every
+    such household.
 
 ## Other rules
 - Everyone in a household needs the same energy, whatever their age, and is there all year.

@@ -188,12 +188,16 @@ the next season, and what the household has left for next year isn't counted.
 ```sh
 call POST $SURVEY/outlook '{"yield_loss": {"maize": 50}, "price_rise": {"maize": 25},
   "earnings_loss": {"farm_work": 50}, "animal_price_fall": {"goat": 20}, "sell_down_to": {"goat": 1}}'
-# {"currency": "KES", "households": 1, "people": 4, "unfinished": 0, "seasons": […],
+# {"verdict": "has_gaps", "with_gaps": [{"id": "…", "verdict": "has_gaps"}],
+#  "currency": "KES", "households": 1, "people": 4, "unfinished": 0, "seasons": […],
 #  "year": {…, "deficit": 10116.68, "households_in_deficit": 1, "people_in_deficit": 4}}
 ```
 
 It takes the same scenario as a household's outlook, and refuses a bad one in the same way.
 
+- `verdict` is `incomplete` if any household's is, or else `has_gaps` if any household's is, and
+  otherwise `adds_up`. `with_gaps` has the interview `id` and the `verdict` of each household whose
+  verdict isn't `adds_up`, in the order of the ids.
 - `households` is the number of interviews with all five sections answered, and `people` the people
   in them. `unfinished` is the number of other interviews, which add nothing to any other figure.
 - `seasons` and `year` have the fields of a household's outlook, each summed over those households,
@@ -202,9 +206,9 @@ It takes the same scenario as a household's outlook, and refuses a bad one in th
 - Each also has `households_in_deficit`, those whose own `deficit` for that period is above zero, and
   `people_in_deficit`, the people in them. The year counts a household once.
 
-**The totals don't show gaps.** A household counts whatever its verdict. A missing figure can overstate
-its shortfall by a lot, or hide it, since a scenario takes nothing from a wage of unknown size. So read
-the households' own results too.
+**A household is summed whatever its verdict.** A missing figure can overstate its shortfall by a lot,
+or hide it, since a scenario takes nothing from a wage of unknown size. So read the results of those in
+`with_gaps` too.
 
 If a total is too large to give exactly, the reply is 409 with the error `too_large`. A survey with
 10,000 of the longest interviews takes about a minute, so this route is allowed ten.
@@ -261,6 +265,8 @@ Proved:
 - **A survey's outlook** counts each of its interviews once, as a household or as unfinished. Each
   figure of each season and of the year is exactly the sum of those households' own, including the
   deficit, so no household covers another's. Those in deficit are just those whose own is above zero.
+  - `with_gaps` has just the households whose own verdict isn't `adds_up`, each with that verdict, and
+    the survey's verdict is the worst of them.
 - **Privacy.** A survey and its interviews are opened only for a member of its team, and that check
   refuses everyone else in the same way, whatever is stored. Each route that reads them checks the
   user who is signed in. An accepted answer has no text but the survey's own names.

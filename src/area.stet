@@ -5,6 +5,7 @@ import format
 import json { Json }
 import ./drought { Shortfall }
 import ./outlook { Outlook, Period }
+import ./probing { Verdict }
 import ./survey { Survey }
 import ./units { Name }
 
@@ -15,7 +16,12 @@ pub data Total {
   people_in_deficit: Int = 0,
 }
 
+// An interview whose year doesn't add up. Its own results say why.
+pub data WithGaps { id: Text, verdict: Verdict }
+
 pub data Totals {
+  verdict: Verdict = :adds_up,
+  with_gaps: List<WithGaps> = [],
   currency: Text,
   households: Int = 0,
   people: Int = 0,
@@ -26,7 +32,7 @@ pub data Totals {
 
 pub Totals is Json
 
-pub data Household { people: Int, outlook: Outlook }
+pub data Household { id: Text, verdict: Verdict, people: Int, outlook: Outlook }
 
 // For claims, each number in a period.
 type Figure =
@@ -73,8 +79,16 @@ spec fn Total.is_of(self, households: [Household], own: fn(Outlook) -> Period?) 
     }
 }
 
+spec fn Totals.show_gaps_of(self, households: [Household]) -> Bool {
+  flawed = households.filter(each => each.verdict is not :adds_up)
+  @with_gaps == flawed.map(each => WithGaps { id: each.id, verdict: each.verdict })
+    and (@verdict is :adds_up) == flawed.is_empty()
+    and (@verdict is :incomplete) == households.any(each => each.verdict is :incomplete)
+}
+
 pub spec fn Totals.are_of(self, households: [Household]) -> Bool {
-  @households == households.size
+  @show_gaps_of(households)
+    and @households == households.size
     and @people == households.sum(each => each.people)
     and @year.is_of(households, own => own.year)
     and every at, season in @seasons { season.is_of(households, own => own.seasons.get(at)) }
@@ -123,7 +137,12 @@ pub fn Totals.add(edit self, household: Household) {
     if succeeds and (old self).are_for(local) { @are_for(local) }
   }
 
-  Household { people, outlook: own } = household
+  Household { id, verdict, people, outlook: own } = household
+  if verdict is not :adds_up {
+    @with_gaps.push(WithGaps { id, verdict })
+    if @verdict is not :incomplete { @verdict = verdict }
+  }
+
   @households += 1
   @people += people
   for at, edit season in @seasons {

@@ -608,7 +608,7 @@ test "a survey with no interviews has every season with zeros, whatever other su
       "households_in_deficit":0,"people_in_deficit":0
       `
     wanted = `
-      {"currency":"KES","households":0,"people":0,"unfinished":0,
+      {"verdict":"adds_up","with_gaps":[],"currency":"KES","households":0,"people":0,"unfinished":0,
       "seasons":[{"name":"harvest",ZEROS},{"name":"lean",ZEROS}],"year":{"name":"year",ZEROS}}
       `
     found = crew.supervisor.post("/surveys/{second}/outlook", coping_json)

@@ -138,6 +138,9 @@ def interview(server, survey, sections):
 def check_totals(totals, own, count):
     """The survey has `count` households, each with the outlook `own`."""
     assert (totals["households"], totals["people"]) == (count, own["people"] * count)
+    ids = [item["id"] for item in totals["with_gaps"]]
+    assert totals["verdict"] == own["verdict"] != "adds_up" and len(ids) == count
+    assert totals["with_gaps"] == [{"id": each, "verdict": own["verdict"]} for each in sorted(set(ids))]
     assert len(totals["seasons"]) == len(own["seasons"])
     for total, period in zip(totals["seasons"] + [totals["year"]], own["seasons"] + [own["year"]]):
         short = count if period["deficit"] > 0 else 0

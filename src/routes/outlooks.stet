@@ -6,6 +6,7 @@ import server/verbs { Verbs }
 import /src/access { Viewer }
 import /src/area { Household, Totals }
 import /src/drought { Shock }
+import /src/gaps
 import /src/input
 import /src/interview { Interview }
 import /src/outlook { Outlook }
@@ -148,6 +149,8 @@ fn household(state: State, viewer: Viewer, id: Str, local: Survey, under: Scenar
       and report_on(visit, local, under) returns own {
     succeeds
       and result is some(found)
+      and found.id == id
+      and found.verdict == own.verdict
       and found.people == own.people
       and found.outlook == own.outlook.value
   }
@@ -159,5 +162,11 @@ fn household(state: State, viewer: Viewer, id: Str, local: Survey, under: Scenar
   visit = viewer.interview(state, id)
   if not visit.unanswered().is_empty() { return none }
   (people, reconstructed) = (visit.people(), year.reconstruct(local, visit.answers))
-  Household { people, outlook: outlook.work_out(local, reconstructed, people, under) }
+  findings = probing.review(gaps.find(local, reconstructed, people), visit.outcomes)
+  Household {
+    id,
+    verdict: probing.verdict(findings),
+    people,
+    outlook: outlook.work_out(local, reconstructed, people, under),
+  }
 }
