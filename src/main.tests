@@ -480,6 +480,8 @@ const bad_scenarios: List<(Text, Text)> = [
   (`{"yield_loss": {"maize": "10"}}`, "yield_loss.maize"),
   (`{"yield_loss": {"maïs no. 2": 10}}`, "yield_loss.maïs no. 2"),
   (`{"yield_loss": {"maïs no. 2": 101}}`, "yield_loss.maïs no. 2"),
+  (`{"received_loss": {"rice": 10}}`, "received_loss.rice"),
+  (`{"received_loss": {"maize": 101}}`, "received_loss.maize"),
   (`{"price_rise": {"goat": 10}}`, "price_rise.goat"),
   (`{"price_rise": {"maize": 1001}}`, "price_rise.maize"),
   (`{"earnings_loss": {"school": 10}}`, "earnings_loss.school"),
@@ -564,6 +566,33 @@ test "a survey's outlook adds up its households, and the big herd's goats don't 
     expect column(found, "deficit") == ["6475.00", "20310.00", "26785.00"]
     expect column(found, "households_in_deficit") == ["1", "2", "2"]
     expect column(found, "people_in_deficit") == ["6", "10", "10"]
+  })
+}
+
+test "a drought can take wages that are paid in food, in a household's outlook and the survey's" {
+  with_server(() => {
+    crew = new_team("sue", readme_valley_json)
+    food = [samples.bought_maize("harvest", 432), samples.bought_maize("lean", 420)]
+    paid_in_maize = crew.heard(Answers {
+      ..samples.farmers([], []),
+      work: answers.Work { cash_at_start: 0, food },
+    })
+
+    for path in [paid_in_maize, crew.path] {
+      halved = `{"received_loss": {"maize": 50}, "price_rise": {"maize": 100}}`
+      found = crew.analyst.post("{path}/outlook", halved)
+      expect found.status() == 200
+      expect column(found, "staple_kg") == ["215.667", "210.000", "425.667"]
+      expect column(found, "deficit") == ["8626.68", "16800.00", "25426.68"]
+      expect found.json_at("year.income_lost") == "0.00"
+
+      others = `{"yield_loss": {"maize": 100}, "earnings_loss": {"farm_work": 100}}`
+      expect crew.analyst.post("{path}/outlook", others).json_at("year.cash_needed") == "0.00"
+    }
+
+    growers = crew.heard(samples.growers())
+    spared = crew.analyst.post("{growers}/outlook", `{"received_loss": {"maize": 100}}`)
+    expect spared.json_at("year.cash_needed") == "0.00"
   })
 }
 
