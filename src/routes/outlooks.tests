@@ -54,6 +54,19 @@ test "any household's shortfall is that of its results, if every crop and price 
   expect found.shortfalls() == wanted.seasons and found.year.shortfall.value == wanted.year
 }
 
+test "the worst drought leaves any household only the meals that it bought or had in stock" (
+  story: Story,
+) {
+  all_lost = json.encode(Map.of(valley().foods, food => (food.name, 100)))
+  worst = json.decode<Scenario>("\{\"yield_loss\": {all_lost}, \"received_loss\": {all_lost}\}")
+  visit = Interview { interviewer_id: "ian", answers: story.answers() }
+  shortfalls = report_on(visit, valley(), worst).outlook.value.shortfalls()
+  for at, season in results.results_of(visit, valley(), Shock {}).budget.seasons {
+    left = season.diet.kcal_from.bought + season.diet.kcal_from.stocks
+    expect shortfalls[at].food_short_kcal == max(season.diet.needed_kcal - left, 0)
+  }
+}
+
 test "the farm's savings go at harvest, and aren't there again in the lean season" {
   found = outlook_for(farm_json, dry_json)
   expect found.savings() == [2_800, 0] and found.year.animals_sold.is_empty()
