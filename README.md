@@ -149,21 +149,26 @@ have the shortfall's fields, with all lost income in `income_lost`, and how the 
 | lean | 9690.00 | 0.00 | 0.00 | 0.00 | `{}` | 9690.00 |
 | year | 16656.68 | 0.00 | 540.00 | 6000.00 | `{"goat": 3}` | 10116.68 |
 
-A scenario has six optional objects, from names to whole numbers. They're percentages from 0 to 100,
+A scenario has seven optional objects, from names to whole numbers. They're percentages from 0 to 100,
 unless the table says otherwise, and what isn't named is untouched. An unknown field or name, or a bad
 number, gets 400 with its `field`, such as `yield_loss.rice`.
 
 | Field | Names | Effect |
 |-|-|-|
 | `yield_loss` | foods, including those from animals | Cuts the meals and sales from this year's produce |
+| `received_loss` | foods | Cuts the meals that were earned, gathered or received, which are those in `kcal_from.received` |
 | `price_rise` | foods | Up to 1000. Raises what's paid for that food. The staple's also raises `staple_cost` |
 | `earnings_loss` | kinds of earnings | Cuts those earnings |
 | `animal_price_fall` | animals | Cuts what their sales bring in. Buying is no cheaper |
 | `spending_cut` | kinds of expense | The most of it that the household would give up |
 | `sell_down_to` | animals | The heads that it would keep, 0 to 10,000. No other animal is sold |
 
-A season's loss is summed exactly over its names, and then rounded up once. Season by season, the
-household meets `cash_needed` in this order, taking no more than it needs. What remains is the `deficit`.
+**No scenario cuts food that's marked `stocked`,** even if it was earned or received. So a household
+that stores a wage paid in grain keeps all of it in an outlook, and its need may be understated.
+
+A season's lost energy, lost income and extra cost are each summed exactly over their fields and names,
+and then rounded up once. Season by season, the household meets `cash_needed` in this order, taking no
+more than it needs. What remains is the `deficit`.
 
 1. **Spending.** It gives up that season's known expenses, as far as the scenario allows, rounded down
    once. An unneeded cut isn't carried forward.

@@ -36,7 +36,7 @@ pub type Model {
   pub harvest_income: BySeason = [0; 3],
   pub diet: [Energy; 3] = [Energy {}; 3],
   pub unmet_kcal: BySeason = [0; 3],
-  pub entries: List<Entry> = [],  // each sum, and each food's "own_meals" and "own_sales"
+  pub entries: List<Entry> = [],  // each sum, and what a drought could take of each food
   pub missing: Set<Text> = Set(),
   pub imbalances: List<Imbalance> = [],
 }
@@ -247,7 +247,8 @@ fn Model.eat(edit self, fare: Fare) {
 
     bought = min(book.bought[at], acquired[at])
     eaten.bought += kcal_in(fare, bought)
-    eaten.received += kcal_in(fare, acquired[at] - bought)
+    received = kcal_in(fare, acquired[at] - bought)
+    eaten.received += received
     own_kcal = share(kcal_in(fare, from_store[at]), own, taken)
     eaten.stocks += kcal_in(fare, from_store[at]) - own_kcal
     harvest += if book.forgotten_harvests[at] > 0 { more_than_any_use } else { book.produced[at] }
@@ -260,6 +261,7 @@ fn Model.eat(edit self, fare: Fare) {
     harvest -= min(own, harvest)
     @entries.push(Entry { at, purpose: "own_meals", item: fare.name, amount: own_kcal })
     @entries.push(Entry { at, purpose: "own_sales", item: fare.name, amount: own_sales })
+    @entries.push(Entry { at, purpose: "received_meals", item: fare.name, amount: received })
     if fare is :milk {
       eaten.animals += own_kcal
     } else {

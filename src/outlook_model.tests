@@ -9,6 +9,7 @@ import ./stories { Fare, Few, Story, hundredths }
 // A scenario for the sample valley. Each array is in the order of its names' cases.
 pub data Drought {
   yield_loss: [Percent; 3],
+  received_loss: [Percent; 3],
   price_rise: [PriceRise; 3],
   earnings_loss: [Percent; 7],
   goat_fall: Percent,
@@ -21,6 +22,7 @@ pub fn Drought.scenario(self) -> Scenario {
   var under = Scenario {}
   for at, fare in Fare.all {
     if @yield_loss[at] > 0 { under.yield_loss[fare.name] = @yield_loss[at] }
+    if @received_loss[at] > 0 { under.received_loss[fare.name] = @received_loss[at] }
     if @price_rise[at] > 0 { under.price_rise[fare.name] = @price_rise[at] }
   }
 
@@ -41,6 +43,7 @@ pub fn Drought.scenario(self) -> Scenario {
 pub fn Drought.worsened_by(self, other: Drought) -> Drought {
   var worse = copy self
   for at, edit loss in worse.yield_loss { loss = max(loss, other.yield_loss[at]) }
+  for at, edit loss in worse.received_loss { loss = max(loss, other.received_loss[at]) }
   for at, edit rise in worse.price_rise { rise = max(rise, other.price_rise[at]) }
   for at, edit loss in worse.earnings_loss { loss = max(loss, other.earnings_loss[at]) }
 
@@ -93,6 +96,7 @@ fn before_savings(plain: Model, dry: Drought, at: Int) -> Season {
     if Fare.from_name(entry.item) is some(fare) {
       match entry.purpose {
         "own_meals" => meals += entry.amount * dry.yield_loss[Int(fare)]
+        "received_meals" => meals += entry.amount * dry.received_loss[Int(fare)]
         "own_sales" => income += entry.amount * dry.yield_loss[Int(fare)]
         "food_purchase" => extra_cost += entry.amount * dry.price_rise[Int(fare)]
         else => {}

@@ -10,6 +10,7 @@ pub type Percent = Int where 0 <= it <= 100
 
 pub data Scenario {
   yield_loss: Map<Text, Percent> = Map(),         // by food
+  received_loss: Map<Text, Percent> = Map(),      // by food
   price_rise: Map<Text, PriceRise> = Map(),       // by food
   earnings_loss: Map<Text, Percent> = Map(),      // by kind
   animal_price_fall: Map<Text, Percent> = Map(),  // by animal
@@ -24,6 +25,7 @@ pub Scenario is Json
 pub spec fn Scenario.is_within(self, worse: Scenario) -> Bool {
   @spending_cut == worse.spending_cut and @sell_down_to == worse.sell_down_to and every name: Text {
     (@yield_loss.get(name) else 0) <= (worse.yield_loss.get(name) else 0)
+      and (@received_loss.get(name) else 0) <= (worse.received_loss.get(name) else 0)
       and (@price_rise.get(name) else 0) <= (worse.price_rise.get(name) else 0)
       and (@earnings_loss.get(name) else 0) <= (worse.earnings_loss.get(name) else 0)
       and (@animal_price_fall.get(name) else 0) <= (worse.animal_price_fall.get(name) else 0)
@@ -33,6 +35,7 @@ pub spec fn Scenario.is_within(self, worse: Scenario) -> Bool {
 // Fails with a 400 at the first unknown name, which would otherwise be no shock.
 pub fn Scenario.validate(self, local: Survey) {
   check_names("yield_loss", @yield_loss.keys(), name => local.food(name) is not none)
+  check_names("received_loss", @received_loss.keys(), name => local.food(name) is not none)
   check_names("price_rise", @price_rise.keys(), name => local.food(name) is not none)
   check_names(
     "earnings_loss",

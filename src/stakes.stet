@@ -14,6 +14,7 @@ pub data Part { name: Text, amount: Int } where amount >= 0
 pub data Stakes {
   own_meals: List<Part> = [],
   own_sales: List<Part> = [],
+  received_meals: List<Part> = [],
   earnings: List<Part>,
   animal_sales: List<Part>,
   food_purchases: List<Part>,
@@ -49,6 +50,7 @@ pub fn by_season(year: Year, season_count: Size) -> List<Stakes> {
       own_sales = part.own_sales(cash.known(sales, sale => sale.season == at))
       seasons[at].own_meals.push(Part { name, amount: part.eaten.harvest + part.eaten.animals })
       seasons[at].own_sales.push(Part { name, amount: own_sales.units })
+      seasons[at].received_meals.push(Part { name, amount: part.eaten.received })
     }
   }
 
@@ -76,6 +78,7 @@ spec fn exact_sum(parts: [Part], percent: fn(Text) -> Int) -> Int {
 // Each figure is summed exactly over its names, and then rounded up once.
 pub spec fn Stakes.lose(self, lost: Losses, under: Scenario, staple: Text) -> Bool {
   meals = exact_sum(@own_meals, name => under.yield_loss.get(name) else 0)
+    + exact_sum(@received_meals, name => under.received_loss.get(name) else 0)
   income = exact_sum(@own_sales, name => under.yield_loss.get(name) else 0)
     + exact_sum(@earnings, name => under.earnings_loss.get(name) else 0)
     + exact_sum(@animal_sales, name => under.animal_price_fall.get(name) else 0)
@@ -94,6 +97,7 @@ pub fn Stakes.losses(self, under: Scenario, staple: Str) -> Losses {
   claim @lose(result, under, staple)
 
   meals = weighted(@own_meals, name => under.yield_loss.get(name) else 0)
+    + weighted(@received_meals, name => under.received_loss.get(name) else 0)
   income = weighted(@own_sales, name => under.yield_loss.get(name) else 0)
     + weighted(@earnings, name => under.earnings_loss.get(name) else 0)
     + weighted(@animal_sales, name => under.animal_price_fall.get(name) else 0)
@@ -143,6 +147,11 @@ pub proof fn losses_grow(
     at_stake.own_sales,
     name => mild.yield_loss.get(name) else 0,
     name => worse.yield_loss.get(name) else 0,
+  )
+  sum_grows(
+    at_stake.received_meals,
+    name => mild.received_loss.get(name) else 0,
+    name => worse.received_loss.get(name) else 0,
   )
   sum_grows(
     at_stake.earnings,

@@ -107,6 +107,7 @@ def selling_sections():
 def worst_scenario(animal_price_fall):
     return {
         "yield_loss": dict.fromkeys(FOODS, 100),
+        "received_loss": dict.fromkeys(FOODS, 100),
         "price_rise": dict.fromkeys(FOODS, 1000),
         "earnings_loss": {"trade": 100},
         "animal_price_fall": dict.fromkeys(ANIMALS, animal_price_fall),

@@ -38,6 +38,17 @@ test "a season's lost income is summed exactly, and rounded up once" {
   expect outlook_for(said, dry_json).shortfalls()[1].income_lost == 0.01
 }
 
+test "a season's lost energy is summed exactly over produce and received food, and rounded up once" {
+  gift = `"food": [{"food": "maize", "season": "harvest", "amount": 0.001, "measure": "kg"}]`
+  said = farm_json
+    .replace(`"amount": 420,`, `"amount": 419.999,`)
+    .replace(`"cash_at_start": 1000`, "\"cash_at_start\": 1000, {gift}")
+
+  // The maize that's eaten at harvest is 1,511,997 kcal of its own, and 3 that were received.
+  under = `{"yield_loss": {"maize": 50}, "received_loss": {"maize": 50}}`
+  expect outlook_for(said, under).shortfalls()[0].food_short_kcal == 756_000
+}
+
 test "any household's shortfall is that of its results, if every crop and price moves alike" (
   story: Story,
   shock: Shock,
@@ -57,8 +68,8 @@ test "any household's shortfall is that of its results, if every crop and price 
 test "the worst drought leaves any household only the meals that it bought or had in stock" (
   story: Story,
 ) {
-  all_lost = json.encode(Map.of(valley().foods, food => (food.name, 100)))
-  worst = json.decode<Scenario>("\{\"yield_loss\": {all_lost}, \"received_loss\": {all_lost}\}")
+  all_lost = Map.of(valley().foods, food => (Text(food.name), scenario.Percent(100)))
+  worst = Scenario { yield_loss: all_lost, received_loss: all_lost }
   visit = Interview { interviewer_id: "ian", answers: story.answers() }
   shortfalls = report_on(visit, valley(), worst).outlook.value.shortfalls()
   for at, season in results.results_of(visit, valley(), Shock {}).budget.seasons {
