@@ -2,7 +2,7 @@ import server/private_rows { Private }
 import /src/answers { Answers }
 import /src/drought { Shortfall }
 import /src/outlook_model { Drought }
-import /src/samples { coping_json, dairy_valley, dry_json, farm_json, valley }
+import /src/samples { coping_json, dairy_valley, dry_json, farm_json, maize, readme_valley, valley }
 import /src/stories { Story }
 import /src/units { Money }
 
@@ -76,6 +76,17 @@ test "the worst drought leaves any household only the meals that it bought or ha
     left = season.diet.kcal_from.bought + season.diet.kcal_from.stocks
     expect shortfalls[at].food_short_kcal == max(season.diet.needed_kcal - left, 0)
   }
+}
+
+test "a reserve or seed doesn't soften the growers' outlook" {
+  put_by =
+    each(maize("harvest", :stored, 852), maize("lean", :stored, 852), maize("harvest", :seed, 90))
+  answers = samples.growers(more: [maize("harvest", :carried_in, put_by.amount), put_by])
+  under = json.decode<Scenario>(`{"yield_loss": {"maize": 100}}`)
+  found =
+    report_on(Interview { interviewer_id: "ian", answers }, readme_valley(), under).outlook.value
+  expect found.shortfalls().map(short => short.staple_kg) == [431.667, 420]
+  expect found.year.deficit == 25_433.34
 }
 
 test "the farm's savings go at harvest, and aren't there again in the lean season" {

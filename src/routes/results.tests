@@ -5,6 +5,7 @@ import /src/herd
 import /src/model { Model }
 import /src/samples { bought_maize, buyers, farmers, maize, readme_valley, valley }
 import /src/stories { Story, When }
+import /src/units { Kg }
 
 type Few = Int where 0 <= it <= 4
 
@@ -113,6 +114,43 @@ test "a crop that's sold before its harvest isn't eaten after it" {
 test "a sale can take maize that's bought in its own season" {
   own = [maize("harvest", :produced, 100), maize("lean", :sold, 300)]
   expect readme_results(own, [bought_maize("lean", 400)]).budget.foods[0].counted_as_eaten_kg == 200
+}
+
+// What a household in README.md's valley eats from stocks over the year, in kcal, and the staple
+// that it lacks in each season if its whole harvest fails.
+fn without_harvest(said: Answers) -> (Int, List<Kg>) {
+  visit = Interview { interviewer_id: "ian", answers: said }
+  found = results_of(visit, readme_valley(), Shock { harvest_loss: 100 })
+  (found.budget.year.diet.kcal_from.stocks, found.shortfall.seasons.map(short => short.staple_kg))
+}
+
+test "a reserve or seed that's carried in and put by again isn't eaten" {
+  put_by =
+    each(maize("harvest", :stored, 852), maize("lean", :stored, 852), maize("harvest", :seed, 90))
+  said = samples.growers(more: [maize("harvest", :carried_in, put_by.amount), put_by])
+  expect without_harvest(said) == (0, [431.667, 420])
+}
+
+test "stocks that are really run down soften a poor harvest" {
+  own = [
+    maize("harvest", :carried_in, 300),
+    maize("harvest", :produced, 752),
+    maize("harvest", :eaten, 432),
+    maize("lean", :eaten, 420),
+    maize("lean", :stored, 200),
+  ]
+  expect without_harvest(farmers(own, [])) == (360_000, [331.667, 420])
+}
+
+test "stocks are eaten before there's any produce, even if as much is stored later" {
+  own = [
+    maize("harvest", :carried_in, 432),
+    maize("harvest", :eaten, 432),
+    maize("lean", :produced, 852),
+    maize("lean", :eaten, 420),
+    maize("lean", :stored, 432),
+  ]
+  expect without_harvest(farmers(own, [])) == (1_555_200, [0, 420])
 }
 
 test "a saved confirmation of an impossible diet shows as unexplained" {
