@@ -82,6 +82,26 @@ spec fn acquired_kcal(food_year: FoodYear, season: Int) -> Int {
   food_year.food.kcal_in_grams(granary.undoubted_acquired(food_year.flows, season))
 }
 
+// The grams of stocks that these seasons leave, if those met all that wasn't put down to produce.
+// It's negative if the last season had too few.
+spec fn stocks_after(flows: [granary.Flow], so_far: [FoodSeason]) -> Int {
+  OwnShare { produced, taken } = so_far.last()?.own_share else return 0
+  at = so_far.size - 1
+  max(stocks_after(flows, so_far[..at]), 0)
+    + granary.stocks_gained(flows, at)
+    - (taken.units - produced.units)
+}
+
+// Whether the last of these seasons used only produce, or used it all, or left enough stocks for
+// all the seed and storage to come.
+spec fn keeps_back(flows: [granary.Flow], so_far: [FoodSeason]) -> Bool {
+  OwnShare { produced, taken } = so_far.last()?.own_share else return true
+  at = so_far.size - 1
+  produced == taken
+    or so_far.sum(part => part.own_share.produced.units) >= granary.produced_by(flows, at)
+    or stocks_after(flows, so_far) >= granary.put_by_after(flows, at)
+}
+
 // One food's part in each season's diet. Stocks are taken to be used before this year's produce.
 // What was used beyond both of them came from nobody knows where, so it isn't taken to be produce.
 pub fn food_by_season(food_year: FoodYear, season_count: Size) -> List<FoodSeason> {
@@ -103,6 +123,9 @@ pub fn food_by_season(food_year: FoodYear, season_count: Size) -> List<FoodSeaso
     at_risk = result[..at + 1].sum(part => part.own_share.produced.units)
     granary.may_have_produced(food_year.flows, at, at_risk)
   }
+
+  // Stocks that seed or the store will need are never eaten or sold while there's produce to use.
+  claim every at in 0..season_count { keeps_back(food_year.flows, result[..at + 1]) }
 
   FoodYear { food, flows } = food_year
   var seasons = List<FoodSeason>(), stocks = Kg(0), produce_used = Kg(0)

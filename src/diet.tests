@@ -35,6 +35,31 @@ test "stocks are eaten before the new harvest" {
     == [Energy { stocks: 40_000 }, Energy { stocks: 20_000, harvest: 60_000 }]
 }
 
+type Lines = List<(SeasonNumber, Event, SmallWeight)> where it.size <= 10
+
+test "while the harvest lasts, stocks that are only put by again change no meal or sale" (
+  lines: Lines,
+  reserve: SmallWeight,
+  season: SeasonNumber,
+) {
+  plenty: List<(SeasonNumber, Event, SmallWeight?)> = List.filled(11, (0, :produced, 1_000))
+  usual = plenty + lines.map(((at, event, kg)) => {
+    (SeasonNumber(if event is :carried_in | :stocked { 0 } else { at }), event, some(kg))
+  })
+
+  var with_reserve = copy usual
+  with_reserve.push((0, each(Event.carried_in, :stocked), reserve))
+  with_reserve.push((season, each(Event.seed, :stored), reserve))
+
+  wanted = food_by_season(year_of("maize", usual), 3)
+  for at, found in food_by_season(year_of("maize", with_reserve), 3) {
+    expect found.eaten == wanted[at].eaten
+    if lines.any(line => line.0 == at and line.1 is :sold and line.2 > 0) {
+      expect found.own_sales(9_000) == wanted[at].own_sales(9_000)
+    }
+  }
+}
+
 test "the diet has exactly the energy of what counts as eaten" (
   lines: [(SeasonNumber, Event, SmallWeight?)],
 ) {
