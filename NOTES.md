@@ -1,7 +1,11 @@
 # Notes
 
 ## Open questions
-None.
+- **Should stocks be kept back for later seed or storage that later stocks would cover?** For now they
+  are. Seed that's bought in the lean season keeps as much of the old stocks from being eaten until
+  then, which moves some of a drought's shortfall to an earlier season.
+- **Is a harvest of unknown size there to eat before the stocks that are kept back?** For now it isn't,
+  since it supplies no meals. It does come before them in a season with no meals out of the store.
 
 ## What must always hold
 1. Grain that was sold, stored or kept for seed is never also counted as eaten, and food that's
@@ -29,6 +33,8 @@ None.
 14. One household's spending, savings or animals never cover another's deficit.
 15. A survey's outlook never says `adds_up` while a household in it doesn't, and it points to every
     such household.
+16. Stocks that are kept back for seed or the store are never eaten or sold while this year's produce
+    is there to use.
 
 ## Other rules
 - Everyone in a household needs the same energy, whatever their age, and is there all year.
@@ -57,7 +63,7 @@ None.
   finds no more work, and doesn't eat the grain that it put by.
 - In `results`, a poor harvest cuts every crop by the same share, and spares animals and work. A price
   rise is on all the food that's bought, and on nothing else. An outlook has a share for each name.
-  Both spare stocks, which are used first.
+  Both spare stocks.
 - Grain that was sold beyond what the household had isn't taken to be harvest. If a sale's weight is
   unknown, a poor harvest cuts all of that crop's sales in that season, unless none of this year's
   harvest was there to sell.

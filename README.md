@@ -121,6 +121,10 @@ saved confirmation of a diet outside those limits shows as `unexplained`.
   otherwise `adds_up`.
 - `budget` has the diet, income and spending of each season and of the year, and each food in kg.
   Its totals are of the known figures alone.
+- A diet's `kcal_from` says where its energy came from, and so what a drought can take. In each season,
+  a food's `stocks` (carried in or stocked) first meet its known `seed` and `stored`, and enough is kept
+  back for all later seasons' too. Its remaining uses take the other stocks, then this year's produce,
+  and only then what was kept back. They share those sources in proportion.
 - `shortfall` is for the `harvest_loss` and `price_rise` that you ask for, in percent. It has the
   energy that the household would lack, and the weight of staple that would make it up.
   `cash_needed` is that staple's cost, plus the crop income lost, plus the extra cost of the food
@@ -284,8 +288,9 @@ Only tested:
 - Against a plain model, on generated households with three foods, a herd, work, purchases and
   forgotten figures:
   - How a season's energy divides among `kcal_from`, and which meals and sales depend on this year's
-    harvest. Their weight is proved to be within a harvest of known size, but turning that weight into
-    energy and cash is only tested.
+    harvest. The weight that's put down to the harvest is proved to be within one of known size, and
+    the rest to leave enough stocks for seed and storage while any known produce is left. Which uses
+    make up those weights, and turning them into energy and cash, is only tested.
   - The `staple_kg` and the three parts of `cash_needed` that are shown for each season and the year.
   - What an outlook's scenario takes from each food, animal and kind of earnings, and what it adds to
     the cost of food.

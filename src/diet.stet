@@ -1,6 +1,6 @@
 // The energy that a household ate in each season, and where it came from.
 import json { Json }
-import ./granary { known }
+import ./granary { Weight, known }
 import ./survey
 import ./units { Kg, Money }
 import ./year { FoodYear }
@@ -34,7 +34,7 @@ pub fn Energy.plus(self, other: Energy) -> Energy {
 }
 
 // Of what was taken from a food's store in a season, the part that the household produced this
-// year. Only that part depends on the harvest.
+// year. Only that part depends on the harvest. Stocks that went to seed or storage are left out.
 pub data OwnShare { produced: Kg, taken: Kg } where 0 <= produced <= taken
 
 pub fn OwnShare.of_total(self, total: Int) -> Int {
@@ -102,8 +102,45 @@ spec fn keeps_back(flows: [granary.Flow], so_far: [FoodSeason]) -> Bool {
     or stocks_after(flows, so_far) >= granary.put_by_after(flows, at)
 }
 
-// One food's part in each season's diet. Stocks are taken to be used before this year's produce.
-// What was used beyond both of them came from nobody knows where, so it isn't taken to be produce.
+// What's known to be left in a food's store. `produce` is this year's.
+data Store { stocks: Weight = 0, produce: Weight = 0 }
+
+// Puts in what a season brought, and takes out its `meals` and other uses. Stocks first meet its
+// seed and storage, and are kept back for later seasons' too. The remaining uses take the spare
+// stocks, then produce, and only then what was kept back. Any more came from nobody knows where, so
+// it isn't taken to be produce.
+fn Store.draw(edit self, flows: [granary.Flow], season: Size, meals: Kg) -> OwnShare {
+  spec from_stocks = result.taken.units - result.produced.units
+  spec stocks_left = (old @stocks).units + granary.stocks_gained(flows, season) - from_stocks
+  claim @stocks.units == max(stocks_left, 0)
+  claim from_stocks == 0 or @produce == 0 or stocks_left >= granary.put_by_after(flows, season)
+
+  spec harvest = granary.produced_by(flows, season) - granary.produced_by(flows, season - 1)
+  spec produce_left = (old @produce).units + harvest - result.produced.units
+  claim @produce.units == max(produce_left, 0)
+  claim produce_left >= 0 or granary.has_unweighed_harvest(flows, season)
+
+  @stocks += known(flows, flow => flow.season == season and flow.event is :carried_in | :stocked)
+  @produce += known(flows, flow => flow.season == season and flow.event is :produced)
+
+  put_by =
+    min(@stocks, known(flows, flow => flow.season == season and flow.event is :seed | :stored))
+  @stocks -= put_by
+  kept_back =
+    min(@stocks, known(flows, flow => flow.season > season and flow.event is :seed | :stored))
+
+  taken = meals + known(flows, flow => flow.season == season and flow.event.is_set_aside) - put_by
+  wanted = max(taken - (@stocks - kept_back), 0)
+
+  // A harvest of unknown size can meet any other use, but it supplies no meals.
+  is_enough = meals == 0 and granary.has_unweighed_harvest(flows, season)
+  produced = if is_enough { wanted } else { min(wanted, @produce) }
+  @produce -= min(@produce, produced)
+  @stocks -= min(@stocks, taken - produced)
+  OwnShare { produced, taken }
+}
+
+// One food's part in each season's diet.
 pub fn food_by_season(food_year: FoodYear, season_count: Size) -> List<FoodSeason> {
   claim result.size == season_count
   claim every at in 0..season_count {
@@ -128,7 +165,7 @@ pub fn food_by_season(food_year: FoodYear, season_count: Size) -> List<FoodSeaso
   claim every at in 0..season_count { keeps_back(food_year.flows, result[..at + 1]) }
 
   FoodYear { food, flows } = food_year
-  var seasons = List<FoodSeason>(), stocks = Kg(0), produce_used = Kg(0)
+  var seasons = List<FoodSeason>(), store = Store {}
   for season, counted in granary.counted_as_eaten(flows, season_count) {
     invariant seasons.size == season
 
@@ -137,7 +174,13 @@ pub fn food_by_season(food_year: FoodYear, season_count: Size) -> List<FoodSeaso
         <= granary.counted_as_eaten(flows, season_count)[..end].sum().units * food.kcal_per_kg
     }
 
-    invariant produce_used.units == seasons.sum(part => part.own_share.produced.units)
+    invariant store.stocks.units == max(stocks_after(flows, seasons), 0)
+    invariant every at in 0..season { keeps_back(flows, seasons[..at + 1]) }
+
+    spec used_or_left = seasons.sum(part => part.own_share.produced.units) + store.produce.units
+
+    invariant granary.produced_by(flows, season - 1) <= used_or_left
+      and granary.may_have_produced(flows, season - 1, used_or_left)
     invariant every at in 0..season {
       at_risk = seasons[..at + 1].sum(part => part.own_share.produced.units)
       granary.may_have_produced(flows, at, at_risk)
@@ -147,24 +190,15 @@ pub fn food_by_season(food_year: FoodYear, season_count: Size) -> List<FoodSeaso
       every at in 0..season { seasons[at].eaten.acquired() == acquired_kcal(food_year, at) }
     }
 
-    now = flows.filter(flow => flow.season == season)
     (bought, received) = bought_and_received(flows, season, counted)
-    taken = counted - bought - received + known(now, flow => flow.event.is_set_aside)
-
-    stocks += known(now, flow => flow.event is :carried_in | :stocked)
-    from_stocks = min(stocks, taken)
-    stocks -= from_stocks
-
-    produce_left = granary.produce_by(flows, season).map(produce => produce - produce_used)
-    from_produce = min(taken - from_stocks, produce_left else taken)
-    produce_used += from_produce
-
-    own_share = OwnShare { produced: from_produce, taken }
-    has_unweighed_sale = now.any(flow => flow.event is :sold and flow.kg is none)
+    own_share = store.draw(flows, season, meals: counted - bought - received)
+    had_produce =
+      own_share.produced + store.produce > 0 or granary.has_unweighed_harvest(flows, season)
+    has_unweighed_sale = flows.has(granary.Flow { season, event: :sold, kg: none })
     seasons.push(FoodSeason {
       eaten: by_source(food, counted, bought, received, own_share),
       own_share,
-      has_unweighed_own_sale: has_unweighed_sale and produce_left != 0,
+      has_unweighed_own_sale: has_unweighed_sale and had_produce,
     })
   }
 

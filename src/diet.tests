@@ -35,6 +35,34 @@ test "stocks are eaten before the new harvest" {
     == [Energy { stocks: 40_000 }, Energy { stocks: 20_000, harvest: 60_000 }]
 }
 
+test "stocks are kept back for later seed, even if more are stocked by then" {
+  maize = year_of("maize", [
+    (0, :carried_in, 10),
+    (0, :produced, 6),
+    (0, :eaten, 10),
+    (1, :stocked, 4),
+    (1, :seed, 4),
+    (1, :eaten, 6),
+  ])
+  expect by_season([maize], 2)
+    == [Energy { stocks: 24_000, harvest: 16_000 }, Energy { stocks: 16_000, harvest: 8_000 }]
+}
+
+test "a harvest of unknown size spares the seed from a sale, but supplies no meals" {
+  sale =
+    year_of("maize", [(0, :carried_in, 9), (0, :produced, none), (0, :sold, 45), (1, :seed, 9)])
+  expect food_by_season(sale, 2)[0].own_sales(900) == 900
+
+  meals = year_of("maize", [
+    (0, :carried_in, 9),
+    (0, :produced, none),
+    (0, :eaten, 9),
+    (1, :produced, 9),
+    (1, :seed, 9),
+  ])
+  expect by_season([meals], 2) == [Energy { stocks: 36_000 }, Energy {}]
+}
+
 type Lines = List<(SeasonNumber, Event, SmallWeight)> where it.size <= 10
 
 test "while the harvest lasts, stocks that are only put by again change no meal or sale" (

@@ -50,15 +50,9 @@ fn change_in(flows: [Flow], season: Int) -> Int {
   (came_in - went_out).units
 }
 
-// What the household had produced by the end of a season, or none if any of that is unknown.
-pub fn produce_by(flows: [Flow], season: Int) -> Kg? {
-  claim every weight: Int {
-    may_have_produced(flows, season, weight) == (weight <= (result?.units else weight))
-  }
-
-  produce = flows.filter(flow => flow.event is :produced and flow.season <= season)
-  if produce.any(flow => flow.kg is none) { return none }
-  known(produce, _ => true)
+// Whether any of what the household had produced by the end of a season is of unknown size.
+pub fn has_unweighed_harvest(flows: [Flow], season: Int) -> Bool {
+  flows.any(flow => flow.event is :produced and flow.season <= season and flow.kg is none)
 }
 
 // The claims below name each event themselves, so that a slip in the table can't change them too.

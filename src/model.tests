@@ -17,6 +17,7 @@ data FoodBook {
   received: BySeason = [0; 3],
   eaten: BySeason = [0; 3],
   other_uses: BySeason = [0; 3],
+  put_by: BySeason = [0; 3],  // those that are seed or storage
   sales: BySeason = [0; 3],
   forgotten_uses: BySeason = [0; 3],
   forgotten_sales: BySeason = [0; 3],
@@ -94,6 +95,7 @@ fn Model.enter(edit self, story: Story, when: When, line: stories.Line) {
         :eaten => @foods[food].eaten[at] += grams
         :sold | :stored | :seed | :given | :lost => {
           @foods[food].other_uses[at] += grams
+          if event is :stored | :seed { @foods[food].put_by[at] += grams }
           if grams_in(story, portion) is none { @foods[food].forgotten_uses[at] += 1 }
         }
       }
@@ -239,11 +241,20 @@ fn Model.eat(edit self, fare: Fare) {
   from_store =
     cut_to_fit(if book.forgotten_uses.sum() > 0 { [0; 3] } else { book.eaten }, available)
 
-  var stocks = 0, harvest = 0
+  var stocks = 0, harvest = 0, unweighed = 0
   for at, edit eaten in @diet {
-    taken = from_store[at] + book.other_uses[at]
-    own = max(taken - stocks - book.stocked[at], 0)
-    stocks += book.stocked[at] - (taken - own)
+    stocks += book.stocked[at]
+    harvest += book.produced[at]
+    unweighed += book.forgotten_harvests[at] * more_than_any_use
+    has_produce = harvest + unweighed > 0
+
+    taken = from_store[at] + book.other_uses[at] - take_from(edit stocks, book.put_by[at])
+    var kept_back = take_from(edit stocks, book.put_by[at + 1..].sum())
+    spare = take_from(edit stocks, taken)
+    var own = take_from(edit harvest, taken - spare)
+    if from_store[at] == 0 { own += take_from(edit unweighed, taken - spare - own) }
+    _ = take_from(edit kept_back, taken - spare - own)
+    stocks += kept_back
 
     bought = min(book.bought[at], acquired[at])
     eaten.bought += kcal_in(fare, bought)
@@ -251,14 +262,12 @@ fn Model.eat(edit self, fare: Fare) {
     eaten.received += received
     own_kcal = share(kcal_in(fare, from_store[at]), own, taken)
     eaten.stocks += kcal_in(fare, from_store[at]) - own_kcal
-    harvest += if book.forgotten_harvests[at] > 0 { more_than_any_use } else { book.produced[at] }
-    own_sales = if book.forgotten_sales[at] > 0 and harvest > 0 {
+    own_sales = if book.forgotten_sales[at] > 0 and has_produce {
       book.sales[at]
     } else {
-      share(book.sales[at], min(own, harvest), taken)
+      share(book.sales[at], own, taken)
     }
 
-    harvest -= min(own, harvest)
     @entries.push(Entry { at, purpose: "own_meals", item: fare.name, amount: own_kcal })
     @entries.push(Entry { at, purpose: "own_sales", item: fare.name, amount: own_sales })
     @entries.push(Entry { at, purpose: "received_meals", item: fare.name, amount: received })
@@ -269,6 +278,12 @@ fn Model.eat(edit self, fare: Fare) {
       @harvest_income[at] += own_sales
     }
   }
+}
+
+fn take_from(edit pile: Int, wanted: Int) -> Int {
+  got = min(pile, wanted)
+  pile -= got
+  got
 }
 
 fn kcal_in(fare: Fare, grams: Int) -> Int { grams * fare.kcal_per_kg / 1_000 }
