@@ -608,6 +608,27 @@ test "the year counts the households that are short in any season" {
   })
 }
 
+test "a season counts a household only if its deficit is above its allowance" {
+  with_server(() => {
+    crew = new_team("sue", readme_valley_json)
+    for (lean_kg, loss, deficits, households, people) in [
+      (419, 0, "0.00 40.00", "0 0 0", "0 0 0"),
+      (399, 0, "0.00 840.00", "0 0 0", "0 0 0"),
+      (398, 0, "0.00 880.00", "0 1 1", "0 4 4"),
+      (420, 5, "425.34 840.00", "0 0 0", "0 0 0"),
+      (420, 6, "511.74 1008.00", "1 1 1", "4 4 4"),
+    ] {
+      path = crew.heard(samples.growers(lean_kg))
+      found =
+        crew.totals(json.object().object("yield_loss", json.object().put("maize", loss)).finish())
+      expect column(found, "deficit")[..2].join(" ") == deficits
+      expect column(found, "households_in_deficit").join(" ") == households
+      expect column(found, "people_in_deficit").join(" ") == people
+      _ = crew.interviewer.delete(path)
+    }
+  })
+}
+
 test "an interview that's unfinished or removed adds nothing to a survey's outlook" {
   with_server(() => {
     crew = new_team("sue", dairy_valley_json)
