@@ -365,3 +365,43 @@ test "any survey's outlook points to just the households whose own results don't
   expect (verdict == "adds_up") == wanted.is_empty()
   expect (verdict == "incomplete") == wanted.any(((_, own)) => own == "incomplete")
 }
+
+// A cashless household in README.md's valley, with another staple and tolerance. In each season it
+// eats some `extra` grams over the least that's tolerated, or else a kg under it.
+data LeanYear { people: Int, tolerance: Int, kcal_per_kg: Int, price: Money, extra: [u8?; 2] }
+  where 1 <= people <= 10
+    and 0 <= tolerance <= 25
+    and 500 <= kcal_per_kg <= 9_500
+    and 0 < price <= 1_000
+
+test "with no drought, a season counts a cashless household just if its hunger isn't tolerated" (
+  lean: LeanYear,
+) {
+  var local = readme_valley(), own = List<answers.FoodLine>()
+  local.tolerance_percent = lean.tolerance
+  local.foods[0].kcal_per_kg = lean.kcal_per_kg
+  local.foods[0].price_per_kg = [lean.price, lean.price * 2]
+  for at, season in local.seasons {
+    least_kcal = (lean.people * 2_100 * season.days * (100 - lean.tolerance)).ceil_div(100)
+    extra = if lean.extra[at] is some(grams) { Int(grams) } else { -1_001 }
+    kg = answers.Count.units((least_kcal * 1_000).ceil_div(lean.kcal_per_kg) + extra)
+    own.extend([maize(season.name, :produced, kg), maize(season.name, :eaten, kg)])
+  }
+
+  said = Answers {
+    ..samples.farmers(own, []),
+    household: answers.Household { people: lean.people },
+  }
+
+  visit = Interview { interviewer_id: "ian", answers: said }
+  hungry = visit.findings(local)
+    .filter(each => each.status is :open and each.gap.value.problem is :too_little)
+    .filter_map(each => each.gap.value.season)
+  found = totals_by_id(Map.of_pairs([("a", visit)]), local, Scenario {})
+  for at, season in found.seasons {
+    expect season.people_in_deficit
+      == if hungry.has(local.seasons[at].name) { lean.people } else { 0 }
+  }
+
+  expect found.year.people_in_deficit == if hungry.is_empty() { 0 } else { lean.people }
+}
