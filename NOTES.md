@@ -35,6 +35,7 @@
     such household.
 16. Stocks that are kept back for seed or the store are never eaten or sold while this year's produce
     is there to use.
+17. With no drought, a household whose every diet is within the tolerance is never counted in deficit.
 
 ## Other rules
 - Everyone in a household needs the same energy, whatever their age, and is there all year.
@@ -75,7 +76,7 @@
 - An outlook gives 404, or 409 for an unfinished interview, before it looks at the scenario. It refuses
   any field in its query, so that a shock which is put there isn't taken for none.
 - A survey's outlook counts an interview as a household once all five sections are answered, even with
-  follow-ups still to ask. The year counts a household in deficit once, however many seasons it's short in.
+  follow-ups still to ask.
 - A survey's outlook gets 409 if a total is too large to give exactly. For money, that's over
   92,233,720,368,547,758.07.
 - A correction to a survey changes the results of all its interviews. While it has any, it can't

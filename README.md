@@ -212,8 +212,10 @@ It takes the same scenario as a household's outlook, and refuses a bad one in th
 - `seasons` and `year` have the fields of a household's outlook, each summed over those households,
   with `animals_sold` summed by animal. Each household copes alone, so what one can spare never covers
   another's deficit. With no households, every season is listed with zeros.
-- Each also has `households_in_deficit`, those whose own `deficit` for that period is above zero, and
-  `people_in_deficit`, the people in them. The year counts a household once.
+- Each also has `households_in_deficit`, and `people_in_deficit`, the people in them. A season counts a
+  household if its own `deficit` is above its allowance. That's the `staple_cost`, with no price rise, of
+  `tolerance_percent` of its need for that season, in kcal rounded down. The year counts, once, each
+  household that any season counts. **Every deficit is still summed, so a small one can count nobody.**
 
 **A household is summed whatever its verdict.** A missing figure can overstate its shortfall by a lot,
 or hide it, since a scenario takes nothing from a wage of unknown size. So read the results of those in
@@ -273,7 +275,10 @@ Proved:
   - A greater loss, rise or fall never lowers a season's deficit.
 - **A survey's outlook** counts each of its interviews once, as a household or as unfinished. Each
   figure of each season and of the year is exactly the sum of those households' own, including the
-  deficit, so no household covers another's. Those in deficit are just those whose own is above zero.
+  deficit, so no household covers another's.
+  - A season counts in deficit just those whose own is above their allowance, and the year just those
+    that any season counts. With no drought, a season whose diet is within the tolerance has no deficit
+    above the allowance.
   - `with_gaps` has just the households whose own verdict isn't `adds_up`, each with that verdict, and
     the survey's verdict is the worst of them.
 - **Privacy.** A survey and its interviews are opened only for a member of its team, and that check

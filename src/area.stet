@@ -7,7 +7,7 @@ import ./drought { Shortfall }
 import ./outlook { Outlook, Period }
 import ./probing { Verdict }
 import ./survey { Survey }
-import ./units { Name }
+import ./units { Money, Name }
 
 // A season, or the whole year.
 pub data Total {
@@ -32,7 +32,24 @@ pub data Totals {
 
 pub Totals is Json
 
-pub data Household { id: Text, verdict: Verdict, people: Int, outlook: Outlook }
+// `allowances` has the deficit that it may have in each season without being counted.
+pub data Household {
+  id: Text,
+  verdict: Verdict,
+  people: Int,
+  outlook: Outlook,
+  allowances: List<Money>,
+}
+
+pub spec fn Household.is_short_in(self, season: Int) -> Bool {
+  @outlook.seasons.get(season) is some(own)
+    and @allowances.get(season) is some(allowed)
+    and own.deficit > allowed
+}
+
+spec fn Household.is_ever_short(self, season_count: Int) -> Bool {
+  any season in 0..season_count { @is_short_in(season) }
+}
 
 // For claims, each number in a period.
 type Figure =
@@ -67,9 +84,14 @@ spec fn figure_in(period: Period, figure: Figure) -> Int {
   }
 }
 
-// `own` gives a household's outlook for this period.
-spec fn Total.is_of(self, households: [Household], own: fn(Outlook) -> Period?) -> Bool {
-  short = households.filter(each => own(each.outlook) is some(period) and period.deficit > 0)
+// `own` gives a household's outlook for this period, and `is_short` says whether it's counted.
+spec fn Total.is_of(
+  self,
+  households: [Household],
+  own: fn(Outlook) -> Period?,
+  is_short: fn(Household) -> Bool,
+) -> Bool {
+  short = households.filter(each => is_short(each))
   @households_in_deficit == short.size
     and @people_in_deficit == short.sum(each => each.people)
     and every figure: Figure {
@@ -90,8 +112,10 @@ pub spec fn Totals.are_of(self, households: [Household]) -> Bool {
   @show_gaps_of(households)
     and @households == households.size
     and @people == households.sum(each => each.people)
-    and @year.is_of(households, own => own.year)
-    and every at, season in @seasons { season.is_of(households, own => own.seasons.get(at)) }
+    and @year.is_of(households, own => own.year, each => each.is_ever_short(@seasons.size))
+    and every at, season in @seasons {
+      season.is_of(households, own => own.seasons.get(at), each => each.is_short_in(at))
+    }
 }
 
 spec fn Total.name(self) -> Text { @sums.value.shortfall.value.name }
@@ -137,7 +161,7 @@ pub fn Totals.add(edit self, household: Household) {
     if succeeds and (old self).are_for(local) { @are_for(local) }
   }
 
-  Household { id, verdict, people, outlook: own } = household
+  Household { id, verdict, people, outlook: own, allowances } = household
   if verdict is not :adds_up {
     @with_gaps.push(WithGaps { id, verdict })
     if @verdict is not :incomplete { @verdict = verdict }
@@ -145,33 +169,41 @@ pub fn Totals.add(edit self, household: Household) {
 
   @households += 1
   @people += people
+  var is_ever_short = false
   for at, edit season in @seasons {
+    invariant is_ever_short == household.is_ever_short(at)
     invariant at <= own.seasons.size and every past in 0..at {
-      @seasons[past].gained((old @seasons)[past], people, own.seasons[past])
+      @seasons[past].gained(
+        (old @seasons)[past],
+        people,
+        own.seasons[past],
+        household.is_short_in(past),
+      )
     }
 
-    season.add(people, own.seasons[at])
+    is_short = own.seasons[at].deficit > allowances[at]
+    season.add(people, own.seasons[at], is_short)
+    is_ever_short = is_ever_short or is_short
   }
 
-  @year.add(people, own.year)
+  @year.add(people, own.year, is_ever_short)
 }
 
-spec fn Total.gained(self, before: Total, people: Int, own: Period) -> Bool {
+spec fn Total.gained(self, before: Total, people: Int, own: Period, is_short: Bool) -> Bool {
   @name() == before.name()
-    and @households_in_deficit
-      == before.households_in_deficit + (if own.deficit > 0 { 1 } else { 0 })
-    and @people_in_deficit == before.people_in_deficit + (if own.deficit > 0 { people } else { 0 })
+    and @households_in_deficit == before.households_in_deficit + (if is_short { 1 } else { 0 })
+    and @people_in_deficit == before.people_in_deficit + (if is_short { people } else { 0 })
     and every figure: Figure {
       figure_in(@sums.value, figure)
         == figure_in(before.sums.value, figure) + figure_in(own, figure)
     }
 }
 
-fn Total.add(edit self, people: Int, own: Period) {
-  claim if succeeds { @gained(old self, people, own) }
+fn Total.add(edit self, people: Int, own: Period, is_short: Bool) {
+  claim if succeeds { @gained(old self, people, own, is_short) }
 
   @sums = format.Flat(sum_of_periods(@sums.value, own))
-  if own.deficit > 0 {
+  if is_short {
     @households_in_deficit += 1
     @people_in_deficit += people
   }

@@ -5,7 +5,7 @@ fn household_with(field: Str, figure: Str) -> Household {
   zeros = json.encode(Totals(readme_valley()))
   zero = json.parse(zeros).at("year").at(field).json()
   own = json.decode<Outlook>(zeros.replace("\"{field}\":{zero}", "\"{field}\":{figure}"))
-  Household { id: "a", verdict: :adds_up, people: 1, outlook: own }
+  Household { id: "a", verdict: :adds_up, people: 1, outlook: own, allowances: [0, 0] }
 }
 
 test "each total is exact up to the largest that can be given, and then refused" {

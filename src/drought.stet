@@ -183,9 +183,8 @@ pub fn Exposure.after(self, lost: Losses) -> Shortfall {
 
   unmet = @needed_kcal - @eaten_kcal
   food_short_kcal = max(unmet + lost.kcal, 0)
-  staple_kg = Kg.units(scale(food_short_kcal, Kg(1).units, @staple_kcal_per_kg))
-  price_per_100_kg = @staple_price.units * (100 + lost.staple_rise)
-  staple_cost = Money.units(scale(price_per_100_kg, staple_kg.units, Kg(100).units))
+  staple_kg = weight_with(food_short_kcal, @staple_kcal_per_kg)
+  staple_cost = cost_of(staple_kg, @staple_price, lost.staple_rise)
   Shortfall {
     name: @name,
     food_short_before_kcal: max(unmet, 0),
@@ -196,6 +195,32 @@ pub fn Exposure.after(self, lost: Losses) -> Shortfall {
     extra_food_cost: lost.extra_food_cost,
     cash_needed: staple_cost + lost.income + lost.extra_food_cost,
   }
+}
+
+// The deficit that's too small to count a household for. It's what the staple would cost, with no
+// price rise, to make up the largest shortage that's tolerated in the season's diet.
+pub fn allowance(local: Survey, people: Int, season: Size) -> Money {
+  claim result.units == exact_allowance(local, people, season)
+
+  staple = local.staple_food()
+  kcal = local.kcal_needed(people, season) * local.tolerance_percent / 100
+  cost_of(weight_with(kcal, staple.kcal_per_kg), staple.price_per_kg[season], rise: 0)
+}
+
+pub spec fn exact_allowance(local: Survey, people: Int, season: Int) -> Int {
+  staple = local.food(local.staple) else return 0
+  kcal = local.exact_need(people, season) * local.tolerance_percent / 100
+  price = staple.price_per_kg.get(season)?.units else 0
+  scaled(price * 100, scaled(kcal, 1_000, staple.kcal_per_kg), 100_000)
+}
+
+fn weight_with(kcal: Int, kcal_per_kg: Int) -> Kg {
+  Kg.units(scale(kcal, Kg(1).units, kcal_per_kg))
+}
+
+fn cost_of(kg: Kg, price_per_kg: Money, rise: PriceRise) -> Money {
+  price_per_100_kg = price_per_kg.units * (100 + rise)
+  Money.units(scale(price_per_100_kg, kg.units, Kg(100).units))
 }
 
 fn percent_of(amount: Int, percent: Int) -> Int { scale(amount, percent, 100) }
@@ -237,6 +262,33 @@ pub spec fn Losses.are_within(self, other: Losses) -> Bool {
     and @income <= other.income
     and @extra_food_cost <= other.extra_food_cost
     and @staple_rise <= other.staple_rise
+}
+
+pub spec fn Losses.are_none(self) -> Bool {
+  @kcal == 0 and @income == 0 and @extra_food_cost == 0 and @staple_rise == 0
+}
+
+pub proof fn allowance_covers(
+  exposure: Exposure,
+  lost: Losses,
+  local: Survey,
+  year: Year,
+  people: Int,
+  at: Int,
+) {
+  require exposure.is_of(local, year, people, at), lost.are_none()
+  require (exposure.needed_kcal - exposure.eaten_kcal) * 100
+    <= exposure.needed_kcal * local.tolerance_percent
+  claim exposure.cash_after(lost) <= exact_allowance(local, people, at)
+
+  (price, kcal_per_kg) = (exposure.staple_price.units * 100, exposure.staple_kcal_per_kg)
+  scaled_grows(
+    price,
+    price,
+    scaled(max(exposure.needed_kcal - exposure.eaten_kcal, 0), 1_000, kcal_per_kg),
+    scaled(exposure.needed_kcal * local.tolerance_percent / 100, 1_000, kcal_per_kg),
+    100_000,
+  )
 }
 
 pub proof fn greater_losses_never_help(exposure: Exposure, mild: Losses, worse: Losses) {

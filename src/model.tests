@@ -6,7 +6,7 @@ import ./units { Kg, Money }
 
 type BySeason = [Int; 3]
 
-const days: BySeason = [120, 125, 120]
+pub const days: BySeason = [120, 125, 120]
 pub const goat_prices: BySeason = [3_500_00, 3_000_00, 2_500_00]
 const more_than_any_use = 1_000_000_000
 

@@ -4,7 +4,7 @@ import ./answers { EarningKind, ExpenseKind }
 import ./drought { PriceRise }
 import ./model { Model }
 import ./scenario { Percent, Scenario }
-import ./stories { Fare, Few, Story, hundredths }
+import ./stories { Fare, Few, Story, When, hundredths }
 
 // A scenario for the sample valley. Each array is in the order of its names' cases.
 pub data Drought {
@@ -162,4 +162,15 @@ pub fn seasons(story: Story, dry: Drought) -> List<Season> {
   }
 
   done
+}
+
+// The seasons that count the household as in deficit. Each person needs 500 g of maize a day, so
+// the tolerance is 25 g.
+pub fn short_seasons(story: Story, dry: Drought) -> List<When> {
+  plain = seasons(story, dry)
+  When.all.filter(when => {
+    at = Int(when)
+    allowance = (story.people * 25 * model.days[at] * model.price_of(:maize, at)).ceil_div(1_000)
+    plain[at].deficit > allowance
+  })
 }

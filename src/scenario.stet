@@ -32,6 +32,17 @@ pub spec fn Scenario.is_within(self, worse: Scenario) -> Bool {
   }
 }
 
+// Whether there's no drought, whatever the household would do to cope.
+pub spec fn Scenario.is_calm(self) -> Bool {
+  every name: Text {
+    (@yield_loss.get(name) else 0) == 0
+      and (@received_loss.get(name) else 0) == 0
+      and (@price_rise.get(name) else 0) == 0
+      and (@earnings_loss.get(name) else 0) == 0
+      and (@animal_price_fall.get(name) else 0) == 0
+  }
+}
+
 // Fails with a 400 at the first unknown name, which would otherwise be no shock.
 pub fn Scenario.validate(self, local: Survey) {
   check_names("yield_loss", @yield_loss.keys(), name => local.food(name) is not none)

@@ -170,6 +170,11 @@ pub proof fn losses_grow(
   )
 }
 
+pub proof fn calm_takes_nothing(at_stake: Stakes, staple: Text, under: Scenario, lost: Losses) {
+  require under.is_calm(), at_stake.lose(lost, under, staple)
+  claim lost.are_none()
+}
+
 proof fn sum_grows(parts: [Part], percent: fn(Text) -> Int, greater: fn(Text) -> Int) {
   require every part in parts { percent(part.name) <= greater(part.name) }
   claim exact_sum(parts, percent) <= exact_sum(parts, greater)

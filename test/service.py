@@ -143,8 +143,16 @@ def check_totals(totals, own, count):
     assert totals["verdict"] == own["verdict"] != "adds_up" and len(ids) == count
     assert totals["with_gaps"] == [{"id": each, "verdict": own["verdict"]} for each in sorted(set(ids))]
     assert len(totals["seasons"]) == len(own["seasons"])
-    for total, period in zip(totals["seasons"] + [totals["year"]], own["seasons"] + [own["year"]]):
-        short = count if period["deficit"] > 0 else 0
+
+    # 5% of a person's 5,000 kcal a day is half a kg of the staple, at a million per kg.
+    is_short = [
+        period["deficit"] > own["people"] * season["days"] * 500_000
+        for period, season in zip(own["seasons"], LARGEST_SURVEY["seasons"])
+    ]
+    for total, period, is_counted in zip(
+        totals["seasons"] + [totals["year"]], own["seasons"] + [own["year"]], is_short + [any(is_short)]
+    ):
+        short = count if is_counted else 0
         assert total == {
             **{name: period[name] * count for name in period.keys() - {"name", "animals_sold"}},
             "name": period["name"],

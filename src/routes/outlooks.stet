@@ -155,6 +155,12 @@ fn household(state: State, viewer: Viewer, id: Str, local: Survey, under: Scenar
       and found.outlook == own.outlook.value
   }
 
+  claim if succeeds and result is some(found) {
+    found.allowances.size == local.seasons.size and every at, allowed in found.allowances {
+      allowed.units == drought.exact_allowance(local, found.people, at)
+    }
+  }
+
   claim if succeeds {
     (result is not none) == viewer.interview(state, id).unanswered().is_empty()
   }
@@ -168,5 +174,6 @@ fn household(state: State, viewer: Viewer, id: Str, local: Survey, under: Scenar
     verdict: probing.verdict(findings),
     people,
     outlook: outlook.work_out(local, reconstructed, people, under),
+    allowances: List.filled_by(local.seasons.size, at => drought.allowance(local, people, at)),
   }
 }

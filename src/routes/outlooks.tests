@@ -285,10 +285,13 @@ test "any survey's totals are what an analyst would add up by hand" (
     people += story.people
     for path, number in numbers_in(json.encode(story.outlook(dry))) {
       wanted.get_or_insert(path, 0) += number
-      if path.strip_suffix(" deficit") is some(period) and number > 0 {
-        wanted.increment("{period} households_in_deficit")
-        wanted.get_or_insert("{period} people_in_deficit", 0) += story.people
-      }
+    }
+
+    var short = outlook_model.short_seasons(story, dry).map(when => Text(when.name))
+    if not short.is_empty() { short.push("year") }
+    for period in short {
+      wanted.increment("{period} households_in_deficit")
+      wanted.get_or_insert("{period} people_in_deficit", 0) += story.people
     }
   }
 
@@ -310,10 +313,11 @@ test "a neighbour with spending, savings and goats to spare changes nobody's def
       "expenses": [{"season": "lean", "kind": "school", "cash": 1000000000}]}}
     `)
   (own, poor) = (story.outlook(dry), story.answers())
+  is_short = not outlook_model.short_seasons(story, dry).is_empty()
   for heard in [[rich, poor], [poor, rich]] {
     found = totals_for(heard, dry.scenario())
     expect found.seasons.map(season => season.sums.value.deficit) == own.deficits()
-    expect found.year.people_in_deficit == if own.deficits().sum() > 0 { story.people } else { 0 }
+    expect found.year.people_in_deficit == if is_short { story.people } else { 0 }
   }
 }
 
