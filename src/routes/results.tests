@@ -153,6 +153,43 @@ test "stocks are eaten before there's any produce, even if as much is stored lat
   expect without_harvest(farmers(own, [])) == (1_555_200, [0, 420])
 }
 
+// The growers, who start the year with 200,000.
+fn savers(earned: answers.Cash, spent: answers.Cash, cash_at_end: answers.Cash) -> Interview {
+  earnings = [answers.Earning { season: "harvest", kind: :trade, cash: earned }]
+  expenses = [answers.Expense { season: "lean", kind: :school, cash: spent }]
+  said = Answers {
+    ..samples.growers(),
+    work: answers.Work { cash_at_start: 200_000, earnings },
+    purchases: answers.Purchases { expenses, cash_at_end },
+  }
+
+  Interview { interviewer_id: "ian", answers: said }
+}
+
+test "cash that vanishes from idle savings is asked about, and what was said about it stands" {
+  (id, local) = ("cash:unaccounted:10000.00", readme_valley())
+  var visit = savers(earned: 0, spent: 0, cash_at_end: 190_000)
+  found = results_of(visit, local, Shock {})
+  expect found.gaps[0].id == id and found.gaps[0].status == :open and found.verdict == :has_gaps
+  expect visit.next(local) is :follow_up(asked) and asked.id == id
+
+  visit.outcomes[id] = :unexplained
+  expect results_of(visit, local, Shock {}).gaps[0].status == :unexplained
+}
+
+test "the tolerance for cash is a share of income, or of the savings that were spent" {
+  (visit, id, status) = each(
+    (savers(0, 20_000, 179_000), "cash:unaccounted:1000.00", probing.Status.tolerated),
+    (savers(0, 20_000, 178_999), "cash:unaccounted:1001.00", probing.Status.open),
+    (savers(20_000, 0, 219_000), "cash:unaccounted:1000.00", probing.Status.tolerated),
+    (savers(20_000, 0, 218_999), "cash:unaccounted:1001.00", probing.Status.open),
+    (savers(20_000, 231_000, 0), "cash:overdrawn:lean:11000.00", probing.Status.tolerated),
+    (savers(20_000, 231_001, 0), "cash:overdrawn:lean:11001.00", probing.Status.open),
+  )
+  gap = results_of(visit, readme_valley(), Shock {}).gaps[0]
+  expect gap.id == id and gap.status == status
+}
+
 test "a saved confirmation of an impossible diet shows as unexplained" {
   id = "diet:too_much:lean:34488000"
   var visit = Interview { interviewer_id: "ian", answers: buyers(10_000) }
