@@ -122,7 +122,7 @@ pub spec fn missing_changes(local: Survey, name: Text, changes: [herd.Change]) -
   })
 }
 
-// The cash's tolerance is a share of all that came in.
+// The cash's tolerance is a share of what was in use.
 pub spec fn of_cash(local: Survey, payments: [Payment]) -> [Due] {
   claim every gap in result { not gap.is_confirmable }
 
@@ -135,8 +135,16 @@ pub spec fn of_cash(local: Survey, payments: [Payment]) -> [Due] {
     })
 }
 
+// The year's income, plus any spending beyond that, up to the cash that it began with.
 pub spec fn cash_supply(payments: [Payment]) -> Int {
-  payments.sum(payment => if payment.is_incoming() { payment.hundredths() } else { 0 })
+  income =
+    total(payments, purpose => purpose is :crop_sale | :produce_sale | :animal_sale | :earning)
+  spending = total(payments, purpose => purpose is :food_purchase | :animal_purchase | :expense)
+  income + min(max(spending - income, 0), total(payments, purpose => purpose is :cash_at_start))
+}
+
+spec fn total(payments: [Payment], is_wanted: fn(cash.Purpose) -> Bool) -> Int {
+  payments.sum(payment => if is_wanted(payment.purpose) { payment.hundredths() } else { 0 })
 }
 
 pub spec fn missing_sums(local: Survey, payments: [Payment]) -> [Due] {

@@ -1,4 +1,6 @@
+import ./answers
 import ./samples { retold, valley }
+import ./stories { Story }
 
 // The gaps about one subject, once `from` is replaced by `to` in the sample household's answers.
 fn gaps_after(about: Subject, from: Str, to: Str) -> List<Gap> {
@@ -67,6 +69,24 @@ test "cash that goes nowhere isn't taken to be saved" {
   [gap] = gaps_after(:cash, "3500", "1500") else panic("not one gap")
   expect gap.size == :cash(2_000) and gap.worth == 2_000_00 and not gap.is_tolerated
   expect gap.question.starts_with("What happened to the other 2000.00 KES?")
+}
+
+test "more savings that are never spent change no gap in any household's cash" (
+  story: Story,
+  idle: answers.Cash,
+) {
+  told = year.reconstruct(valley(), story.answers()).payments
+  spent = cash.known(told, payment => not payment.purpose.comes_in)
+  expect cash_gaps(valley(), with_savings(told, spent + idle))
+    == cash_gaps(valley(), with_savings(told, spent))
+}
+
+// The same year, with this much more cash both when it began and when it ended.
+fn with_savings(payments: [Payment], savings: Money) -> List<Payment> {
+  payments + [
+    Payment { season: 0, purpose: :cash_at_start, item: "", sum: :remembered(savings) },
+    Payment { season: 2, purpose: :cash_at_end, item: "", sum: :remembered(savings) },
+  ]
 }
 
 test "a forgotten wage is a gap" {

@@ -184,7 +184,7 @@ fn Model.balance_goats(edit self, story: Story) {
 fn Model.balance_cash(edit self, story: Story) {
   at_start =
     @known(hundredths(story.recall(story.cash_at_start)), "cash:missing_figure:cash_at_start")
-  supply = at_start + @income.sum()
+  supply = @spending.sum().clamp(@income.sum(), @income.sum() + at_start)
   var changes = List.filled_by(3, at => @income[at] - @spending[at])
   changes[0] += at_start
   changes[2] -= @known(
