@@ -6,6 +6,9 @@
   then, which moves some of a drought's shortfall to an earlier season.
 - **Is a harvest of unknown size there to eat before the stocks that are kept back?** For now it isn't,
   since it supplies no meals. It does come before them in a season with no meals out of the store.
+- **Should an idle reserve of grain widen that food's tolerance?** For now it does, though idle savings
+  don't widen the tolerance for cash. With 852 kg carried in and stored again, another 42.6 kg can vanish
+  unasked.
 
 ## What must always hold
 1. Grain that was sold, stored or kept for seed is never also counted as eaten, and food that's
@@ -55,8 +58,9 @@
 - Follow-ups and results wait until all five sections are answered, which may be in any order.
 - Missing figures are asked about first. Other gaps are compared by their worth at the mean of the
   seasons' prices, with energy priced as the staple.
-- The tolerance is a share of what came into a food's store, of all the cash that came in, or of a
-  season's need for energy.
+- The tolerance is a share of what came into a food's store, or of a season's need for energy. For cash,
+  it's a share of the budget's income for the year, plus any of its spending beyond that income, up to
+  a known `cash_at_start`. An outcome that's saved stands, whether or not its gap is tolerated.
 - A gap whose size changes is asked about again, even if a correction to the survey changed it. So is
   one that an answer resolved and a later answer brings back.
 - A slaughtered animal adds no meat by itself. Its meat is entered as a food.

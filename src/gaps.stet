@@ -276,7 +276,7 @@ fn cash_gaps(local: Survey, payments: [Payment]) -> List<Gap> {
 
   var found = missing_sums(local, payments)
   imbalance = cash.imbalance(payments, local.seasons.size)
-  supply = cash.known(payments, payment => payment.purpose.comes_in)
+  supply = cash_in_use(payments)
   if imbalance.overdrawn > 0 {
     (sum, season) = (Money.units(imbalance.overdrawn), local.seasons[imbalance.overdrawn_by].name)
     question = "By the end of the {season} season you had spent or saved {sum} {local.currency} more than you had. Was there other work, a sale, a gift or a loan?"
@@ -291,6 +291,18 @@ fn cash_gaps(local: Survey, payments: [Payment]) -> List<Gap> {
   }
 
   found
+}
+
+// Savings count only as far as they were spent, so that idle ones can't widen the tolerance.
+fn cash_in_use(payments: [Payment]) -> Money {
+  claim result.units == due.cash_supply(payments)
+
+  savings = cash.known(payments, each => each.purpose is :cash_at_start)
+  income =
+    cash.known(payments, each => each.purpose.comes_in and each.purpose is not :cash_at_start)
+  spending =
+    cash.known(payments, each => not each.purpose.comes_in and each.purpose is not :cash_at_end)
+  income + min(max(spending - income, 0), savings)
 }
 
 fn missing_sums(local: Survey, payments: [Payment]) -> List<Gap> {
