@@ -49,10 +49,8 @@ pub fn find(local: Survey, year: Year, people: Int) -> List<Gap> {
     is_sound_food(local, food_year.flows) or has_serious(of_foods)
   }
 
-  of_herds = year.herds.flat_map(herd_year => herd_gaps(local, herd_year))
-  prove flags_herds(of_herds, year.herds, local.seasons.size)
+  of_herds = all_herd_gaps(local, year.herds)
   spec herds_due = due.of_herds(local, year.herds)
-  prove agree(of_herds, herds_due)
   proof due.both_agree(of_foods, foods_due, of_herds, herds_due)
 
   of_cash = cash_gaps(local, year.payments)
@@ -210,6 +208,28 @@ table herd_phrase(event: herd.Event) -> Str {
   :died        => "died"
   :given       => "were given away"
   :lost        => "were lost"
+}
+
+fn all_herd_gaps(local: Survey, herds: [HerdYear]) -> List<Gap> {
+  claim flags_herds(result, herds, local.seasons.size)
+  claim agree(result, due.of_herds(local, herds))
+
+  var found = List<Gap>()
+  for at, herd_year in herds {
+    invariant flags_herds(found, herds[..at], local.seasons.size)
+    invariant agree(found, due.of_herds(local, herds[..at]))
+
+    more = herd_gaps(local, herd_year)
+    proof due.both_agree(
+      found,
+      due.of_herds(local, herds[..at]),
+      more,
+      due.of_herd(local, herd_year),
+    )
+    found.append(more)
+  }
+
+  found
 }
 
 // A herd has no tolerance, so one animal is a gap.
