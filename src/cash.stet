@@ -36,7 +36,7 @@ pub fn known(payments: [Payment], is_wanted: fn(Payment) -> Bool) -> Money {
 }
 
 // The claims name each purpose themselves, so that a slip in the table can't change them too.
-pub spec fn Payment.is_incoming(self) -> Bool {
+spec fn Payment.is_incoming(self) -> Bool {
   @purpose is :cash_at_start | :crop_sale | :produce_sale | :animal_sale | :earning
 }
 
