@@ -222,7 +222,8 @@ or hide it, since a scenario takes nothing from a wage of unknown size. So read 
 `with_gaps` too.
 
 If a total is too large to give exactly, the reply is 409 with the error `too_large`. A survey with
-10,000 of the longest interviews takes about a minute, so this route is allowed ten.
+10,000 of the longest interviews takes about a minute, or about five if all their figures are missing,
+so this route is allowed ten.
 
 ## What's proved, and what's tested
 

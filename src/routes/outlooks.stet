@@ -20,7 +20,7 @@ import ./results
 pub fn add_routes(edit router: http.Router<Text>) {
   router.read("POST /surveys/:survey_id/interviews/:id/outlook", show)
 
-  // The largest survey takes about a minute, and a request would be cut off after 30 s.
+  // The largest survey can take minutes, and a request would be cut off after 30 s.
   router.with(http.Options { time_limit: 10m }, group => {
     group.read("POST /surveys/:survey_id/outlook", show_totals)
   })
