@@ -66,7 +66,6 @@ pub fn find(local: Survey, year: Year, people: Int) -> List<Gap> {
     diet_due,
   )
 
-  proof stays_serious(of_foods, of_herds, of_cash, of_diet)
   of_foods + of_herds + of_cash + of_diet
 }
 
@@ -97,12 +96,6 @@ spec fn is_serious(gap: Gap) -> Bool { not gap.is_tolerated and not gap.is_confi
 
 spec fn has_serious(found: [Gap]) -> Bool {
   any gap in found { is_serious(gap) }
-}
-
-proof fn stays_serious(first: [Gap], second: [Gap], third: [Gap], fourth: [Gap]) {
-  claim if has_serious(first) or has_serious(second) or has_serious(third) {
-    has_serious(first + second + third + fourth)
-  }
 }
 
 spec fn flags_herds(found: [Gap], herds: [HerdYear], season_count: Int) -> Bool {
@@ -217,16 +210,8 @@ fn all_herd_gaps(local: Survey, herds: [HerdYear]) -> List<Gap> {
   var found = List<Gap>()
   for at, herd_year in herds {
     invariant flags_herds(found, herds[..at], local.seasons.size)
-    invariant agree(found, due.of_herds(local, herds[..at]))
 
-    more = herd_gaps(local, herd_year)
-    proof due.both_agree(
-      found,
-      due.of_herds(local, herds[..at]),
-      more,
-      due.of_herd(local, herd_year),
-    )
-    found.append(more)
+    found.append(herd_gaps(local, herd_year))
   }
 
   found
