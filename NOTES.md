@@ -1,15 +1,5 @@
 # Notes
 
-## Open questions
-- **Should stocks be kept back for later seed or storage that later stocks would cover?** For now they
-  are. Seed that's bought in the lean season keeps as much of the old stocks from being eaten until
-  then, which moves some of a drought's shortfall to an earlier season.
-- **Is a harvest of unknown size there to eat before the stocks that are kept back?** For now it isn't,
-  since it supplies no meals. It does come before them in a season with no meals out of the store.
-- **Should an idle reserve of grain widen that food's tolerance?** For now it does, though idle savings
-  don't widen the tolerance for cash. With 852 kg carried in and stored again, another 42.6 kg can vanish
-  unasked.
-
 ## What must always hold
 1. Grain that was sold, stored or kept for seed is never also counted as eaten, and food that's
    bought or received to eat is never cut for a use in an earlier season.
@@ -53,14 +43,18 @@
 - A sale, storage, seed, gift or loss of unknown size keeps all that it could have taken from counting
   as eaten. That's all of that food's store, and what was bought or received to eat up to the end of
   that season. It can overstate a shortfall by a lot, in results that are marked `incomplete`.
-- A harvest of unknown size supplies no meals. No missing figure is worked out from the others, and
-  no weight from the cash that was paid. The imbalance among the known figures is shown beside it.
+- Stocks are kept back for later seed or storage even if later stocks would cover it.
+- A harvest of unknown size supplies no meals. It meets other uses ahead of the stocks that are kept
+  back, but only in a season with no meals out of the store.
+- No missing figure is worked out from the others, and no weight from the cash that was paid. The
+  imbalance among the known figures is shown beside it.
 - Follow-ups and results wait until all five sections are answered, which may be in any order.
 - Missing figures are asked about first. Other gaps are compared by their worth at the mean of the
   seasons' prices, with energy priced as the staple.
-- The tolerance is a share of what came into a food's store, or of a season's need for energy. For cash,
-  it's a share of the budget's income for the year, plus any of its spending beyond that income, up to
-  a known `cash_at_start`. An outcome that's saved stands, whether or not its gap is tolerated.
+- The tolerance is a share of what came into a food's store, even an idle reserve, or of a season's need
+  for energy. For cash, it's a share of the budget's income for the year, plus any of its spending beyond
+  that income, up to a known `cash_at_start`. An outcome that's saved stands, whether or not its gap is
+  tolerated.
 - A gap whose size changes is asked about again, even if a correction to the survey changed it. So is
   one that an answer resolved and a later answer brings back.
 - A slaughtered animal adds no meat by itself. Its meat is entered as a food.
