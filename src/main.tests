@@ -96,6 +96,18 @@ test "nobody joins under an email address, by which no supervisor could find the
   })
 }
 
+test "logging out ends that session and no other, even after a restart" {
+  with_server(() => {
+    first = sign_up("sue")
+    second = as_user("sue").with_login(log_in("sue"))
+    _ = first.post("/logout", "")
+    expect first.get("/surveys").status() == 401 and second.get("/surveys").status() == 200
+
+    start([])
+    expect first.get("/surveys").status() == 401 and second.get("/surveys").status() == 200
+  })
+}
+
 const right_code = "valley-team-2027"
 
 // `code` is JSON, or none to leave it out.
@@ -432,6 +444,21 @@ test "an outlook has the shortfall of the results, under the same shock" {
   })
 }
 
+test "the results spare milk, and an outlook needn't" {
+  with_server(() => {
+    crew = new_team("sue", dairy_valley_json)
+    path = crew.heard(samples.said(farm_json))
+    results = crew.analyst.get("{path}/results?harvest_loss=100")
+    seasons = ["shortfall.seasons.0", "shortfall.seasons.1"]
+    expect seasons.map(season => results.json_at("{season}.staple_kg")) == ["420.000", "180.000"]
+    expect seasons.map(season => results.json_at("{season}.income_lost")) == ["2400.00", "0.00"]
+
+    found = crew.analyst.post("{path}/outlook", `{"yield_loss": {"maize": 100, "milk": 100}}`)
+    expect column(found, "staple_kg") == ["431.667", "180.000", "611.667"]
+    expect column(found, "income_lost") == ["7400.00", "0.00", "7400.00"]
+  })
+}
+
 test "an outlook has the gaps of the results, and changes nothing" {
   with_server(() => {
     crew = new_team("sue")
@@ -754,6 +781,44 @@ test "a corrected measure reaches an interview that's already done" {
     _ = crew.supervisor.put(crew.path, valley_json.replace(`"bag": 100`, `"bag": 90`))
     expect crew.analyst.get("{path}/results").json_at("budget.foods.0.said_kg.produced")
       == "720.000"
+  })
+}
+
+test "a correction reopens confirmed hunger, and undoing it at once confirms it again" {
+  with_server(() => {
+    crew = new_team("sue", readme_valley_json)
+    path = crew.heard(samples.growers(lean_kg: 300))
+    confirmation = `{"gap": "diet:too_little:lean:432000", "outcome": "confirmed"}`
+    expect crew.interviewer.post("{path}/follow-ups", confirmation).status() == 200
+    for (kcal_per_kg, id, status) in [
+      ("3601", "diet:too_little:lean:431700", "open"),
+      ("3600", "diet:too_little:lean:432000", "confirmed"),
+    ] {
+      _ = crew.supervisor.put(crew.path, readme_valley_json.replace("3600", kcal_per_kg))
+      found = crew.analyst.get("{path}/results")
+      expect found.text_at("gaps.0.id") == id and found.text_at("gaps.0.status") == status
+    }
+  })
+}
+
+test "interviews are listed a page at a time, and a bad `from` gives the first page" {
+  with_server(() => {
+    crew = new_team("sue", readme_valley_json)
+    list = "{crew.path}/interviews"
+    ids = List.filled_by(3, _ => crew.begin().replace("{list}/", "")).sorted()
+    first = crew.analyst.get("{list}?limit=2")
+    expect first.int_at("items.size") == 2
+    expect first.text_at("items.0.id") == ids[0] and first.text_at("items.1.id") == ids[1]
+
+    last = crew.analyst.get("{list}?limit=2&from={first.text_at("next")}")
+    expect last.int_at("items.size") == 1 and last.text_at("items.0.id") == ids[2]
+    expect last.json_at("next") == "null"
+
+    expect crew.analyst.get("{list}?limit=2&from=null").body == first.body
+    for limit in [0, 201] {
+      refused = crew.analyst.get("{list}?limit={limit}")
+      expect refused.status() == 400 and refused.text_at("field") == "limit"
+    }
   })
 }
 

@@ -89,6 +89,45 @@ test "a reserve or seed doesn't soften the growers' outlook" {
   expect found.year.deficit == 25_433.34
 }
 
+test "no drought takes a wage in grain that was stocked" {
+  wage = answers.Acquisition { ..samples.bought_maize("harvest", 852), stocked: true }
+  said = Answers {
+    ..samples.farmers([maize("harvest", :eaten, 432), maize("lean", :eaten, 420)], []),
+    work: answers.Work { cash_at_start: 0, food: [wage] },
+  }
+
+  visit = Interview { interviewer_id: "ian", answers: said }
+  shown = results.results_of(visit, readme_valley(), Shock {})
+  expect shown.verdict == :adds_up and shown.budget.year.diet.kcal_from.stocks == 3_067_200
+
+  under = json.decode<Scenario>(`{"yield_loss": {"maize": 100}, "received_loss": {"maize": 100}}`)
+  expect report_on(visit, readme_valley(), under).outlook.value.year.shortfall.value.cash_needed
+    == 0
+}
+
+test "lost wages are a deficit in the season when they're lost, though the hunger comes later" {
+  wages = answers.Earning { season: "harvest", kind: :farm_work, cash: 16_800 }
+  own = [maize("harvest", :produced, 432), maize("harvest", :eaten, 432)]
+  said = Answers {
+    ..samples.farmers(own, [samples.bought_maize("lean", 420)]),
+    work: answers.Work { cash_at_start: 0, earnings: [wages] },
+  }
+
+  visit = Interview { interviewer_id: "ian", answers: said }
+  under = json.decode<Scenario>(`{"earnings_loss": {"farm_work": 100}}`)
+  expect report_on(visit, readme_valley(), under).outlook.value.deficits() == [16_800, 0]
+
+  totals = totals_by_id(Map.of_pairs([("a", visit)]), readme_valley(), under)
+  expect totals.seasons.map(season => season.people_in_deficit) == [4, 0]
+}
+
+test "a loss cuts every use by the same share, so a large store doesn't prevent a deficit" {
+  said = samples.growers(more: [maize("harvest", :produced, 2_148), maize("lean", :stored, 2_148)])
+  visit = Interview { interviewer_id: "ian", answers: said }
+  under = json.decode<Scenario>(`{"yield_loss": {"maize": 10}}`)
+  expect report_on(visit, readme_valley(), under).outlook.value.deficits() == [857.34, 1_680]
+}
+
 test "the farm's savings go at harvest, and aren't there again in the lean season" {
   found = outlook_for(farm_json, dry_json)
   expect found.savings() == [2_800, 0] and found.year.animals_sold.is_empty()

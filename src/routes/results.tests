@@ -153,6 +153,23 @@ test "stocks are eaten before there's any produce, even if as much is stored lat
   expect without_harvest(farmers(own, [])) == (1_555_200, [0, 420])
 }
 
+test "a food's tolerance is a share of all that came into its store, even an idle reserve" {
+  (reserve, extra, status) = each(
+    (0, 44, probing.Status.tolerated),
+    (0, 45, probing.Status.open),
+    (852, 89, probing.Status.tolerated),
+    (852, 90, probing.Status.open),
+  )
+  said = samples.growers(more: [
+    maize("harvest", :produced, answers.Count(extra)),
+    maize("harvest", :carried_in, answers.Count(reserve)),
+    maize("lean", :stored, answers.Count(reserve)),
+  ])
+  visit = Interview { interviewer_id: "ian", answers: said }
+  gap = results_of(visit, readme_valley(), Shock {}).gaps[0]
+  expect gap.id == "food:maize:unaccounted:{extra}.000" and gap.status == status
+}
+
 // The growers, who start the year with 200,000.
 fn savers(earned: answers.Cash, spent: answers.Cash, cash_at_end: answers.Cash) -> Interview {
   earnings = [answers.Earning { season: "harvest", kind: :trade, cash: earned }]
