@@ -2,6 +2,8 @@
 //
 // The household is taken to do just as it did in the year that it described: it eats and sells the
 // same share of its harvest, and buys the same food. It gets no more for what it sells.
+part lemmas/drought
+
 import json { Json }
 import server/http
 import ./cash
@@ -93,7 +95,7 @@ pub fn whole_year(seasons: [Shortfall]) -> Shortfall {
 }
 
 // This leaves out `harvest_income`, which is only tested.
-spec fn Exposure.is_of(self, local: Survey, year: Year, people: Int, at: Int) -> Bool {
+pub spec fn Exposure.is_of(self, local: Survey, year: Year, people: Int, at: Int) -> Bool {
   @needed_kcal == local.exact_need(people, at)
     and @eaten_kcal == diet.eaten_kcal(year.foods, local.seasons.size, at)
     and @food_spending.units == year.payments.sum(payment => {
@@ -197,28 +199,11 @@ pub fn Exposure.after(self, lost: Losses) -> Shortfall {
   }
 }
 
-// The deficit that's too small to count a household for. It's what the staple would cost, with no
-// price rise, to make up the largest shortage that's tolerated in the season's diet.
-pub fn allowance(local: Survey, people: Int, season: Size) -> Money {
-  claim result.units == exact_allowance(local, people, season)
-
-  staple = local.staple_food()
-  kcal = local.kcal_needed(people, season) * local.tolerance_percent / 100
-  cost_of(weight_with(kcal, staple.kcal_per_kg), staple.price_per_kg[season], rise: 0)
-}
-
-pub spec fn exact_allowance(local: Survey, people: Int, season: Int) -> Int {
-  staple = local.food(local.staple) else return 0
-  kcal = local.exact_need(people, season) * local.tolerance_percent / 100
-  price = staple.price_per_kg.get(season)?.units else 0
-  scaled(price * 100, scaled(kcal, 1_000, staple.kcal_per_kg), 100_000)
-}
-
-fn weight_with(kcal: Int, kcal_per_kg: Int) -> Kg {
+pub fn weight_with(kcal: Int, kcal_per_kg: Int) -> Kg {
   Kg.units(scale(kcal, Kg(1).units, kcal_per_kg))
 }
 
-fn cost_of(kg: Kg, price_per_kg: Money, rise: PriceRise) -> Money {
+pub fn cost_of(kg: Kg, price_per_kg: Money, rise: PriceRise) -> Money {
   price_per_100_kg = price_per_kg.units * (100 + rise)
   Money.units(scale(price_per_100_kg, kg.units, Kg(100).units))
 }
@@ -233,8 +218,8 @@ fn scale(amount: Int, numerator: Int, denominator: Int) -> Int {
   amount.mul_div(numerator, denominator, :ceiling) else panic("figures and shocks are bounded")
 }
 
-// The same sums without any limit on their size, for the proof below.
-spec fn scaled(amount: Int, numerator: Int, denominator: Int) -> Int {
+// The same sums without any limit on their size, for claims.
+pub spec fn scaled(amount: Int, numerator: Int, denominator: Int) -> Int {
   (amount * numerator).ceil_div(max(denominator, 1))
 }
 
@@ -268,44 +253,6 @@ pub spec fn Losses.are_none(self) -> Bool {
   @kcal == 0 and @income == 0 and @extra_food_cost == 0 and @staple_rise == 0
 }
 
-pub proof fn allowance_covers(
-  exposure: Exposure,
-  lost: Losses,
-  local: Survey,
-  year: Year,
-  people: Int,
-  at: Int,
-) {
-  require exposure.is_of(local, year, people, at), lost.are_none()
-  require (exposure.needed_kcal - exposure.eaten_kcal) * 100
-    <= exposure.needed_kcal * local.tolerance_percent
-  claim exposure.cash_after(lost) <= exact_allowance(local, people, at)
-
-  (price, kcal_per_kg) = (exposure.staple_price.units * 100, exposure.staple_kcal_per_kg)
-  scaled_grows(
-    price,
-    price,
-    scaled(max(exposure.needed_kcal - exposure.eaten_kcal, 0), 1_000, kcal_per_kg),
-    scaled(exposure.needed_kcal * local.tolerance_percent / 100, 1_000, kcal_per_kg),
-    100_000,
-  )
-}
-
-pub proof fn greater_losses_never_help(exposure: Exposure, mild: Losses, worse: Losses) {
-  require mild.are_within(worse)
-  claim exposure.cash_after(mild) <= exposure.cash_after(worse)
-
-  unmet = exposure.needed_kcal - exposure.eaten_kcal
-  (price, kcal_per_kg) = (exposure.staple_price.units, exposure.staple_kcal_per_kg)
-  scaled_grows(
-    price * (100 + mild.staple_rise),
-    price * (100 + worse.staple_rise),
-    scaled(max(unmet + mild.kcal, 0), 1_000, kcal_per_kg),
-    scaled(max(unmet + worse.kcal, 0), 1_000, kcal_per_kg),
-    100_000,
-  )
-}
-
 pub proof fn a_worse_shock_never_helps(
   local: Survey,
   year: Year,
@@ -337,34 +284,4 @@ spec fn Estimate.is_within(self, other: Estimate) -> Bool {
 
 spec fn Shortfall.is_within(self, other: Shortfall) -> Bool {
   @food_short_kcal <= other.food_short_kcal and @cash_needed <= other.cash_needed
-}
-
-proof fn a_worse_shock_never_helps_a_season(exposure: Exposure, mild: Shock, worse: Shock) {
-  require mild.harvest_loss <= worse.harvest_loss, mild.price_rise <= worse.price_rise
-  claim exact_food_short(exposure, mild) <= exact_food_short(exposure, worse)
-  claim exact_cash_needed(exposure, mild) <= exact_cash_needed(exposure, worse)
-
-  // The staple's cost is its price times its weight, and neither of those falls.
-  (before, after) = (exact_food_short(exposure, mild), exact_food_short(exposure, worse))
-  (price, kcal_per_kg) = (exposure.staple_price.units, exposure.staple_kcal_per_kg)
-  scaled_grows(
-    price * (100 + mild.price_rise),
-    price * (100 + worse.price_rise),
-    scaled(before, 1_000, kcal_per_kg),
-    scaled(after, 1_000, kcal_per_kg),
-    100_000,
-  )
-}
-
-proof fn scaled_grows(
-  amount: Int,
-  larger_amount: Int,
-  numerator: Int,
-  larger_numerator: Int,
-  denominator: Int,
-) {
-  require 0 <= amount <= larger_amount, 0 <= numerator <= larger_numerator
-  claim 0
-    <= scaled(amount, numerator, denominator)
-    <= scaled(larger_amount, larger_numerator, denominator)
 }

@@ -6,7 +6,6 @@ import json { Json }
 import ./balance
 import ./cash
 import ./coping { Cover, Means, Offer, Sale }
-import ./diet
 import ./drought { Shortfall }
 import ./scenario { Scenario }
 import ./stakes { Stakes }
@@ -228,32 +227,5 @@ pub proof fn a_worse_drought_never_helps(
         and coping.cover(greater_needs, less) returns worse_covers {
       coping.deficits_grow(covers, needs, more, worse_covers, greater_needs, less, needs.size)
     }
-  }
-}
-
-// With no drought, a season whose diet is within the tolerance never counts a household in deficit.
-pub proof fn tolerated_hunger_is_allowed(
-  local: Survey,
-  year: Year,
-  people: Int,
-  under: Scenario,
-  at: Size,
-) {
-  require has_each_herd_once(year.herds), under.is_calm(), people >= 0, at < local.seasons.size
-
-  spec need = local.exact_need(people, at)
-
-  require (need - diet.eaten_kcal(year.foods, local.seasons.size, at)) * 100
-    <= need * local.tolerance_percent
-
-  claim if work_out(local, year, people, under) returns own {
-    own.seasons[at].deficit.units <= drought.exact_allowance(local, people, at)
-  }
-
-  if stakes.by_season(year, local.seasons.size) returns at_stake
-      and drought.exposures(local, year, people) returns exposed
-      and at_stake[at].losses(under, local.staple) returns lost {
-    stakes.calm_takes_nothing(at_stake[at], local.staple, under, lost)
-    drought.allowance_covers(exposed[at], lost, local, year, people, at)
   }
 }

@@ -4,6 +4,7 @@ import json { Json }
 import server/http { Later, Request, SignedIn }
 import server/verbs { Verbs }
 import /src/access { Viewer }
+import /src/allowance
 import /src/area { Household, Totals }
 import /src/drought { Shock }
 import /src/gaps
@@ -157,7 +158,7 @@ fn household(state: State, viewer: Viewer, id: Str, local: Survey, under: Scenar
 
   claim if succeeds and result is some(found) {
     found.allowances.size == local.seasons.size and every at, allowed in found.allowances {
-      allowed.units == drought.exact_allowance(local, found.people, at)
+      allowed.units == allowance.exact_allowance(local, found.people, at)
     }
   }
 
@@ -174,6 +175,6 @@ fn household(state: State, viewer: Viewer, id: Str, local: Survey, under: Scenar
     verdict: probing.verdict(findings),
     people,
     outlook: outlook.work_out(local, reconstructed, people, under),
-    allowances: List.filled_by(local.seasons.size, at => drought.allowance(local, people, at)),
+    allowances: List.filled_by(local.seasons.size, at => allowance.for_season(local, people, at)),
   }
 }
