@@ -2,10 +2,10 @@
 part lemmas/allowance
 
 import ./diet
-import ./drought { Exposure, Losses, scaled }
+import ./drought { Exposure, scaled }
 import ./outlook
 import ./scenario { Scenario }
-import ./stakes
+import ./stakes { Losses }
 import ./survey { Survey }
 import ./units { Money }
 import ./year { Year, has_each_herd_once }

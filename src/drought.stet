@@ -5,20 +5,13 @@
 part lemmas/drought
 
 import json { Json }
-import server/http
 import ./cash
 import ./diet
+import ./scenario { PriceRise, Shock }
+import ./stakes { Kcal, Losses, Stake }
 import ./survey { Survey }
 import ./units { Kg, Money }
 import ./year { Year }
-
-// In percent.
-pub type HarvestLoss = Int where 0 <= it <= 100
-pub type PriceRise = Int where 0 <= it <= 1_000
-
-pub data Shock { harvest_loss: HarvestLoss = 0, price_rise: PriceRise = 0 }
-pub Shock is Json
-pub Shock is http.Query
 
 pub data Shortfall {
   name: Text,  // of the season, or "year"
@@ -34,9 +27,6 @@ pub data Shortfall {
 pub data Estimate { shock: Shock, seasons: List<Shortfall>, year: Shortfall }
 pub Estimate is Json
 
-pub type Kcal = Int where it >= 0
-pub type Stake = Money where it >= 0
-
 // What a shock could affect in one season.
 pub data Exposure {
   name: Text,
@@ -48,9 +38,6 @@ pub data Exposure {
   staple_price: Stake,
   staple_kcal_per_kg: Kcal,
 } where staple_kcal_per_kg > 0
-
-// What a drought takes in one season.
-pub data Losses { kcal: Kcal, income: Stake, extra_food_cost: Stake, staple_rise: PriceRise }
 
 spec fn Estimate.is_of(self, exposed: [Exposure], shock: Shock) -> Bool {
   @shock == shock
@@ -240,17 +227,6 @@ pub spec fn Exposure.cash_after(self, lost: Losses) -> Int {
   scaled(@staple_price.units * (100 + lost.staple_rise), grams, 100_000)
     + lost.income.units
     + lost.extra_food_cost.units
-}
-
-pub spec fn Losses.are_within(self, other: Losses) -> Bool {
-  @kcal <= other.kcal
-    and @income <= other.income
-    and @extra_food_cost <= other.extra_food_cost
-    and @staple_rise <= other.staple_rise
-}
-
-pub spec fn Losses.are_none(self) -> Bool {
-  @kcal == 0 and @income == 0 and @extra_food_cost == 0 and @staple_rise == 0
 }
 
 pub proof fn a_worse_shock_never_helps(

@@ -1,9 +1,8 @@
 // A slow, plain version of a story's outlook, which calls none of the service's arithmetic. Cash is
 // in hundredths.
 import ./answers { EarningKind, ExpenseKind }
-import ./drought { PriceRise }
 import ./model { Model }
-import ./scenario { Percent, Scenario }
+import ./scenario { Percent, PriceRise, Scenario }
 import ./stories { Fare, Few, Story, When, hundredths }
 
 // A scenario for the sample valley. Each array is in the order of its names' cases.

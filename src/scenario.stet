@@ -1,13 +1,20 @@
-// A drought as an analyst describes it for an outlook. What isn't named is untouched.
+// A drought as an analyst describes it: a shock for the results, or a scenario for an outlook.
 import json { Json }
+import server/http
 import ./answers { EarningKind, ExpenseKind }
-import ./drought { PriceRise }
 import ./herd { Heads }
 import ./input { invalid }
 import ./survey { Survey }
 
 pub type Percent = Int where 0 <= it <= 100
+pub type PriceRise = Int where 0 <= it <= 1_000  // in percent
 
+// Every crop is cut by the same share, and every food is dearer by the same share.
+pub data Shock { harvest_loss: Percent = 0, price_rise: PriceRise = 0 }
+pub Shock is Json
+pub Shock is http.Query
+
+// What isn't named is untouched.
 pub data Scenario {
   yield_loss: Map<Text, Percent> = Map(),         // by food
   received_loss: Map<Text, Percent> = Map(),      // by food

@@ -1,9 +1,10 @@
 // What each of a household's livelihoods gives it in a season, and how much of that a scenario
 // takes.
+part lemmas/stakes
+
 import ./cash { Payment, Purpose }
 import ./diet
-import ./drought { Losses }
-import ./scenario { Scenario }
+import ./scenario { PriceRise, Scenario }
 import ./units { Money }
 import ./year { Year }
 
@@ -19,6 +20,23 @@ pub data Stakes {
   animal_sales: List<Part>,
   food_purchases: List<Part>,
   expenses: List<Part>,
+}
+
+pub type Kcal = Int where it >= 0
+pub type Stake = Money where it >= 0
+
+// What a drought takes in one season.
+pub data Losses { kcal: Kcal, income: Stake, extra_food_cost: Stake, staple_rise: PriceRise }
+
+pub spec fn Losses.are_within(self, other: Losses) -> Bool {
+  @kcal <= other.kcal
+    and @income <= other.income
+    and @extra_food_cost <= other.extra_food_cost
+    and @staple_rise <= other.staple_rise
+}
+
+pub spec fn Losses.are_none(self) -> Bool {
+  @kcal == 0 and @income == 0 and @extra_food_cost == 0 and @staple_rise == 0
 }
 
 pub spec fn known_expenses(payments: [Payment], season: Int) -> Int {
@@ -124,58 +142,3 @@ fn weighted(parts: [Part], percent: fn(Text) -> Int) -> i128 {
 }
 
 fn rounded_up(weighted_sum: i128) -> Int { Int((weighted_sum + 99) / 100) }
-
-pub proof fn losses_grow(
-  at_stake: Stakes,
-  staple: Text,
-  mild: Scenario,
-  worse: Scenario,
-  lesser: Losses,
-  greater: Losses,
-) {
-  require mild.is_within(worse),
-    at_stake.lose(lesser, mild, staple),
-    at_stake.lose(greater, worse, staple)
-  claim lesser.are_within(greater)
-
-  sum_grows(
-    at_stake.own_meals,
-    name => mild.yield_loss.get(name) else 0,
-    name => worse.yield_loss.get(name) else 0,
-  )
-  sum_grows(
-    at_stake.own_sales,
-    name => mild.yield_loss.get(name) else 0,
-    name => worse.yield_loss.get(name) else 0,
-  )
-  sum_grows(
-    at_stake.received_meals,
-    name => mild.received_loss.get(name) else 0,
-    name => worse.received_loss.get(name) else 0,
-  )
-  sum_grows(
-    at_stake.earnings,
-    name => mild.earnings_loss.get(name) else 0,
-    name => worse.earnings_loss.get(name) else 0,
-  )
-  sum_grows(
-    at_stake.animal_sales,
-    name => mild.animal_price_fall.get(name) else 0,
-    name => worse.animal_price_fall.get(name) else 0,
-  )
-  sum_grows(
-    at_stake.food_purchases,
-    name => mild.price_rise.get(name) else 0,
-    name => worse.price_rise.get(name) else 0,
-  )
-}
-
-pub proof fn calm_takes_nothing(at_stake: Stakes, staple: Text, under: Scenario, lost: Losses) {
-  require under.is_calm(), at_stake.lose(lost, under, staple)
-  claim lost.are_none()
-}
-
-proof fn sum_grows(parts: [Part], percent: fn(Text) -> Int, greater: fn(Text) -> Int) {
-  require every part in parts { percent(part.name) <= greater(part.name) }
-  claim exact_sum(parts, percent) <= exact_sum(parts, greater)
-}

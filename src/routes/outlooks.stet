@@ -6,13 +6,12 @@ import server/verbs { Verbs }
 import /src/access { Viewer }
 import /src/allowance
 import /src/area { Household, Totals }
-import /src/drought { Shock }
 import /src/gaps
 import /src/input
 import /src/interview { Interview }
 import /src/outlook { Outlook }
 import /src/probing { Finding, Verdict }
-import /src/scenario { Scenario }
+import /src/scenario { Scenario, Shock }
 import /src/state { State, database }
 import /src/survey { Survey }
 import /src/year

@@ -4,12 +4,13 @@ import server/http { Request, SignedIn }
 import server/verbs { Verbs }
 import /src/access
 import /src/budget { Budget }
-import /src/drought { Estimate, Shock }
+import /src/drought { Estimate }
 import /src/due
 import /src/gaps
 import /src/input
 import /src/interview { Interview }
 import /src/probing { Finding, Verdict }
+import /src/scenario { Shock }
 import /src/state { database }
 import /src/survey { Survey }
 import /src/told
