@@ -2,7 +2,7 @@
 part lemmas/allowance
 
 import ./diet
-import ./drought { Exposure, scaled }
+import ./drought { Baseline, scaled }
 import ./outlook
 import ./scenario { Scenario }
 import ./stakes { Losses }
@@ -48,9 +48,9 @@ pub proof fn tolerated_hunger_is_allowed(
   }
 
   if stakes.by_season(year, local.seasons.size) returns at_stake
-      and drought.exposures(local, year, people) returns exposed
+      and drought.baselines(local, year, people) returns usual
       and at_stake[at].losses(under, local.staple) returns lost {
     stakes.calm_takes_nothing(at_stake[at], local.staple, under, lost)
-    allowance_covers(exposed[at], lost, local, year, people, at)
+    allowance_covers(usual[at], lost, local, year, people, at)
   }
 }

@@ -155,6 +155,10 @@ pub fn food_by_season(food_year: FoodYear, season_count: Size) -> List<FoodSeaso
     every at in 0..season_count { result[at].eaten.acquired() == acquired_kcal(food_year, at) }
   }
 
+  claim every part in result {
+    (if food_year.food.from_animals { part.eaten.harvest } else { part.eaten.animals }) == 0
+  }
+
   // A poor harvest can take no more than had been harvested.
   claim every at in 0..season_count {
     at_risk = result[..at + 1].sum(part => part.own_share.produced.units)
@@ -237,11 +241,27 @@ fn by_source(
   }
 }
 
+// The energy that a season's meals had from this year's crops.
+pub spec fn harvest_kcal(foods: [FoodYear], season_count: Size, season: Int) -> Int {
+  foods.sum(food_year => harvest_part(food_year, season_count, season))
+}
+
+pub spec fn harvest_part(food_year: FoodYear, season_count: Size, season: Int) -> Int {
+  seasons = food_seasons(food_year, season_count) else return 0
+  if seasons.get(season) is some(part) { part.eaten.harvest } else { 0 }
+}
+
+// Like `counted_weights`, this is only for claims.
+fn food_seasons(food_year: FoodYear, season_count: Size) -> List<FoodSeason>? {
+  food_by_season(food_year, season_count)
+}
+
 pub fn by_season(foods: [FoodYear], season_count: Size) -> List<Energy> {
   claim result.size == season_count
 
   // A season has all the energy of what counts as eaten, and no other.
   claim every at in 0..season_count { result[at].kcal() == eaten_kcal(foods, season_count, at) }
+  claim every at in 0..season_count { result[at].harvest == harvest_kcal(foods, season_count, at) }
 
   // At no point in the year does the diet have energy that was sold, stored or kept for seed.
   claim every at in 0..season_count {
@@ -260,6 +280,7 @@ pub fn by_season(foods: [FoodYear], season_count: Size) -> List<Energy> {
     // The prover can do without this, but only by its longer search.
     invariant every at in 0..season_count {
       totals[at].kcal() == eaten_kcal(foods[..done], season_count, at)
+        and totals[at].harvest == harvest_kcal(foods[..done], season_count, at)
     }
 
     invariant every at in 0..season_count {
@@ -283,6 +304,7 @@ fn with_parts(totals: [Energy], parts: [FoodSeason]) -> List<Energy> {
   claim result.size == totals.size
   claim every at in 0..totals.size {
     result[at].kcal() == totals[at].kcal() + parts[at].eaten.kcal()
+      and result[at].harvest == totals[at].harvest + parts[at].eaten.harvest
   }
 
   claim every end in 0..=totals.size {

@@ -1,3 +1,4 @@
+import ./cash
 import ./granary
 import ./samples { retold, valley }
 import ./stories { Story }

@@ -74,7 +74,7 @@ spec fn stays_within(so_far: [Period], year: Year, under: Scenario, season_count
 pub spec fn Outlook.is_affordable(self, year: Year, under: Scenario) -> Bool {
   every at, season in @seasons {
     season.adds_up()
-      and season.from_spending.units <= stakes.known_expenses(year.payments, at)
+      and season.from_spending.units <= stakes.known_sum(year.payments, :expense, at)
       and stays_within(@seasons[..at + 1], year, under, @seasons.size)
   }
 }
@@ -85,7 +85,7 @@ pub fn work_out(local: Survey, year: Year, people: Int, under: Scenario) -> Outl
   claim result.is_affordable(year, under)
 
   at_stake = stakes.by_season(year, local.seasons.size)
-  shortfalls = shortfalls_under(under, local, drought.exposures(local, year, people), at_stake)
+  shortfalls = shortfalls_under(under, local, drought.baselines(local, year, people), at_stake)
   means = means_under(under, local, year, at_stake)
   covers = coping.cover(shortfalls.map(season => season.cash_needed), means)
   seasons = List.filled_by(covers.size, at => period(shortfalls[at], [covers[at]]))
@@ -112,12 +112,12 @@ spec fn Period.shows(self, cover: Cover) -> Bool {
 fn shortfalls_under(
   under: Scenario,
   local: Survey,
-  exposed: [drought.Exposure],
+  usual: [drought.Baseline],
   at_stake: [Stakes],
 ) -> List<Shortfall> {
-  claim result.size == exposed.size and every season in result { season.cash_needed >= 0 }
+  claim result.size == usual.size and every season in result { season.cash_needed >= 0 }
 
-  List.filled_by(exposed.size, at => exposed[at].after(at_stake[at].losses(under, local.staple)))
+  List.filled_by(usual.size, at => usual[at].after(at_stake[at].losses(under, local.staple)))
 }
 
 // Whether the savings and the herds are all that the household can spare, and no more.
@@ -214,12 +214,12 @@ pub proof fn a_worse_drought_never_helps(
   }
 
   if stakes.by_season(year, local.seasons.size) returns at_stake
-      and drought.exposures(local, year, people) returns exposed
-      and shortfalls_under(mild, local, exposed, at_stake) returns short
-      and shortfalls_under(worse, local, exposed, at_stake) returns shorter
+      and drought.baselines(local, year, people) returns usual
+      and shortfalls_under(mild, local, usual, at_stake) returns short
+      and shortfalls_under(worse, local, usual, at_stake) returns shorter
       and means_under(mild, local, year, at_stake) returns more
       and means_under(worse, local, year, at_stake) returns less {
-    needs_grow(exposed, at_stake, local, mild, worse)
+    needs_grow(usual, at_stake, local, mild, worse)
     means_shrink(year, at_stake, local, mild, worse)
     (needs, greater_needs) =
       (short.map(season => season.cash_needed), shorter.map(season => season.cash_needed))

@@ -1,15 +1,16 @@
-// What each of a household's livelihoods gives it in a season, and how much of that a scenario
-// takes.
+// What each of a household's livelihoods gives it in a season, and how much of that a shock or a
+// scenario takes.
 part lemmas/stakes
 
 import ./cash { Payment, Purpose }
 import ./diet
-import ./scenario { PriceRise, Scenario }
+import ./scenario { PriceRise, Scenario, Shock }
 import ./units { Money }
-import ./year { Year }
+import ./year { FoodYear, Year }
 
 // The kcal or the hundredths that depend on a food, an animal, or a kind of earnings or expense.
-pub data Part { name: Text, amount: Int } where amount >= 0
+// `is_crop` marks the meals and sales out of this year's harvest, which are all that a shock cuts.
+pub data Part { name: Text, amount: Int, is_crop: Bool = false } where amount >= 0
 
 // `own_meals` and `own_sales` are out of this year's produce.
 pub data Stakes {
@@ -39,18 +40,30 @@ pub spec fn Losses.are_none(self) -> Bool {
   @kcal == 0 and @income == 0 and @extra_food_cost == 0 and @staple_rise == 0
 }
 
-pub spec fn known_expenses(payments: [Payment], season: Int) -> Int {
-  payments.sum(payment => if payment.purpose is :expense and payment.season == season {
+pub spec fn known_sum(payments: [Payment], purpose: Purpose, season: Int) -> Int {
+  payments.sum(payment => if payment.purpose == purpose and payment.season == season {
     payment.hundredths()
   } else {
     0
   })
 }
 
+spec fn total(parts: [Part]) -> Int { parts.sum(part => part.amount) }
+
+spec fn crop_total(parts: [Part]) -> Int {
+  parts.sum(part => if part.is_crop { part.amount } else { 0 })
+}
+
 pub fn by_season(year: Year, season_count: Size) -> List<Stakes> {
   claim result.size == season_count
   claim every at in 0..season_count {
-    result[at].expenses.sum(part => part.amount) == known_expenses(year.payments, at)
+    total(result[at].expenses) == known_sum(year.payments, :expense, at)
+      and total(result[at].food_purchases) == known_sum(year.payments, :food_purchase, at)
+  }
+
+  // The meals that a poor harvest cuts are those that the budget puts down to the harvest.
+  claim every at, eaten in diet.by_season(year.foods, season_count) {
+    crop_total(result[at].own_meals) == eaten.harvest
   }
 
   var seasons = List.filled_by(season_count, at => Stakes {
@@ -61,28 +74,49 @@ pub fn by_season(year: Year, season_count: Size) -> List<Stakes> {
   })
 
   food_sales = year.payments.filter(payment => payment.purpose is :crop_sale | :produce_sale)
-  for food_year in year.foods {
-    name = food_year.food.name
-    sales = food_sales.filter(sale => sale.item == name)
-    for at, part in diet.food_by_season(food_year, season_count) {
-      own_sales = part.own_sales(cash.known(sales, sale => sale.season == at))
-      seasons[at].own_meals.push(Part { name, amount: part.eaten.harvest + part.eaten.animals })
-      seasons[at].own_sales.push(Part { name, amount: own_sales.units })
-      seasons[at].received_meals.push(Part { name, amount: part.eaten.received })
+  for done, food_year in year.foods {
+    invariant every at in 0..season_count {
+      crop_total(seasons[at].own_meals) == diet.harvest_kcal(year.foods[..done], season_count, at)
     }
+
+    add_food(edit seasons, food_year, food_sales.filter(sale => sale.item == food_year.food.name))
   }
 
   seasons
 }
 
+fn add_food(edit seasons: [Stakes], food_year: FoodYear, sales: [Payment]) {
+  claim every at, season in seasons {
+    was = (old seasons)[at]
+    crop_total(season.own_meals)
+        == crop_total(was.own_meals) + diet.harvest_part(food_year, seasons.size, at)
+      and season.expenses == was.expenses
+      and season.food_purchases == was.food_purchases
+  }
+
+  (name, is_crop) = (food_year.food.name, not food_year.food.from_animals)
+  for at, part in diet.food_by_season(food_year, seasons.size) {
+    (own, received) = (part.eaten.harvest + part.eaten.animals, part.eaten.received)
+    sold = part.own_sales(cash.known(sales, sale => sale.season == at)).units
+
+    // Most of a long interview's parts would be zero, and each copies its name.
+    if own != 0 {
+      seasons[at].own_meals.push(Part { name, amount: own, is_crop })
+    }
+
+    if sold != 0 {
+      seasons[at].own_sales.push(Part { name, amount: sold, is_crop })
+    }
+
+    if received != 0 {
+      seasons[at].received_meals.push(Part { name, amount: received })
+    }
+  }
+}
+
 // A season's known sums for one purpose.
 fn paid(payments: [Payment], purpose: Purpose, season: Int) -> List<Part> {
-  claim result.sum(part => part.amount)
-    == payments.sum(payment => if payment.purpose == purpose and payment.season == season {
-      payment.hundredths()
-    } else {
-      0
-    })
+  claim total(result) == known_sum(payments, purpose, season)
 
   payments
     .filter(payment => payment.purpose == purpose and payment.season == season)
@@ -120,11 +154,34 @@ pub fn Stakes.losses(self, under: Scenario, staple: Str) -> Losses {
     + weighted(@earnings, name => under.earnings_loss.get(name) else 0)
     + weighted(@animal_sales, name => under.animal_price_fall.get(name) else 0)
   extra_cost = weighted(@food_purchases, name => under.price_rise.get(name) else 0)
+  rounded_losses(meals, income, extra_cost, staple_rise: under.price_rise.get(staple) else 0)
+}
+
+pub fn Stakes.shock_losses(self, shock: Shock) -> Losses {
+  claim result.kcal == (crop_total(@own_meals) * shock.harvest_loss).ceil_div(100)
+  claim result.income.units == (crop_total(@own_sales) * shock.harvest_loss).ceil_div(100)
+  claim result.extra_food_cost.units == (total(@food_purchases) * shock.price_rise).ceil_div(100)
+  claim result.staple_rise == shock.price_rise
+
+  rounded_losses(
+    meals: from_crops(@own_meals) * shock.harvest_loss,
+    income: from_crops(@own_sales) * shock.harvest_loss,
+    extra_cost: weighted(@food_purchases, _ => shock.price_rise),
+    staple_rise: shock.price_rise,
+  )
+}
+
+fn from_crops(parts: [Part]) -> i128 {
+  parts.sum(part => if part.is_crop { i128(part.amount) } else { 0 })
+}
+
+// Each sum is of amounts times their percents.
+fn rounded_losses(meals: i128, income: i128, extra_cost: i128, staple_rise: PriceRise) -> Losses {
   Losses {
     kcal: rounded_up(meals),
     income: Money.units(rounded_up(income)),
     extra_food_cost: Money.units(rounded_up(extra_cost)),
-    staple_rise: under.price_rise.get(staple) else 0,
+    staple_rise,
   }
 }
 

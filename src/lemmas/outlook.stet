@@ -49,25 +49,25 @@ proof fn one_herd_spares(herds: [Offer], animal: Text, season: Int) {
 }
 
 proof fn needs_grow(
-  exposed: [drought.Exposure],
+  usual: [drought.Baseline],
   at_stake: [Stakes],
   local: Survey,
   mild: Scenario,
   worse: Scenario,
 ) {
   require mild.is_within(worse)
-  claim if shortfalls_under(mild, local, exposed, at_stake) returns lesser
-      and shortfalls_under(worse, local, exposed, at_stake) returns greater {
-    every at in 0..exposed.size { lesser[at].cash_needed <= greater[at].cash_needed }
+  claim if shortfalls_under(mild, local, usual, at_stake) returns lesser
+      and shortfalls_under(worse, local, usual, at_stake) returns greater {
+    every at in 0..usual.size { lesser[at].cash_needed <= greater[at].cash_needed }
   }
 
-  if shortfalls_under(mild, local, exposed, at_stake) returns lesser
-      and shortfalls_under(worse, local, exposed, at_stake) returns greater {
-    prove every at in 0..exposed.size { lesser[at].cash_needed <= greater[at].cash_needed } by {
+  if shortfalls_under(mild, local, usual, at_stake) returns lesser
+      and shortfalls_under(worse, local, usual, at_stake) returns greater {
+    prove every at in 0..usual.size { lesser[at].cash_needed <= greater[at].cash_needed } by {
       if at_stake[at].losses(mild, local.staple) returns few
           and at_stake[at].losses(worse, local.staple) returns many {
         stakes.losses_grow(at_stake[at], local.staple, mild, worse, few, many)
-        drought.greater_losses_never_help(exposed[at], few, many)
+        drought.greater_losses_never_help(usual[at], few, many)
       }
     }
   }
