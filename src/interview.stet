@@ -5,10 +5,10 @@ import ./anonymity
 import ./answers { Answers }
 import ./gaps
 import ./input { invalid }
-import ./probing { Finding, Outcome }
+import ./probing { Finding, Outcome, Verdict }
 import ./survey { Survey }
 import ./units { Name }
-import ./year
+import ./year { Year }
 
 pub data Interview {
   interviewer_id: Text,
@@ -76,13 +76,35 @@ pub fn Interview.next(self, local: Survey) -> Next {
 }
 
 // Fails with a 409 until every section is answered, since one that hasn't been asked isn't empty.
-pub fn Interview.findings(self, local: Survey) -> List<Finding> {
-  probing.review(gaps.find(local, year.reconstruct(local, @answers), @people()), @outcomes)
+pub fn Interview.check_finished(self) {
+  if not @unanswered().is_empty() {
+    fail error.conflict("every section has to be answered first", code: "unfinished")
+  }
 }
 
-pub fn Interview.people(self) -> Int {
-  if @unanswered().is_empty() and @answers.household is some(household) { return household.people }
-  fail error.conflict("every section has to be answered first", code: "unfinished")
+// What a finished interview comes to. The results and both outlooks start from this.
+pub data Assessment {
+  people: Int,
+  year: Year,
+  findings: List<Finding>,  // not ranked, since a survey's outlook needs only the verdict
+  verdict: Verdict,
+}
+
+// Fails with a 409 if the interview is unfinished.
+pub fn Interview.assess(self, local: Survey) -> Assessment {
+  @check_finished()
+  (people, told) = (@people(), year.reconstruct(local, @answers))
+  findings = probing.review(gaps.find(local, told, people), @outcomes)
+  verdict = probing.verdict(findings)
+  Assessment { people, year: told, findings, verdict }
+}
+
+pub fn Interview.findings(self, local: Survey) -> List<Finding> { @assess(local).findings }
+
+fn Interview.people(self) -> Int {
+  proved require @answers.household is not none
+
+  @answers.household?.people else panic("a finished interview has its household")
 }
 
 table asks_about(section: Section, from_animals: Bool) -> Bool {
@@ -121,6 +143,7 @@ pub fn Interview.revise(edit self, local: Survey, change: fn(edit Answers)) {
   change(edit revised.answers)
   told = year.reconstruct(local, revised.answers)
   if not @outcomes.is_empty() {
+    revised.check_finished()
     probing.keep_outcomes_of(gaps.find(local, told, revised.people()), edit revised.outcomes)
   }
 

@@ -6,9 +6,8 @@ import server/verbs { Verbs }
 import /src/access { Viewer }
 import /src/allowance
 import /src/area { Household, Totals }
-import /src/gaps
 import /src/input
-import /src/interview { Interview }
+import /src/interview { Assessment, Interview }
 import /src/outlook { Outlook }
 import /src/probing { Finding, Verdict }
 import /src/scenario { Scenario, Shock }
@@ -50,7 +49,7 @@ fn show(
   database.read(request, state => {
     viewer = access.admit(state, caller.id, survey_id, :see)
     (visit, local) = (viewer.interview(state, id), viewer.survey(state))
-    _ = visit.people()  // An unfinished interview gets its 409, whatever was sent.
+    visit.check_finished()  // The 409 comes first, whatever was sent.
     report_on(visit, local, read_scenario(request, body, local))
   })
 }
@@ -79,14 +78,13 @@ fn report_on(visit: Interview, local: Survey, under: Scenario) -> Report {
       and result.currency == shown.currency
   }
 
-  (people, ranked) = (visit.people(), probing.ranked(visit.findings(local)))
-  reconstructed = year.reconstruct(local, visit.answers)
+  assessed = visit.assess(local)
   Report {
-    verdict: probing.verdict(ranked),
-    gaps: ranked,
-    people,
+    verdict: assessed.verdict,
+    gaps: probing.ranked(assessed.findings),
+    people: assessed.people,
     currency: local.currency,
-    outlook: format.Flat(outlook.work_out(local, reconstructed, people, under)),
+    outlook: format.Flat(outlook.work_out(local, assessed.year, assessed.people, under)),
   }
 }
 
@@ -167,13 +165,12 @@ fn household(state: State, viewer: Viewer, id: Str, local: Survey, under: Scenar
 
   visit = viewer.interview(state, id)
   if not visit.unanswered().is_empty() { return none }
-  (people, reconstructed) = (visit.people(), year.reconstruct(local, visit.answers))
-  findings = probing.review(gaps.find(local, reconstructed, people), visit.outcomes)
+  Assessment { people, year: told, verdict, .. } = visit.assess(local)
   Household {
     id,
-    verdict: probing.verdict(findings),
+    verdict,
     people,
-    outlook: outlook.work_out(local, reconstructed, people, under),
+    outlook: outlook.work_out(local, told, people, under),
     allowances: List.filled_by(local.seasons.size, at => allowance.for_season(local, people, at)),
   }
 }

@@ -1,4 +1,6 @@
 // The route by which an analyst reads what an interview found.
+part lemmas/results
+
 import json { Json }
 import server/http { Request, SignedIn }
 import server/verbs { Verbs }
@@ -8,13 +10,13 @@ import /src/drought { Estimate }
 import /src/due
 import /src/gaps
 import /src/input
-import /src/interview { Interview }
+import /src/interview { Assessment, Interview }
 import /src/probing { Finding, Verdict }
 import /src/scenario { Shock }
 import /src/state { database }
 import /src/survey { Survey }
 import /src/told
-import /src/year
+import /src/year { Year }
 
 pub fn add_routes(edit router: http.Router<Text>) {
   router.read("GET /surveys/:survey_id/interviews/:id/results", show)
@@ -105,8 +107,7 @@ internal fn results_of(visit: Interview, local: Survey, shock: Shock) -> Results
     }
   }
 
-  (people, findings) = (visit.people(), visit.findings(local))
-  reconstructed = year.reconstruct(local, visit.answers)
+  Assessment { people, year: reconstructed, findings, verdict } = visit.assess(local)
   ranked = probing.ranked(findings)
   spec found = gaps.find(local, reconstructed, people)
   prove every at in 0..found.size { ranked.has(findings[at]) }
@@ -116,18 +117,10 @@ internal fn results_of(visit: Interview, local: Survey, shock: Shock) -> Results
 
   prove every finding in ranked { found.has(finding.gap.value) }
   drawn_up = budget.draw_up(local, reconstructed, people)
-  proof due.year_keeps_diet_limits(local, reconstructed, people)
-  prove every at, season in drawn_up.seasons {
-    season.diet.is_possible() == due.has_possible_diet(local, reconstructed.foods, people, at)
-  }
-
-  prove every at in 0..local.seasons.size { local.seasons[at].name == drawn_up.seasons[at].name }
-  prove every gap in found {
-    if gap.is_confirmable { is_about_possible_diet(gap, drawn_up) }
-  }
+  proof diets_keep_limits(local, reconstructed, people, found, drawn_up)
 
   Results {
-    verdict: probing.verdict(ranked),
+    verdict,
     gaps: ranked,
     people,
     currency: local.currency,
