@@ -32,8 +32,9 @@ pub data Totals {
 
 pub Totals is Json
 
-// `allowances` has the deficit that it may have in each season without being counted.
-pub data Household {
+// What one finished interview adds to the totals. `allowances` has the deficit that its household
+// may have in each season without being counted.
+pub data HouseholdOutlook {
   id: Text,
   verdict: Verdict,
   people: Int,
@@ -41,13 +42,13 @@ pub data Household {
   allowances: List<Money>,
 }
 
-pub spec fn Household.is_short_in(self, season: Int) -> Bool {
+pub spec fn HouseholdOutlook.is_short_in(self, season: Int) -> Bool {
   @outlook.seasons.get(season) is some(own)
     and @allowances.get(season) is some(allowed)
     and own.deficit > allowed
 }
 
-spec fn Household.is_ever_short(self, season_count: Int) -> Bool {
+spec fn HouseholdOutlook.is_ever_short(self, season_count: Int) -> Bool {
   any season in 0..season_count { @is_short_in(season) }
 }
 
@@ -87,9 +88,9 @@ spec fn figure_in(period: Period, figure: Figure) -> Int {
 // `own` gives a household's outlook for this period, and `is_short` says whether it's counted.
 spec fn Total.is_of(
   self,
-  households: [Household],
+  households: [HouseholdOutlook],
   own: fn(Outlook) -> Period?,
-  is_short: fn(Household) -> Bool,
+  is_short: fn(HouseholdOutlook) -> Bool,
 ) -> Bool {
   short = households.filter(each => is_short(each))
   @households_in_deficit == short.size
@@ -101,14 +102,14 @@ spec fn Total.is_of(
     }
 }
 
-spec fn Totals.show_gaps_of(self, households: [Household]) -> Bool {
+spec fn Totals.show_gaps_of(self, households: [HouseholdOutlook]) -> Bool {
   flawed = households.filter(each => each.verdict is not :adds_up)
   @with_gaps == flawed.map(each => WithGaps { id: each.id, verdict: each.verdict })
     and (@verdict is :adds_up) == flawed.is_empty()
     and (@verdict is :incomplete) == households.any(each => each.verdict is :incomplete)
 }
 
-pub spec fn Totals.are_of(self, households: [Household]) -> Bool {
+pub spec fn Totals.are_of(self, households: [HouseholdOutlook]) -> Bool {
   @show_gaps_of(households)
     and @households == households.size
     and @people == households.sum(each => each.people)
@@ -137,8 +138,19 @@ pub fn Totals.new(local: Survey) -> Totals {
 }
 
 fn Total.new(name: Str) -> Total {
+  no_shortfall = Shortfall {
+    name,
+    food_short_before_kcal: 0,
+    food_short_kcal: 0,
+    staple_kg: 0,
+    staple_cost: 0,
+    income_lost: 0,
+    extra_food_cost: 0,
+    cash_needed: 0,
+  }
+
   nothing = Period {
-    shortfall: format.Flat(Shortfall { ..drought.whole_year([]), name }),
+    shortfall: format.Flat(no_shortfall),
     from_spending: 0,
     from_savings: 0,
     from_animals: 0,
@@ -150,9 +162,9 @@ fn Total.new(name: Str) -> Total {
 }
 
 // Fails with a 409 if a total would be too large.
-pub fn Totals.add(edit self, household: Household) {
+pub fn Totals.add(edit self, household: HouseholdOutlook) {
   claim if succeeds {
-    every earlier: List<Household> {
+    every earlier: List<HouseholdOutlook> {
       if (old self).are_of(earlier) { @are_of(earlier + [household]) }
     }
   }
@@ -161,7 +173,7 @@ pub fn Totals.add(edit self, household: Household) {
     if succeeds and (old self).are_for(local) { @are_for(local) }
   }
 
-  Household { id, verdict, people, outlook: own, allowances } = household
+  HouseholdOutlook { id, verdict, people, outlook: own, allowances } = household
   if verdict is not :adds_up {
     @with_gaps.push(WithGaps { id, verdict })
     if @verdict is not :incomplete { @verdict = verdict }

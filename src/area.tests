@@ -1,11 +1,11 @@
 import ./samples { readme_valley }
 
 // A household whose figures are all zero but one, which is the same in each period.
-fn household_with(field: Str, figure: Str) -> Household {
+fn household_with(field: Str, figure: Str) -> HouseholdOutlook {
   zeros = json.encode(Totals(readme_valley()))
   zero = json.parse(zeros).at("year").at(field).json()
   own = json.decode<Outlook>(zeros.replace("\"{field}\":{zero}", "\"{field}\":{figure}"))
-  Household { id: "a", verdict: :adds_up, people: 1, outlook: own, allowances: [0, 0] }
+  HouseholdOutlook { id: "a", verdict: :adds_up, people: 1, outlook: own, allowances: [0, 0] }
 }
 
 test "each total is exact up to the largest that can be given, and then refused" {

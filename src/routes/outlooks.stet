@@ -5,7 +5,7 @@ import server/http { Later, Request, SignedIn }
 import server/verbs { Verbs }
 import /src/access { Viewer }
 import /src/allowance
-import /src/area { Household, Totals }
+import /src/area { HouseholdOutlook, Totals }
 import /src/input
 import /src/interview { Assessment, Interview }
 import /src/outlook { Outlook }
@@ -116,7 +116,7 @@ fn totals_of(
 ) -> Totals {
   spec filed = state.interviews.keys_in(:under(survey_id))
   claim if succeeds {
-    result.are_of(filed.filter_map(((_, id)) => household(state, viewer, id, local, under)))
+    result.are_of(filed.filter_map(((_, id)) => household_outlook(state, viewer, id, local, under)))
   }
 
   claim if succeeds {
@@ -128,10 +128,10 @@ fn totals_of(
   for at, (_, id) in keys {
     invariant totals.are_for(local) and totals.households + totals.unfinished == at
     invariant totals.are_of(
-      keys[..at].filter_map(((_, done)) => household(state, viewer, done, local, under))
+      keys[..at].filter_map(((_, done)) => household_outlook(state, viewer, done, local, under))
     )
 
-    match household(state, viewer, id, local, under) {
+    match household_outlook(state, viewer, id, local, under) {
       some(finished) => totals.add(finished)
       none => totals.unfinished += 1
     }
@@ -141,7 +141,13 @@ fn totals_of(
 }
 
 // Returns none if the interview is unfinished.
-fn household(state: State, viewer: Viewer, id: Str, local: Survey, under: Scenario) -> Household? {
+fn household_outlook(
+  state: State,
+  viewer: Viewer,
+  id: Str,
+  local: Survey,
+  under: Scenario,
+) -> HouseholdOutlook? {
   // It's just what the household's own route gives.
   claim if viewer.interview(state, id) returns visit
       and report_on(visit, local, under) returns own {
@@ -166,7 +172,7 @@ fn household(state: State, viewer: Viewer, id: Str, local: Survey, under: Scenar
   visit = viewer.interview(state, id)
   if not visit.unanswered().is_empty() { return none }
   Assessment { people, year: told, verdict, .. } = visit.assess(local)
-  Household {
+  HouseholdOutlook {
     id,
     verdict,
     people,
