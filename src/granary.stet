@@ -50,11 +50,6 @@ fn change_in(flows: [Flow], season: Int) -> Int {
   (came_in - went_out).units
 }
 
-// Whether any of what the household had produced by the end of a season is of unknown size.
-pub fn has_unweighed_harvest(flows: [Flow], season: Int) -> Bool {
-  flows.any(flow => flow.event is :produced and flow.season <= season and flow.kg is none)
-}
-
 // The claims below name each event themselves, so that a slip in the table can't change them too.
 pub spec fn grams(flow: Flow) -> Int {
   if flow.kg is some(kg) { kg.units } else { 0 }
@@ -137,36 +132,6 @@ spec fn is_possible(flows: [Flow], season_count: Int) -> Bool {
     eaten = range_list(0, season + 1).sum(past => said_eaten(flows, past))
     eaten + not_eaten_by(flows, season) <= had_by(flows, season)
   }
-}
-
-// Whether the household may have produced this many grams by the end of a season.
-pub spec fn may_have_produced(flows: [Flow], season: Int, weight: Int) -> Bool {
-  (any flow in flows { is_produced_by(flow, season) and flow.kg is none })
-    or weight <= produced_by(flows, season)
-}
-
-pub spec fn produced_by(flows: [Flow], season: Int) -> Int {
-  flows.sum(flow => if is_produced_by(flow, season) { grams(flow) } else { 0 })
-}
-
-spec fn is_produced_by(flow: Flow, season: Int) -> Bool {
-  flow.event is :produced and flow.season <= season
-}
-
-// What came into a season's stocks, less its seed and what it stored.
-pub spec fn stocks_gained(flows: [Flow], season: Int) -> Int {
-  flows.sum(flow => {
-    if flow.season == season and flow.event is :carried_in | :stocked { grams(flow) } else { 0 }
-  })
-    - flows.sum(flow => {
-      if flow.season == season and flow.event is :seed | :stored { grams(flow) } else { 0 }
-    })
-}
-
-pub spec fn put_by_after(flows: [Flow], season: Int) -> Int {
-  flows.sum(flow => {
-    if flow.season > season and flow.event is :seed | :stored { grams(flow) } else { 0 }
-  })
 }
 
 pub spec fn has_unknown_use(flows: [Flow]) -> Bool {

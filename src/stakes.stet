@@ -97,7 +97,7 @@ fn add_food(edit seasons: [Stakes], food_year: FoodYear, sales: [Payment]) {
   (name, is_crop) = (food_year.food.name, not food_year.food.from_animals)
   for at, part in diet.food_by_season(food_year, seasons.size) {
     (own, received) = (part.eaten.harvest + part.eaten.animals, part.eaten.received)
-    sold = part.own_sales(cash.known(sales, sale => sale.season == at)).units
+    sold = part.sources.own_sales(cash.known(sales, sale => sale.season == at)).units
 
     // Most of a long interview's parts would be zero, and each copies its name.
     if own != 0 {
