@@ -1,4 +1,4 @@
-// Balancing a stock over a year. Grain, animals and cash all balance in the same way: nothing can
+// Balancing something over a year. Grain, animals and cash all balance in the same way: nothing can
 // go out before it has come in, and by the end everything that came in has to be accounted for.
 
 pub data Imbalance {
@@ -7,26 +7,28 @@ pub data Imbalance {
   unaccounted: Int,    // what came in, and was never said to go anywhere
 }
 
-// In these four, `stocks` has what should be left at the end of each season.
-pub spec fn most_overdrawn(stocks: [Int]) -> Int {
-  claim result >= 0 and every stock in stocks { stock >= -result }
-  claim result == 0 or any stock in stocks { stock == -result }
+// In these four, `balances` has what should be left at the end of each season.
+pub spec fn most_overdrawn(balances: [Int]) -> Int {
+  claim result >= 0 and every left in balances { left >= -result }
+  claim result == 0 or any left in balances { left == -result }
 
-  last = stocks.last() else return 0
-  max(most_overdrawn(stocks[..stocks.size - 1]), -last)
+  last = balances.last() else return 0
+  max(most_overdrawn(balances[..balances.size - 1]), -last)
 }
 
 // What would be left at the end, if whatever was overdrawn had been there from the start.
-pub spec fn left_over(stocks: [Int]) -> Int { (stocks.last() else 0) + most_overdrawn(stocks) }
-
-pub spec fn lowest_season(stocks: [Int]) -> Int {
-  stocks.find_where(stock => stock == -most_overdrawn(stocks)) else 0
+pub spec fn left_over(balances: [Int]) -> Int {
+  (balances.last() else 0) + most_overdrawn(balances)
 }
 
-pub spec fn Imbalance.is_of(self, stocks: [Int]) -> Bool {
-  @overdrawn == most_overdrawn(stocks)
-    and @unaccounted == left_over(stocks)
-    and (@overdrawn == 0 or @overdrawn_by == lowest_season(stocks))
+pub spec fn lowest_season(balances: [Int]) -> Int {
+  balances.find_where(left => left == -most_overdrawn(balances)) else 0
+}
+
+pub spec fn Imbalance.is_of(self, balances: [Int]) -> Bool {
+  @overdrawn == most_overdrawn(balances)
+    and @unaccounted == left_over(balances)
+    and (@overdrawn == 0 or @overdrawn_by == lowest_season(balances))
 }
 
 pub spec fn running_totals(changes: [Int]) -> [Int] {
@@ -46,36 +48,36 @@ pub fn imbalance(changes: [Int]) -> Imbalance {
 
   claim result.is_of(running_totals(changes))
 
-  var stock = 0, overdrawn = 0, overdrawn_by: Size = 0
+  var left = 0, overdrawn = 0, overdrawn_by: Size = 0
   for season, change in changes {
-    invariant stock == changes[..season].sum() and stock >= -overdrawn and overdrawn >= 0
+    invariant left == changes[..season].sum() and left >= -overdrawn and overdrawn >= 0
     invariant overdrawn_by <= season
       and every past in 0..overdrawn_by { changes[..past + 1].sum() > -overdrawn }
     invariant every past in 0..season { changes[..past + 1].sum() >= -overdrawn }
     invariant overdrawn == 0
       or (overdrawn_by < season and changes[..overdrawn_by + 1].sum() == -overdrawn)
 
-    stock += change
-    if stock < -overdrawn {
-      overdrawn = -stock
+    left += change
+    if left < -overdrawn {
+      overdrawn = -left
       overdrawn_by = season
     }
   }
 
-  spec stocks = running_totals(changes)
-  prove every at in 0..changes.size { stocks[at] == changes[..at + 1].sum() }
-  prove overdrawn == 0 or stocks[overdrawn_by] == -overdrawn
-  prove overdrawn == most_overdrawn(stocks)
-  Imbalance { overdrawn, overdrawn_by, unaccounted: stock + overdrawn }
+  spec balances = running_totals(changes)
+  prove every at in 0..changes.size { balances[at] == changes[..at + 1].sum() }
+  prove overdrawn == 0 or balances[overdrawn_by] == -overdrawn
+  prove overdrawn == most_overdrawn(balances)
+  Imbalance { overdrawn, overdrawn_by, unaccounted: left + overdrawn }
 }
 
 // Whether `kept` is still left at the end of this season and every later one, if `taken` has gone.
-pub spec fn can_spare(taken: Int, stocks: [Int], kept: Int, season: Int) -> Bool {
-  taken <= 0 or every later in max(season, 0)..stocks.size { stocks[later] - taken >= kept }
+pub spec fn can_spare(taken: Int, balances: [Int], kept: Int, season: Int) -> Bool {
+  taken <= 0 or every later in max(season, 0)..balances.size { balances[later] - taken >= kept }
 }
 
-pub spec fn is_most_spare(taken: Int, stocks: [Int], kept: Int, season: Int) -> Bool {
-  can_spare(taken, stocks, kept, season) and not can_spare(taken + 1, stocks, kept, season)
+pub spec fn is_most_spare(taken: Int, balances: [Int], kept: Int, season: Int) -> Bool {
+  can_spare(taken, balances, kept, season) and not can_spare(taken + 1, balances, kept, season)
 }
 
 // Whether a running total starts at zero or more, and only grows.
@@ -83,14 +85,14 @@ pub spec fn never_falls(totals: [Int]) -> Bool {
   every at in 0..totals.size { 0 <= (totals.get(at - 1) else 0) <= totals[at] }
 }
 
-// How much of a stock can have been taken by the end of each season, if `kept` has to be left then
+// How much can have been taken by the end of each season, if `kept` has to be left then
 // and at the end of every later one.
-pub fn spare(stocks: [Int], kept: Int) -> List<Int> {
-  claim result.size == stocks.size and never_falls(result)
-  claim every at in 0..stocks.size { is_most_spare(result[at], stocks, kept, at) }
+pub fn spare(balances: [Int], kept: Int) -> List<Int> {
+  claim result.size == balances.size and never_falls(result)
+  claim every at in 0..balances.size { is_most_spare(result[at], balances, kept, at) }
 
-  List.filled_by(stocks.size, at => {
-    least = stocks[at..].min() else panic("this season has a stock")
+  List.filled_by(balances.size, at => {
+    least = balances[at..].min() else panic("this season has a balance")
     max(least - kept, 0)
   })
 }

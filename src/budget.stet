@@ -94,7 +94,7 @@ spec fn paid(payments: [Payment], purpose: Purpose) -> Int {
 spec fn FoodAccount.is_of(self, food_year: FoodYear, season_count: Size) -> Bool {
   opaque
   @food == food_year.food.name
-    and @counted_as_eaten_kg.units <= granary.spare_by(food_year.flows, season_count - 1)
+    and @counted_as_eaten_kg.units <= granary.most_eaten_by(food_year.flows, season_count - 1)
     and @counted_as_eaten_kg.units == diet.counted_grams(food_year, season_count)
     and every event: granary.Event { shows_said(@said_kg, food_year.flows, event) }
 }
@@ -115,16 +115,16 @@ spec fn shows_said(
 }
 
 // At no point in the year has more been eaten than had come in and gone to no other use.
-pub spec fn Budget.eats_only_spare(self, year: Year) -> Bool {
+pub spec fn Budget.counts_no_food_twice(self, year: Year) -> Bool {
   every at in 0..@seasons.size {
     @seasons[..at + 1].sum(season => season.diet.eaten_kcal)
-      <= year.foods.sum(food_year => diet.spare_kcal(food_year, at))
+      <= year.foods.sum(food_year => diet.most_eaten_kcal(food_year, at))
   }
 }
 
 pub fn draw_up(local: Survey, year: Year, people: Int) -> Budget {
   claim result.is_of(local, year, people)
-  claim result.eats_only_spare(year)
+  claim result.counts_no_food_twice(year)
   claim result.seasons.map(season => season.diet.kcal_from)
     == diet.by_season(year.foods, local.seasons.size)
 

@@ -55,13 +55,13 @@ spec fn left_by(payments: [Payment], season: Int) -> Int {
 }
 
 // The hundredths that the known sums leave at the end of each season.
-pub spec fn stocks(payments: [Payment], season_count: Int) -> [Int] {
+pub spec fn running_balance(payments: [Payment], season_count: Int) -> [Int] {
   range_list(0, season_count).map(season => left_by(payments, season))
 }
 
 // The imbalance among the sums that are known, in hundredths of the currency.
 pub fn imbalance(payments: [Payment], season_count: Size) -> Imbalance {
-  claim result.is_of(stocks(payments, season_count))
+  claim result.is_of(running_balance(payments, season_count))
 
   changes = List.filled_by(season_count, season => change_in(payments, season))
   prove every end in 0..=season_count { changes[..end].sum() == left_by(payments, end - 1) }
@@ -90,7 +90,7 @@ spec fn held_by(payments: [Payment], season: Int) -> Int {
 // cash that it's known to have had from then on.
 pub spec fn can_spare(payments: [Payment], season_count: Int, season: Int, spent: Int) -> Bool {
   held = range_list(0, season_count).map(at => held_by(payments, at))
-  unaccounted = balance.left_over(stocks(payments, season_count))
+  unaccounted = balance.left_over(running_balance(payments, season_count))
   spent <= 0
     or ((every payment in payments { payment.sum is not :unknown })
       and balance.can_spare(spent, held, unaccounted, season))
@@ -123,7 +123,8 @@ pub fn spare(payments: [Payment], season_count: Size) -> List<Money> {
   prove if season_count > 0 {
     held[season_count - 1] - left_by(payments, season_count - 1)
         == said_left(payments, season_count)
-      and balance.left_over(stocks(payments, season_count)) >= left_by(payments, season_count - 1)
+      and balance.left_over(running_balance(payments, season_count))
+        >= left_by(payments, season_count - 1)
   }
 
   balance.spare(held, kept: imbalance(payments, season_count).unaccounted)

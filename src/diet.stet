@@ -58,8 +58,8 @@ fn counted_weights(food_year: FoodYear, season_count: Size) -> List<Kg>? {
 }
 
 // The energy in what had come in by the end of a season, and had gone to no other use.
-pub spec fn spare_kcal(food_year: FoodYear, season: Int) -> Int {
-  food_year.food.kcal_in_grams(granary.spare_by(food_year.flows, season))
+pub spec fn most_eaten_kcal(food_year: FoodYear, season: Int) -> Int {
+  food_year.food.kcal_in_grams(granary.most_eaten_by(food_year.flows, season))
 }
 
 // The energy in what was bought or received to eat in a season, if no forgotten use could take it.
@@ -90,10 +90,10 @@ pub fn food_by_season(food_year: FoodYear, season_count: Size) -> List<FoodSeaso
   }
 
   claim every at in 0..season_count {
-    result[..at + 1].sum(part => part.eaten.kcal()) <= spare_kcal(food_year, at)
+    result[..at + 1].sum(part => part.eaten.kcal()) <= most_eaten_kcal(food_year, at)
   }
 
-  claim if granary.spares_acquired(food_year.flows, season_count) {
+  claim if granary.store_meets_other_uses(food_year.flows, season_count) {
     every at in 0..season_count { result[at].eaten.acquired() == acquired_kcal(food_year, at) }
   }
 
@@ -112,7 +112,7 @@ pub fn food_by_season(food_year: FoodYear, season_count: Size) -> List<FoodSeaso
         <= counted[..end].sum().units * food.kcal_per_kg
     }
 
-    invariant if granary.spares_acquired(flows, season_count) {
+    invariant if granary.store_meets_other_uses(flows, season_count) {
       every at in 0..season { seasons[at].eaten.acquired() == acquired_kcal(food_year, at) }
     }
 
@@ -149,11 +149,14 @@ pub fn by_season(foods: [FoodYear], season_count: Size) -> List<Energy> {
 
   // At no point in the year does the diet have energy that was sold, stored or kept for seed.
   claim every at in 0..season_count {
-    result[..at + 1].sum(eaten => eaten.kcal()) <= foods.sum(food_year => spare_kcal(food_year, at))
+    result[..at + 1].sum(eaten => eaten.kcal())
+      <= foods.sum(food_year => most_eaten_kcal(food_year, at))
   }
 
   // Nor does such grain take the place of food that was bought or received to eat.
-  claim if every food_year in foods { granary.spares_acquired(food_year.flows, season_count) } {
+  claim if every food_year in foods {
+    granary.store_meets_other_uses(food_year.flows, season_count)
+  } {
     every at in 0..season_count {
       result[at].acquired() == foods.sum(food_year => acquired_kcal(food_year, at))
     }
@@ -168,10 +171,11 @@ pub fn by_season(foods: [FoodYear], season_count: Size) -> List<Energy> {
     }
 
     invariant every at in 0..season_count {
-      totals[..at + 1].sum(eaten => eaten.kcal()) <= foods[..done].sum(past => spare_kcal(past, at))
+      totals[..at + 1].sum(eaten => eaten.kcal())
+        <= foods[..done].sum(past => most_eaten_kcal(past, at))
     }
 
-    invariant if every each in foods { granary.spares_acquired(each.flows, season_count) } {
+    invariant if every each in foods { granary.store_meets_other_uses(each.flows, season_count) } {
       every at in 0..season_count {
         totals[at].acquired() == foods[..done].sum(past => acquired_kcal(past, at))
       }

@@ -75,7 +75,7 @@ pub spec fn of_food(local: Survey, food_year: FoodYear) -> [Due] {
 
   FoodYear { food, flows } = food_year
   missing_weights(local, food.name, flows)
-    + imbalances(local, granary.stocks(flows, local.seasons.size), grams => Due {
+    + imbalances(local, granary.running_balance(flows, local.seasons.size), grams => Due {
       about: :food,
       name: food.name,
       size: :grams(grams),
@@ -102,7 +102,7 @@ pub spec fn of_herd(local: Survey, herd_year: HerdYear) -> [Due] {
 
   animal = herd_year.animal
   missing_counts(local, animal.name, herd_year.herd)
-    + imbalances(local, herd_year.herd.stocks(local.seasons.size), heads => Due {
+    + imbalances(local, herd_year.herd.running_balance(local.seasons.size), heads => Due {
       about: :herd,
       name: animal.name,
       size: :heads(heads),
@@ -127,7 +127,7 @@ pub spec fn of_cash(local: Survey, payments: [Payment]) -> [Due] {
   claim every gap in result { not gap.is_confirmable }
 
   missing_sums(local, payments)
-    + imbalances(local, cash.stocks(payments, local.seasons.size), hundredths => Due {
+    + imbalances(local, cash.running_balance(payments, local.seasons.size), hundredths => Due {
       about: :cash,
       size: :hundredths(hundredths),
       worth: hundredths,
@@ -183,10 +183,10 @@ pub spec fn of_meals(local: Survey, at: Int, eaten: Int, need: Int) -> Due {
 
 spec fn is_possible(eaten: Int, need: Int) -> Bool { 25 * need <= 100 * eaten <= 200 * need }
 
-// `stocks` is what should be left at the end of each season, and `sized` describes a gap in it.
-spec fn imbalances(local: Survey, stocks: [Int], sized: fn(Int) -> Due) -> [Due] {
-  (overdrawn, left_over) = (balance.most_overdrawn(stocks), balance.left_over(stocks))
-  season = season_name(local, balance.lowest_season(stocks))
+// `balances` is what should be left at the end of each season, and `sized` describes a gap in it.
+spec fn imbalances(local: Survey, balances: [Int], sized: fn(Int) -> Due) -> [Due] {
+  (overdrawn, left_over) = (balance.most_overdrawn(balances), balance.left_over(balances))
+  season = season_name(local, balance.lowest_season(balances))
   only_if(overdrawn > 0, Due { ..sized(overdrawn), problem: :overdrawn, season })
     + only_if(left_over > 0, Due { ..sized(left_over), problem: :unaccounted })
 }

@@ -35,7 +35,7 @@ pub fn Sources.own_sales(self, sales: Money) -> Money {
 data Store { stocks: Weight = 0, produce: Weight = 0 }
 
 // Puts in what a season brought, and takes out its `meals` and other uses. Stocks first meet its
-// seed and storage, and are kept back for later seasons' too. The remaining uses take the spare
+// seed and storage, and are kept back for later seasons' too. The remaining uses take the other
 // stocks, then produce, and only then what was kept back. Any more came from nobody knows where, so
 // it isn't taken to be produce.
 fn Store.draw(edit self, flows: [Flow], season: Size, meals: Kg) -> OwnShare {

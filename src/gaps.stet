@@ -79,17 +79,25 @@ pub spec fn is_sound(local: Survey, year: Year) -> Bool {
 
 spec fn is_sound_food(local: Survey, flows: [granary.Flow]) -> Bool {
   (every flow in flows { flow.kg is not none })
-    and nearly_balances(local, granary.stocks(flows, local.seasons.size), due.store_supply(flows))
+    and nearly_balances(
+      local,
+      granary.running_balance(flows, local.seasons.size),
+      due.store_supply(flows),
+    )
 }
 
 spec fn is_sound_cash(local: Survey, payments: [Payment]) -> Bool {
   (every payment in payments { payment.sum is not :unknown })
-    and nearly_balances(local, cash.stocks(payments, local.seasons.size), due.cash_supply(payments))
+    and nearly_balances(
+      local,
+      cash.running_balance(payments, local.seasons.size),
+      due.cash_supply(payments),
+    )
 }
 
-spec fn nearly_balances(local: Survey, stocks: [Int], supply: Int) -> Bool {
+spec fn nearly_balances(local: Survey, balances: [Int], supply: Int) -> Bool {
   slack = max(supply * local.tolerance_percent, 0)
-  (stocks.last() else 0) * 100 <= slack and every stock in stocks { -stock * 100 <= slack }
+  (balances.last() else 0) * 100 <= slack and every left in balances { -left * 100 <= slack }
 }
 
 spec fn is_serious(gap: Gap) -> Bool { not gap.is_tolerated and not gap.is_confirmable }

@@ -1,4 +1,5 @@
 // One food's year in a household: what came in, where it went, and how much counts as eaten.
+// food_store.stet says which of it was used first.
 part lemmas/granary
 
 import ./balance { Imbalance }
@@ -32,7 +33,7 @@ pub fn known(flows: [Flow], is_wanted: fn(Flow) -> Bool) -> Kg {
 
 // The imbalance among the weights that are known, in grams.
 pub fn imbalance(flows: [Flow], season_count: Size) -> Imbalance {
-  claim result.is_of(stocks(flows, season_count))
+  claim result.is_of(running_balance(flows, season_count))
 
   changes = List.filled_by(season_count, season => change_in(flows, season))
   prove every end in 0..=season_count { changes[..end].sum() == left_by(flows, end - 1) }
@@ -89,7 +90,7 @@ spec fn untaken_by(flows: [Flow], season: Int) -> Int {
 
 // The most that can have been eaten by the end of a season, in grams. It's what's left after every
 // other use, but a use doesn't reach forward to food that's bought or received to eat later.
-pub spec fn spare_by(flows: [Flow], season: Int) -> Int {
+pub spec fn most_eaten_by(flows: [Flow], season: Int) -> Int {
   max(net_by(flows, season), min(untaken_by(flows, season), acquired_by(flows, season)))
 }
 
@@ -105,7 +106,7 @@ spec fn left_by(flows: [Flow], season: Int) -> Int {
 }
 
 // The grams that the known weights leave at the end of each season.
-pub spec fn stocks(flows: [Flow], season_count: Int) -> [Int] {
+pub spec fn running_balance(flows: [Flow], season_count: Int) -> [Int] {
   range_list(0, season_count).map(season => left_by(flows, season))
 }
 
@@ -154,7 +155,7 @@ pub spec fn undoubted_acquired(flows: [Flow], season: Int) -> Int {
 }
 
 // Whether the store alone had enough for every use of known size but meals.
-pub spec fn spares_acquired(flows: [Flow], season_count: Int) -> Bool {
+pub spec fn store_meets_other_uses(flows: [Flow], season_count: Int) -> Bool {
   every season in 0..season_count { acquired_by(flows, season) <= net_by(flows, season) }
 }
 
@@ -166,7 +167,7 @@ pub fn counted_as_eaten(flows: [Flow], season_count: Size) -> List<Kg> {
 
   // At no point in the year is anything that was sold, stored or kept for seed also eaten.
   claim every season in 0..season_count {
-    result[..season + 1].sum().units <= spare_by(flows, season)
+    result[..season + 1].sum().units <= most_eaten_by(flows, season)
   }
 
   // Once a meal out of the store counts, the meals leave enough for every other use, early or late.
@@ -189,7 +190,7 @@ pub fn counted_as_eaten(flows: [Flow], season_count: Size) -> List<Kg> {
   // If it's overdrawn, no more is cut than that. So one gram too many costs one gram of the meals.
   claim if not has_unknown_use(flows) {
     said_eaten_by(flows, season_count - 1) - result.sum().units
-      <= balance.most_overdrawn(stocks(flows, season_count))
+      <= balance.most_overdrawn(running_balance(flows, season_count))
   }
 
   // A sale or another use of unknown size may have taken all of the store, so none of that counts.
@@ -204,7 +205,7 @@ pub fn counted_as_eaten(flows: [Flow], season_count: Size) -> List<Kg> {
 
   // Food that was bought or received to eat is cut only if the other uses may have taken it.
   // Otherwise the store's grain would be counted in its place, though that grain was sold.
-  claim if spares_acquired(flows, season_count) {
+  claim if store_meets_other_uses(flows, season_count) {
     every season in 0..season_count { result[season].units >= undoubted_acquired(flows, season) }
   }
 
@@ -222,11 +223,11 @@ pub fn counted_as_eaten(flows: [Flow], season_count: Size) -> List<Kg> {
   proof acquired_adds_up(flows, acquired, season_count)
   proof meals_add_up(flows, acquired, from_store, season_count)
   counted = top_up(acquired, from_store, edible)
-  spec overdrawn = balance.most_overdrawn(stocks(flows, season_count))
+  spec overdrawn = balance.most_overdrawn(running_balance(flows, season_count))
   prove if not has_unknown_use(flows) {
     said_eaten_by(flows, season_count - 1) - counted.sum().units <= overdrawn
   } by {
-    prove every at in 0..season_count { stocks(flows, season_count)[at] >= -overdrawn }
+    prove every at in 0..season_count { running_balance(flows, season_count)[at] >= -overdrawn }
     cuts_are_limited(flows, counted, edible, overdrawn, season_count)
   }
 
@@ -245,7 +246,7 @@ fn counted_acquired(flows: [Flow], season_count: Size) -> List<Kg> {
     }
   }
 
-  claim if spares_acquired(flows, season_count) {
+  claim if store_meets_other_uses(flows, season_count) {
     every at in 0..season_count { result[at].units == undoubted_acquired(flows, at) }
   }
 

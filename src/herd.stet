@@ -40,7 +40,7 @@ spec fn gained_by(changes: [Change], season: Int) -> Int {
 }
 
 // The animals that the known counts leave at the end of each season, less those in the last count.
-pub spec fn Herd.stocks(self, season_count: Int) -> [Int] {
+pub spec fn Herd.running_balance(self, season_count: Int) -> [Int] {
   range_list(0, season_count).map(season => {
     counted = if season == season_count - 1 { @at_end else 0 } else { 0 }
     (@at_start else 0) + gained_by(@changes, season) - counted
@@ -59,7 +59,7 @@ pub fn Herd.imbalance(self, season_count: Size) -> Imbalance {
   require season_count > 0, @changes.all(change => change.season < season_count)
   claim result.overdrawn >= 0 and result.unaccounted >= 0
   claim @balances() == (result.overdrawn == result.unaccounted)
-  claim result.is_of(@stocks(season_count))
+  claim result.is_of(@running_balance(season_count))
   claim @is_possible(season_count)
     == (@is_counted() and result.overdrawn == 0 and result.unaccounted == 0)
 
@@ -76,10 +76,10 @@ pub fn Herd.imbalance(self, season_count: Size) -> Imbalance {
   if @at_start is some(heads) { by_season[0] += heads }
   if @at_end is some(heads) { by_season[season_count - 1] -= heads }
   prove every season in 0..season_count {
-    by_season[..season + 1].sum() == @stocks(season_count)[season]
+    by_season[..season + 1].sum() == @running_balance(season_count)[season]
   }
 
-  prove balance.running_totals(by_season) == @stocks(season_count)
+  prove balance.running_totals(by_season) == @running_balance(season_count)
   balance.imbalance(by_season)
 }
 

@@ -149,8 +149,8 @@ fn Model.enter(edit self, story: Story, when: When, line: stories.Line) {
 
 // `describe` takes the start of a gap's id, and its size.
 fn Model.balance(edit self, subject: Str, changes: [Int], describe: fn(Str, Int) -> Imbalance) {
-  stocks = When.all.map(when => (changes[..Int(when) + 1].sum(), when))
-  (lowest, when) = stocks.min_by(stock => stock.0) else panic("there are three seasons")
+  balances = When.all.map(when => (changes[..Int(when) + 1].sum(), when))
+  (lowest, when) = balances.min_by(left => left.0) else panic("there are three seasons")
   if lowest < 0 {
     @imbalances.push(describe("{subject}:overdrawn:{when.name}", -lowest))
   }

@@ -92,7 +92,7 @@ internal fn results_of(visit: Interview, local: Survey, shock: Shock) -> Results
   }
 
   // An analyst is never shown a diet with grain that was sold, stored or kept for seed.
-  claim if succeeds { result.budget.eats_only_spare(told_year) }
+  claim if succeeds { result.budget.counts_no_food_twice(told_year) }
 
   // Nor are they told that a year adds up when it doesn't, whatever was said in its follow-ups.
   claim if succeeds and result.verdict is :adds_up { gaps.is_sound(local, told_year) }
