@@ -3,237 +3,23 @@ import json
 import tasks
 import server/access_test { Customer }
 import server/request_search
-import server/scenarios {
-  Reply, TestClient, anonymous, as_user, checkpoint, count_files_containing, power_loss,
-  run_command, start, wait,
-}
+import server/scenarios { Reply, TestClient, power_loss, start }
 import server/two_worlds
 import ./answers { Answers }
 import ./samples {
   animals_json, big_herd_json, buyers, coping_json, crops_json, dairy_valley_json, dry_json,
   farm_json, labourers_json, readme_valley_json, sections, valley_json,
 }
+import ./scenes/helpers {
+  Team, column, goat_is_unexplained, hungry_dry_season, new_team, one_goat_short, sign_up,
+}
 
 with scenarios
 
-fn with_server(scenario: fn()) { scenarios.run(main, scenario) }
+pub fn with_server(scene: fn()) { scenarios.run(main, scene) }
 
-fn sign_up(name: Str) -> TestClient {
-  as_user(name).with_login(anonymous().post("/join", "name={name}&password={name}+password", :form))
-}
-
-// A survey's path, and a person in each role.
-data Team { path: Text, supervisor: TestClient, interviewer: TestClient, analyst: TestClient }
-
-fn new_team(name: Str, survey: Str = valley_json) -> Team {
-  supervisor = sign_up(name)
-  id = supervisor.post("/surveys", survey.replace("Valley", "{name} valley")).text_at("id")
-  new = Team {
-    path: "/surveys/{id}",
-    supervisor,
-    interviewer: sign_up("{name}-interviewer"),
-    analyst: sign_up("{name}-analyst"),
-  }
-
-  for role in ["interviewer", "analyst"] { _ = new.appoint("{name}-{role}", role) }
-
-  new
-}
-
-// Returns the path that dismisses them.
-fn Team.appoint(self, name: Str, role: Str) -> Text {
-  body = json.object().put("name", name).put("role", role).finish()
-  "{@path}/team/{@supervisor.post("{@path}/team", body).text_at("id")}"
-}
-
-// Returns the path of a new interview.
-fn Team.begin(self) -> Text {
-  "{@path}/interviews/{@interviewer.post("{@path}/interviews", "").text_at("id")}"
-}
-
-// Returns the path of an interview with the household whose year adds up.
-fn Team.interviewed(self) -> Text {
-  path = @begin()
-  for (name, body) in sections {
-    expect @interviewer.put("{path}/{name}", body).status() == 200
-  }
-
-  path
-}
-
-// The same for a household that `said` something else.
-fn Team.heard(self, said: Answers) -> Text {
-  (path, bodies) = (@begin(), json.parse(json.encode(said)))
-  for (name, _) in sections {
-    expect @interviewer.put("{path}/{name}", bodies.at(name).json()).status() == 200
-  }
-
-  path
-}
-
-// Records what came of the follow-up that's in the reply `asked`.
-fn Team.follow_up(self, path: Str, asked: Reply, outcome: Str) -> Reply {
-  body = json.object().put("gap", asked.text_at("next.id")).put("outcome", outcome).finish()
-  @interviewer.post("{path}/follow-ups", body)
-}
-
-fn hungry_dry_season() -> Text {
-  half_lost = `
-    "amount": 10, "measure": "tin"},
-    {"food": "maize", "season": "dry", "event": "lost", "amount": 10
-    `
-  crops_json.replace(`"amount": 20`, half_lost)
-}
-
-fn one_goat_short() -> Text { animals_json.replace(`"at_end": 7`, `"at_end": 6`) }
-
-const goat_is_unexplained = `{"gap": "herd:goat:unaccounted:1", "outcome": "unexplained"}`
-
-test "nobody joins under an email address, by which no supervisor could find them" {
-  with_server(() => {
-    refused = anonymous().post("/join", `{"name": "bo@example.org", "password": "a long password"}`)
-    expect refused.status() == 400 and refused.text_at("field") == "name"
-  })
-}
-
-test "logging out ends that session and no other, even after a restart" {
-  with_server(() => {
-    first = sign_up("sue")
-    second = as_user("sue").with_login(log_in("sue"))
-    _ = first.post("/logout", "")
-    expect first.get("/surveys").status() == 401 and second.get("/surveys").status() == 200
-
-    start([])
-    expect first.get("/surveys").status() == 401 and second.get("/surveys").status() == 200
-  })
-}
-
-const right_code = "valley-team-2027"
-
-// `code` is JSON, or none to leave it out.
-fn join(name: Str, code: Str?) -> Reply {
-  fields = "\"name\": \"{name}\", \"password\": \"{name} password\""
-  extra = if code is some(sent) { ", \"code\": {sent}" } else { "" }
-  anonymous().post("/join", "\{{fields}{extra}\}")
-}
-
-fn log_in(name: Str) -> Reply {
-  anonymous().post("/login", "name={name}&password={name}+password", :form)
-}
-
-const wrong_codes: List<Text?> = [
-  none,
-  `null`,
-  `""`,
-  `"valley-team-202"`,
-  `"valley-team-2027 "`,
-  `"valley-team-2027\u0000"`,
-  `"Valley-Team-2027"`,
-  `2027`,
-  `["valley-team-2027"]`,
-]
-
-test "without a join code, any code is ignored" {
-  with_server(() => {
-    for at, code in wrong_codes {
-      expect not join("user{at}", code).text_at("token").is_empty()
-    }
-  })
-}
-
-test "a join code keeps strangers out, hides which names are taken, and is shown nowhere" {
-  with_server(() => {
-    sue = sign_up("sue")
-    since = checkpoint()
-    start(["JOIN_CODE={right_code}"])
-    expect log_in("sue").status() == 200 and sue.get("/surveys").status() == 200
-    for code in wrong_codes {
-      (free, taken) = (join("ian", code), join("sue", code))
-      expect free.status() == 403 and taken.status() == 403 and free.body == taken.body
-      expect not free.contains(right_code)
-    }
-
-    expect log_in("ian").status() == 401
-    joined = join("ian", json.quote(right_code))
-    expect as_user("ian").with_login(joined).get("/surveys").status() == 200
-    by_form = anonymous().post("/join", "name=ana&password=ana+password&code={right_code}", :form)
-    expect by_form.status() == joined.status()
-    expect not joined.contains(right_code) and since.places_reached(right_code) == []
-    expect count_files_containing(right_code) == 0
-  })
-}
-
-test "wrong codes use up the limit on sign-ups, even if they're sent at once" {
-  scenarios.run(main, settings: ["JOIN_CODE={right_code}"], () => {
-    _ = join("sue", json.quote(right_code)).text_at("token")
-    statuses = tasks
-      .map_index(10, _ => List.filled_by(61, _ => join("ian", `"a guess"`).status()))
-      .flat_map(some_statuses => some_statuses)
-    expect statuses.count(status => status == 403) == 599
-    expect statuses.count(status => status == 429) == 11
-    expect join("ian", json.quote(right_code)).status() == 429
-
-    wait(1m)
-    expect not join("ian", json.quote(right_code)).text_at("token").is_empty()
-  })
-}
-
-// A scene takes an empty setting as unset, so test/service.py tries that one.
-test "the service doesn't start with a join code of under 12 characters" {
-  code = each(" ", "short", "eleven-long", "ééééééééééé")
-  scenarios.run(main, autostart: false, settings: ["JOIN_CODE={code}"], () => {
-    refused = run_command("")
-    expect refused.exit_code == 2
-    expect refused.stderr.contains("JOIN_CODE: must have at least 12 characters")
-    expect code.is_blank() or not refused.stderr.contains(code)
-
-    start(["JOIN_CODE=twelve-chars"])
-    expect join("sue", none).status() == 403
-  })
-}
-
-test "a member starts a survey, and is told which field doesn't fit" {
-  with_server(() => {
-    sue = sign_up("sue")
-    expect anonymous().post("/surveys", valley_json).status() == 401
-    expect sue.post("/surveys", valley_json).status() == 201
-
-    refused = sue.post("/surveys", valley_json.replace("125", "100"))
-    expect refused.status() == 400 and refused.text_at("field") == "seasons"
-    expect refused.contains("must add up to 365 or 366 days")
-  })
-}
-
-test "a survey is seen by its team, for as long as they're on it" {
-  with_server(() => {
-    (crew, bo) = (new_team("sue"), sign_up("bo"))
-    expect bo.get(crew.path).status() == 404
-
-    seat = crew.appoint("bo", "analyst")
-    expect bo.get(crew.path).json_at("foods.0.kg_per_measure.tin") == "12.500"
-    expect bo.get("/surveys").text_at("items.0.role") == "analyst"
-    expect bo.get("{crew.path}/team").int_at("items.size") == 4
-    expect bo.post("{crew.path}/team", `{"name":"bo","role":"supervisor"}`).status() == 403
-
-    expect crew.supervisor.delete(seat).status() == 204
-    expect bo.get(crew.path).status() == 404
-    expect bo.get("/surveys").int_at("items.size") == 0
-  })
-}
-
-test "when both supervisors step down at once, one of them stays" {
-  with_server(() => {
-    (crew, bo) = (new_team("sue"), sign_up("bo"))
-    leaving = [
-      (crew.supervisor, crew.appoint("sue", "supervisor")),
-      (bo, crew.appoint("bo", "supervisor")),
-    ]
-    statuses = simulate(only: [], () => {
-      tasks.map_index(2, at => leaving[at].0.delete(leaving[at].1).status())
-    })
-
-    expect statuses.sorted() == [204, 409]
-  })
+pub fn with_settings(given: [Str], autostart: Bool = true, scene: fn()) {
+  scenarios.run(main, autostart, settings: given, scene)
 }
 
 test "the interviewer is led through each section in turn" {
@@ -541,8 +327,6 @@ test "an unknown field or name in a scenario, or a bad number, is refused by nam
   })
 }
 
-fn Team.totals(self, under: Str) -> Reply { @analyst.post("{@path}/outlook", under) }
-
 // Returns the paths of the farm, the big herd and the labourers.
 fn Team.heard_all_three(self) -> List<Text> {
   [farm_json, big_herd_json, labourers_json].map(said => @heard(samples.said(said)))
@@ -550,11 +334,6 @@ fn Team.heard_all_three(self) -> List<Text> {
 
 fn counts(totals: Reply) -> List<Int> {
   ["households", "people", "unfinished"].map(field => totals.int_at(field))
-}
-
-// One field of harvest, lean and the year.
-fn column(totals: Reply, field: Str) -> List<Text> {
-  ["seasons.0", "seasons.1", "year"].map(period => totals.json_at("{period}.{field}"))
 }
 
 test "a survey of one household has that household's outlook" {
@@ -774,33 +553,6 @@ test "a survey's outlook is of one moment, and follows corrections that are made
   })
 }
 
-test "a corrected measure reaches an interview that's already done" {
-  with_server(() => {
-    crew = new_team("sue")
-    path = crew.interviewed()
-    _ = crew.supervisor.put(crew.path, valley_json.replace(`"bag": 100`, `"bag": 90`))
-    expect crew.analyst.get("{path}/results").json_at("budget.foods.0.said_kg.produced")
-      == "720.000"
-  })
-}
-
-test "a correction reopens confirmed hunger, and undoing it at once confirms it again" {
-  with_server(() => {
-    crew = new_team("sue", readme_valley_json)
-    path = crew.heard(samples.growers(lean_kg: 300))
-    confirmation = `{"gap": "diet:too_little:lean:432000", "outcome": "confirmed"}`
-    expect crew.interviewer.post("{path}/follow-ups", confirmation).status() == 200
-    for (kcal_per_kg, id, status) in [
-      ("3601", "diet:too_little:lean:431700", "open"),
-      ("3600", "diet:too_little:lean:432000", "confirmed"),
-    ] {
-      _ = crew.supervisor.put(crew.path, readme_valley_json.replace("3600", kcal_per_kg))
-      found = crew.analyst.get("{path}/results")
-      expect found.text_at("gaps.0.id") == id and found.text_at("gaps.0.status") == status
-    }
-  })
-}
-
 test "interviews are listed a page at a time, and a bad `from` gives the first page" {
   with_server(() => {
     crew = new_team("sue", readme_valley_json)
@@ -932,29 +684,6 @@ test "only its interviewer or a supervisor changes an interview" {
     expect crew.supervisor.put("{path}/crops", crops_json).status() == 200
     expect crew.interviewer.delete(path).status() == 204
     expect crew.supervisor.get(path).status() == 404
-  })
-}
-
-test "once a survey has an interview, it keeps every name that an answer may use" {
-  with_server(() => {
-    (unused, crew) = (new_team("ann"), new_team("sue"))
-    _ = crew.begin()
-    for (from, to) in [
-      ("KES", "USD"),
-      ("dry", "wet"),
-      ("beans", "peas"),
-      ("cup", "jug"),
-      ("goat", "cow"),
-      ("true", "false"),
-    ] {
-      changed = valley_json.replace(from, to)
-      expect unused.supervisor.put(unused.path, changed).status() == 200
-      expect crew.supervisor.put(crew.path, changed).status() == 409
-    }
-
-    corrected = valley_json.replace(`"bag": 100`, `"bag": 90, "basket": 20`)
-    expect crew.interviewer.put(crew.path, corrected).status() == 403
-    expect crew.supervisor.put(crew.path, corrected).status() == 200
   })
 }
 
