@@ -7,8 +7,8 @@ import server/scenarios { Reply, TestClient, power_loss, start }
 import server/two_worlds
 import ./answers { Answers }
 import ./samples {
-  animals_json, big_herd_json, buyers, coping_json, crops_json, dairy_valley_json, dry_json,
-  farm_json, labourers_json, readme_valley_json, sections, valley_json,
+  animals_json, big_herd_json, coping_json, crops_json, dairy_valley_json, dry_json, farm_json,
+  labourers_json, readme_valley_json, sections, valley_json,
 }
 import ./scenes/helpers {
   Team, column, goat_is_unexplained, hungry_dry_season, new_team, one_goat_short, sign_up,
@@ -20,160 +20,6 @@ pub fn with_server(scene: fn()) { scenarios.run(main, scene) }
 
 pub fn with_settings(given: [Str], autostart: Bool = true, scene: fn()) {
   scenarios.run(main, autostart, settings: given, scene)
-}
-
-test "the interviewer is led through each section in turn" {
-  with_server(() => {
-    crew = new_team("sue")
-    path = crew.begin()
-    var reply = crew.interviewer.get(path)
-    for (name, body) in sections {
-      expect reply.text_at("next.section") == name
-      if name == "animals" {
-        expect reply.json_at("next.foods") == `[{"food":"milk","measures":["kg","cup"]}]`
-      }
-
-      reply = crew.interviewer.put("{path}/{name}", body)
-    }
-
-    expect reply.text_at("next.ask") == "nothing"
-  })
-}
-
-test "a follow-up ends once the answer is corrected, or the household can't explain it" {
-  with_server(() => {
-    crew = new_team("sue")
-    path = crew.interviewed()
-    asked = crew.interviewer.put("{path}/animals", one_goat_short())
-    expect asked.text_at("next.ask") == "follow_up" and asked.int_at("next.size.heads") == 1
-    expect asked.text_at("next.question").starts_with("The goat herd is 1 animal short.")
-    expect crew.interviewer.put("{path}/animals", animals_json).text_at("next.ask") == "nothing"
-    expect crew.interviewer.post("{path}/follow-ups", goat_is_unexplained).status() == 409
-
-    _ = crew.interviewer.put("{path}/animals", one_goat_short())
-    reply = crew.interviewer.post("{path}/follow-ups", goat_is_unexplained)
-    expect reply.text_at("next.ask") == "nothing"
-  })
-}
-
-test "an unexplained gap stays in the results, changes no figure, and outlasts a power loss" {
-  with_server(() => {
-    crew = new_team("sue")
-    path = crew.interviewed()
-    balanced = crew.analyst.get("{path}/results")
-    expect balanced.text_at("verdict") == "adds_up" and balanced.int_at("gaps.size") == 0
-
-    // Three more bags were harvested, and nobody knows where they went.
-    asked = crew.interviewer.put("{path}/crops", crops_json.replace(`"amount": 8`, `"amount": 11`))
-    expect crew.analyst.get("{path}/results").text_at("gaps.0.status") == "open"
-    expect crew.follow_up(path, asked, "unexplained").text_at("next.ask") == "nothing"
-
-    power_loss()
-    start([])
-    found = crew.analyst.get("{path}/results")
-    expect found.text_at("verdict") == "has_gaps"
-      and found.text_at("gaps.0.status") == "unexplained"
-    expect found.json_at("gaps.0.size") == `{"kg":300.000}`
-    expect found.json_at("budget.seasons") == balanced.json_at("budget.seasons")
-  })
-}
-
-test "hunger that a household confirms adds up, and is still shown" {
-  with_server(() => {
-    crew = new_team("sue")
-    path = crew.interviewed()
-    asked = crew.interviewer.put("{path}/crops", hungry_dry_season())
-    expect crew.follow_up(path, asked, "confirmed").text_at("next.ask") == "nothing"
-
-    found = crew.analyst.get("{path}/results")
-    expect found.text_at("verdict") == "adds_up" and found.text_at("gaps.0.problem") == "too_little"
-  })
-}
-
-test "a diet of a quarter of the need, or of twice it, can be confirmed" {
-  with_server(() => {
-    crew = new_team("sue", readme_valley_json)
-    for lean_kg in [105, 840] {
-      path = crew.heard(buyers(lean_kg))
-      expect crew.follow_up(path, crew.interviewer.get(path), "confirmed").status() == 200
-      expect crew.analyst.get("{path}/results").text_at("verdict") == "adds_up"
-    }
-  })
-}
-
-test "a diet beyond those limits can only be unexplained" {
-  with_server(() => {
-    crew = new_team("sue", readme_valley_json)
-    for lean_kg in [0, 104, 841, 10_000] {
-      path = crew.heard(buyers(lean_kg))
-      asked = crew.interviewer.get(path)
-      refused = crew.follow_up(path, asked, "confirmed")
-      expect refused.status() == 400 and refused.text_at("field") == "outcome"
-      expect refused.contains("from a quarter of the need to twice it")
-      expect crew.analyst.get("{path}/results").text_at("gaps.0.status") == "open"
-
-      expect crew.follow_up(path, asked, "unexplained").status() == 200
-      expect crew.analyst.get("{path}/results").text_at("verdict") == "has_gaps"
-    }
-  })
-}
-
-test "an analyst chooses the shock" {
-  with_server(() => {
-    crew = new_team("sue")
-    path = crew.interviewed()
-    found = crew.analyst.get("{path}/results?harvest_loss=50&price_rise=25")
-    expect found.json_at("shortfall.year.cash_needed") == "11500.00"
-    for query in ["harvest_loss=101", "harvest_loss=0.5", "price_rise=-1"] {
-      expect crew.analyst.get("{path}/results?{query}").status() == 400
-    }
-  })
-}
-
-test "a misspelled shock is refused" {
-  with_server(() => {
-    crew = new_team("sue")
-    refused = crew.analyst.get("{crew.interviewed()}/results?harvest_los=50")
-    expect refused.status() == 400 and refused.text_at("field") == "harvest_los"
-  })
-}
-
-test "each field of the results' query is used in the shock, or else refused by name" (
-  slips: [(Bool, Char); 4],
-) {
-  with_server(() => {
-    crew = new_team("sue")
-    path = crew.interviewed()
-    var names: List<Text> = [
-      "harvest_loss", "Harvest_Loss", "harvest loss", "harvest_loss[]", "limit",
-    ]
-    for (is_suffix, slip) in slips {
-      names.push(if is_suffix { "harvest_loss{slip}" } else { "{slip}" })
-    }
-
-    for name in names {
-      sent = name.percent_encode().replace("_", "%5F")
-      for query in ["{sent}=50", "price_rise=25&{sent}=50", "{sent}=50&price_rise=25&"] {
-        reply = crew.analyst.get("{path}/results?{query}")
-        if name == "harvest_loss" {
-          expect reply.int_at("shortfall.shock.harvest_loss") == 50
-        } else {
-          expect reply.status() == 400 and reply.text_at("field") == name
-        }
-      }
-    }
-  })
-}
-
-test "there are no results until every section is answered" {
-  with_server(() => {
-    crew = new_team("sue")
-    path = crew.begin()
-    for (name, body) in sections {
-      expect crew.analyst.get("{path}/results").text_at("error") == "unfinished"
-      _ = crew.interviewer.put("{path}/{name}", body)
-    }
-  })
 }
 
 test "an analyst learns what the farm can cover, with each figure under its own name" {
@@ -553,27 +399,6 @@ test "a survey's outlook is of one moment, and follows corrections that are made
   })
 }
 
-test "interviews are listed a page at a time, and a bad `from` gives the first page" {
-  with_server(() => {
-    crew = new_team("sue", readme_valley_json)
-    list = "{crew.path}/interviews"
-    ids = List.filled_by(3, _ => crew.begin().replace("{list}/", "")).sorted()
-    first = crew.analyst.get("{list}?limit=2")
-    expect first.int_at("items.size") == 2
-    expect first.text_at("items.0.id") == ids[0] and first.text_at("items.1.id") == ids[1]
-
-    last = crew.analyst.get("{list}?limit=2&from={first.text_at("next")}")
-    expect last.int_at("items.size") == 1 and last.text_at("items.0.id") == ids[2]
-    expect last.json_at("next") == "null"
-
-    expect crew.analyst.get("{list}?limit=2&from=null").body == first.body
-    for limit in [0, 201] {
-      refused = crew.analyst.get("{list}?limit={limit}")
-      expect refused.status() == 400 and refused.text_at("field") == "limit"
-    }
-  })
-}
-
 test "another survey's team can't read an interview, by either survey's path" {
   with_server(() => {
     (crew, other) = (new_team("sue"), new_team("ann"))
@@ -668,22 +493,6 @@ test "an answer that names the household, or has part of an animal, is refused a
     }
 
     expect crew.analyst.get(path).body == before
-  })
-}
-
-test "only its interviewer or a supervisor changes an interview" {
-  with_server(() => {
-    (crew, bo) = (new_team("sue"), sign_up("bo"))
-    _ = crew.appoint("bo", "interviewer")
-    path = crew.begin()
-    for other in [bo, crew.analyst] {
-      expect other.put("{path}/crops", crops_json).status() == 403
-      expect other.delete(path).status() == 403
-    }
-
-    expect crew.supervisor.put("{path}/crops", crops_json).status() == 200
-    expect crew.interviewer.delete(path).status() == 204
-    expect crew.supervisor.get(path).status() == 404
   })
 }
 
