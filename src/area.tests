@@ -1,8 +1,8 @@
-import ./samples { readme_valley }
+import ./samples/readme_valley
 
 // A household whose figures are all zero but one, which is the same in each period.
 fn household_with(field: Str, figure: Str) -> HouseholdOutlook {
-  zeros = json.encode(Totals(readme_valley()))
+  zeros = json.encode(Totals(readme_valley.survey()))
   zero = json.parse(zeros).at("year").at(field).json()
   own = json.decode<Outlook>(zeros.replace("\"{field}\":{zero}", "\"{field}\":{figure}"))
   HouseholdOutlook { id: "a", verdict: :adds_up, people: 1, outlook: own, allowances: [0, 0] }
@@ -26,7 +26,7 @@ test "each total is exact up to the largest that can be given, and then refused"
     ("deficit", money),
   )
 
-  var totals = Totals(readme_valley())
+  var totals = Totals(readme_valley.survey())
   totals.add(household_with(field, nearly))
   totals.add(household_with(field, least))
   expect json.encode(totals).count("\"{field}\":{largest},") == 3

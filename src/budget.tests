@@ -1,7 +1,7 @@
-import ./samples { retold, valley }
+import ./samples/plateau { retold }
 
 fn budget_after(from: Str, to: Str) -> Budget {
-  draw_up(valley(), year.reconstruct(valley(), retold(from, to)), people: 4)
+  draw_up(plateau.survey(), year.reconstruct(plateau.survey(), retold(from, to)), people: 4)
 }
 
 test "the sample household's budget is the one that's worked out by hand" {

@@ -1,13 +1,13 @@
 import ./granary { Event, Flow }
-import ./samples { valley }
+import ./samples/plateau
 
 pub type SmallWeight = Kg where 0 <= it <= 1_000
 pub type SeasonNumber = Int where 0 <= it < 3
 
 pub fn year_of(name: Str, lines: [(SeasonNumber, Event, SmallWeight?)]) -> FoodYear {
-  local = valley()
+  local = plateau.survey()
   FoodYear {
-    food: local.food(name) else panic("the valley has it"),
+    food: local.food(name) else panic("the plateau has it"),
     flows: lines.map(((season, event, kg)) => Flow { season, event, kg }),
   }
 }

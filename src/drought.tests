@@ -1,10 +1,10 @@
 import ./cash
 import ./granary
-import ./samples { retold, valley }
+import ./samples/plateau { retold }
 import ./stories { Story }
 
 fn estimate_after(from: Str, to: Str, shock: Shock) -> Estimate {
-  estimate(valley(), year.reconstruct(valley(), retold(from, to)), 4, shock)
+  estimate(plateau.survey(), year.reconstruct(plateau.survey(), retold(from, to)), 4, shock)
 }
 
 fn sample_under(shock: Shock) -> Estimate { estimate_after("maize", "maize", shock) }
@@ -50,7 +50,7 @@ test "grain or cash that's unaccounted for doesn't soften a shock" (shock: Shock
 
 // What a failed harvest takes from a household that sold maize for 9,000, and has only these flows.
 fn income_lost(lines: [(granary.Event, granary.Weight?)]) -> Money {
-  local = valley()
+  local = plateau.survey()
   flows = lines.map(((event, kg)) => granary.Flow { season: 0, event, kg })
   told = Year {
     foods: [year.FoodYear { food: local.staple_food(), flows }],
@@ -76,8 +76,8 @@ test "a poor harvest takes a sale out of the harvest, even if either weight is f
 test "any household loses only the sales of its own crops, and forgetting a weight spares none" (
   story: Story,
 ) {
-  told = year.reconstruct(valley(), story.answers())
-  for at, short in estimate(valley(), told, 4, Shock { harvest_loss: 100 }).seasons {
+  told = year.reconstruct(plateau.survey(), story.answers())
+  for at, short in estimate(plateau.survey(), told, 4, Shock { harvest_loss: 100 }).seasons {
     var least = Money(0), most = Money(0)
     for crop in told.foods {
       sales = cash.known(told.payments, sale => {
@@ -95,7 +95,7 @@ test "any household loses only the sales of its own crops, and forgetting a weig
 }
 
 test "a rise of 1% adds 1% to the cost of a staple that's priced in cents" {
-  local = json.decode<Survey>(samples.valley_json.replace("[20, 30, 40]", "[0.2, 0.2, 0.2]"))
+  local = json.decode<Survey>(plateau.survey_json.replace("[20, 30, 40]", "[0.2, 0.2, 0.2]"))
   told = year.reconstruct(local, retold("maize", "maize"))
   (price_rise, cost) = each((0, Money(95)), (1, Money(95.95)), (6, Money(100.70)))
   expect estimate(local, told, 4, Shock { harvest_loss: 100, price_rise }).year.staple_cost == cost

@@ -1,10 +1,10 @@
 import ./answers
-import ./samples { retold, valley }
+import ./samples/plateau { retold }
 import ./stories { Story }
 
 // The gaps about one subject, once `from` is replaced by `to` in the sample household's answers.
 fn gaps_after(about: Subject, from: Str, to: Str) -> List<Gap> {
-  find(valley(), year.reconstruct(valley(), retold(from, to)), people: 4)
+  find(plateau.survey(), year.reconstruct(plateau.survey(), retold(from, to)), people: 4)
     .filter(gap => gap.about == about)
 }
 
@@ -75,10 +75,10 @@ test "more savings that are never spent change no gap in any household's cash" (
   story: Story,
   idle: answers.Cash,
 ) {
-  told = year.reconstruct(valley(), story.answers()).payments
+  told = year.reconstruct(plateau.survey(), story.answers()).payments
   spent = cash.known(told, payment => not payment.purpose.comes_in)
-  expect cash_gaps(valley(), with_savings(told, spent + idle))
-    == cash_gaps(valley(), with_savings(told, spent))
+  expect cash_gaps(plateau.survey(), with_savings(told, spent + idle))
+    == cash_gaps(plateau.survey(), with_savings(told, spent))
 }
 
 // The same year, with this much more cash both when it began and when it ended.
@@ -96,7 +96,7 @@ test "a forgotten wage is a gap" {
 
 test "the limits on confirming a diet are exact to the kcal" {
   (eaten, is_confirmable) = each((250, false), (251, true), (2_002, true), (2_003, false))
-  expect diet_gap(valley(), 0, eaten, need: 1_001).is_confirmable == is_confirmable
+  expect diet_gap(plateau.survey(), 0, eaten, need: 1_001).is_confirmable == is_confirmable
 }
 
 test "a season's food is compared with what the people need" {

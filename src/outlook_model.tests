@@ -5,7 +5,7 @@ import ./model { Model }
 import ./scenario { Percent, PriceRise, Scenario }
 import ./stories { Fare, Few, Story, When, hundredths }
 
-// A scenario for the sample valley. Each array is in the order of its names' cases.
+// A scenario for the sample plateau. Each array is in the order of its names' cases.
 pub data Drought {
   yield_loss: [Percent; 3],
   received_loss: [Percent; 3],

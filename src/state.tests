@@ -1,12 +1,14 @@
 // These tests break each rule in `State.rules` on purpose. The routes never do, so nothing else
 // would notice if a rule were weakened or removed.
-import ./samples { valley }
+import ./answers { Answers }
+import ./samples { interview_of }
+import ./samples/plateau
 
 // Returns whether the rules let `user_id` make this edit to the valley survey, which Sue
 // supervises. Ian interviews for it, and Ana is its analyst.
 fn is_allowed(user_id: Str, make_edit: fn(edit State)) -> Bool {
   var before = State {}
-  before.surveys.put("valley", Private("valley", valley()))
+  before.surveys.put("valley", Private("valley", plateau.survey()))
   before.roles.put(("valley", "sue"), :supervisor)
   before.roles.put(("valley", "ian"), :interviewer)
   before.roles.put(("valley", "ana"), :analyst)
@@ -18,13 +20,16 @@ fn is_allowed(user_id: Str, make_edit: fn(edit State)) -> Bool {
 }
 
 test "a row belongs to the survey that it's filed under" {
-  expect is_allowed("sue", state => state.surveys.put("hills", Private("hills", valley())))
-  expect not is_allowed("sue", state => state.surveys.put("valley", Private("hills", valley())))
+  expect is_allowed("sue", state => state.surveys.put("hills", Private("hills", plateau.survey())))
+  expect not is_allowed(
+    "sue",
+    state => state.surveys.put("valley", Private("hills", plateau.survey())),
+  )
 }
 
 test "only a supervisor changes a survey or its team" {
   user = each("sue", "ian", "ana", "stranger", "")
-  renamed = Private("valley", Survey { ..valley(), title: "Upper valley" })
+  renamed = Private("valley", Survey { ..plateau.survey(), title: "Upper valley" })
   expect is_allowed(user, state => state.surveys.put("valley", renamed)) == (user == "sue")
   expect is_allowed(user, state => state.roles.put(("valley", "bo"), :analyst)) == (user == "sue")
 }
@@ -47,7 +52,7 @@ test "a member starts at most 100 surveys" {
 }
 
 fn add_interview(edit state: State, number: Int, owner: Str = "valley") {
-  state.interviews.put(("valley", "{number}"), Private(owner, Interview { interviewer_id: "ian" }))
+  state.interviews.put(("valley", "{number}"), Private(owner, interview_of(Answers {})))
 }
 
 test "only a survey's interviewers and supervisors change its interviews" {

@@ -1,4 +1,4 @@
-// Generated households in the sample valley. They have few foods, seasons and amounts, so that
+// Generated households on the sample plateau. They have few foods, seasons and amounts, so that
 // their lines often meet.
 import ./answers { Acquisition, Answers, EarningKind, ExpenseKind, FoodEvent, FoodLine }
 import ./herd
@@ -7,7 +7,7 @@ import ./units { Money }
 pub type When = harvest | dry | lean
 pub type Few = Int where 0 <= it <= 8
 
-// These repeat the valley's figures, so that the model needs none of the code that reads a survey.
+// These repeat the plateau's figures, so that the model needs none of the code that reads a survey.
 // Prices are in hundredths, for the first season, and change by `price_step` in each that follows.
 pub table Fare | kcal_per_kg: Int | measure: Str | grams: Int | price: Int | price_step: Int {
   maize        | 4_000            | "bag"        | 100_000    | 20_00      | 10_00

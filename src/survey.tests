@@ -1,15 +1,15 @@
 import error
-import ./samples { valley, valley_json }
+import ./samples/plateau
 
 // Returns the field that's refused once `from` is replaced by `to` in the sample survey.
 fn refused_field(from: Str, to: Str) -> Text? {
-  changed = json.decode<Survey>(valley_json.replace(from, to)) catch e { return e.path }
+  changed = json.decode<Survey>(plateau.survey_json.replace(from, to)) catch e { return e.path }
   changed.validate() catch e { return error.field_of(e) }
   none
 }
 
 test "the sample survey is valid, in a leap year too" {
-  valley().validate()
+  plateau.survey().validate()
   expect refused_field("125", "126") is none
 }
 

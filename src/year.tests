@@ -1,10 +1,11 @@
 import error
 import json
-import ./samples { said, valley }
+import ./samples { said }
+import ./samples/plateau
 
 // The year of a household with one line of food, which has these fields.
 fn with_line(section: Str, fields: Str) -> Year {
-  reconstruct(valley(), said("\{\"{section}\": \{\"food\": [\{{fields}\}]\}\}"))
+  reconstruct(plateau.survey(), said("\{\"{section}\": \{\"food\": [\{{fields}\}]\}\}"))
 }
 
 fn with_maize_sale(fields: Str) -> Year {
@@ -66,7 +67,7 @@ test "cash for a sale of nothing is refused" {
 }
 
 fn with_herds(herds: Str) -> Year {
-  reconstruct(valley(), said(`{"animals": {"herds": [` + herds + `]}}`))
+  reconstruct(plateau.survey(), said(`{"animals": {"herds": [` + herds + `]}}`))
 }
 
 test "only the animals that are sold or bought change the cash" {
@@ -90,7 +91,7 @@ test "each herd is of a different one of the survey's animals" {
 }
 
 test "savings that aren't given are unknown, and not zero" {
-  year = reconstruct(valley(), said(`{"work": {"cash_at_start": 0}, "purchases": {}}`))
+  year = reconstruct(plateau.survey(), said(`{"work": {"cash_at_start": 0}, "purchases": {}}`))
   expect year.payments == [
     Payment { season: 0, purpose: :cash_at_start, item: "", sum: :remembered(0) },
     Payment { season: 2, purpose: :cash_at_end, item: "", sum: :unknown },
@@ -98,7 +99,7 @@ test "savings that aren't given are unknown, and not zero" {
 }
 
 test "an answer that fitted still fits once a correction rounds it to nothing" {
-  corrected = json.decode<Survey>(samples.valley_json.replace(`"tin": 12.5`, `"tin": 0.001`))
+  corrected = json.decode<Survey>(plateau.survey_json.replace(`"tin": 12.5`, `"tin": 0.001`))
   year = reconstruct(corrected, said(`
     {"crops": {"food": [
       {"food": "maize", "season": "dry", "event": "sold", "amount": 0.1, "measure": "tin", "cash": 5}

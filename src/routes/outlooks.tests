@@ -2,13 +2,16 @@ import server/private_rows { Private }
 import /src/answers { Answers }
 import /src/drought { Shortfall }
 import /src/outlook_model { Drought }
-import /src/samples { coping_json, dairy_valley, dry_json, farm_json, maize, readme_valley, valley }
+import /src/samples { interview_of }
+import /src/samples/dairy_valley { coping_json, dry_json, farm_json }
+import /src/samples/plateau { retold }
+import /src/samples/readme_valley { acquired_maize, farmers, growers, maize }
 import /src/stories { Story }
 import /src/units { Money }
 
 fn report_for(said: Str, under: Str) -> Report {
-  visit = Interview { interviewer_id: "ian", answers: samples.said(said) }
-  report_on(visit, dairy_valley(), json.decode_strict<Scenario>(under))
+  visit = interview_of(samples.said(said))
+  report_on(visit, dairy_valley.survey(), json.decode_strict<Scenario>(under))
 }
 
 fn outlook_for(said: Str, under: Str) -> Outlook { report_for(said, under).outlook.value }
@@ -55,24 +58,28 @@ test "any household's shortfall is that of its results, if every crop and price 
 ) {
   under = Scenario {
     yield_loss: Map.of_pairs([("maize", shock.harvest_loss), ("beans", shock.harvest_loss)]),
-    price_rise: Map.of(valley().foods, food => (food.name, shock.price_rise)),
+    price_rise: Map.of(plateau.survey().foods, food => (food.name, shock.price_rise)),
   }
 
-  visit = Interview { interviewer_id: "ian", answers: story.answers() }
-  found = report_on(visit, valley(), under).outlook.value
-  wanted =
-    drought.estimate(valley(), year.reconstruct(valley(), visit.answers), story.people, shock)
+  visit = interview_of(story.answers())
+  found = report_on(visit, plateau.survey(), under).outlook.value
+  wanted = drought.estimate(
+    plateau.survey(),
+    year.reconstruct(plateau.survey(), visit.answers),
+    story.people,
+    shock,
+  )
   expect found.shortfalls() == wanted.seasons and found.year.shortfall.value == wanted.year
 }
 
 test "the worst drought leaves any household only the meals that it bought or had in stock" (
   story: Story,
 ) {
-  all_lost = Map.of(valley().foods, food => (Text(food.name), scenario.Percent(100)))
+  all_lost = Map.of(plateau.survey().foods, food => (Text(food.name), scenario.Percent(100)))
   worst = Scenario { yield_loss: all_lost, received_loss: all_lost }
-  visit = Interview { interviewer_id: "ian", answers: story.answers() }
-  shortfalls = report_on(visit, valley(), worst).outlook.value.shortfalls()
-  for at, season in results.results_of(visit, valley(), Shock {}).budget.seasons {
+  visit = interview_of(story.answers())
+  shortfalls = report_on(visit, plateau.survey(), worst).outlook.value.shortfalls()
+  for at, season in results.results_of(visit, plateau.survey(), Shock {}).budget.seasons {
     left = season.diet.kcal_from.bought + season.diet.kcal_from.stocks
     expect shortfalls[at].food_short_kcal == max(season.diet.needed_kcal - left, 0)
   }
@@ -81,51 +88,53 @@ test "the worst drought leaves any household only the meals that it bought or ha
 test "a reserve or seed doesn't soften the growers' outlook" {
   put_by =
     each(maize("harvest", :stored, 852), maize("lean", :stored, 852), maize("harvest", :seed, 90))
-  answers = samples.growers(more: [maize("harvest", :carried_in, put_by.amount), put_by])
+  answers = growers(more: [maize("harvest", :carried_in, put_by.amount), put_by])
   under = json.decode<Scenario>(`{"yield_loss": {"maize": 100}}`)
-  found =
-    report_on(Interview { interviewer_id: "ian", answers }, readme_valley(), under).outlook.value
+  found = report_on(interview_of(answers), readme_valley.survey(), under).outlook.value
   expect found.shortfalls().map(short => short.staple_kg) == [431.667, 420]
   expect found.year.deficit == 25_433.34
 }
 
 test "no drought takes a wage in grain that was stocked" {
-  wage = answers.Acquisition { ..samples.bought_maize("harvest", 852), stocked: true }
+  wage = answers.Acquisition { ..acquired_maize("harvest", 852), stocked: true }
   said = Answers {
-    ..samples.farmers([maize("harvest", :eaten, 432), maize("lean", :eaten, 420)], []),
+    ..farmers([maize("harvest", :eaten, 432), maize("lean", :eaten, 420)], []),
     work: answers.Work { cash_at_start: 0, food: [wage] },
   }
 
-  visit = Interview { interviewer_id: "ian", answers: said }
-  shown = results.results_of(visit, readme_valley(), Shock {})
+  visit = interview_of(said)
+  shown = results.results_of(visit, readme_valley.survey(), Shock {})
   expect shown.verdict == :adds_up and shown.budget.year.diet.kcal_from.stocks == 3_067_200
 
   under = json.decode<Scenario>(`{"yield_loss": {"maize": 100}, "received_loss": {"maize": 100}}`)
-  expect report_on(visit, readme_valley(), under).outlook.value.year.shortfall.value.cash_needed
-    == 0
+  expect report_on(
+    visit,
+    readme_valley.survey(),
+    under,
+  ).outlook.value.year.shortfall.value.cash_needed == 0
 }
 
 test "lost wages are a deficit in the season when they're lost, though the hunger comes later" {
   wages = answers.Earning { season: "harvest", kind: :farm_work, cash: 16_800 }
   own = [maize("harvest", :produced, 432), maize("harvest", :eaten, 432)]
   said = Answers {
-    ..samples.farmers(own, [samples.bought_maize("lean", 420)]),
+    ..farmers(own, [acquired_maize("lean", 420)]),
     work: answers.Work { cash_at_start: 0, earnings: [wages] },
   }
 
-  visit = Interview { interviewer_id: "ian", answers: said }
+  visit = interview_of(said)
   under = json.decode<Scenario>(`{"earnings_loss": {"farm_work": 100}}`)
-  expect report_on(visit, readme_valley(), under).outlook.value.deficits() == [16_800, 0]
+  expect report_on(visit, readme_valley.survey(), under).outlook.value.deficits() == [16_800, 0]
 
-  totals = totals_by_id(Map.of_pairs([("a", visit)]), readme_valley(), under)
+  totals = totals_by_id(Map.of_pairs([("a", visit)]), readme_valley.survey(), under)
   expect totals.seasons.map(season => season.people_in_deficit) == [4, 0]
 }
 
 test "a loss cuts every use by the same share, so a large store doesn't prevent a deficit" {
-  said = samples.growers(more: [maize("harvest", :produced, 2_148), maize("lean", :stored, 2_148)])
-  visit = Interview { interviewer_id: "ian", answers: said }
+  said = growers(more: [maize("harvest", :produced, 2_148), maize("lean", :stored, 2_148)])
+  visit = interview_of(said)
   under = json.decode<Scenario>(`{"yield_loss": {"maize": 10}}`)
-  expect report_on(visit, readme_valley(), under).outlook.value.deficits() == [857.34, 1_680]
+  expect report_on(visit, readme_valley.survey(), under).outlook.value.deficits() == [857.34, 1_680]
 }
 
 test "the farm's savings go at harvest, and aren't there again in the lean season" {
@@ -178,8 +187,8 @@ test "the cow is sold only once the goats are down to those that are kept" {
 }
 
 test "of two animals that fetch the same, the survey's first is sold first" {
-  local = json.decode<Survey>(samples.dairy_valley_json.replace("[30000, 20000]", "[4000, 5000]"))
-  visit = Interview { interviewer_id: "ian", answers: samples.said(farm_json) }
+  local = json.decode<Survey>(dairy_valley.survey_json.replace("[30000, 20000]", "[4000, 5000]"))
+  visit = interview_of(samples.said(farm_json))
   under =
     json.decode<Scenario>(coping_with_the_cow().replace(`"goat": 20`, `"goat": 20, "cow": 50`))
   expect report_on(visit, local, under).outlook.value.sold() == [`{"cow":1,"goat":3}`, `{"goat":2}`]
@@ -218,9 +227,9 @@ test "a labourer can't spend wages or sell goats before they come" {
 }
 
 fn Story.outlook(self, dry: Drought) -> Outlook {
-  (visit, under) = (Interview { interviewer_id: "ian", answers: @answers() }, dry.scenario())
-  under.validate(valley())
-  report_on(visit, valley(), under).outlook.value
+  (visit, under) = (interview_of(@answers()), dry.scenario())
+  under.validate(plateau.survey())
+  report_on(visit, plateau.survey(), under).outlook.value
 }
 
 test "any household's outlook is the model's" (told: Story, is_recounted: Bool, dry: Drought) {
@@ -273,11 +282,9 @@ fn totals_by_id(visits: Map<Text, Interview>, local: Survey, under: Scenario) ->
 
 fn totals_for(heard: [Answers], under: Scenario) -> Totals {
   var visits = Map<Text, Interview>()
-  for at, said in heard {
-    visits["{at}"] = Interview { interviewer_id: "ian", answers: said }
-  }
+  for at, said in heard { visits["{at}"] = interview_of(said) }
 
-  totals_by_id(visits, valley(), under)
+  totals_by_id(visits, plateau.survey(), under)
 }
 
 // Every number in a reply's seasons and year, by its path and in its smallest unit. This goes by
@@ -367,16 +374,16 @@ type Visit = told(Story) | exact | nearly | hungry | unfinished
 fn Visit.interview(self, is_probed: Bool) -> Interview {
   answers = match self {
     :told(story) => story.answers()
-    :exact => samples.retold("maize", "maize")
-    :nearly => samples.retold(`"amount": 40,`, `"amount": 39,`)
-    :hungry => samples.retold(`"amount": 40,`, `"amount": 0,`)
+    :exact => retold("maize", "maize")
+    :nearly => retold(`"amount": 40,`, `"amount": 39,`)
+    :hungry => retold(`"amount": 40,`, `"amount": 0,`)
     :unfinished => Answers {}
   }
 
-  var visit = Interview { interviewer_id: "ian", answers }
-  while is_probed and visit.next(valley()) is :follow_up(asked) {
+  var visit = interview_of(answers)
+  while is_probed and visit.next(plateau.survey()) is :follow_up(asked) {
     visit.record(
-      valley(),
+      plateau.survey(),
       asked.id,
       if asked.gap.value.is_confirmable { :confirmed } else { :unexplained },
     )
@@ -395,11 +402,11 @@ test "any survey's outlook points to just the households whose own results don't
   var wanted = List<(Text, Text)>()
   for id, visit in visits {
     if not visit.unanswered().is_empty() { continue }
-    own = results.results_of(visit, valley(), Shock {}).verdict
+    own = results.results_of(visit, plateau.survey(), Shock {}).verdict
     if own is not :adds_up { wanted.push((id, own.name)) }
   }
 
-  reply = json.parse(json.encode(totals_by_id(visits, valley(), dry.scenario())))
+  reply = json.parse(json.encode(totals_by_id(visits, plateau.survey(), dry.scenario())))
   listed =
     reply.at("with_gaps").items().map(item => (item.at("id").text(), item.at("verdict").text()))
   expect listed == wanted.sorted()
@@ -420,7 +427,7 @@ data LeanYear { people: Int, tolerance: Int, kcal_per_kg: Int, price: Money, ext
 test "with no drought, a season counts a cashless household just if its hunger isn't tolerated" (
   lean: LeanYear,
 ) {
-  var local = readme_valley(), own = List<answers.FoodLine>()
+  var local = readme_valley.survey(), own = List<answers.FoodLine>()
   local.tolerance_percent = lean.tolerance
   local.foods[0].kcal_per_kg = lean.kcal_per_kg
   local.foods[0].price_per_kg = [lean.price, lean.price * 2]
@@ -431,12 +438,9 @@ test "with no drought, a season counts a cashless household just if its hunger i
     own.extend([maize(season.name, :produced, kg), maize(season.name, :eaten, kg)])
   }
 
-  said = Answers {
-    ..samples.farmers(own, []),
-    household: answers.Household { people: lean.people },
-  }
+  said = Answers { ..farmers(own, []), household: answers.Household { people: lean.people } }
 
-  visit = Interview { interviewer_id: "ian", answers: said }
+  visit = interview_of(said)
   hungry = visit.findings(local)
     .filter(each => each.status is :open and each.gap.value.problem is :too_little)
     .filter_map(each => each.gap.value.season)

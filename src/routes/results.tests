@@ -3,7 +3,9 @@
 import /src/answers { Acquisition, Amount, Answers, FoodEvent, FoodLine, HerdChange, HerdLine }
 import /src/herd
 import /src/model { Model }
-import /src/samples { bought_maize, buyers, farmers, maize, readme_valley, valley }
+import /src/samples { interview_of }
+import /src/samples/plateau { retold }
+import /src/samples/readme_valley { acquired_maize, buyers, farmers, growers, maize }
 import /src/stories { Story, When }
 import /src/units { Kg }
 
@@ -11,8 +13,8 @@ type Few = Int where 0 <= it <= 4
 
 // An interview in which every follow-up has been asked, and has come to nothing.
 fn results_after_probing(change: fn(edit Answers), shock: Shock = Shock {}) -> Results {
-  var visit = Interview { interviewer_id: "ian", answers: farmers([], []) }
-  local = valley()
+  var visit = interview_of(farmers([], []))
+  local = plateau.survey()
   visit.revise(local, change)
   while visit.next(local) is :follow_up(finding) { visit.record(local, finding.id, :unexplained) }
 
@@ -79,13 +81,13 @@ test "each gram of maize is eaten, put to another use, or shown as a gap" (story
 }
 
 fn readme_results(own: [FoodLine], bought: [Acquisition]) -> Results {
-  visit = Interview { interviewer_id: "ian", answers: farmers(own, bought) }
-  results_of(visit, readme_valley(), Shock {})
+  visit = interview_of(farmers(own, bought))
+  results_of(visit, readme_valley.survey(), Shock {})
 }
 
 test "a sale at harvest doesn't cancel maize that's bought in the lean season, and is still a gap" {
   own = [maize("harvest", :produced, 100), maize("harvest", :sold, 300)]
-  found = readme_results(own, [bought_maize("lean", 400)])
+  found = readme_results(own, [acquired_maize("lean", 400)])
   expect found.budget.foods[0].counted_as_eaten_kg == 400
   expect found.shortfall.seasons[1].staple_kg == 20
   expect found.gaps.any(gap => gap.id == "food:maize:overdrawn:harvest:200.000")
@@ -93,7 +95,7 @@ test "a sale at harvest doesn't cancel maize that's bought in the lean season, a
 
 test "a sale from a forgotten harvest doesn't cancel maize that's bought later" {
   own = [maize("harvest", :produced, none), maize("harvest", :sold, 200)]
-  found = readme_results(own, [bought_maize("lean", 200)])
+  found = readme_results(own, [acquired_maize("lean", 200)])
   expect found.budget.foods[0].counted_as_eaten_kg == 200
   expect found.shortfall.seasons[1].staple_kg == 220 and found.verdict == :incomplete
 }
@@ -105,7 +107,7 @@ test "a crop that's sold before its harvest isn't eaten after it" {
     maize("lean", :produced, 500),
     maize("lean", :eaten, 500),
   ]
-  found = readme_results(own, [bought_maize("lean", 400)])
+  found = readme_results(own, [acquired_maize("lean", 400)])
   expect found.budget.foods[0].counted_as_eaten_kg == 700
   eaten = found.budget.seasons[1].diet.kcal_from
   expect eaten.bought == 400 * 3_600 and eaten.harvest == 300 * 3_600
@@ -113,21 +115,22 @@ test "a crop that's sold before its harvest isn't eaten after it" {
 
 test "a sale can take maize that's bought in its own season" {
   own = [maize("harvest", :produced, 100), maize("lean", :sold, 300)]
-  expect readme_results(own, [bought_maize("lean", 400)]).budget.foods[0].counted_as_eaten_kg == 200
+  expect readme_results(own, [acquired_maize("lean", 400)]).budget.foods[0].counted_as_eaten_kg
+    == 200
 }
 
 // What a household in README.md's valley eats from stocks over the year, in kcal, and the staple
 // that it lacks in each season if its whole harvest fails.
 fn without_harvest(said: Answers) -> (Int, List<Kg>) {
-  visit = Interview { interviewer_id: "ian", answers: said }
-  found = results_of(visit, readme_valley(), Shock { harvest_loss: 100 })
+  visit = interview_of(said)
+  found = results_of(visit, readme_valley.survey(), Shock { harvest_loss: 100 })
   (found.budget.year.diet.kcal_from.stocks, found.shortfall.seasons.map(short => short.staple_kg))
 }
 
 test "a reserve or seed that's carried in and put by again isn't eaten" {
   put_by =
     each(maize("harvest", :stored, 852), maize("lean", :stored, 852), maize("harvest", :seed, 90))
-  said = samples.growers(more: [maize("harvest", :carried_in, put_by.amount), put_by])
+  said = growers(more: [maize("harvest", :carried_in, put_by.amount), put_by])
   expect without_harvest(said) == (0, [431.667, 420])
 }
 
@@ -160,13 +163,13 @@ test "a food's tolerance is a share of all that came into its store, even an idl
     (852, 89, probing.Status.tolerated),
     (852, 90, probing.Status.open),
   )
-  said = samples.growers(more: [
+  said = growers(more: [
     maize("harvest", :produced, answers.Count(extra)),
     maize("harvest", :carried_in, answers.Count(reserve)),
     maize("lean", :stored, answers.Count(reserve)),
   ])
-  visit = Interview { interviewer_id: "ian", answers: said }
-  gap = results_of(visit, readme_valley(), Shock {}).gaps[0]
+  visit = interview_of(said)
+  gap = results_of(visit, readme_valley.survey(), Shock {}).gaps[0]
   expect gap.id == "food:maize:unaccounted:{extra}.000" and gap.status == status
 }
 
@@ -175,16 +178,16 @@ fn savers(earned: answers.Cash, spent: answers.Cash, cash_at_end: answers.Cash) 
   earnings = [answers.Earning { season: "harvest", kind: :trade, cash: earned }]
   expenses = [answers.Expense { season: "lean", kind: :school, cash: spent }]
   said = Answers {
-    ..samples.growers(),
+    ..growers(),
     work: answers.Work { cash_at_start: 200_000, earnings },
     purchases: answers.Purchases { expenses, cash_at_end },
   }
 
-  Interview { interviewer_id: "ian", answers: said }
+  interview_of(said)
 }
 
 test "cash that vanishes from idle savings is asked about, and what was said about it stands" {
-  (id, local) = ("cash:unaccounted:10000.00", readme_valley())
+  (id, local) = ("cash:unaccounted:10000.00", readme_valley.survey())
   var visit = savers(earned: 0, spent: 0, cash_at_end: 190_000)
   found = results_of(visit, local, Shock {})
   expect found.gaps[0].id == id and found.gaps[0].status == :open and found.verdict == :has_gaps
@@ -203,15 +206,15 @@ test "the tolerance for cash is a share of income, or of the savings that were s
     (savers(20_000, 231_000, 0), "cash:overdrawn:lean:11000.00", probing.Status.tolerated),
     (savers(20_000, 231_001, 0), "cash:overdrawn:lean:11001.00", probing.Status.open),
   )
-  gap = results_of(visit, readme_valley(), Shock {}).gaps[0]
+  gap = results_of(visit, readme_valley.survey(), Shock {}).gaps[0]
   expect gap.id == id and gap.status == status
 }
 
 test "a saved confirmation of an impossible diet shows as unexplained" {
   id = "diet:too_much:lean:34488000"
-  var visit = Interview { interviewer_id: "ian", answers: buyers(10_000) }
+  var visit = interview_of(buyers(10_000))
   visit.outcomes[id] = :confirmed
-  found = results_of(visit, readme_valley(), Shock {})
+  found = results_of(visit, readme_valley.survey(), Shock {})
   expect found.gaps[0].id == id and found.gaps[0].status == :unexplained
   expect found.verdict == :has_gaps
 }
@@ -274,8 +277,8 @@ test "a missing figure leaves the results incomplete, and is listed first" {
 test "any household's gaps are the model's, and are asked about from the largest down" (
   story: Story,
 ) {
-  (plain, local) = (Model(story), valley())
-  var visit = Interview { interviewer_id: "ian" }, asked = List<Text>()
+  (plain, local) = (Model(story), plateau.survey())
+  var visit = interview_of(Answers {}), asked = List<Text>()
   visit.revise(local, said => said = story.answers())
   while visit.next(local) is :follow_up(finding) {
     asked.push(finding.id)
@@ -300,8 +303,8 @@ test "any household's gaps are the model's, and are asked about from the largest
 }
 
 test "any household's budget and shortfall are the model's" (story: Story, shock: Shock) {
-  visit = Interview { interviewer_id: "ian", answers: story.answers() }
-  (plain, found) = (Model(story), results_of(visit, valley(), shock))
+  visit = interview_of(story.answers())
+  (plain, found) = (Model(story), results_of(visit, plateau.survey(), shock))
   expect found.budget.seasons.map(season => season.diet.kcal_from) == plain.diet
   expect found.budget.year.net_cash.units == plain.income.sum() - plain.spending.sum()
   for at in 0..3 {
@@ -330,13 +333,13 @@ test "any household's budget and shortfall are the model's" (story: Story, shock
 
 // The proofs end before the results are written as JSON. These figures were worked out by hand.
 test "the reply has each figure under its own name" {
-  visit = Interview {
-    interviewer_id: "ian",
-    answers: samples.retold(`"amount": 8,`, `"amount": 7.5,`),
-  }
+  visit = interview_of(retold(`"amount": 8,`, `"amount": 7.5,`))
 
-  reply =
-    json.parse(json.encode(results_of(visit, valley(), Shock { harvest_loss: 50, price_rise: 25 })))
+  reply = json.parse(json.encode(results_of(visit, plateau.survey(), Shock {
+    harvest_loss: 50,
+    price_rise: 25,
+  })))
+
   expect reply.at("gaps").item(0).json() == compact(`
     {"id":"food:maize:overdrawn:dry:50.000","status":"open","about":"food","name":"maize",
     "problem":"overdrawn","season":"dry","size":{"kg":50.000},

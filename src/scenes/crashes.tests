@@ -2,7 +2,7 @@
 import tasks
 import server/scenarios { power_loss, start }
 import /src/main { with_server }
-import /src/samples { crops_json, sections }
+import /src/samples/plateau { crops_json, sections }
 import ./helpers { goat_is_unexplained, new_team, one_goat_short }
 
 with scenarios

@@ -2,7 +2,7 @@
 import json
 import server/scenarios { Reply, TestClient, anonymous, as_user }
 import /src/answers { Answers }
-import /src/samples { animals_json, crops_json, sections, valley_json }
+import /src/samples/plateau { animals_json, crops_json, sections }
 
 pub fn sign_up(name: Str) -> TestClient {
   as_user(name).with_login(anonymous().post("/join", "name={name}&password={name}+password", :form))
@@ -11,9 +11,10 @@ pub fn sign_up(name: Str) -> TestClient {
 // A survey's path, and a person in each role.
 pub data Team { path: Text, supervisor: TestClient, interviewer: TestClient, analyst: TestClient }
 
-pub fn new_team(name: Str, survey: Str = valley_json) -> Team {
+pub fn new_team(name: Str, survey: Str = plateau.survey_json) -> Team {
   supervisor = sign_up(name)
-  id = supervisor.post("/surveys", survey.replace("Valley", "{name} valley")).text_at("id")
+  id = supervisor.post("/surveys", survey.replace(`"title": "`, "\"title\": \"{name} "))
+    .text_at("id")
   new = Team {
     path: "/surveys/{id}",
     supervisor,

@@ -2,7 +2,8 @@
 import json
 import server/scenarios
 import /src/main { with_server }
-import /src/samples { coping_json, dairy_valley_json, dry_json, farm_json }
+import /src/samples
+import /src/samples/dairy_valley { coping_json, dry_json, farm_json }
 import ./helpers { column, goat_is_unexplained, hungry_dry_season, new_team, one_goat_short }
 
 with scenarios
@@ -35,7 +36,7 @@ const bad_scenarios: List<(Text, Text)> = [
 
 test "an analyst learns what the farm can cover, with each figure under its own name" {
   with_server(() => {
-    crew = new_team("sue", dairy_valley_json)
+    crew = new_team("sue", dairy_valley.survey_json)
     path = crew.heard(samples.said(farm_json))
     expect crew.analyst.post("{path}/outlook", coping_json).body.trim()
       == `
@@ -71,7 +72,7 @@ test "an analyst learns what the farm can cover, with each figure under its own 
 
 test "an outlook has the shortfall of the results, under the same shock" {
   with_server(() => {
-    crew = new_team("sue", dairy_valley_json)
+    crew = new_team("sue", dairy_valley.survey_json)
     path = crew.heard(samples.said(farm_json))
     same = `{"yield_loss": {"maize": 50}, "price_rise": {"maize": 25, "milk": 25}}`
     found = crew.analyst.post("{path}/outlook", same)
@@ -89,7 +90,7 @@ test "an outlook has the shortfall of the results, under the same shock" {
 
 test "the results spare milk, and an outlook needn't" {
   with_server(() => {
-    crew = new_team("sue", dairy_valley_json)
+    crew = new_team("sue", dairy_valley.survey_json)
     path = crew.heard(samples.said(farm_json))
     results = crew.analyst.get("{path}/results?harvest_loss=100")
     seasons = ["shortfall.seasons.0", "shortfall.seasons.1"]

@@ -1,14 +1,15 @@
 // Listing, answering and removing interviews, and their follow-ups.
 import server/scenarios
 import /src/main { with_server }
-import /src/samples { animals_json, buyers, crops_json, readme_valley_json, sections }
+import /src/samples/plateau { animals_json, crops_json, sections }
+import /src/samples/readme_valley { buyers }
 import ./helpers { goat_is_unexplained, hungry_dry_season, new_team, one_goat_short, sign_up }
 
 with scenarios
 
 test "interviews are listed a page at a time, and a bad `from` gives the first page" {
   with_server(() => {
-    crew = new_team("sue", readme_valley_json)
+    crew = new_team("sue", readme_valley.survey_json)
     list = "{crew.path}/interviews"
     ids = List.filled_by(3, _ => crew.begin().replace("{list}/", "")).sorted()
     first = crew.analyst.get("{list}?limit=2")
@@ -75,7 +76,7 @@ test "hunger that a household confirms adds up, and is still shown" {
 
 test "a diet of a quarter of the need, or of twice it, can be confirmed" {
   with_server(() => {
-    crew = new_team("sue", readme_valley_json)
+    crew = new_team("sue", readme_valley.survey_json)
     for lean_kg in [105, 840] {
       path = crew.heard(buyers(lean_kg))
       expect crew.follow_up(path, crew.interviewer.get(path), "confirmed").status() == 200
@@ -86,7 +87,7 @@ test "a diet of a quarter of the need, or of twice it, can be confirmed" {
 
 test "a diet beyond those limits can only be unexplained" {
   with_server(() => {
-    crew = new_team("sue", readme_valley_json)
+    crew = new_team("sue", readme_valley.survey_json)
     for lean_kg in [0, 104, 841, 10_000] {
       path = crew.heard(buyers(lean_kg))
       asked = crew.interviewer.get(path)

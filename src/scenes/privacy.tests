@@ -3,7 +3,8 @@ import json
 import server/scenarios { TestClient }
 import server/two_worlds
 import /src/main { with_server }
-import /src/samples { animals_json, crops_json, dry_json }
+import /src/samples/dairy_valley { dry_json }
+import /src/samples/plateau { animals_json, crops_json }
 import ./helpers { Team, goat_is_unexplained, new_team, sign_up }
 
 with scenarios

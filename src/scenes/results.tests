@@ -1,7 +1,7 @@
 // GET /surveys/S/interviews/I/results.
 import server/scenarios { power_loss, start }
 import /src/main { with_server }
-import /src/samples { crops_json, sections }
+import /src/samples/plateau { crops_json, sections }
 import ./helpers { new_team }
 
 with scenarios

@@ -4,9 +4,9 @@ import tasks
 import server/scenarios { Reply }
 import /src/answers { Answers }
 import /src/main { with_server }
-import /src/samples {
-  big_herd_json, coping_json, dairy_valley_json, farm_json, labourers_json, readme_valley_json,
-}
+import /src/samples
+import /src/samples/dairy_valley { big_herd_json, coping_json, farm_json, labourers_json }
+import /src/samples/readme_valley { acquired_maize, farmers, growers }
 import ./helpers { Team, column, new_team }
 
 with scenarios
@@ -34,7 +34,7 @@ fn Team.with_gaps(self, verdicts: [(Text, Text)]) -> Text {
 
 test "a survey of one household has that household's outlook" {
   with_server(() => {
-    crew = new_team("sue", dairy_valley_json)
+    crew = new_team("sue", dairy_valley.survey_json)
     own = crew.analyst.post("{crew.heard(samples.said(farm_json))}/outlook", coping_json)
     found = crew.totals(coping_json)
     expect counts(found) == [1, 4, 0] and found.text_at("currency") == "KES"
@@ -51,7 +51,7 @@ test "a survey of one household has that household's outlook" {
 
 test "a survey's outlook adds up its households, and the big herd's goats don't help the others" {
   with_server(() => {
-    crew = new_team("sue", dairy_valley_json)
+    crew = new_team("sue", dairy_valley.survey_json)
     _ = crew.heard_all_three()
     found = crew.totals(coping_json)
     expect counts(found) == [3, 14, 0]
@@ -73,12 +73,10 @@ test "a survey's outlook adds up its households, and the big herd's goats don't 
 
 test "a drought can take wages that are paid in food, in a household's outlook and the survey's" {
   with_server(() => {
-    crew = new_team("sue", readme_valley_json)
-    food = [samples.bought_maize("harvest", 432), samples.bought_maize("lean", 420)]
-    paid_in_maize = crew.heard(Answers {
-      ..samples.farmers([], []),
-      work: answers.Work { cash_at_start: 0, food },
-    })
+    crew = new_team("sue", readme_valley.survey_json)
+    food = [acquired_maize("harvest", 432), acquired_maize("lean", 420)]
+    paid_in_maize =
+      crew.heard(Answers { ..farmers([], []), work: answers.Work { cash_at_start: 0, food } })
 
     for path in [paid_in_maize, crew.path] {
       halved = `{"received_loss": {"maize": 50}, "price_rise": {"maize": 100}}`
@@ -92,15 +90,15 @@ test "a drought can take wages that are paid in food, in a household's outlook a
       expect crew.analyst.post("{path}/outlook", others).json_at("year.cash_needed") == "0.00"
     }
 
-    growers = crew.heard(samples.growers())
-    spared = crew.analyst.post("{growers}/outlook", `{"received_loss": {"maize": 100}}`)
+    grew = crew.heard(growers())
+    spared = crew.analyst.post("{grew}/outlook", `{"received_loss": {"maize": 100}}`)
     expect spared.json_at("year.cash_needed") == "0.00"
   })
 }
 
 test "the year counts the households that are short in any season" {
   with_server(() => {
-    crew = new_team("sue", dairy_valley_json)
+    crew = new_team("sue", dairy_valley.survey_json)
     _ = crew.heard_all_three()
     found = crew.totals(`{"price_rise": {"maize": 50}, "sell_down_to": {"goat": 8}}`)
     expect column(found, "deficit") == ["6475.00", "2000.00", "8475.00"]
@@ -112,7 +110,7 @@ test "the year counts the households that are short in any season" {
 
 test "a season counts a household only if its deficit is above its allowance" {
   with_server(() => {
-    crew = new_team("sue", readme_valley_json)
+    crew = new_team("sue", readme_valley.survey_json)
     for (lean_kg, loss, deficits, households, people) in [
       (419, 0, "0.00 40.00", "0 0 0", "0 0 0"),
       (399, 0, "0.00 840.00", "0 0 0", "0 0 0"),
@@ -120,7 +118,7 @@ test "a season counts a household only if its deficit is above its allowance" {
       (420, 5, "425.34 840.00", "0 0 0", "0 0 0"),
       (420, 6, "511.74 1008.00", "1 1 1", "4 4 4"),
     ] {
-      path = crew.heard(samples.growers(lean_kg))
+      path = crew.heard(growers(lean_kg))
       found =
         crew.totals(json.object().object("yield_loss", json.object().put("maize", loss)).finish())
       expect column(found, "deficit")[..2].join(" ") == deficits
@@ -133,7 +131,7 @@ test "a season counts a household only if its deficit is above its allowance" {
 
 test "an interview that's unfinished or removed adds nothing to a survey's outlook" {
   with_server(() => {
-    crew = new_team("sue", dairy_valley_json)
+    crew = new_team("sue", dairy_valley.survey_json)
     labourers = crew.heard_all_three()[2]
     before = crew.totals(coping_json).body
     _ = crew.interviewer.put("{crew.begin()}/household", `{"people": 9}`)
@@ -150,9 +148,9 @@ test "an interview that's unfinished or removed adds nothing to a survey's outlo
 
 test "a survey with no interviews has every season with zeros, whatever other surveys have" {
   with_server(() => {
-    crew = new_team("sue", dairy_valley_json)
+    crew = new_team("sue", dairy_valley.survey_json)
     _ = crew.heard_all_three()
-    second = crew.supervisor.post("/surveys", dairy_valley_json).text_at("id")
+    second = crew.supervisor.post("/surveys", dairy_valley.survey_json).text_at("id")
     zeros = `
       "food_short_before_kcal":0,"food_short_kcal":0,"staple_kg":0.000,"staple_cost":0.00,
       "income_lost":0.00,"extra_food_cost":0.00,"cash_needed":0.00,"from_spending":0.00,
@@ -171,11 +169,11 @@ test "a survey with no interviews has every season with zeros, whatever other su
 
 test "a survey's outlook points to each household with gaps, until it's mended or removed" {
   with_server(() => {
-    crew = new_team("sue", readme_valley_json)
+    crew = new_team("sue", readme_valley.survey_json)
     no_wages = `{"earnings_loss": {"farm_work": 100}}`
     _ = crew.heard(samples.said(labourers_json))
     forgetful = crew.heard(samples.said(labourers_json.replace("55200", "null")))
-    overspent = crew.heard(samples.growers())
+    overspent = crew.heard(growers())
     fees = `{"cash_at_end": 0, "expenses": [{"season": "lean", "kind": "school", "cash": 9000}]}`
     asked = crew.interviewer.put("{overspent}/purchases", fees)
     _ = crew.interviewer.put("{crew.begin()}/household", `{"people": 9}`)
@@ -203,7 +201,7 @@ test "a survey's outlook points to each household with gaps, until it's mended o
 
 test "a survey's outlook is for its whole team and nobody else, and changes nothing" {
   with_server(() => {
-    (crew, other) = (new_team("sue", dairy_valley_json), new_team("ann"))
+    (crew, other) = (new_team("sue", dairy_valley.survey_json), new_team("ann"))
     paths = crew.heard_all_three()
     before = paths.map(path => crew.analyst.get(path).body)
     for member in [crew.supervisor, crew.interviewer] {
@@ -221,13 +219,14 @@ test "a survey's outlook is for its whole team and nobody else, and changes noth
 
 test "a survey's outlook is of one moment, and follows corrections that are made at the same time" {
   with_server(() => {
-    crew = new_team("sue", dairy_valley_json)
+    crew = new_team("sue", dairy_valley.survey_json)
     labourers = crew.heard_all_three()[2]
     half_pay = `{"cash_at_start": 12950, "earnings": [{"season": "lean", "kind": "farm_work", "cash": 27600}]}`
     replies = simulate(only: [], () => tasks.map_index(3, at => match at {
       0 => crew.interviewer.put("{labourers}/work", half_pay)
       1 => crew.totals(coping_json)
-      else => crew.supervisor.put(crew.path, dairy_valley_json.replace("[50, 50]", "[100, 100]"))
+      else =>
+        crew.supervisor.put(crew.path, dairy_valley.survey_json.replace("[50, 50]", "[100, 100]"))
     }))
 
     // The labourers lose 13,800 less in wages, and each farm 3,000 more on its milk.
