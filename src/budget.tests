@@ -1,11 +1,12 @@
-import ./samples/plateau { retold }
+import ./answers { Answers }
+import ./samples/plateau { family, retold }
 
-fn budget_after(from: Str, to: Str) -> Budget {
-  draw_up(plateau.survey(), year.reconstruct(plateau.survey(), retold(from, to)), people: 4)
+fn budget_of(said: Answers) -> Budget {
+  draw_up(plateau.survey(), year.reconstruct(plateau.survey(), said), people: 4)
 }
 
 test "the sample household's budget is the one that's worked out by hand" {
-  found = budget_after("maize", "maize")
+  found = budget_of(family())
   expect found.seasons.map(season => season.diet.kcal_from) == [
     Energy { harvest: 900_000, animals: 60_000 },
     Energy { harvest: 1_000_000 },
@@ -22,23 +23,27 @@ test "the sample household's budget is the one that's worked out by hand" {
 }
 
 test "milk that's sold and animals that are bought have their own lines" {
-  sold = budget_after(`"eaten", "amount": 400`, `"sold", "amount": 400`).year
+  sold = budget_of(retold("animals.food.milk eaten.event", `"sold"`)).year
   expect sold.income.animal_products == 4_000 and sold.diet.kcal_from.animals == 0
-  expect budget_after(`"born"`, `"bought"`).year.spending.animals == 10_500
+  expect budget_of(
+    retold("animals.herds.goat.changes.born.event", `"bought"`)
+  ).year.spending.animals == 10_500
 }
 
 test "each extra bag that's sold, stored or kept for seed comes out of the diet" {
-  (from, to) = each(
-    (`"sold", "amount": 2`, `"sold", "amount": 3`),
-    (`"stored", "amount": 1`, `"stored", "amount": 2`),
-    (`"seed", "amount": 2`, `"seed", "amount": 10`),
+  (use, amount) = each(
+    ("sold", "3"),
+    ("stored", "2"),
+    ("seed", "10"),  // in tins, of which 8 make a bag
   )
-  found = budget_after(from, to)
+  found = budget_of(retold("crops.food.{use}.amount", amount))
   expect found.year.diet.eaten_kcal == 2_920_000 - 400_000
   expect found.foods[0].counted_as_eaten_kg == 615
 }
 
 test "a figure that's unknown is written as null" {
-  expect json.encode(budget_after(`"seed", "amount": 2`, `"seed"`)).contains(`"seed":null`)
-  expect json.encode(budget_after("1000", "null")).contains(`"cash_at_end":null`)
+  no_amount = `{"food": "maize", "season": "harvest", "event": "seed", "measure": "tin"}`
+  expect json.encode(budget_of(retold("crops.food.seed", no_amount))).contains(`"seed":null`)
+  expect json.encode(budget_of(retold("purchases.cash_at_end", "null")))
+    .contains(`"cash_at_end":null`)
 }

@@ -1,13 +1,15 @@
+import ./answers { Answers }
 import ./cash
 import ./granary
-import ./samples/plateau { retold }
+import ./samples { edited }
+import ./samples/plateau { family, retold }
 import ./stories { Story }
 
-fn estimate_after(from: Str, to: Str, shock: Shock) -> Estimate {
-  estimate(plateau.survey(), year.reconstruct(plateau.survey(), retold(from, to)), 4, shock)
+fn estimate_of(said: Answers, shock: Shock) -> Estimate {
+  estimate(plateau.survey(), year.reconstruct(plateau.survey(), said), 4, shock)
 }
 
-fn sample_under(shock: Shock) -> Estimate { estimate_after("maize", "maize", shock) }
+fn sample_under(shock: Shock) -> Estimate { estimate_of(family(), shock) }
 
 test "without a shock, a household that ate enough is short of nothing" {
   found = sample_under(Shock {}).year
@@ -31,21 +33,20 @@ test "a price rise falls on the food that was bought, and on what replaces the h
 }
 
 test "a poor harvest doesn't touch last year's grain" {
-  found = estimate_after(`"produced", "amount": 8`, `"carried_in", "amount": 8`, Shock {
-    harvest_loss: 100,
-  })
-
+  carried_in = retold("crops.food.produced.event", `"carried_in"`)
+  found = estimate_of(carried_in, Shock { harvest_loss: 100 })
   expect found.year.cash_needed == 0
 }
 
 test "hunger before the shock is part of the shortfall" {
-  found = estimate_after(`"amount": 16`, `"amount": 8`, Shock { harvest_loss: 10 }).year
+  found = estimate_of(retold("purchases.food.maize.amount", "8"), Shock { harvest_loss: 10 }).year
   expect found.food_short_before_kcal == 400_000 and found.food_short_kcal == 590_000
 }
 
 test "grain or cash that's unaccounted for doesn't soften a shock" (shock: Shock) {
-  (from, to) = each((`"amount": 8,`, `"amount": 80,`), ("3000", "300000"))
-  expect estimate_after(from, to, shock) == sample_under(shock)
+  (path, figure) =
+    each(("crops.food.produced.amount", "80"), ("work.earnings.farm_work.cash", "300000"))
+  expect estimate_of(retold(path, figure), shock) == sample_under(shock)
 }
 
 // What a failed harvest takes from a household that sold maize for 9,000, and has only these flows.
@@ -95,8 +96,9 @@ test "any household loses only the sales of its own crops, and forgetting a weig
 }
 
 test "a rise of 1% adds 1% to the cost of a staple that's priced in cents" {
-  local = json.decode<Survey>(plateau.survey_json.replace("[20, 30, 40]", "[0.2, 0.2, 0.2]"))
-  told = year.reconstruct(local, retold("maize", "maize"))
+  local =
+    samples.entered(edited(plateau.survey_json, "foods.maize.price_per_kg", "[0.2, 0.2, 0.2]"))
+  told = year.reconstruct(local, family())
   (price_rise, cost) = each((0, Money(95)), (1, Money(95.95)), (6, Money(100.70)))
   expect estimate(local, told, 4, Shock { harvest_loss: 100, price_rise }).year.staple_cost == cost
 }

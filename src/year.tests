@@ -1,6 +1,6 @@
 import error
 import json
-import ./samples { said }
+import ./samples { edited, said }
 import ./samples/plateau
 
 // The year of a household with one line of food, which has these fields.
@@ -99,7 +99,8 @@ test "savings that aren't given are unknown, and not zero" {
 }
 
 test "an answer that fitted still fits once a correction rounds it to nothing" {
-  corrected = json.decode<Survey>(plateau.survey_json.replace(`"tin": 12.5`, `"tin": 0.001`))
+  corrected =
+    json.decode<Survey>(edited(plateau.survey_json, "foods.maize.kg_per_measure.tin", "0.001"))
   year = reconstruct(corrected, said(`
     {"crops": {"food": [
       {"food": "maize", "season": "dry", "event": "sold", "amount": 0.1, "measure": "tin", "cash": 5}

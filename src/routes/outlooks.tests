@@ -2,9 +2,9 @@ import server/private_rows { Private }
 import /src/answers { Answers }
 import /src/drought { Shortfall }
 import /src/outlook_model { Drought }
-import /src/samples { interview_of }
+import /src/samples { edited, interview_of }
 import /src/samples/dairy_valley { coping_json, dry_json, farm_json }
-import /src/samples/plateau { retold }
+import /src/samples/plateau { family, retold }
 import /src/samples/readme_valley { acquired_maize, farmers, growers, maize }
 import /src/stories { Story }
 import /src/units { Money }
@@ -35,17 +35,15 @@ test "a drought takes the farm's maize, milk, wages and the price of its goats" 
 }
 
 test "a season's lost income is summed exactly, and rounded up once" {
-  said = farm_json
-    .replace(`"cash": 6000`, `"cash": 0.01`)
-    .replace(`"heads": 2}]`, `"heads": 2, "cash": 0.01}]`)
+  tiny_wage = edited(farm_json, "work.earnings.farm_work.cash", "0.01")
+  said = edited(tiny_wage, "animals.herds.goat.changes.sold.cash", "0.01")
   expect outlook_for(said, dry_json).shortfalls()[1].income_lost == 0.01
 }
 
 test "a season's lost energy is summed exactly over produce and received food, and rounded up once" {
-  gift = `"food": [{"food": "maize", "season": "harvest", "amount": 0.001, "measure": "kg"}]`
-  said = farm_json
-    .replace(`"amount": 420,`, `"amount": 419.999,`)
-    .replace(`"cash_at_start": 1000`, "\"cash_at_start\": 1000, {gift}")
+  gift = `[{"food": "maize", "season": "harvest", "amount": 0.001, "measure": "kg"}]`
+  a_gram_less = edited(farm_json, "crops.food.harvest eaten.amount", "419.999")
+  said = edited(a_gram_less, "work.food", gift)
 
   // The maize that's eaten at harvest is 1,511,997 kcal of its own, and 3 that were received.
   under = `{"yield_loss": {"maize": 50}, "received_loss": {"maize": 50}}`
@@ -145,19 +143,21 @@ test "the farm's savings go at harvest, and aren't there again in the lean seaso
 
 test "cash that's unaccounted for isn't savings, even if it's tolerated" {
   (at_end, verdict, deficit) = each((800, Verdict.has_gaps, 9_910), (2_700, Verdict.adds_up, 8_010))
-  found = report_for(farm_json.replace("2800", "{at_end}"), dry_json)
+  found = report_for(edited(farm_json, "purchases.cash_at_end", "{at_end}"), dry_json)
   expect found.verdict == verdict and found.outlook.value.savings() == [Money(at_end), 0]
   expect found.outlook.value.deficits() == [Money(deficit), 14_200]
 }
 
 test "a household has no savings while any cash figure is missing" {
-  found = report_for(farm_json.replace(each("2800", "1000", "3000"), "null"), dry_json)
+  missing = each("purchases.cash_at_end", "work.cash_at_start", "purchases.expenses.school.cash")
+  found = report_for(edited(farm_json, missing, "null"), dry_json)
   expect found.verdict == :incomplete and found.outlook.value.savings() == [0, 0]
   expect found.outlook.value.deficits() == [10_710, 14_200]
 }
 
 test "cash that the year's payments don't explain isn't savings" {
-  expect outlook_for(farm_json.replace("2800", "50000"), dry_json).savings() == [2_800, 0]
+  expect outlook_for(edited(farm_json, "purchases.cash_at_end", "50000"), dry_json).savings()
+    == [2_800, 0]
 }
 
 test "spending is given up first, in its own season, and only as far as it's needed" {
@@ -165,19 +165,19 @@ test "spending is given up first, in its own season, and only as far as it's nee
   lean = outlook_for(farm_json, under).seasons[1]
   expect lean.from_spending == 3_000 and lean.from_savings == 0 and lean.deficit == 0
 
-  early =
-    farm_json.replace(`"lean", "kind": "household_goods"`, `"harvest", "kind": "household_goods"`)
+  early = edited(farm_json, "purchases.expenses.household_goods.season", `"harvest"`)
   found = outlook_for(early, under)
   expect found.year.from_spending == 0 and found.deficits() == [0, 200]
 }
 
 test "a season's cuts are summed exactly, and rounded down once" {
-  said = farm_json.replace("4000", "0.01").replace("3000", "0.01")
+  tiny_goods = edited(farm_json, "purchases.expenses.household_goods.cash", "0.01")
+  said = edited(tiny_goods, "purchases.expenses.school.cash", "0.01")
   under = `{"yield_loss": {"maize": 50}, "spending_cut": {"household_goods": 90, "school": 90}}`
   expect outlook_for(said, under).seasons[1].from_spending == 0.01
 }
 
-fn coping_with_the_cow() -> Text { coping_json.replace(`"goat": 3`, `"goat": 3, "cow": 0`) }
+fn coping_with_the_cow() -> Text { edited(coping_json, "sell_down_to.cow", "0") }
 
 test "the cow is sold only once the goats are down to those that are kept" {
   found = outlook_for(farm_json, coping_with_the_cow())
@@ -187,21 +187,21 @@ test "the cow is sold only once the goats are down to those that are kept" {
 }
 
 test "of two animals that fetch the same, the survey's first is sold first" {
-  local = json.decode<Survey>(dairy_valley.survey_json.replace("[30000, 20000]", "[4000, 5000]"))
+  local =
+    samples.entered(edited(dairy_valley.survey_json, "animals.cow.price_per_head", "[4000, 5000]"))
   visit = interview_of(samples.said(farm_json))
-  under =
-    json.decode<Scenario>(coping_with_the_cow().replace(`"goat": 20`, `"goat": 20, "cow": 50`))
+  under = json.decode<Scenario>(edited(coping_with_the_cow(), "animal_price_fall.cow", "50"))
   expect report_on(visit, local, under).outlook.value.sold() == [`{"cow":1,"goat":3}`, `{"goat":2}`]
 }
 
 test "an animal that would fetch nothing isn't sold" {
-  found = outlook_for(farm_json, coping_with_the_cow().replace(`"goat": 20`, `"goat": 100`))
+  found = outlook_for(farm_json, edited(coping_with_the_cow(), "animal_price_fall.goat", "100"))
   expect found.sold() == [`{"cow":1}`, `{}`]
   expect found.seasons.map(season => season.from_animals) == [7_910, 12_090]
 }
 
 test "a flagged herd is shown, and none of it is sold" {
-  found = report_for(farm_json.replace(`"at_end": 8`, `"at_end": 7`), coping_json)
+  found = report_for(edited(farm_json, "animals.herds.goat.at_end", "7"), coping_json)
   expect found.verdict == :has_gaps and found.gaps.map(gap => gap.id) == ["herd:goat:unaccounted:1"]
   expect found.outlook.value.year.animals_sold.is_empty()
   expect found.outlook.value.deficits() == [7_910, 12_200]
@@ -374,9 +374,9 @@ type Visit = told(Story) | exact | nearly | hungry | unfinished
 fn Visit.interview(self, is_probed: Bool) -> Interview {
   answers = match self {
     :told(story) => story.answers()
-    :exact => retold("maize", "maize")
-    :nearly => retold(`"amount": 40,`, `"amount": 39,`)
-    :hungry => retold(`"amount": 40,`, `"amount": 0,`)
+    :exact => family()
+    :nearly => retold("work.food.maize.amount", "39")
+    :hungry => retold("work.food.maize.amount", "0")
     :unfinished => Answers {}
   }
 

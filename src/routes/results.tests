@@ -333,7 +333,7 @@ test "any household's budget and shortfall are the model's" (story: Story, shock
 
 // The proofs end before the results are written as JSON. These figures were worked out by hand.
 test "the reply has each figure under its own name" {
-  visit = interview_of(retold(`"amount": 8,`, `"amount": 7.5,`))
+  visit = interview_of(retold("crops.food.produced.amount", "7.5"))
 
   reply = json.parse(json.encode(results_of(visit, plateau.survey(), Shock {
     harvest_loss: 50,

@@ -1,5 +1,5 @@
 // README.md's survey with milk and a cow, three households there, and two scenarios for them.
-import /src/samples
+import /src/samples { edited }
 import /src/survey as surveys { Survey }
 
 pub const survey_json = `
@@ -42,8 +42,9 @@ pub const farm_json = `
                  {"season": "lean", "kind": "school", "cash": 3000}]}}
   `
 
+// The same farm with 30 goats.
 pub const big_herd_json =
-  farm_json.replace(`"at_start": 8, "at_end": 8`, `"at_start": 30, "at_end": 30`)
+  edited(edited(farm_json, "animals.herds.goat.at_start", "30"), "animals.herds.goat.at_end", "30")
 
 pub const labourers_json = `
   {"household": {"people": 6}, "crops": {}, "animals": {},

@@ -1,7 +1,7 @@
 // A survey with three seasons and round figures, so that results can be checked by hand, and one
 // family there. The households of stories.tests live there too.
 import /src/answers { Answers }
-import /src/samples
+import /src/samples { edited }
 import /src/survey as surveys { Survey }
 
 pub const survey_json = `
@@ -71,8 +71,5 @@ pub const family_json =
 
 pub fn family() -> Answers { samples.said(family_json) }
 
-// The family's answers, with `from` replaced by `to`.
-pub fn retold(from: Str, to: Str) -> Answers {
-  if not family_json.contains(from) { panic("the sample doesn't say that") }
-  samples.said(family_json.replace(from, to))
-}
+// The family's answers with one change, given as for `samples.edited`.
+pub fn retold(path: Str, value: Str) -> Answers { samples.said(edited(family_json, path, value)) }
