@@ -5,7 +5,7 @@ import server/scenarios {
   Reply, anonymous, as_user, checkpoint, count_files_containing, run_command, start, wait,
 }
 import /src/main { with_server, with_settings }
-import ./helpers { Team, sign_up }
+import ./helpers { sign_up }
 
 with scenarios
 

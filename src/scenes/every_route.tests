@@ -6,14 +6,16 @@ import server/scenarios
 import /src/main { with_server }
 import /src/samples/dairy_valley { coping_json }
 import /src/samples/plateau { animals_json, crops_json }
-import ./helpers { goat_is_unexplained, hungry_dry_season, new_team, one_goat_short, sign_up }
+import ./helpers {
+  goat_is_unexplained, hungry_dry_season, new_team, one_goat_short, sign_up, titled,
+}
 
 with scenarios
 
 fn set_up_customer(name: Str) -> Customer {
   (crew, spare) = (new_team(name), sign_up("{name}-spare"))
   seat = crew.appoint("{name}-spare", "supervisor")
-  _ = crew.supervisor.put(crew.path, plateau.survey_json.replace("Plateau", "{name} hills"))
+  _ = crew.supervisor.put(crew.path, titled(plateau.survey_json, "{name} hills"))
   path = crew.interviewed()
   _ = crew.analyst.post("{path}/outlook", coping_json)
   _ = crew.totals(coping_json)

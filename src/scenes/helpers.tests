@@ -2,19 +2,21 @@
 import json
 import server/scenarios { Reply, TestClient, anonymous, as_user }
 import /src/answers { Answers }
+import /src/samples { edited }
 import /src/samples/plateau { animals_json, crops_json, sections }
 
 pub fn sign_up(name: Str) -> TestClient {
   as_user(name).with_login(anonymous().post("/join", "name={name}&password={name}+password", :form))
 }
 
+pub fn titled(survey: Str, title: Str) -> Text { edited(survey, "title", json.quote(title)) }
+
 // A survey's path, and a person in each role.
 pub data Team { path: Text, supervisor: TestClient, interviewer: TestClient, analyst: TestClient }
 
 pub fn new_team(name: Str, survey: Str = plateau.survey_json) -> Team {
   supervisor = sign_up(name)
-  id = supervisor.post("/surveys", survey.replace(`"title": "`, "\"title\": \"{name} "))
-    .text_at("id")
+  id = supervisor.post("/surveys", titled(survey, "{name} valley")).text_at("id")
   new = Team {
     path: "/surveys/{id}",
     supervisor,
@@ -38,7 +40,7 @@ pub fn Team.begin(self) -> Text {
   "{@path}/interviews/{@interviewer.post("{@path}/interviews", "").text_at("id")}"
 }
 
-// Returns the path of an interview with the household whose year adds up.
+// Returns the path of an interview with the plateau's family, whose year adds up.
 pub fn Team.interviewed(self) -> Text {
   path = @begin()
   for (name, body) in sections {
@@ -72,13 +74,10 @@ pub fn column(totals: Reply, field: Str) -> List<Text> {
 }
 
 pub fn hungry_dry_season() -> Text {
-  half_lost = `
-    "amount": 10, "measure": "tin"},
-    {"food": "maize", "season": "dry", "event": "lost", "amount": 10
-    `
-  crops_json.replace(`"amount": 20`, half_lost)
+  lost = `{"food": "maize", "season": "dry", "event": "lost", "amount": 10, "measure": "tin"}`
+  samples.extended(edited(crops_json, "food.dry eaten.amount", "10"), "food", lost)
 }
 
-pub fn one_goat_short() -> Text { animals_json.replace(`"at_end": 7`, `"at_end": 6`) }
+pub fn one_goat_short() -> Text { edited(animals_json, "herds.goat.at_end", "6") }
 
 pub const goat_is_unexplained = `{"gap": "herd:goat:unaccounted:1", "outcome": "unexplained"}`

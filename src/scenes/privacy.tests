@@ -3,6 +3,7 @@ import json
 import server/scenarios { TestClient }
 import server/two_worlds
 import /src/main { with_server }
+import /src/samples { edited }
 import /src/samples/dairy_valley { dry_json }
 import /src/samples/plateau { animals_json, crops_json }
 import ./helpers { Team, goat_is_unexplained, new_team, sign_up }
@@ -96,8 +97,8 @@ test "an answer that names the household, or has part of an animal, is refused a
     before = crew.analyst.get(path).body
     for (name, body) in [
       ("household", Text(`{"people": 4, "name": "Otieno"}`)),
-      ("crops", crops_json.replace("dry", "Otieno")),
-      ("animals", animals_json.replace(`"heads": 2`, `"heads": 1.5`)),
+      ("crops", edited(crops_json, "food.dry eaten.season", `"Otieno"`)),
+      ("animals", edited(animals_json, "herds.goat.changes.sold.heads", "1.5")),
     ] {
       expect crew.interviewer.put("{path}/{name}", body).status() == 400
     }

@@ -1,6 +1,7 @@
 // GET /surveys/S/interviews/I/results.
 import server/scenarios { power_loss, start }
 import /src/main { with_server }
+import /src/samples { edited }
 import /src/samples/plateau { crops_json, sections }
 import ./helpers { new_team }
 
@@ -25,7 +26,7 @@ test "an unexplained gap stays in the results, changes no figure, and outlasts a
     expect balanced.text_at("verdict") == "adds_up" and balanced.int_at("gaps.size") == 0
 
     // Three more bags were harvested, and nobody knows where they went.
-    asked = crew.interviewer.put("{path}/crops", crops_json.replace(`"amount": 8`, `"amount": 11`))
+    asked = crew.interviewer.put("{path}/crops", edited(crops_json, "food.produced.amount", "11"))
     expect crew.analyst.get("{path}/results").text_at("gaps.0.status") == "open"
     expect crew.follow_up(path, asked, "unexplained").text_at("next.ask") == "nothing"
 

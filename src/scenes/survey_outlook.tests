@@ -4,7 +4,7 @@ import tasks
 import server/scenarios { Reply }
 import /src/answers { Answers }
 import /src/main { with_server }
-import /src/samples
+import /src/samples { edited }
 import /src/samples/dairy_valley { big_herd_json, coping_json, farm_json, labourers_json }
 import /src/samples/readme_valley { acquired_maize, farmers, growers }
 import ./helpers { Team, column, new_team }
@@ -172,7 +172,8 @@ test "a survey's outlook points to each household with gaps, until it's mended o
     crew = new_team("sue", readme_valley.survey_json)
     no_wages = `{"earnings_loss": {"farm_work": 100}}`
     _ = crew.heard(samples.said(labourers_json))
-    forgetful = crew.heard(samples.said(labourers_json.replace("55200", "null")))
+    forgetful =
+      crew.heard(samples.said(edited(labourers_json, "work.earnings.farm_work.cash", "null")))
     overspent = crew.heard(growers())
     fees = `{"cash_at_end": 0, "expenses": [{"season": "lean", "kind": "school", "cash": 9000}]}`
     asked = crew.interviewer.put("{overspent}/purchases", fees)
@@ -222,11 +223,11 @@ test "a survey's outlook is of one moment, and follows corrections that are made
     crew = new_team("sue", dairy_valley.survey_json)
     labourers = crew.heard_all_three()[2]
     half_pay = `{"cash_at_start": 12950, "earnings": [{"season": "lean", "kind": "farm_work", "cash": 27600}]}`
+    dearer_milk = edited(dairy_valley.survey_json, "foods.milk.price_per_kg", "[100, 100]")
     replies = simulate(only: [], () => tasks.map_index(3, at => match at {
       0 => crew.interviewer.put("{labourers}/work", half_pay)
       1 => crew.totals(coping_json)
-      else =>
-        crew.supervisor.put(crew.path, dairy_valley.survey_json.replace("[50, 50]", "[100, 100]"))
+      else => crew.supervisor.put(crew.path, dearer_milk)
     }))
 
     // The labourers lose 13,800 less in wages, and each farm 3,000 more on its milk.

@@ -1,6 +1,7 @@
 // Starting a survey, and correcting it.
 import server/scenarios { anonymous }
 import /src/main { with_server }
+import /src/samples { edited }
 import /src/samples/plateau
 import /src/samples/readme_valley { growers }
 import ./helpers { new_team, sign_up }
@@ -13,7 +14,7 @@ test "a member starts a survey, and is told which field doesn't fit" {
     expect anonymous().post("/surveys", plateau.survey_json).status() == 401
     expect sue.post("/surveys", plateau.survey_json).status() == 201
 
-    refused = sue.post("/surveys", plateau.survey_json.replace("125", "100"))
+    refused = sue.post("/surveys", edited(plateau.survey_json, "seasons.dry.days", "100"))
     expect refused.status() == 400 and refused.text_at("field") == "seasons"
     expect refused.contains("must add up to 365 or 366 days")
   })
@@ -23,20 +24,21 @@ test "once a survey has an interview, it keeps every name that an answer may use
   with_server(() => {
     (unused, crew) = (new_team("ann"), new_team("sue"))
     _ = crew.begin()
-    for (from, to) in [
-      ("KES", "USD"),
-      ("dry", "wet"),
-      ("beans", "peas"),
-      ("cup", "jug"),
-      ("goat", "cow"),
-      ("true", "false"),
+    for (path, value) in [
+      ("currency", `"USD"`),
+      ("seasons.dry.name", `"wet"`),
+      ("foods.beans.name", `"peas"`),
+      ("foods.milk.kg_per_measure", `{"jug": 0.25}`),
+      ("animals.goat.name", `"cow"`),
+      ("foods.milk.from_animals", "false"),
     ] {
-      changed = plateau.survey_json.replace(from, to)
+      changed = edited(plateau.survey_json, path, value)
       expect unused.supervisor.put(unused.path, changed).status() == 200
       expect crew.supervisor.put(crew.path, changed).status() == 409
     }
 
-    corrected = plateau.survey_json.replace(`"bag": 100`, `"bag": 90, "basket": 20`)
+    measures = `{"bag": 90, "basket": 20, "tin": 12.5}`
+    corrected = edited(plateau.survey_json, "foods.maize.kg_per_measure", measures)
     expect crew.interviewer.put(crew.path, corrected).status() == 403
     expect crew.supervisor.put(crew.path, corrected).status() == 200
   })
@@ -46,7 +48,8 @@ test "a corrected measure reaches an interview that's already done" {
   with_server(() => {
     crew = new_team("sue")
     path = crew.interviewed()
-    _ = crew.supervisor.put(crew.path, plateau.survey_json.replace(`"bag": 100`, `"bag": 90`))
+    lighter_bag = edited(plateau.survey_json, "foods.maize.kg_per_measure.bag", "90")
+    _ = crew.supervisor.put(crew.path, lighter_bag)
     expect crew.analyst.get("{path}/results").json_at("budget.foods.0.said_kg.produced")
       == "720.000"
   })
@@ -62,7 +65,8 @@ test "a correction reopens confirmed hunger, and undoing it at once confirms it 
       ("3601", "diet:too_little:lean:431700", "open"),
       ("3600", "diet:too_little:lean:432000", "confirmed"),
     ] {
-      _ = crew.supervisor.put(crew.path, readme_valley.survey_json.replace("3600", kcal_per_kg))
+      corrected = edited(readme_valley.survey_json, "foods.maize.kcal_per_kg", kcal_per_kg)
+      _ = crew.supervisor.put(crew.path, corrected)
       found = crew.analyst.get("{path}/results")
       expect found.text_at("gaps.0.id") == id and found.text_at("gaps.0.status") == status
     }
