@@ -116,10 +116,13 @@ def worst_scenario(animal_price_fall):
     }
 
 
-def check_outlook(server, results_path, animal_price_fall):
+def worst_results(server, path):
+    return server.call("GET", f"{path}/results?harvest_loss=100&price_rise=1000")
+
+
+def check_outlook(server, path, animal_price_fall):
     """Returns how many animals are sold."""
-    path = results_path.split("/results")[0] + "/outlook"
-    outlook = server.call("POST", path, worst_scenario(animal_price_fall))
+    outlook = server.call("POST", f"{path}/outlook", worst_scenario(animal_price_fall))
     for period in outlook["seasons"] + [outlook["year"]]:
         parts = [period[name] for name in ["from_spending", "from_savings", "from_animals", "deficit"]]
         assert min(parts) >= 0 and sum(parts) == period["cash_needed"] > 0
@@ -127,13 +130,13 @@ def check_outlook(server, results_path, animal_price_fall):
 
 
 def interview(server, survey, sections):
-    """Returns the path of the results under the worst shock."""
+    """Answers every section and one follow-up, and returns the interview's path."""
     path = f"{survey}/interviews/" + server.call("POST", f"{survey}/interviews")["id"]
     for name, body in sections.items():
         reply = server.call("PUT", f"{path}/{name}", body)
     server.call("POST", f"{path}/follow-ups", {"gap": reply["next"]["id"], "outcome": "unexplained"})
     assert server.call("GET", path)["next"]["id"] != reply["next"]["id"]
-    return f"{path}/results?harvest_loss=100&price_rise=1000"
+    return path
 
 
 def check_totals(totals, own, count):
@@ -167,7 +170,7 @@ def check_largest_totals(server):
     survey = "/surveys/" + server.call("POST", "/surveys", LARGEST_SURVEY)["id"]
     scenario = worst_scenario(animal_price_fall=99)
     for count in [1, 2]:
-        path = interview(server, survey, selling_sections()).split("/results")[0]
+        path = interview(server, survey, selling_sections())
         own = server.call("POST", f"{path}/outlook", scenario)
         check_totals(server.call("POST", f"{survey}/outlook", scenario), own, count)
 
@@ -198,7 +201,7 @@ def main():
             (largest_sections("sold", "sold", None, food_count=100), "incomplete"),
         ]:
             path = interview(server, survey, sections)
-            results[path] = server.call("GET", path)
+            results[path] = worst_results(server, path)
             assert results[path]["verdict"] == verdict
             assert check_outlook(server, path, animal_price_fall=100) == 0
         server.call("PUT", survey, LARGEST_SURVEY)
@@ -210,7 +213,7 @@ def main():
         assert len(server.call("GET", survey)["foods"]) == 200
         assert len(server.call("GET", f"{survey}/interviews")["items"]) == 3
         for path, before in results.items():
-            assert server.call("GET", path) == before
+            assert worst_results(server, path) == before
 
         path = interview(server, survey, selling_sections())
         assert check_outlook(server, path, animal_price_fall=99) == 20 * 10_000
