@@ -1,12 +1,21 @@
 # Making the Year Add Up
 
-An HTTP service for field interviews with farming households. A supervisor enters local seasons,
-foods, measures and prices. The service leads an interviewer through crops, animals, work and
-purchases, and then asks about the largest thing that doesn't add up. An analyst gets the anonymous
-household's seasonal budget, its shortfall under a poor harvest or higher prices, and every gap
-that's left. They can also ask for a drought outlook, which says how much the household could cover.
+This is an HTTP service for field interviews with farming households. It helps a drought analyst learn
+how a family gets through a year, when the harvests and sales that it remembers rarely add up.
+
+A supervisor enters a survey, which has the local seasons, foods, measures and prices. The service leads
+an interviewer through crops, animals, work and purchases, and then asks about the largest *gap*, which
+is a figure that's missing or doesn't balance. An analyst gets the anonymous household's *results*: its
+seasonal budget, its shortfall under a poor harvest or higher prices, and every gap that's left. They can
+also ask for a drought *outlook*, which says how much of its need a household could cover, or adds that
+up over the whole survey.
+
+Before you rely on a figure, read [the limits](#limits-that-an-analyst-should-know), and
+[what's proved](#whats-proved-and-whats-tested).
 
 ## Running it
+
+Build the service and start it:
 
     stet build
     tmp/main
@@ -19,6 +28,9 @@ existing accounts work as before. The service won't start if the code is empty o
 characters.
 
 ## A first interview
+
+With the service running on an empty data folder, paste this into bash in another terminal. It needs curl
+and python3. It signs up, enters a survey, interviews one household and reads its results.
 
 ```sh
 call() { curl -s -X "$1" "127.0.0.1:8080$2" ${TOKEN:+-H "Authorization: Bearer $TOKEN"} ${3:+--json "$3"}; echo; }
@@ -52,6 +64,7 @@ call POST $VISIT/follow-ups '{"gap": "food:maize:unaccounted:180.000", "outcome"
 # "The goat herd is 1 animal short. Did any others die, or were they sold, …"
 
 call GET "$VISIT/results?harvest_loss=50&price_rise=25"
+# {"verdict": "has_gaps", "gaps": […], …, "shortfall": {…, "year": {…, "cash_needed": 11406.68}}}
 ```
 
 ## Routes
@@ -74,14 +87,15 @@ call GET "$VISIT/results?harvest_loss=50&price_rise=25"
 | `POST /surveys/S/outlook` | team | The same, added up over the survey's households |
 | `GET /healthz` | anyone | Whether the service is ready |
 
-A list has `items`, and a `next` to send back as `?from=`. A refusal has an `error`, a `message`,
-and the `field` at fault if there is one.
+A list comes a page at a time. `?limit=` is the most `items` that a page may have, from 1 to 200, and is
+50 if it's left out. Send a page's `next` back as `?from=` to get the one after it. The last page's `next`
+is null. A list ignores any other field in its query.
+
+A refusal has an `error`, a `message`, and the `field` at fault if there is one.
 
 An analyst's list of interviews leaves out `interviewer_id`, since with a schedule of visits it would
 identify the household. For the same reason a new interview's id is random, and the list is in the
-order of the ids. **Interviews that an earlier version began keep their ids, and those show the time
-when they began.** An analyst who's on the team during the fieldwork can watch each interview appear.
-Adding analysts afterwards hides when the visits were.
+order of the ids.
 
 A survey may also set `kcal_per_person_day` (2100) and `tolerance_percent` (5). Mark milk, meat and
 eggs with `"from_animals": true`. Every food has the measure `kg`.
@@ -125,8 +139,9 @@ saved confirmation of a diet outside those limits shows as `unexplained`.
   a food's `stocks` (carried in or stocked) first meet its known `seed` and `stored`, and enough is kept
   back for all later seasons' too. Its remaining uses take the other stocks, then this year's produce,
   and only then what was kept back. They share those sources in proportion.
-- `shortfall` is for the `harvest_loss` and `price_rise` that you ask for, in percent. It has the
-  energy that the household would lack, and the weight of staple that would make it up.
+- `shortfall` is for the `harvest_loss` and `price_rise` that you ask for, in percent. The loss cuts
+  every crop by the same share, and spares stocks, animals and work. The rise is on all the food that's
+  bought. It has the energy that the household would lack, and the weight of staple that would make it up.
   `cash_needed` is that staple's cost, plus the crop income lost, plus the extra cost of the food
   that the household already buys.
 
@@ -167,9 +182,6 @@ number, gets 400 with its `field`, such as `yield_loss.rice`.
 | `spending_cut` | kinds of expense | The most of it that the household would give up |
 | `sell_down_to` | animals | The heads that it would keep, 0 to 10,000. No other animal is sold |
 
-**No scenario cuts food that's marked `stocked`,** even if it was earned or received. So a household
-that stores a wage paid in grain keeps all of it in an outlook, and its need may be understated.
-
 A season's lost energy, lost income and extra cost are each summed exactly over their fields and names,
 and then rounded up once. Season by season, the household meets `cash_needed` in this order, taking no
 more than it needs. What remains is the `deficit`.
@@ -184,13 +196,6 @@ more than it needs. What remains is the `deficit`.
    the fall, rounded down, and one that would fetch nothing isn't sold. A herd can spare its least count
    at the end of this or any later season, less `sell_down_to`, and less those already sold this way. A
    flagged herd spares none. `from_animals` is what's spent in the season, and not what the sales fetch.
-
-**An outlook assumes** that the household otherwise repeats the year that it described. It makes up
-all its missing food with the staple, including any hunger from before the drought. It finds no new
-work, loans or aid, doesn't eat the grain that it put by, and gets no more for the food that it sells.
-The drought is the same in every season, and kills no animals. Selling an animal changes nothing else,
-such as the milk, and nor does giving up an expense, such as farm inputs. A deficit isn't carried into
-the next season, and what the household has left for next year isn't counted.
 
 ## A whole survey's outlook
 
@@ -215,25 +220,70 @@ It takes the same scenario as a household's outlook, and refuses a bad one in th
 - Each also has `households_in_deficit`, and `people_in_deficit`, the people in them. A season counts a
   household if its own `deficit` is above its allowance. That's the `staple_cost`, with no price rise, of
   `tolerance_percent` of its need for that season, in kcal rounded down. The year counts, once, each
-  household that any season counts. **Every deficit is still summed, so a small one can count nobody.**
-
-**A household is summed whatever its verdict.** A missing figure can overstate its shortfall by a lot,
-or hide it, since a scenario takes nothing from a wage of unknown size. So read the results of those in
-`with_gaps` too.
+  household that any season counts.
 
 If a total is too large to give exactly, the reply is 409 with the error `too_large`. A survey with
 10,000 of the longest interviews takes about a minute, or about five if all their figures are missing,
 so this route is allowed ten.
 
+## Limits that an analyst should know
+
+**A shortfall and an outlook assume that the household repeats the year that it described.**
+- It makes up all its missing food with the staple, including any hunger from before the drought. It finds
+  no new work, loans or aid, doesn't eat the grain that it put by, and gets no more for the food that it
+  sells. Only in an outlook does it give up spending, use its savings or sell more animals.
+- The drought is the same in every season, and kills no animals. Selling an animal changes nothing else,
+  such as the milk, and nor does giving up an expense, such as farm inputs.
+- A deficit isn't carried into the next season, and what the household has left for next year isn't
+  counted.
+- Lost income shows as a deficit in the season when it's lost, though the hunger may come later.
+- A loss cuts every use of a food by the same share, so a household with a large store can be in deficit.
+- A crop that's sold before its harvest loses no income.
+- No drought cuts food that's marked `stocked`, even if it was earned or received. So a household that
+  stores a wage paid in grain keeps all of it, and its need may be understated.
+
+**The questions don't catch every mistake.**
+- Cash is never compared with weight, so a sale that's entered in the wrong measure can go unnoticed.
+- Births or milk with no herd, and a slaughter with no meat, raise no question.
+- A correction to the survey can reopen confirmed hunger, since a gap whose size changes is a new one.
+
+**A survey's outlook sums every finished interview, whatever its verdict.**
+- A missing figure can overstate a household's shortfall by a lot, or hide it, since a scenario takes
+  nothing from a wage of unknown size. So read the results of those in `with_gaps` too.
+- Every deficit is summed, even one within its allowance, so a small total can count nobody in deficit.
+
+**The time of a visit can identify a household.**
+- An analyst who's on the team during the fieldwork can watch each interview appear, and any analyst can
+  list the team, which may have one interviewer. Adding analysts afterwards hides when the visits were.
+- Interviews that an earlier version began keep their ids, and those show the time when they began.
+
+**A script has to allow for two things.**
+- A bad `from` gives the first page, with no warning, so stop when `next` is null.
+- A repeat of a write with an `Idempotency-Key` can get 409 after its sender is taken off any team. The
+  write is neither lost nor done twice.
+
+NOTES.md has the smaller rules, and the largest sizes that the service accepts.
+
 ## What's proved, and what's tested
 
-The proofs hold for every survey and interview. They say nothing of a request that panics, and they
-take the store and the server library on trust.
+These are the main things that are proved, for every survey and interview:
+- Grain that was sold, stored or kept for seed is never also counted as eaten.
+- A herd balances in whole animals, or it's flagged.
+- The results show every gap, and the budget has only known figures.
+- A worse drought never lowers the shortfall in the results, or a season's deficit in an outlook.
+- In an outlook, a household never spends its savings or sells an animal twice.
+- A survey's outlook is exactly the sum of its households' own.
+- Only a survey's team can open its interviews.
 
 **How much a drought takes from a household is only tested.** So the sizes of its shortfall,
-`cash_needed` and `deficit` aren't proved, though they're proved to keep the rules below.
+`cash_needed` and `deficit` aren't proved, though they're proved to keep the rules below. Reading and
+writing JSON, refusing bad input, and keeping answers through a crash are only tested too.
 
-Proved:
+The proofs say nothing of a request that panics, and they take the store and the server library on trust.
+`stet prove --thorough` checks them, and `stet test --thorough --scripts` runs the tests.
+
+### Proved, in full
+
 - **Converting.** Each line of an answer enters the year once, under its own food or animal, season
   and event, at the survey's weights and prices. Nothing else enters it, and an unknown figure stays
   unknown.
@@ -290,9 +340,10 @@ Proved:
 - **Sign-up.** Only `POST /join` makes an account. If the service has a join code, the request's code
   has to match it.
 
-Only tested:
-- Against a plain model, on generated households with three foods, a herd, work, purchases and
-  forgotten figures:
+### Only tested, in full
+
+- These are compared with a plain model, on generated households with three foods, a herd, work,
+  purchases and forgotten figures:
   - How a season's energy divides among `kcal_from`, and which meals and sales depend on this year's
     harvest. The weight that's put down to the harvest is proved to be within one of known size, and
     the rest to leave enough stocks for seed and storage while any known produce is left. Which uses
@@ -303,18 +354,18 @@ Only tested:
   - That an outlook shows a household using all that it may, in order, and that its year totals its
     seasons. Which of several animals is sold first has a model of its own.
   - That each gap is listed once, and has an id of its own that includes its size.
-- Reading and writing JSON, the wording of questions, and which surveys, corrections, answers,
-  outcomes, queries and scenarios are refused.
-- That a survey's outlook gets 409 just when a total is too large. slow/full_survey.py, which is run by
-  hand, checks that the largest survey gets its outlook in time.
-- That a route opens the survey or interview that its path names, saves the answer or uses the scenario
-  that it was sent, and replies with the follow-up for the answers as they now stand.
-- That one interviewer can't change another's interview.
-- That no reply tells an outsider that an interview exists. How long a reply takes isn't tested.
-- That an analyst's replies leave out the interviewer, and that new ids show no time or order.
-- Reading `JOIN_CODE` and a request's `code`, that wrong codes use up the limit on sign-ups, and that
+- Tests cover reading and writing JSON, the wording of questions, paging, logging out, and which surveys,
+  corrections, answers, outcomes, queries and scenarios are refused.
+- A survey's outlook gets 409 just when a total is too large. slow/full_survey.py, which is run by hand,
+  checks that the largest survey gets its outlook in time.
+- A route opens the survey or interview that its path names, saves the answer or uses the scenario that it
+  was sent, and replies with the follow-up for the answers as they now stand.
+- One interviewer can't change another's interview.
+- No reply tells an outsider that an interview exists. How long a reply takes isn't tested.
+- An analyst's replies leave out the interviewer, and new ids show no time or order.
+- `JOIN_CODE` and a request's `code` are read correctly, wrong codes use up the limit on sign-ups, and
   neither the code nor a name that's taken is given away.
-- That acknowledged answers and follow-ups outlast crashes and disk faults.
+- Acknowledged answers and follow-ups outlast crashes and disk faults.
 
-Checked as the service runs, and tested: the quotas, that a survey keeps a supervisor, and that no
-household's total overflows, which is tried at the largest sizes.
+Three more things are checked as the service runs, and are tested: the quotas, that a survey keeps a
+supervisor, and that no household's total overflows, which is tried at the largest sizes.
