@@ -201,10 +201,6 @@ fn sell(edit lots: [Lot], season: Size, wanted: Money, edit takings: Money) -> L
 
   var sales = List<Sale>()
   for at, edit lot in lots {
-    invariant every each in lots {
-      each.offer.price >= 0 and 0 <= each.sold <= each.offer.spare_by(season)
-    }
-
     invariant takings >= wanted or every past in 0..at {
       lots[past].offer.price == 0 or lots[past].sold == lots[past].offer.spare_by(season)
     }

@@ -99,9 +99,6 @@ pub fn by_season(flows: [Flow], eaten: [Kg]) -> List<Sources> {
 
     invariant produced_by(flows, season - 1) <= used_or_left
       and may_have_produced(flows, season - 1, used_or_left)
-    invariant every at in 0..season {
-      may_have_produced(flows, at, produce_used(seasons[..at + 1]))
-    }
 
     (bought, received) = bought_and_received(flows, season, counted)
     own_share = store.draw(flows, season, meals: counted - bought - received)

@@ -44,6 +44,8 @@ pub fn find(local: Survey, year: Year, people: Int) -> List<Gap> {
 
   of_foods = year.foods.flat_map(food_year => food_gaps(local, food_year))
   spec foods_due = due.of_foods(local, year.foods)
+
+  // The gaps found so far agree with those that are due, one subject after another.
   prove agree(of_foods, foods_due)
   prove every food_year in year.foods {
     is_sound_food(local, food_year.flows) or has_serious(of_foods)
@@ -59,6 +61,8 @@ pub fn find(local: Survey, year: Year, people: Int) -> List<Gap> {
 
   of_diet = diet_gaps(local, year.foods, people)
   spec diet_due = due.of_diet(local, year.foods, people, local.seasons.size)
+
+  // With the diet's, that's the whole year.
   proof due.both_agree(
     of_foods + of_herds + of_cash,
     foods_due + herds_due + cash_due,

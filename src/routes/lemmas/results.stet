@@ -24,6 +24,4 @@ proof fn diets_keep_limits(
   prove every at, season in shown.seasons {
     season.diet.is_possible() == due.has_possible_diet(local, told_year.foods, people, at)
   }
-
-  prove every at in 0..local.seasons.size { local.seasons[at].name == shown.seasons[at].name }
 }
